@@ -1,0 +1,79 @@
+// Who is calling, and which rows they may reach. A statement takes each table from one of these
+// functions. `visible_…` has what a caller may see. `all_…` has everyone's rows, for schedulers'
+// routes and for work whose rows aren't shown to the caller.
+
+import json { Json }
+import keys
+import sql { Row }
+import server/auth
+import server/http { SignedIn, Staff }
+import server/row_ids
+import server/tables
+import server/verbs
+
+// ## Callers
+
+// In order of rank, since the library knows a role by its number.
+pub type Role = client | interpreter | scheduler
+pub Role is Json
+pub Role is Row
+
+pub type Scheduler = Staff<Text>
+
+// Anyone who is signed in.
+pub check Caller { pub readonly id: Int, pub readonly role: Role }
+
+pub Caller is verbs.Caller<Text> {
+  checks = []
+  never_refuses = true
+  fn admit(take by: SignedIn<Text>, _given: (), edit _tx: verbs.NoDatabase) -> Caller {
+    Caller {
+      id: by.id.to_int() else panic("sign_in gives an account's id"),
+      role: Role.all[by.role],
+    }
+  }
+}
+
+// The first migration adds this account, which is a scheduler's.
+const admin_id: Str = "1"
+
+data TokenOwner is Row { id: Int, role: Role }
+
+// The admin's token is a setting. Every other is stored, as its hash.
+pub fn sign_in(request: http.SignInRequest, admin_token: keys.Key) -> auth.SignIn<Text> {
+  proof = auth.verify_key("ADMIN_TOKEN", request.bearer(), admin_token) catch e {
+    return auth.key_unavailable(e)
+  }
+
+  if proof is not none {
+    return auth.by_proof_lookup(proof, _ => :found(copy admin_id, Int(Role.scheduler)))
+  }
+
+  auth.by_hash(request.bearer(), hash => {
+    owner = Accounts.whole().find_by_token<TokenOwner>("token_hash", hash) else return :unknown
+    :found("{owner.id}", Int(owner.role))
+  })
+}
+
+// ## Tables
+
+pub type Table<T> = sql.Writable<T, sql.Everyone>
+
+pub type Accounts {}
+
+Accounts is tables.Shared {
+  name = "account"
+  fixed = ["name", "role"]
+}
+
+pub Accounts is row_ids.Table {
+  Key = Int
+  fn column() -> row_ids.Column { Accounts.whole().ids_in("id") }
+}
+
+pub fn all_accounts() -> Table<Accounts> { Accounts.rows() }
+
+pub fn visible_accounts(caller: Caller) -> sql.Rows<Accounts> {
+  if caller.role == :scheduler { return all_accounts().read_only() }
+  all_accounts().where("id = {caller.id}").read_only()
+}
