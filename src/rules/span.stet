@@ -17,6 +17,18 @@ pub fn Span.covers(self, minute: Int) -> Bool { @start <= minute < @end }
 
 pub fn Span.overlaps(self, other: Span) -> Bool { @start < other.end and other.start < @end }
 
+// Returns how many of its minutes pass the test.
+pub fn Span.count(self, passes: fn(Int) -> Bool) -> Minutes {
+  claim result == range_list(@start, @end).count(passes)
+
+  var count = 0
+  for minute in @start..@end {
+    if passes(minute) { count += 1 }
+  }
+
+  count
+}
+
 // Returns the parts of this span that `other` doesn't cover.
 pub fn Span.without(self, other: Span) -> List<Span> {
   claim every minute: Int {

@@ -1,0 +1,34 @@
+// Matches timesheets to bookings. A minute is work only if it's both booked and reported.
+import ./money { HourlyCents }
+import ./span { Minutes, Span }
+
+// An interpreter's place on a session, with those of their timesheets that overlap it.
+pub data Place {
+  session_id: Int,
+  interpreter_id: Int,
+  time: Span,
+  hourly_cents: HourlyCents,
+  timesheets: List<Span>,
+}
+
+pub fn Place.is_worked(self, minute: Int) -> Bool {
+  @time.covers(minute) and @timesheets.any(timesheet => timesheet.covers(minute))
+}
+
+pub fn Place.worked_minutes(self) -> Minutes {
+  claim result == range_list(@time.start, @time.end).count(minute => @is_worked(minute))
+
+  @time.count(minute => @is_worked(minute))
+}
+
+// Returns how long the interpreter worked with nobody else from `team`. That's not known until
+// everyone on the team has sent a timesheet, so until then it's 0.
+pub fn Place.solo_minutes(self, team: [Place]) -> Minutes {
+  if team.any(member => member.worked_minutes() == 0) { return 0 }
+  @time.count(minute => {
+    @is_worked(minute)
+      and not team.any(
+        member => member.interpreter_id != @interpreter_id and member.is_worked(minute)
+      )
+  })
+}
