@@ -1,0 +1,158 @@
+// What's owed for canceled time, and how replacement work reduces it. It's decided a minute at a
+// time. Amounts are in money.stet's exact units.
+import json { Json }
+import sql { Row }
+import ./money { HourlyCents, Percent }
+import ./span { Minutes, Span }
+import ./work { Place }
+
+pub type Payer = client | agency
+pub Payer is Json
+pub Payer is Row
+
+// Time that was taken from an interpreter, and what they were promised for it. Later ones have
+// higher ids.
+pub data Cancellation {
+  id: Int,
+  session_id: Int,
+  interpreter_id: Int,
+  time: Span,
+  hourly_cents: HourlyCents,
+  percent: Percent,
+  payer: Payer,
+}
+
+pub fn Cancellation.fee_per_minute(self) -> Int { @hourly_cents * @percent }
+
+// To settle a cancellation, this needs every cancellation and place of that interpreter's that
+// overlaps it, itself included. Any others make no difference.
+pub data Diary { cancellations: List<Cancellation>, places: List<Place> }
+
+// A session that's moved away and back can take the same minute from an interpreter again. That
+// minute is owed once, on the better promise, or on the later one if they're equal.
+fn Cancellation.supersedes(self, other: Cancellation, minute: Int) -> Bool {
+  @session_id == other.session_id
+    and @interpreter_id == other.interpreter_id
+    and @time.covers(minute)
+    and (@fee_per_minute() > other.fee_per_minute()
+      or (@fee_per_minute() == other.fee_per_minute() and @id > other.id))
+}
+
+pub fn Diary.owes(self, canceled: Cancellation, minute: Int) -> Bool {
+  canceled.percent > 0
+    and canceled.time.covers(minute)
+    and not @cancellations.any(other => other.supersedes(canceled, minute))
+}
+
+// Returns the rate of the work that replaces this canceled minute, if any does. Where several
+// sessions owe the interpreter for the minute, the work replaces the one that was canceled first.
+pub fn Diary.replacement_rate(self, canceled: Cancellation, minute: Int) -> HourlyCents? {
+  claim if result is some(rate) {
+    @owes(canceled, minute) and any place in @places {
+      place.interpreter_id == canceled.interpreter_id
+        and place.is_worked(minute)
+        and place.hourly_cents == rate
+    }
+  }
+
+  place = try @places.first_where(place => {
+    place.interpreter_id == canceled.interpreter_id and place.is_worked(minute)
+  })
+
+  if not @owes(canceled, minute) { return none }
+  is_second = @cancellations.any(other => {
+    other.interpreter_id == canceled.interpreter_id
+      and other.id < canceled.id
+      and @owes(other, minute)
+  })
+
+  if is_second { none } else { place.hourly_cents }
+}
+
+// A replacement that pays less than the fee only offsets as much as it pays.
+pub fn Diary.offset(self, canceled: Cancellation, minute: Int) -> Int {
+  rate = @replacement_rate(canceled, minute) else return 0
+  min(canceled.fee_per_minute(), rate * 100)
+}
+
+// `remaining` is what's left of the interpreter's fee after the offsets.
+pub data Fee { minutes: Minutes, replaced_minutes: Minutes, remaining: Int }
+
+pub fn Diary.fee(self, canceled: Cancellation) -> Fee {
+  spec minutes = range_list(canceled.time.start, canceled.time.end)
+  claim result.minutes == minutes.count(minute => @owes(canceled, minute))
+  claim result.replaced_minutes
+    == minutes.count(minute => @replacement_rate(canceled, minute) is not none)
+  claim result.remaining == minutes.sum(minute => @kept(canceled, minute))
+  claim result.replaced_minutes <= result.minutes
+  claim 0 <= result.remaining <= result.minutes * canceled.fee_per_minute()
+
+  var fee = Fee { minutes: 0, replaced_minutes: 0, remaining: 0 }
+  for minute in canceled.time.start..canceled.time.end {
+    if not @owes(canceled, minute) { continue }
+    fee.minutes += 1
+    if @replacement_rate(canceled, minute) is not none { fee.replaced_minutes += 1 }
+    fee.remaining += canceled.fee_per_minute() - @offset(canceled, minute)
+  }
+
+  fee
+}
+
+// ## What's proved of every minute
+
+pub spec fn Diary.kept(self, canceled: Cancellation, minute: Int) -> Int {
+  if @owes(canceled, minute) { canceled.fee_per_minute() - @offset(canceled, minute) } else { 0 }
+}
+
+// All that the interpreter gets for one minute, in fees and for work.
+spec fn Diary.received(self, interpreter_id: Int, minute: Int) -> Int {
+  @cancellations.sum(it => if it.interpreter_id == interpreter_id { @kept(it, minute) } else { 0 })
+    + @places.sum(it => {
+      if it.interpreter_id == interpreter_id and it.is_worked(minute) {
+        it.hourly_cents * 100
+      } else {
+        0
+      }
+    })
+}
+
+// The cancellation that this minute is owed on, which is `canceled` unless another supersedes it.
+spec fn best_promise(all: [Cancellation], canceled: Cancellation, minute: Int) -> Cancellation {
+  claim result == canceled or (all.has(result) and result.supersedes(canceled, minute))
+  claim every other in all { not other.supersedes(result, minute) }
+
+  last = all.last() else return canceled
+  best = best_promise(all[..all.size - 1], canceled, minute)
+  if last.supersedes(best, minute) { last } else { best }
+}
+
+pub proof fn never_less_than_promised(diary: Diary, canceled: Cancellation, minute: Int) {
+  require diary.cancellations.has(canceled), canceled.time.start <= minute < canceled.time.end
+  claim diary.received(canceled.interpreter_id, minute) >= canceled.hourly_cents * canceled.percent
+
+  best = best_promise(diary.cancellations, canceled, minute)
+  prove diary.received(canceled.interpreter_id, minute)
+    >= diary.kept(best, minute) + diary.offset(best, minute)
+}
+
+pub proof fn a_minute_replaces_only_one(
+  diary: Diary,
+  a: Cancellation,
+  b: Cancellation,
+  minute: Int,
+) {
+  require diary.cancellations.has(a), diary.cancellations.has(b)
+  require a.id != b.id, a.interpreter_id == b.interpreter_id
+  claim diary.replacement_rate(a, minute) is none or diary.replacement_rate(b, minute) is none
+}
+
+pub proof fn a_session_owes_a_minute_once(
+  diary: Diary,
+  a: Cancellation,
+  b: Cancellation,
+  minute: Int,
+) {
+  require diary.cancellations.has(a), diary.cancellations.has(b)
+  require a.id != b.id, a.interpreter_id == b.interpreter_id, a.session_id == b.session_id
+  claim not (diary.owes(a, minute) and diary.owes(b, minute))
+}
