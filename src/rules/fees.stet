@@ -84,8 +84,10 @@ pub fn Diary.fee(self, canceled: Cancellation) -> Fee {
   claim result.replaced_minutes
     == minutes.count(minute => @replacement_rate(canceled, minute) is not none)
   claim result.remaining == minutes.sum(minute => @kept(canceled, minute))
-  claim result.replaced_minutes <= result.minutes
-  claim 0 <= result.remaining <= result.minutes * canceled.fee_per_minute()
+  claim result.replaced_minutes <= result.minutes <= canceled.time.minutes()
+  claim (result.minutes - result.replaced_minutes) * canceled.fee_per_minute()
+    <= result.remaining
+    <= result.minutes * canceled.fee_per_minute()
 
   var fee = Fee { minutes: 0, replaced_minutes: 0, remaining: 0 }
   for minute in canceled.time.start..canceled.time.end {

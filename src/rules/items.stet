@@ -1,0 +1,187 @@
+// Itemizes a session: what its client owes, and what its interpreters are owed.
+import json { Json }
+import sql { Row }
+import ./fees { Cancellation, Diary }
+import ./money { HourlyCents, Percent, cents_to_bill, cents_to_pay }
+import ./span { Span }
+import ./terms { TeamSize }
+import ./work { Place }
+
+pub type Kind = work | solo_premium | cancellation_fee | offset
+pub Kind is Json
+pub Kind is Row
+
+// One interpreter's minutes of one kind, within `time`. An offset's cents are negative, and its
+// rate and percent are those of the fee that it reduces.
+pub data Item is Row {
+  interpreter_id: Int,
+  kind: Kind,
+  time: Span,
+  minutes: Int,
+  hourly_cents: HourlyCents,
+  percent: Percent,
+  cents: Int,
+}
+
+// A session with its own places and cancellations. `hourly_cents` is the client's rate.
+pub data Session {
+  hourly_cents: HourlyCents,
+  team_size: TeamSize,
+  solo_premium_percent: Percent,
+  team: List<Place>,
+  cancellations: List<Cancellation>,
+}
+
+pub spec fn total(items: [Item]) -> Int { items.sum(item => item.cents) }
+
+// ## The client's bill
+
+pub fn Session.bill(self, diary: Diary) -> List<Item> {
+  claim total(result)
+    == @team.sum(place => @billed_for_work(place))
+      + @cancellations.sum(canceled => @billed_for_canceling(canceled, diary))
+
+  // The client pays for no more than the minutes that someone worked, or was booked for until the
+  // client canceled them. So an empty place and an absent interpreter cost nothing.
+  claim 60 * total(result)
+    <= @team.sum(place => @hourly_cents * place.worked_minutes())
+      + @cancellations.sum(it => if it.payer == :client {
+        @hourly_cents * it.time.minutes()
+      } else {
+        0
+      })
+
+  claim every item in result { item.kind != :solo_premium }
+
+  var items = List<Item>()
+  for place in @team { items.append(@work_bill(place)) }
+  for canceled in @cancellations { items.append(@fee_bill(canceled, diary)) }
+  items
+}
+
+spec fn Session.billed_for_work(self, place: Place) -> Int {
+  place.worked_minutes() * @hourly_cents / 60
+}
+
+spec fn Session.billed_for_canceling(self, canceled: Cancellation, diary: Diary) -> Int {
+  if canceled.payer == :agency { return 0 }
+  fee = diary.fee(canceled)
+  (fee.minutes - fee.replaced_minutes) * @hourly_cents * canceled.percent / 6000
+}
+
+fn Session.work_bill(self, place: Place) -> List<Item> {
+  claim total(result) == @billed_for_work(place)
+  claim 60 * total(result) <= @hourly_cents * place.worked_minutes()
+  claim every item in result { item.kind == :work }
+
+  minutes = place.worked_minutes()
+  if minutes == 0 { return [] }
+  [work_item(place, minutes, @hourly_cents, cents_to_bill(minutes * @hourly_cents * 100))]
+}
+
+// A replaced minute is credited in full, whatever the replacement paid.
+fn Session.fee_bill(self, canceled: Cancellation, diary: Diary) -> List<Item> {
+  claim total(result) == @billed_for_canceling(canceled, diary)
+  claim 60 * total(result)
+    <= if canceled.payer == :client { @hourly_cents * canceled.time.minutes() } else { 0 }
+  claim every item in result { item.kind != :solo_premium }
+
+  if canceled.payer == :agency { return [] }
+  fee = diary.fee(canceled)
+  full = cents_to_bill(fee.minutes * @hourly_cents * canceled.percent)
+  left = cents_to_bill((fee.minutes - fee.replaced_minutes) * @hourly_cents * canceled.percent)
+  fee_items(canceled, fee, @hourly_cents, full, left)
+}
+
+// ## The interpreters' pay
+
+spec fn paid_to(items: [Item], who: Int) -> Int {
+  items.sum(item => if item.interpreter_id == who { item.cents } else { 0 })
+}
+
+pub fn Session.pay(self, diary: Diary) -> List<Item> {
+  // After rounding, each interpreter still gets all of their work and what's left of their fees.
+  claim every who: Int {
+    6000 * paid_to(result, who)
+      >= @team.sum(it => if it.interpreter_id == who {
+        it.worked_minutes() * it.hourly_cents * 100
+      } else {
+        0
+      })
+        + @cancellations.sum(it => if it.interpreter_id == who {
+          diary.fee(it).remaining
+        } else {
+          0
+        })
+  }
+
+  var items = List<Item>()
+  for place in @team { items.append(@work_pay(place)) }
+  for canceled in @cancellations { items.append(fee_pay(canceled, diary)) }
+  items
+}
+
+fn Session.work_pay(self, place: Place) -> List<Item> {
+  claim every item in result { item.interpreter_id == place.interpreter_id }
+  claim 60 * total(result) >= place.worked_minutes() * place.hourly_cents
+
+  var items = List<Item>()
+  (minutes, rate) = (place.worked_minutes(), place.hourly_cents)
+  if minutes > 0 {
+    items.push(work_item(place, minutes, rate, cents_to_pay(minutes * rate * 100)))
+  }
+
+  alone = if @team_size == 2 { place.solo_minutes(@team) } else { 0 }
+  if alone > 0 and @solo_premium_percent > 0 {
+    premium = work_item(place, alone, rate, cents_to_pay(alone * rate * @solo_premium_percent))
+    items.push(Item { ..premium, kind: :solo_premium, percent: @solo_premium_percent })
+  }
+
+  items
+}
+
+fn fee_pay(canceled: Cancellation, diary: Diary) -> List<Item> {
+  claim every item in result { item.interpreter_id == canceled.interpreter_id }
+  claim 0 <= 6000 * total(result) - diary.fee(canceled).remaining < 6000
+
+  fee = diary.fee(canceled)
+  full = cents_to_pay(fee.minutes * canceled.fee_per_minute())
+  fee_items(canceled, fee, canceled.hourly_cents, full, cents_to_pay(fee.remaining))
+}
+
+// ## Both
+
+fn work_item(place: Place, minutes: Int, hourly_cents: HourlyCents, cents: Int) -> Item {
+  Item {
+    interpreter_id: place.interpreter_id,
+    kind: :work,
+    time: place.time,
+    minutes,
+    hourly_cents,
+    percent: 100,
+    cents,
+  }
+}
+
+// The fee in full, and an offset that brings it down to `left`.
+fn fee_items(
+  canceled: Cancellation,
+  fee: fees.Fee,
+  hourly_cents: HourlyCents,
+  full: Int,
+  left: Int,
+) -> List<Item> {
+  if fee.minutes == 0 { return [] }
+  charge = Item {
+    interpreter_id: canceled.interpreter_id,
+    kind: :cancellation_fee,
+    time: canceled.time,
+    minutes: fee.minutes,
+    hourly_cents,
+    percent: canceled.percent,
+    cents: full,
+  }
+
+  if fee.replaced_minutes == 0 { return [charge] }
+  [charge, Item { ..charge, kind: :offset, minutes: fee.replaced_minutes, cents: left - full }]
+}
