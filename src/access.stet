@@ -2,6 +2,7 @@
 // functions. `visible_…` has what a caller may see. `all_…` has everyone's rows, for schedulers'
 // routes and for work whose rows aren't shown to the caller.
 
+import error
 import json { Json }
 import keys
 import sql { Row }
@@ -10,6 +11,7 @@ import server/http { SignedIn, Staff }
 import server/row_ids
 import server/tables
 import server/verbs
+import ./rules/span { Span }
 
 // ## Callers
 
@@ -31,6 +33,23 @@ pub Caller is verbs.Caller<Text> {
       id: by.id.to_int() else panic("sign_in gives an account's id"),
       role: Role.all[by.role],
     }
+  }
+}
+
+// Returns the account that a request is for. Someone with that role acts for themselves, and a
+// scheduler for whoever they name.
+pub fn Caller.acts_for(self, role: Role, named: Int?) -> Int {
+  claim if succeeds { @role == :scheduler or (@role == role and result == @id) }
+
+  if @role == :scheduler { return named else fail error.bad_request("Send {role}_id.") }
+  if @role != role or (named else @id) != @id { fail error.forbidden() }
+  @id
+}
+
+// Only a scheduler may book or change time that has begun, to record what happened.
+pub fn Caller.check_may_schedule(self, time: Span) {
+  if @role != :scheduler and time.starts_at() <= Clock.now() {
+    fail error.conflict("That time has begun, so ask a scheduler.", code: "started")
   }
 }
 
@@ -76,4 +95,53 @@ pub fn all_accounts() -> Table<Accounts> { Accounts.rows() }
 pub fn visible_accounts(caller: Caller) -> sql.Rows<Accounts> {
   if caller.role == :scheduler { return all_accounts().read_only() }
   all_accounts().where("id = {caller.id}").read_only()
+}
+
+pub type Agency {}
+Agency is tables.Shared { name = "agency" }
+
+pub fn agency() -> Table<Agency> { Agency.rows() }
+
+pub type Bookings {}
+
+Bookings is tables.Shared {
+  name = "booking"
+  fixed = ["client_id", "title", "hourly_cents", "terms"]
+}
+
+pub Bookings is row_ids.Table {
+  Key = Int
+  fn column() -> row_ids.Column { Bookings.whole().ids_in("id") }
+}
+
+pub fn all_bookings() -> Table<Bookings> { Bookings.rows() }
+
+pub fn visible_bookings(caller: Caller) -> sql.Rows<Bookings> {
+  all_bookings()
+    .where(match caller.role {
+      :client => "client_id = {caller.id}"
+      :interpreter => "false"
+      :scheduler => "true"
+    })
+    .read_only()
+}
+
+pub type Sessions {}
+
+Sessions is tables.Shared {
+  name = "session"
+  fixed = ["booking_id"]
+}
+
+pub fn all_sessions() -> Table<Sessions> { Sessions.rows() }
+
+pub fn visible_sessions(caller: Caller) -> sql.Rows<Sessions> {
+  all_sessions()
+    .where(match caller.role {
+      :client =>
+        "booking_id in (select b.id from {all_bookings()} b where b.client_id = {caller.id})"
+      :interpreter => "false"
+      :scheduler => "true"
+    })
+    .read_only()
 }

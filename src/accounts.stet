@@ -24,6 +24,12 @@ pub fn add_routes(edit router: http.Router<Text>) {
 // The rate is what a client is billed for each interpreter, or what an interpreter is paid.
 data Account is Json, Row { id: Id<Accounts>, name: Text, role: Role, hourly_cents: HourlyCents? }
 
+pub fn rate_of(edit tx: Tx, role: Role, id: Int) -> HourlyCents {
+  account =
+    tx.one<Account>("select * from {access.all_accounts()} where id = {id} and role = {role}")
+  account?.hourly_cents else fail error.not_found("There's no such {role}.")
+}
+
 fn list_accounts(caller: Caller, paging: owned.Wanted<500>) -> Page<Account> {
   db.page<Account>(access.visible_accounts(caller), "id", paging.page())
 }

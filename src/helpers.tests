@@ -3,7 +3,7 @@
 import json
 import keys { FakeKeys }
 import server/db { Schema }
-import server/scenarios { TestClient, as_user }
+import server/scenarios { Reply, TestClient, as_user }
 import server/test_db
 import ./database
 import ./main
@@ -40,3 +40,22 @@ pub fn add_client(name: Str, hourly_cents: Int = 9000) -> Person {
 pub fn add_interpreter(name: Str, hourly_cents: Int = 6000) -> Person {
   add_person(name, "interpreter", hourly_cents)
 }
+
+// Takes a day of March 2027 and two times in UTC, as in "02 10:00-11:30", and returns a span's
+// JSON.
+pub fn span_json(when: Str) -> Text {
+  (day, from, to) =
+    (when.bytes[..2].utf8_lossy(), when.bytes[3..8].utf8_lossy(), when.bytes[9..].utf8_lossy())
+  json.object()
+    .put("starts_at", "2027-03-{day}T{from}:00Z")
+    .put("ends_at", "2027-03-{day}T{to}:00Z")
+    .finish()
+}
+
+pub fn Person.book_series(self, times: [Str]) -> Reply {
+  sessions = times.map(when => span_json(when)).join(",")
+  @http.post("/bookings", "\{\"title\":\"{@http.name}'s class\",\"sessions\":[{sessions}]}")
+}
+
+// Books one session, and returns its id.
+pub fn Person.book(self, when: Str) -> Int { @book_series([when]).int_at("sessions.0.id") }

@@ -10,10 +10,16 @@ import server/db { Db }
 import server/http
 import ./access { Role }
 import ./accounts
+import ./agency
+import ./bookings
 import ./database
+import ./sessions
 
 fn add_routes(edit router: http.Router<Text>) {
   accounts.add_routes(edit router)
+  agency.add_routes(edit router)
+  bookings.add_routes(edit router)
+  sessions.add_routes(edit router)
   router.health("/healthz", () => true)
 }
 
