@@ -120,7 +120,10 @@ pub fn visible_bookings(caller: Caller) -> sql.Rows<Bookings> {
   all_bookings()
     .where(match caller.role {
       :client => "client_id = {caller.id}"
-      :interpreter => "false"
+      :interpreter => """
+        id in (select s.booking_id from {all_sessions()} s join {all_places()} p on p.session_id = s.id
+          where p.interpreter_id = {caller.id})
+        """
       :scheduler => "true"
     })
     .read_only()
@@ -140,8 +143,24 @@ pub fn visible_sessions(caller: Caller) -> sql.Rows<Sessions> {
     .where(match caller.role {
       :client =>
         "booking_id in (select b.id from {all_bookings()} b where b.client_id = {caller.id})"
-      :interpreter => "false"
+      :interpreter =>
+        "id in (select p.session_id from {all_places()} p where p.interpreter_id = {caller.id})"
       :scheduler => "true"
     })
     .read_only()
+}
+
+pub type Places {}
+
+Places is tables.Shared {
+  name = "place"
+  fixed = ["session_id", "interpreter_id", "hourly_cents"]
+}
+
+pub fn all_places() -> Table<Places> { Places.rows() }
+
+// A place has the interpreter's rate, so a client sees none.
+pub fn visible_places(caller: Caller) -> sql.Rows<Places> {
+  if caller.role == :scheduler { return all_places().read_only() }
+  all_places().where("interpreter_id = {caller.id}").read_only()
 }

@@ -22,7 +22,7 @@ pub fn add_routes(edit router: http.Router<Text>) {
   router.query("GET /bookings/:id", show_booking)
 }
 
-pub data Booking is Row {
+data Booking is Row {
   id: Id<Bookings>,
   client_id: Int,
   title: Text,

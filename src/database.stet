@@ -1,5 +1,6 @@
 // The tables, and the rules that the database itself keeps.
 import server/db
+import server/db_rules
 import server/idempotency_sql
 
 pub type Migrations {}
@@ -52,6 +53,42 @@ pub Migrations is db.Schema {
           is_canceled boolean not null default false);
         create index session_by_booking on session (booking_id);
         create index session_by_time on session (starts_at, id)
+        """,
+    ),
+    db.step(
+      "create_place",
+      """
+        create table place (
+          id bigserial primary key,
+          session_id bigint not null references session,
+          interpreter_id bigint not null references account,
+          starts_at timestamptz not null,
+          ends_at timestamptz not null check (ends_at > starts_at),
+          hourly_cents bigint not null check (hourly_cents > 0),
+          status text not null default 'held' check (status in ('held', 'released', 'withdrawn')),
+          constraint one_place_at_a_time exclude using gist (
+            int8range(interpreter_id, interpreter_id, '[]') with &&,
+            tstzrange(starts_at, ends_at) with &&) where (status = 'held'));
+        create index place_by_session on place (session_id);
+        create index place_by_interpreter on place (interpreter_id, starts_at);
+        create index place_by_time on place (starts_at, id)
+        """,
+    ),
+    db_rules.always(
+      "team_fits",
+      "session",
+      """
+        (select count(*) from place where session_id = session.id and status = 'held')
+          <= case when is_canceled then 0 else team_size end
+        """,
+    ),
+    db_rules.always(
+      "places_follow_their_session",
+      "session",
+      """
+        not exists (
+          select 1 from place where session_id = session.id and status = 'held'
+            and (starts_at <> session.starts_at or ends_at <> session.ends_at))
         """,
     ),
   ]

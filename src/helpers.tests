@@ -59,3 +59,14 @@ pub fn Person.book_series(self, times: [Str]) -> Reply {
 
 // Books one session, and returns its id.
 pub fn Person.book(self, when: Str) -> Int { @book_series([when]).int_at("sessions.0.id") }
+
+pub fn try_assign(session_id: Int, interpreter: Person, hourly_cents: Int? = none) -> Reply {
+  var body = json.object().put("interpreter_id", interpreter.id)
+  if hourly_cents is some(rate) { body = body.put("hourly_cents", rate) }
+  scheduler().post("/sessions/{session_id}/places", body.finish())
+}
+
+// Returns the place's id.
+pub fn assign(session_id: Int, interpreter: Person, hourly_cents: Int? = none) -> Int {
+  try_assign(session_id, interpreter, hourly_cents).int_at("id")
+}

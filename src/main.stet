@@ -13,6 +13,7 @@ import ./accounts
 import ./agency
 import ./bookings
 import ./database
+import ./places
 import ./sessions
 
 fn add_routes(edit router: http.Router<Text>) {
@@ -20,6 +21,7 @@ fn add_routes(edit router: http.Router<Text>) {
   agency.add_routes(edit router)
   bookings.add_routes(edit router)
   sessions.add_routes(edit router)
+  places.add_routes(edit router)
   router.health("/healthz", () => true)
 }
 

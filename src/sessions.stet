@@ -1,4 +1,5 @@
 // Finds and lists sessions.
+import error
 import json { Json }
 import sql { Row }
 import server/db { Page, Tx }
@@ -6,10 +7,37 @@ import server/http
 import server/owned
 import server/verbs { Verbs }
 import ./access { Caller }
+import ./rules/money { HourlyCents }
 import ./rules/span { Span }
-import ./rules/terms { TeamSize }
+import ./rules/terms { TeamSize, Terms }
 
 pub fn add_routes(edit router: http.Router<Text>) { router.query("GET /sessions", list_sessions) }
+
+// A session, with what its booking agreed.
+pub data Session is Row {
+  id: Int,
+  time: Span,
+  team_size: TeamSize,
+  is_canceled: Bool,
+  client_id: Int,
+  hourly_cents: HourlyCents,
+  terms: json.AsText<Terms>,
+}
+
+// This finds anyone's, so check first that the caller may reach it.
+pub fn find(edit tx: Tx, id: Int) -> Session {
+  error.found(tx.one<Session>("""
+    select session.*, booking.client_id, booking.hourly_cents, booking.terms
+    from {access.all_sessions()} join {access.all_bookings()} on booking.id = session.booking_id
+    where session.id = {id}
+    """))
+}
+
+pub fn Session.check_not_canceled(self) {
+  if @is_canceled {
+    fail error.conflict("The session is canceled.", code: "canceled")
+  }
+}
 
 pub data SessionView is Json, Row {
   id: Int,
@@ -17,11 +45,16 @@ pub data SessionView is Json, Row {
   time: Span,
   team_size: TeamSize,
   is_canceled: Bool,
+  interpreter_ids: List<Int>,
 }
 
 fn views(caller: Caller) -> sql.Rows<SessionView> {
   """
-    select id, booking_id, starts_at, ends_at, team_size, is_canceled
+    select id, booking_id, starts_at, ends_at, team_size, is_canceled,
+      array(
+        select place.interpreter_id from {access.all_places()}
+        where place.session_id = session.id and place.status = 'held' order by place.id
+      ) as interpreter_ids
     from {access.visible_sessions(caller)}
     """
 }

@@ -1,0 +1,89 @@
+// A place is one interpreter's part in a session. Schedulers fill them.
+import error
+import json { Json }
+import sql { Row }
+import server/db { Page, Tx }
+import server/http { Created }
+import server/owned
+import server/row
+import server/verbs { Verbs }
+import ./access { Caller, Scheduler }
+import ./accounts
+import ./rules/money { HourlyCents }
+import ./rules/span { Span }
+import ./sessions
+
+pub fn add_routes(edit router: http.Router<Text>) {
+  router.change("POST /sessions/:id/places", fill)
+  router.query("GET /places", list_places)
+}
+
+// A place that's released was taken from the interpreter. One that's withdrawn was given up.
+pub type Status = held | released | withdrawn
+pub Status is Json
+pub Status is Row
+
+pub data Place is Json, Row {
+  id: Int,
+  session_id: Int,
+  interpreter_id: Int,
+  time: Span,
+  hourly_cents: HourlyCents,
+  status: Status,
+}
+
+pub fn held_on(edit tx: Tx, session_id: Int) -> List<Place> {
+  tx.all<Place>("""
+    select * from {access.all_places()} where session_id = {session_id} and status = 'held'
+    order by id
+    """)
+}
+
+// No span is longer than a day, and saying so keeps a search of the index short.
+pub fn held_during(edit tx: Tx, interpreter_id: Int, time: Span) -> List<Place> {
+  tx.all<Place>("""
+    select * from {access.all_places()}
+    where interpreter_id = {interpreter_id} and status = 'held' and ends_at > {time.starts_at()}
+      and starts_at between {time.starts_at() - 24h} and {time.ends_at() - 1m}
+    order by starts_at
+    """)
+}
+
+pub fn busy() -> error.Error {
+  error.conflict("The interpreter is already booked then.", code: "interpreter_busy")
+}
+
+// The rate is the interpreter's usual one, unless another is agreed for this place.
+data NewPlace is Json { interpreter_id: Int, hourly_cents: HourlyCents? }
+
+fn fill(_: Scheduler, edit tx: Tx, id: Int, new: NewPlace) -> Created<Place> {
+  session = sessions.find(edit tx, id)
+  usual_rate = accounts.rate_of(edit tx, :interpreter, new.interpreter_id)
+  session.check_not_canceled()
+  if held_on(edit tx, id).size >= session.team_size {
+    fail error.conflict("The session has its whole team.", code: "team_full")
+  }
+
+  if not held_during(edit tx, new.interpreter_id, session.time).is_empty() { fail busy() }
+
+  Created(row.required(tx.execute_one<Place>("""
+    insert into {access.all_places()} (session_id, interpreter_id, starts_at, ends_at, hourly_cents)
+    values ({id}, {new.interpreter_id}, {session.time.starts_at()}, {session.time.ends_at()},
+      {new.hourly_cents else usual_rate})
+    returning *
+    """)))
+}
+
+data Filter is http.Query { session_id: Int?, interpreter_id: Int? }
+
+fn list_places(
+  caller: Caller,
+  edit tx: Tx,
+  filter: Filter,
+  paging: owned.Wanted<500>,
+) -> Page<Place> {
+  var rows = access.visible_places(caller)
+  if filter.session_id is some(id) { rows = rows.where("session_id = {id}") }
+  if filter.interpreter_id is some(id) { rows = rows.where("interpreter_id = {id}") }
+  tx.page<Place>(rows, "starts_at, id", paging.page())
+}

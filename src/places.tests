@@ -1,0 +1,53 @@
+import keys
+import tasks
+import server/scenarios
+import ./helpers { add_client, add_interpreter, assign, scheduler, try_assign, with_server }
+
+with scenarios
+with keys.Keys, keys.KeyChecks = helpers.test_keys()
+
+test "a session takes no more than its team, and an interpreter one session at a time" {
+  with_server(() => {
+    (clinic, ann, bo) = (add_client("clinic"), add_interpreter("ann"), add_interpreter("bo"))
+    (short, long) = (clinic.book("02 10:00-11:00"), clinic.book("02 10:59-13:00"))
+    expect try_assign(short, clinic).status() == 404
+    expect try_assign(short, ann).status() == 201
+    expect try_assign(short, bo).text_at("code") == "team_full"
+    expect try_assign(long, ann).text_at("code") == "interpreter_busy"
+    expect try_assign(long, bo).status() == 201
+    expect try_assign(long, bo).text_at("code") == "interpreter_busy"
+    expect try_assign(clinic.book("02 11:00-12:00"), ann).status() == 201
+    expect clinic.http.get("/sessions").json_at("items.1.interpreter_ids") == "[{bo.id}]"
+  })
+}
+
+test "an interpreter sees their own sessions and terms, and neither side sees the other's rate" {
+  with_server(() => {
+    (clinic, ann, bo) = (add_client("clinic"), add_interpreter("ann"), add_interpreter("bo"))
+    _ = assign(
+      clinic.book_series(["02 10:00-11:00", "09 10:00-11:00"]).int_at("sessions.0.id"),
+      ann,
+      7000,
+    )
+    seen = ann.http.get("/bookings/1")
+    expect seen.int_at("sessions.size") == 1 and seen.int_at("terms.cancellation.size") == 2
+    expect not seen.contains("hourly_cents")
+    expect ann.http.get("/places").int_at("items.0.hourly_cents") == 7000
+    expect clinic.http.get("/places").int_at("items.size") == 0
+    expect bo.http.get("/places?interpreter_id={ann.id}").int_at("items.size") == 0
+    expect bo.http.get("/bookings/1").status() == 404
+    expect bo.http.post("/sessions/2/places", "\{\"interpreter_id\":{bo.id}}").status() == 403
+  })
+}
+
+test "when schedulers race, one place goes to one interpreter" {
+  with_server(() => {
+    (clinic, people) = (add_client("clinic"), [add_interpreter("ann"), add_interpreter("bo")])
+    ids = [clinic.book("02 10:00-11:00"), clinic.book("02 10:30-11:30")]
+    statuses = tasks.map_index(4, i => try_assign(ids[i / 2], people[i % 2]).status())
+    expect statuses.sorted() == [201, 201, 409, 409]
+    places = scheduler().get("/places")
+    expect places.int_at("items.0.session_id") != places.int_at("items.1.session_id")
+    expect places.int_at("items.0.interpreter_id") != places.int_at("items.1.interpreter_id")
+  })
+}
