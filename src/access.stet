@@ -164,3 +164,13 @@ pub fn visible_places(caller: Caller) -> sql.Rows<Places> {
   if caller.role == :scheduler { return all_places().read_only() }
   all_places().where("interpreter_id = {caller.id}").read_only()
 }
+
+pub type Timesheets {}
+Timesheets is tables.Shared { name = "timesheet" }
+
+pub fn all_timesheets() -> Table<Timesheets> { Timesheets.rows() }
+
+pub fn visible_timesheets(caller: Caller) -> sql.Rows<Timesheets> {
+  if caller.role == :scheduler { return all_timesheets().read_only() }
+  all_timesheets().where("interpreter_id = {caller.id}").read_only()
+}

@@ -91,5 +91,20 @@ pub Migrations is db.Schema {
             and (starts_at <> session.starts_at or ends_at <> session.ends_at))
         """,
     ),
+    db.step(
+      "create_timesheet",
+      """
+        create table timesheet (
+          id bigserial primary key,
+          interpreter_id bigint not null references account,
+          starts_at timestamptz not null,
+          ends_at timestamptz not null check (ends_at > starts_at),
+          constraint reported_once exclude using gist (
+            int8range(interpreter_id, interpreter_id, '[]') with &&,
+            tstzrange(starts_at, ends_at) with &&));
+        create index timesheet_by_interpreter on timesheet (interpreter_id, starts_at);
+        create index timesheet_by_time on timesheet (starts_at, id)
+        """,
+    ),
   ]
 }

@@ -3,7 +3,7 @@
 import json
 import keys { FakeKeys }
 import server/db { Schema }
-import server/scenarios { Reply, TestClient, as_user }
+import server/scenarios { Reply, TestClient, as_user, kill, start, wait }
 import server/test_db
 import ./database
 import ./main
@@ -69,4 +69,15 @@ pub fn try_assign(session_id: Int, interpreter: Person, hourly_cents: Int? = non
 // Returns the place's id.
 pub fn assign(session_id: Int, interpreter: Person, hourly_cents: Int? = none) -> Int {
   try_assign(session_id, interpreter, hourly_cents).int_at("id")
+}
+
+pub fn Person.report(self, when: Str) -> Reply {
+  @http.post("/timesheets", "\{\"time\":{span_json(when)}}")
+}
+
+// Time passes quickest while the server is off.
+pub fn let_pass(time: Duration) {
+  kill()
+  wait(time)
+  start([])
 }

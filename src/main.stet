@@ -15,6 +15,7 @@ import ./bookings
 import ./database
 import ./places
 import ./sessions
+import ./timesheets
 
 fn add_routes(edit router: http.Router<Text>) {
   accounts.add_routes(edit router)
@@ -22,6 +23,7 @@ fn add_routes(edit router: http.Router<Text>) {
   bookings.add_routes(edit router)
   sessions.add_routes(edit router)
   places.add_routes(edit router)
+  timesheets.add_routes(edit router)
   router.health("/healthz", () => true)
 }
 
