@@ -174,3 +174,13 @@ pub fn visible_timesheets(caller: Caller) -> sql.Rows<Timesheets> {
   if caller.role == :scheduler { return all_timesheets().read_only() }
   all_timesheets().where("interpreter_id = {caller.id}").read_only()
 }
+
+pub type Cancellations {}
+Cancellations is tables.Shared { name = "cancellation" }
+
+pub fn all_cancellations() -> Table<Cancellations> { Cancellations.rows() }
+
+pub fn visible_cancellations(caller: Caller) -> sql.Rows<Cancellations> {
+  if caller.role == :scheduler { return all_cancellations().read_only() }
+  all_cancellations().where("interpreter_id = {caller.id}").read_only()
+}

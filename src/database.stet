@@ -106,5 +106,26 @@ pub Migrations is db.Schema {
         create index timesheet_by_time on timesheet (starts_at, id)
         """,
     ),
+    db.step(
+      "create_cancellation",
+      """
+        alter table place add column least_percent bigint not null default 0;
+        create table cancellation (
+          id bigserial primary key,
+          session_id bigint not null references session,
+          interpreter_id bigint not null references account,
+          starts_at timestamptz not null,
+          ends_at timestamptz not null check (ends_at > starts_at),
+          hourly_cents bigint not null check (hourly_cents > 0),
+          percent bigint not null check (percent between 0 and 100),
+          payer text not null check (payer in ('client', 'agency')),
+          canceled_at timestamptz not null);
+        create index cancellation_by_session on cancellation (session_id);
+        create index cancellation_by_interpreter on cancellation (interpreter_id, starts_at);
+        create index cancellation_by_time on cancellation (starts_at)
+        """,
+    ),
+    db_rules.on_update("a_promise_is_final", "cancellation", "false"),
+    db_rules.on_delete("a_promise_is_kept", "cancellation", "false"),
   ]
 }

@@ -81,3 +81,15 @@ pub fn let_pass(time: Duration) {
   wait(time)
   start([])
 }
+
+pub fn move_session(by: TestClient, id: Int, when: Str) -> Reply {
+  by.put("/sessions/{id}/time", span_json(when))
+}
+
+pub fn cancel(by: TestClient, id: Int) -> Reply { by.post("/sessions/{id}/cancel", "") }
+
+// Writes a span's JSON in the form that `span_json` takes.
+pub fn short_time(time: json.Node) -> Text {
+  (from, to) = (time.at("starts_at").text(), time.at("ends_at").text())
+  concat([from.bytes[8..10], " ", from.bytes[11..16], "-", to.bytes[11..16]]).utf8_lossy()
+}

@@ -12,6 +12,7 @@ import ./access { Role }
 import ./accounts
 import ./agency
 import ./bookings
+import ./changes
 import ./database
 import ./places
 import ./sessions
@@ -24,6 +25,7 @@ fn add_routes(edit router: http.Router<Text>) {
   sessions.add_routes(edit router)
   places.add_routes(edit router)
   timesheets.add_routes(edit router)
+  changes.add_routes(edit router)
   router.health("/healthz", () => true)
 }
 

@@ -9,7 +9,7 @@ import server/row
 import server/verbs { Verbs }
 import ./access { Caller, Scheduler }
 import ./accounts
-import ./rules/money { HourlyCents }
+import ./rules/money { HourlyCents, Percent }
 import ./rules/span { Span }
 import ./sessions
 
@@ -30,6 +30,7 @@ pub data Place is Json, Row {
   time: Span,
   hourly_cents: HourlyCents,
   status: Status,
+  least_percent: Percent,
 }
 
 pub fn held_on(edit tx: Tx, session_id: Int) -> List<Place> {
@@ -74,7 +75,7 @@ fn fill(_: Scheduler, edit tx: Tx, id: Int, new: NewPlace) -> Created<Place> {
     """)))
 }
 
-data Filter is http.Query { session_id: Int?, interpreter_id: Int? }
+pub data Filter is http.Query { session_id: Int?, interpreter_id: Int? }
 
 fn list_places(
   caller: Caller,

@@ -59,6 +59,10 @@ fn views(caller: Caller) -> sql.Rows<SessionView> {
     """
 }
 
+pub fn view(edit tx: Tx, caller: Caller, id: Int) -> SessionView {
+  error.found(tx.find<SessionView>(views(caller), id))
+}
+
 pub fn of_booking(edit tx: Tx, caller: Caller, booking_id: Int) -> List<SessionView> {
   tx.all<SessionView>("""
     select * from {views(caller)} as session where booking_id = {booking_id} order by starts_at, id

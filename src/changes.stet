@@ -1,0 +1,181 @@
+// Shortening, moving and canceling sessions, and taking interpreters off them. All time that's
+// taken from an interpreter goes through `take_time`, which records what they were promised.
+import error
+import json { Json }
+import sql { Row }
+import server/db { Page, Tx }
+import server/http
+import server/owned
+import server/row
+import server/verbs { Verbs }
+import ./access { Caller, Scheduler }
+import ./places { Place }
+import ./rules/fees { Payer }
+import ./rules/money { HourlyCents, Percent }
+import ./rules/notice
+import ./rules/span { Span }
+import ./sessions { Session, SessionView }
+import ./timesheets
+
+pub fn add_routes(edit router: http.Router<Text>) {
+  router.change("PUT /sessions/:id/time", reschedule)
+  router.change("POST /sessions/:id/cancel", cancel_session)
+  router.change("POST /bookings/:id/cancel", cancel_series)
+  router.change("POST /places/:id/release", release)
+  router.change("POST /places/:id/withdraw", withdraw)
+  router.query("GET /cancellations", list_cancellations)
+}
+
+// ## The client's changes, which a scheduler may also make for them
+
+fn changeable_session(edit tx: Tx, caller: Caller, id: Int) -> Session {
+  _ = sessions.view(edit tx, caller, id)
+  session = sessions.find(edit tx, id)
+  _ = caller.acts_for(:client, session.client_id)
+  session.check_not_canceled()
+  caller.check_may_schedule(session.time)
+  session
+}
+
+// This bounds the work of settling one session. It can still be canceled.
+const max_cancellations = 200
+
+fn reschedule(caller: Caller, edit tx: Tx, id: Int, time: Span) -> SessionView {
+  session = changeable_session(edit tx, caller, id)
+  caller.check_may_schedule(time)
+  if time == session.time { return sessions.view(edit tx, caller, id) }
+
+  so_far = tx.one<Int>("select count(*) from {access.all_cancellations()} where session_id = {id}")
+  if row.required(so_far) >= max_cancellations {
+    fail error.conflict("The session has been changed too often.", code: "too_many_changes")
+  }
+
+  // Those who were assigned first stay, if they're free.
+  team_size = notice.team_size_after(session.terms.value, Clock.now(), session.team_size, time)
+  team = places.held_on(edit tx, id)
+  var staying = 0
+  for place in team {
+    is_free = places.held_during(edit tx, place.interpreter_id, time).all(it => it.id == place.id)
+    if is_free and staying < team_size {
+      take_time(edit tx, session, place, :client, time)
+      staying += 1
+    } else {
+      take_time(edit tx, session, place, :client, none)
+    }
+  }
+
+  // Otherwise the client would pay both a fee and a stand-in for time that it never gave up.
+  if time.overlaps(session.time) and staying < min(team.size, team_size) { fail places.busy() }
+
+  tx.must_change("""
+    update {access.all_sessions()}
+    set starts_at = {time.starts_at()}, ends_at = {time.ends_at()}, team_size = {team_size}
+    where id = {id}
+    """)
+  sessions.view(edit tx, caller, id)
+}
+
+fn cancel(edit tx: Tx, session: Session) {
+  for place in places.held_on(edit tx, session.id) {
+    take_time(edit tx, session, place, :client, none)
+  }
+
+  tx.must_change("update {access.all_sessions()} set is_canceled = true where id = {session.id}")
+}
+
+fn cancel_session(caller: Caller, edit tx: Tx, id: Int) -> SessionView {
+  cancel(edit tx, changeable_session(edit tx, caller, id))
+  sessions.view(edit tx, caller, id)
+}
+
+data Canceled is Json { session_ids: List<Int> }
+
+// Cancels each session that hasn't begun.
+fn cancel_series(caller: Caller, edit tx: Tx, id: Int) -> Canceled {
+  client_id = tx.one<Int>("select client_id from {access.visible_bookings(caller)} where id = {id}")
+  _ = caller.acts_for(:client, error.found(client_id))
+  session_ids = tx.all<Int>("""
+    select id from {access.all_sessions()}
+    where booking_id = {id} and not is_canceled and starts_at > {Clock.now()} order by starts_at, id
+    """)
+
+  for session_id in session_ids { cancel(edit tx, sessions.find(edit tx, session_id)) }
+  Canceled { session_ids }
+}
+
+// ## Taking an interpreter off a session that goes ahead
+
+fn check_held(place: Place) {
+  if place.status != :held {
+    fail error.conflict("The place is {place.status}.", code: "not_held")
+  }
+}
+
+// The agency chose this, so it pays the fee.
+fn release(_: Scheduler, edit tx: Tx, id: Int) {
+  place = error.found(tx.find<Place>(access.all_places(), id))
+  check_held(place)
+  take_time(edit tx, sessions.find(edit tx, place.session_id), place, :agency, none)
+}
+
+// The interpreter chose this, or didn't come, so there's no fee.
+fn withdraw(caller: Caller, edit tx: Tx, id: Int) {
+  place = error.found(tx.find<Place>(access.visible_places(caller), id))
+  check_held(place)
+  caller.check_may_schedule(place.time)
+  check_not_worked(edit tx, place.interpreter_id, place.time)
+  tx.must_change("update {access.all_places()} set status = 'withdrawn' where id = {id}")
+}
+
+// ## Canceled time
+
+fn check_not_worked(edit tx: Tx, interpreter_id: Int, time: Span) {
+  if not timesheets.during(edit tx, interpreter_id, time).is_empty() {
+    fail error.conflict("A timesheet says that time was worked.", code: "worked")
+  }
+}
+
+// Leaves the place with `new_time`, or releases it if that's none.
+fn take_time(edit tx: Tx, session: Session, place: Place, payer: Payer, new_time: Span?) {
+  (now, hold) = (Clock.now(), notice.Hold { time: place.time, least_percent: place.least_percent })
+  loss = hold.loss(session.terms.value, now, new_time)
+  for part in loss.parts {
+    check_not_worked(edit tx, place.interpreter_id, part)
+    tx.execute("""
+      insert into {access.all_cancellations()}
+        (session_id, interpreter_id, starts_at, ends_at, hourly_cents, percent, payer, canceled_at)
+      values ({session.id}, {place.interpreter_id}, {part.starts_at()}, {part.ends_at()},
+        {place.hourly_cents}, {loss.percent}, {payer}, {now})
+      """)
+  }
+
+  if new_time is some(time) {
+    least_percent = hold.moved(session.terms.value, now, time).least_percent
+    tx.save(access.all_places(), place, Place { ..place, time, least_percent })
+  } else {
+    tx.save(access.all_places(), place, Place { ..place, status: :released })
+  }
+}
+
+data CancellationView is Json, Row {
+  id: Int,
+  session_id: Int,
+  interpreter_id: Int,
+  time: Span,
+  hourly_cents: HourlyCents,
+  percent: Percent,
+  payer: Payer,
+  canceled_at: Moment,
+}
+
+fn list_cancellations(
+  caller: Caller,
+  edit tx: Tx,
+  filter: places.Filter,
+  paging: owned.Wanted<500>,
+) -> Page<CancellationView> {
+  var rows = access.visible_cancellations(caller)
+  if filter.session_id is some(id) { rows = rows.where("session_id = {id}") }
+  if filter.interpreter_id is some(id) { rows = rows.where("interpreter_id = {id}") }
+  tx.page<CancellationView>(rows, "id", paging.page())
+}

@@ -1,0 +1,97 @@
+import keys
+import server/scenarios
+import ./helpers {
+  Person, add_client, add_interpreter, assign, let_pass, move_session, scheduler, short_time,
+  with_server,
+}
+
+with scenarios
+with keys.Keys, keys.KeyChecks = helpers.test_keys()
+
+fn promises(interpreter: Person) -> Text {
+  listed = json.parse(interpreter.http.get("/cancellations").body)
+  var found = List<Text>()
+  for it in listed.at("items").items() {
+    found.push("{short_time(it.at("time"))} {it.at("percent").int()}% {it.at("payer").text()}")
+  }
+
+  found.join(", ")
+}
+
+test "canceling a series promises each session its own notice, and leaves those that began" {
+  with_server(() => {
+    (clinic, ann) = (add_client("clinic"), add_interpreter("ann"))
+    _ = clinic.book_series(["01 10:00-11:00", "02 10:00-11:00", "03 10:00-11:00", "04 10:00-11:00"])
+    for id in 1..=4 { _ = assign(id, ann) }
+    let_pass(2h)
+
+    expect ann.http.post("/bookings/1/cancel", "").status() == 403
+    expect clinic.http.post("/bookings/1/cancel", "").json_at("session_ids") == "[2,3,4]"
+    expect promises(ann)
+      == "02 10:00-11:00 100% client, 03 10:00-11:00 50% client, 04 10:00-11:00 0% client"
+    expect helpers.cancel(clinic.http, 1).text_at("code") == "started"
+    expect helpers.cancel(clinic.http, 2).text_at("code") == "canceled"
+    expect helpers.try_assign(2, ann).text_at("code") == "canceled"
+    expect helpers.cancel(add_client("school").http, 1).status() == 404
+  })
+}
+
+test "a session that's shortened to need one interpreter releases the second" {
+  with_server(() => {
+    (clinic, ann, bo) = (add_client("clinic"), add_interpreter("ann"), add_interpreter("bo"))
+    id = clinic.book("02 08:00-12:00")
+    _ = (assign(id, ann), assign(id, bo))
+    expect move_session(ann.http, id, "02 10:00-11:00").status() == 403
+    expect move_session(clinic.http, id, "02 10:00-11:00").json_at("interpreter_ids")
+      == "[{ann.id}]"
+    expect promises(bo) == "02 08:00-12:00 100% client"
+
+    // The new start is 25 hours off, but that gains the client nothing.
+    _ = helpers.cancel(clinic.http, id)
+    expect promises(ann)
+      == "02 08:00-10:00 100% client, 02 11:00-12:00 100% client, 02 10:00-11:00 100% client"
+  })
+}
+
+test "a busy interpreter stops an extension, and is left behind by a move" {
+  with_server(() => {
+    (clinic, ann) = (add_client("clinic"), add_interpreter("ann"))
+    (first, second) = (clinic.book("02 10:00-11:00"), clinic.book("02 11:00-12:00"))
+    _ = (assign(first, ann), assign(second, ann))
+    expect move_session(clinic.http, first, "02 10:00-11:01").text_at("code") == "interpreter_busy"
+    expect move_session(clinic.http, first, "01 08:00-09:00").text_at("code") == "started"
+    expect promises(ann) == ""
+    expect move_session(clinic.http, first, "02 11:30-12:30").json_at("interpreter_ids") == "[]"
+    expect promises(ann) == "02 10:00-11:00 50% client"
+  })
+}
+
+test "the agency owes a fee for a release, and nobody does for a withdrawal" {
+  with_server(() => {
+    (clinic, ann, bo) = (add_client("clinic"), add_interpreter("ann"), add_interpreter("bo"))
+    id = clinic.book("01 12:00-14:00")
+    (anns, bos) = (assign(id, ann), assign(id, bo))
+    expect ann.http.post("/places/{anns}/release", "").status() == 403
+    expect ann.http.post("/places/{bos}/withdraw", "").status() == 404
+    expect scheduler().post("/places/{anns}/release", "").status() == 204
+    expect scheduler().post("/places/{anns}/withdraw", "").text_at("code") == "not_held"
+    expect bo.http.post("/places/{bos}/withdraw", "").status() == 204
+    expect promises(ann) == "01 12:00-14:00 100% agency" and promises(bo) == ""
+  })
+}
+
+test "a scheduler records an early end, but can't take away time that was worked" {
+  with_server(() => {
+    (clinic, ann) = (add_client("clinic"), add_interpreter("ann"))
+    id = clinic.book("01 12:00-14:00")
+    place = assign(id, ann)
+    let_pass(24h)
+    _ = ann.report("01 12:00-12:45")
+
+    expect helpers.cancel(scheduler(), id).text_at("code") == "worked"
+    expect scheduler().post("/places/{place}/withdraw", "").text_at("code") == "worked"
+    expect move_session(scheduler(), id, "01 12:00-12:44").text_at("code") == "worked"
+    expect move_session(scheduler(), id, "01 12:00-12:45").int_at("team_size") == 2
+    expect promises(ann) == "01 12:45-14:00 100% client"
+  })
+}
