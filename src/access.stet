@@ -184,3 +184,13 @@ pub fn visible_cancellations(caller: Caller) -> sql.Rows<Cancellations> {
   if caller.role == :scheduler { return all_cancellations().read_only() }
   all_cancellations().where("interpreter_id = {caller.id}").read_only()
 }
+
+pub type Lines {}
+Lines is tables.Shared { name = "line" }
+
+pub fn all_lines() -> Table<Lines> { Lines.rows() }
+
+pub fn visible_lines(caller: Caller) -> sql.Rows<Lines> {
+  if caller.role == :scheduler { return all_lines().read_only() }
+  all_lines().where("account_id = {caller.id}").read_only()
+}

@@ -9,6 +9,7 @@ import server/owned
 import server/row
 import server/verbs { Verbs }
 import ./access { Caller, Scheduler }
+import ./ledger
 import ./places { Place }
 import ./rules/fees { Payer }
 import ./rules/money { HourlyCents, Percent }
@@ -72,6 +73,7 @@ fn reschedule(caller: Caller, edit tx: Tx, id: Int, time: Span) -> SessionView {
     set starts_at = {time.starts_at()}, ends_at = {time.ends_at()}, team_size = {team_size}
     where id = {id}
     """)
+  ledger.update(edit tx, id)
   sessions.view(edit tx, caller, id)
 }
 
@@ -81,6 +83,7 @@ fn cancel(edit tx: Tx, session: Session) {
   }
 
   tx.must_change("update {access.all_sessions()} set is_canceled = true where id = {session.id}")
+  ledger.update(edit tx, session.id)
 }
 
 fn cancel_session(caller: Caller, edit tx: Tx, id: Int) -> SessionView {
@@ -116,6 +119,7 @@ fn release(_: Scheduler, edit tx: Tx, id: Int) {
   place = error.found(tx.find<Place>(access.all_places(), id))
   check_held(place)
   take_time(edit tx, sessions.find(edit tx, place.session_id), place, :agency, none)
+  ledger.update(edit tx, place.session_id)
 }
 
 // The interpreter chose this, or didn't come, so there's no fee.
@@ -125,6 +129,7 @@ fn withdraw(caller: Caller, edit tx: Tx, id: Int) {
   caller.check_may_schedule(place.time)
   check_not_worked(edit tx, place.interpreter_id, place.time)
   tx.must_change("update {access.all_places()} set status = 'withdrawn' where id = {id}")
+  ledger.update(edit tx, place.session_id)
 }
 
 // ## Canceled time

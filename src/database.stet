@@ -127,5 +127,25 @@ pub Migrations is db.Schema {
     ),
     db_rules.on_update("a_promise_is_final", "cancellation", "false"),
     db_rules.on_delete("a_promise_is_kept", "cancellation", "false"),
+    db.step(
+      "create_line",
+      """
+        create table line (
+          id bigserial primary key,
+          session_id bigint not null references session,
+          account_id bigint not null references account,
+          statement_id bigint,
+          interpreter_id bigint not null references account,
+          kind text not null check (kind in ('work', 'solo_premium', 'cancellation_fee', 'offset')),
+          starts_at timestamptz not null,
+          ends_at timestamptz not null,
+          minutes bigint not null,
+          hourly_cents bigint not null,
+          percent bigint not null,
+          cents bigint not null);
+        create index line_by_session on line (session_id);
+        create index line_by_account on line (account_id, id)
+        """,
+    ),
   ]
 }

@@ -93,3 +93,16 @@ pub fn short_time(time: json.Node) -> Text {
   (from, to) = (time.at("starts_at").text(), time.at("ends_at").text())
   concat([from.bytes[8..10], " ", from.bytes[11..16], "-", to.bytes[11..16]]).utf8_lossy()
 }
+
+// Writes each line's kind, minutes and cents.
+pub fn summary(lines_json: Str) -> Text {
+  lines = json.parse(lines_json)
+  var found = List<Text>()
+  for line in lines.root().items() {
+    found.push("{line.at("kind").text()} {line.at("minutes").int()} {line.at("cents").int()}")
+  }
+
+  found.join(", ")
+}
+
+pub fn Person.lines(self) -> Text { summary(@http.get("/lines").json_at("items")) }

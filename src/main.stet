@@ -16,6 +16,7 @@ import ./changes
 import ./database
 import ./places
 import ./sessions
+import ./statements
 import ./timesheets
 
 fn add_routes(edit router: http.Router<Text>) {
@@ -26,6 +27,7 @@ fn add_routes(edit router: http.Router<Text>) {
   places.add_routes(edit router)
   timesheets.add_routes(edit router)
   changes.add_routes(edit router)
+  statements.add_routes(edit router)
   router.health("/healthz", () => true)
 }
 

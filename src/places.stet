@@ -9,6 +9,7 @@ import server/row
 import server/verbs { Verbs }
 import ./access { Caller, Scheduler }
 import ./accounts
+import ./ledger
 import ./rules/money { HourlyCents, Percent }
 import ./rules/span { Span }
 import ./sessions
@@ -67,12 +68,14 @@ fn fill(_: Scheduler, edit tx: Tx, id: Int, new: NewPlace) -> Created<Place> {
 
   if not held_during(edit tx, new.interpreter_id, session.time).is_empty() { fail busy() }
 
-  Created(row.required(tx.execute_one<Place>("""
+  place = row.required(tx.execute_one<Place>("""
     insert into {access.all_places()} (session_id, interpreter_id, starts_at, ends_at, hourly_cents)
     values ({id}, {new.interpreter_id}, {session.time.starts_at()}, {session.time.ends_at()},
       {new.hourly_cents else usual_rate})
     returning *
-    """)))
+    """))
+  ledger.update(edit tx, id)
+  Created(place)
 }
 
 pub data Filter is http.Query { session_id: Int?, interpreter_id: Int? }

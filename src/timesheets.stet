@@ -10,6 +10,7 @@ import server/row
 import server/verbs { Verbs }
 import ./access { Caller }
 import ./accounts
+import ./ledger
 import ./places
 import ./rules/span { Span }
 
@@ -78,6 +79,7 @@ fn submit(caller: Caller, edit tx: Tx, new: NewTimesheet) -> Created<Matched> {
     insert into {access.all_timesheets()} (interpreter_id, starts_at, ends_at)
     values ({interpreter_id}, {new.time.starts_at()}, {new.time.ends_at()}) returning id
     """))
+  settle_sessions(edit tx, interpreter_id, new.time)
   Created(row.required(tx.find<Matched>(matched(access.visible_timesheets(caller)), id)))
 }
 
@@ -98,4 +100,11 @@ fn list_timesheets(
 fn take_back(caller: Caller, edit tx: Tx, id: Int) {
   timesheet = error.found(tx.find<Timesheet>(access.visible_timesheets(caller), id))
   tx.delete(access.all_timesheets(), timesheet)
+  settle_sessions(edit tx, timesheet.interpreter_id, timesheet.time)
+}
+
+fn settle_sessions(edit tx: Tx, interpreter_id: Int, time: Span) {
+  for place in places.held_during(edit tx, interpreter_id, time) {
+    ledger.update(edit tx, place.session_id)
+  }
 }

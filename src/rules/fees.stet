@@ -12,7 +12,7 @@ pub Payer is Row
 
 // Time that was taken from an interpreter, and what they were promised for it. Later ones have
 // higher ids.
-pub data Cancellation {
+pub data Cancellation is Row {
   id: Int,
   session_id: Int,
   interpreter_id: Int,

@@ -13,7 +13,7 @@ pub Kind is Row
 
 // One interpreter's minutes of one kind, within `time`. An offset's cents are negative, and its
 // rate and percent are those of the fee that it reduces.
-pub data Item is Row {
+pub data Item is Json, Row {
   interpreter_id: Int,
   kind: Kind,
   time: Span,

@@ -1,0 +1,104 @@
+// Keeps each session's lines in step with its places, timesheets and cancellations. A line that's
+// on no statement yet is simply replaced.
+import sql { Row }
+import server/db { Tx }
+import ./access
+import ./rules/corrections { Entry }
+import ./rules/fees { Cancellation, Diary }
+import ./rules/items
+import ./rules/money { HourlyCents }
+import ./rules/span { Span }
+import ./rules/work
+import ./sessions
+import ./timesheets
+
+// Call this in the transaction that changes a session, its places or their timesheets. Those can
+// change an offset on any session that was canceled at the same time, so it settles them too.
+pub fn update(edit tx: Tx, session_id: Int) {
+  affected = tx.all<Int>("""
+    select distinct other.session_id
+    from (
+      select interpreter_id, starts_at, ends_at from {access.all_places()}
+      where session_id = {session_id} and status = 'held'
+      union
+      select interpreter_id, starts_at, ends_at from {access.all_cancellations()}
+      where session_id = {session_id} and percent > 0
+    ) own
+    join {access.all_cancellations()} other on other.interpreter_id = own.interpreter_id
+      and other.starts_at > own.starts_at - interval '24 hours'
+      and other.starts_at < own.ends_at and other.ends_at > own.starts_at
+    where other.percent > 0 and other.session_id <> {session_id}
+    order by other.session_id
+    """)
+
+  settle(edit tx, session_id)
+  for other_id in affected { settle(edit tx, other_id) }
+}
+
+data NewLine is Row { session_id: Int, entry: Entry }
+
+fn settle(edit tx: Tx, session_id: Int) {
+  issued = tx.all<Entry>("""
+    select * from {access.all_lines()} where session_id = {session_id} and statement_id is not null
+    order by id
+    """)
+  pending = corrections.still_to_issue(issued, due(edit tx, session_id))
+  tx.execute(
+    "delete from {access.all_lines()} where session_id = {session_id} and statement_id is null"
+  )
+  _ = tx.insert_all(access.all_lines(), pending.map(entry => NewLine { session_id, entry }))
+}
+
+fn due(edit tx: Tx, session_id: Int) -> List<Entry> {
+  booked = sessions.find(edit tx, session_id)
+  diary = diary_around(edit tx, session_id)
+  session = items.Session {
+    hourly_cents: booked.hourly_cents,
+    team_size: booked.team_size,
+    solo_premium_percent: booked.terms.value.solo_premium_percent,
+    team: with_timesheets(
+      edit tx,
+      access.all_places().where("session_id = {session_id}").read_only(),
+    ),
+    cancellations: diary.cancellations.filter(it => it.session_id == session_id),
+  }
+
+  session.bill(diary).map(item => Entry { account_id: booked.client_id, item })
+    + session.pay(diary).map(item => Entry { account_id: item.interpreter_id, item })
+}
+
+// Everything of the same interpreter's that overlaps one of this session's paid cancellations.
+fn diary_around(edit tx: Tx, session_id: Int) -> Diary {
+  cancellations = tx.all<Cancellation>("""
+    select distinct other.* from {access.all_cancellations()} own
+    join {access.all_cancellations()} other on other.interpreter_id = own.interpreter_id
+      and other.starts_at > own.starts_at - interval '24 hours'
+      and other.starts_at < own.ends_at and other.ends_at > own.starts_at
+    where own.session_id = {session_id} and own.percent > 0 and other.percent > 0
+    order by other.id
+    """)
+  if cancellations.is_empty() { return Diary { cancellations, places: [] } }
+
+  overlapping = access.all_places().where("""
+    id in (
+      select other.id from {access.all_cancellations()} own
+      join {access.all_places()} other on other.interpreter_id = own.interpreter_id
+        and other.starts_at > own.starts_at - interval '24 hours'
+        and other.starts_at < own.ends_at and other.ends_at > own.starts_at
+      where own.session_id = {session_id} and own.percent > 0)
+    """)
+  Diary { cancellations, places: with_timesheets(edit tx, overlapping.read_only()) }
+}
+
+data Held is Row { session_id: Int, interpreter_id: Int, time: Span, hourly_cents: HourlyCents }
+
+fn with_timesheets(edit tx: Tx, places: sql.Rows<access.Places>) -> List<work.Place> {
+  held = tx.all<Held>("select * from {places} where status = 'held' order by id")
+  held.map(place => work.Place {
+    session_id: place.session_id,
+    interpreter_id: place.interpreter_id,
+    time: place.time,
+    hourly_cents: place.hourly_cents,
+    timesheets: timesheets.during(edit tx, place.interpreter_id, place.time),
+  })
+}

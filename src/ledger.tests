@@ -1,0 +1,93 @@
+import keys
+import server/scenarios
+import ./helpers {
+  add_client, add_interpreter, assign, cancel, let_pass, move_session, scheduler, with_server,
+}
+
+with scenarios
+with keys.Keys, keys.KeyChecks = helpers.test_keys()
+
+test "a late cancellation's fee shrinks once the replacement is worked" {
+  with_server(() => {
+    (clinic, school, ann) = (add_client("clinic"), add_client("school"), add_interpreter("ann"))
+    (first, second) = (clinic.book("01 12:00-13:00"), school.book("01 12:20-13:20"))
+    _ = (assign(first, ann), cancel(clinic.http, first), assign(second, ann, 4500))
+    expect clinic.lines() == "cancellation_fee 60 9000"
+    let_pass(24h)
+
+    timesheet = ann.report("01 12:20-13:20").int_at("id")
+    expect clinic.lines() == "cancellation_fee 60 9000, offset 40 -6000"
+    expect school.lines() == "work 60 9000"
+    expect ann.lines() == "work 60 4500, cancellation_fee 60 6000, offset 40 -3000"
+
+    _ = ann.http.delete("/timesheets/{timesheet}")
+    expect clinic.lines() == "cancellation_fee 60 9000" and school.lines() == ""
+    expect ann.lines() == "cancellation_fee 60 6000"
+  })
+}
+
+test "when the replacement is canceled too, later work offsets only the first fee" {
+  with_server(() => {
+    (clinic, school, ann) = (add_client("clinic"), add_client("school"), add_interpreter("ann"))
+    for client in [clinic, school] {
+      id = client.book("01 12:00-13:00")
+      _ = (assign(id, ann), cancel(client.http, id))
+    }
+
+    _ = assign(add_client("court").book("01 12:00-13:00"), ann)
+    let_pass(24h)
+    _ = ann.report("01 12:00-13:00")
+    expect clinic.lines() == "cancellation_fee 60 9000, offset 60 -9000"
+    expect school.lines() == "cancellation_fee 60 9000"
+  })
+}
+
+test "a partner who doesn't come isn't billed, and the other earns the premium" {
+  with_server(() => {
+    (clinic, ann, bo) = (add_client("clinic"), add_interpreter("ann"), add_interpreter("bo"))
+    id = clinic.book("01 12:00-14:00")
+    (_, absent) = (assign(id, ann), assign(id, bo))
+    let_pass(24h)
+    _ = ann.report("01 12:00-14:00")
+    expect ann.lines() == "work 120 12000"
+
+    expect bo.http.post("/places/{absent}/withdraw", "").text_at("code") == "started"
+    _ = scheduler().post("/places/{absent}/withdraw", "")
+    expect ann.lines() == "work 120 12000, solo_premium 120 6000"
+    expect clinic.lines() == "work 120 18000" and bo.lines() == ""
+  })
+}
+
+test "canceling a half-filled session costs one fee" {
+  with_server(() => {
+    (clinic, ann) = (add_client("clinic"), add_interpreter("ann"))
+    id = clinic.book("02 12:00-14:00")
+    _ = (assign(id, ann), cancel(clinic.http, id))
+    expect clinic.lines() == "cancellation_fee 120 9000"
+  })
+}
+
+test "an hour that's moved away, moved back and canceled is owed once" {
+  with_server(() => {
+    (clinic, ann) = (add_client("clinic"), add_interpreter("ann"))
+    id = clinic.book("01 12:00-13:00")
+    _ = assign(id, ann)
+    for when in ["08 12:00-13:00", "01 12:00-13:00"] { _ = move_session(clinic.http, id, when) }
+    _ = cancel(clinic.http, id)
+    expect clinic.lines() == "cancellation_fee 60 9000"
+      and ann.lines() == "cancellation_fee 60 6000"
+  })
+}
+
+test "an overrun is paid once a scheduler extends the session" {
+  with_server(() => {
+    (clinic, ann) = (add_client("clinic"), add_interpreter("ann"))
+    id = clinic.book("01 12:00-12:30")
+    _ = assign(id, ann)
+    let_pass(24h)
+    _ = ann.report("01 12:00-12:45")
+    expect ann.lines() == "work 30 3000"
+    _ = move_session(scheduler(), id, "01 12:00-12:45")
+    expect ann.lines() == "work 45 4500" and clinic.lines() == "work 45 6750"
+  })
+}
