@@ -194,3 +194,13 @@ pub fn visible_lines(caller: Caller) -> sql.Rows<Lines> {
   if caller.role == :scheduler { return all_lines().read_only() }
   all_lines().where("account_id = {caller.id}").read_only()
 }
+
+pub type Statements {}
+Statements is tables.Shared { name = "statement" }
+
+pub fn all_statements() -> Table<Statements> { Statements.rows() }
+
+pub fn visible_statements(caller: Caller) -> sql.Rows<Statements> {
+  if caller.role == :scheduler { return all_statements().read_only() }
+  all_statements().where("account_id = {caller.id}").read_only()
+}

@@ -147,5 +147,28 @@ pub Migrations is db.Schema {
         create index line_by_account on line (account_id, id)
         """,
     ),
+    db.step(
+      "create_statement",
+      """
+        create table statement (
+          id bigserial primary key,
+          account_id bigint not null references account,
+          kind text not null check (kind in ('bill', 'credit', 'pay')),
+          issued_at timestamptz not null,
+          total_cents bigint not null,
+          unique (account_id, id));
+        alter table line add foreign key (account_id, statement_id) references statement (account_id, id);
+        create index line_by_statement on line (statement_id, id);
+        create index unissued_line_by_account on line (account_id) where statement_id is null
+        """,
+    ),
+    db_rules.always(
+      "statement_adds_up",
+      "statement",
+      "total_cents = (select sum(cents) from line where statement_id = statement.id)",
+    ),
+    db_rules.on_update("a_statement_is_final", "statement", "false"),
+    db_rules.on_update("an_issued_line_is_final", "line", "old.statement_id is null"),
+    db_rules.on_delete("an_issued_line_is_kept", "line", "old.statement_id is null"),
   ]
 }

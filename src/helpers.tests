@@ -106,3 +106,7 @@ pub fn summary(lines_json: Str) -> Text {
 }
 
 pub fn Person.lines(self) -> Text { summary(@http.get("/lines").json_at("items")) }
+
+pub fn issue(to: Person) -> Reply {
+  scheduler().post("/statements", json.object().put("account_id", to.id).finish())
+}
