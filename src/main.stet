@@ -15,6 +15,7 @@ import ./bookings
 import ./changes
 import ./database
 import ./places
+import ./reports
 import ./sessions
 import ./statements
 import ./timesheets
@@ -28,6 +29,7 @@ fn add_routes(edit router: http.Router<Text>) {
   timesheets.add_routes(edit router)
   changes.add_routes(edit router)
   statements.add_routes(edit router)
+  reports.add_routes(edit router)
   router.health("/healthz", () => true)
 }
 

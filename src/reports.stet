@@ -1,0 +1,134 @@
+// What needs a scheduler's attention.
+import json { Json }
+import sql { Row }
+import server/db { Page, Tx }
+import server/http
+import server/owned
+import server/verbs { Verbs }
+import ./access { Role, Scheduler }
+import ./rules/span { Span }
+import ./sessions { Period }
+import ./timesheets { Matched }
+
+pub fn add_routes(edit router: http.Router<Text>) {
+  router.query("GET /reports/unfilled", unfilled)
+  router.query("GET /reports/idle", idle)
+  router.query("GET /reports/unworked", unworked)
+  router.query("GET /reports/unbooked", unbooked)
+  router.query("GET /reports/unissued", unissued)
+}
+
+type Paging = owned.Wanted<500>
+
+// `idle_interpreter_ids` are free for the whole session and already paid for some of it, so booking
+// one of them reduces a fee.
+data Unfilled is Json, Row {
+  session_id: Int,
+  booking_id: Int,
+  title: Text,
+  time: Span,
+  open_places: Int,
+  idle_interpreter_ids: List<Int>,
+}
+
+fn unfilled(_: Scheduler, edit tx: Tx, period: Period, paging: Paging) -> Page<Unfilled> {
+  var rows: sql.Rows<Unfilled> = """
+    select session.id as session_id, session.booking_id, booking.title, session.starts_at,
+      session.ends_at,
+      session.team_size - (
+        select count(*) from {access.all_places()}
+        where place.session_id = session.id and place.status = 'held'
+      ) as open_places,
+      array(
+        select distinct paid.interpreter_id from {access.all_cancellations()} paid
+        where paid.percent > 0 and paid.starts_at > session.starts_at - interval '24 hours'
+          and paid.starts_at < session.ends_at and paid.ends_at > session.starts_at
+          and not exists (
+            select 1 from {access.all_places()}
+            where place.interpreter_id = paid.interpreter_id and place.status = 'held'
+              and place.starts_at > session.starts_at - interval '24 hours'
+              and place.starts_at < session.ends_at and place.ends_at > session.starts_at)
+        order by paid.interpreter_id
+      ) as idle_interpreter_ids
+    from {access.all_sessions()} join {access.all_bookings()} on booking.id = session.booking_id
+    where not session.is_canceled
+    """
+  from = period.from else Clock.now()
+  rows = rows.where("open_places > 0 and ends_at > {from} and starts_at > {from - 24h}")
+  if period.to is some(to) { rows = rows.where("starts_at < {to}") }
+  tx.page<Unfilled>(rows, "starts_at, session_id", paging.page())
+}
+
+// A stretch that an interpreter is owed a fee for and isn't booked in. It may be longer than a
+// Span.
+data Idle is Json, Row { interpreter_id: Int, time: span.Times, minutes: Int }
+
+fn idle(_: Scheduler, edit tx: Tx, period: Period, paging: Paging) -> Page<Idle> {
+  from = period.from else Clock.now()
+  var paid = access.all_cancellations().where("percent > 0 and starts_at > {from - 24h}")
+  if period.to is some(to) { paid = paid.where("starts_at < {to}") }
+
+  var rows: sql.Rows<Idle> = """
+    select paid.interpreter_id, lower(stretch) as starts_at, upper(stretch) as ends_at,
+      (extract(epoch from upper(stretch) - lower(stretch)) / 60)::bigint as minutes
+    from (
+      select interpreter_id, range_agg(tstzrange(starts_at, ends_at)) as times
+      from {paid} group by interpreter_id
+    ) paid
+    cross join lateral unnest(paid.times - coalesce((
+      select range_agg(tstzrange(place.starts_at, place.ends_at)) from {access.all_places()}
+      where place.interpreter_id = paid.interpreter_id and place.status = 'held'
+        and place.starts_at between lower(paid.times) - interval '24 hours' and upper(paid.times)
+    ), tstzmultirange())) stretch
+    """
+  rows = rows.where("ends_at > {from}")
+  if period.to is some(to) { rows = rows.where("starts_at < {to}") }
+  tx.page<Idle>(rows, "starts_at, interpreter_id", paging.page())
+}
+
+// A place that's over, and that timesheets don't fully cover.
+data Unworked is Json, Row {
+  place_id: Int,
+  session_id: Int,
+  interpreter_id: Int,
+  time: Span,
+  unworked_minutes: Int,
+}
+
+fn unworked(_: Scheduler, edit tx: Tx, period: Period, paging: Paging) -> Page<Unworked> {
+  var rows: sql.Rows<Unworked> = """
+    select place.id as place_id, place.session_id, place.interpreter_id, place.starts_at,
+      place.ends_at,
+      (extract(epoch from place.ends_at - place.starts_at - coalesce((
+        select sum(least(place.ends_at, sent.ends_at) - greatest(place.starts_at, sent.starts_at))
+        from {access.all_timesheets()} sent
+        where sent.interpreter_id = place.interpreter_id
+          and sent.starts_at > place.starts_at - interval '24 hours'
+          and sent.starts_at < place.ends_at and sent.ends_at > place.starts_at
+      ), '0')) / 60)::bigint as unworked_minutes
+    from {access.all_places()} where place.status = 'held' and place.ends_at <= {Clock.now()}
+    """
+  if period.from is some(from) { rows = rows.where("ends_at > {from}") }
+  if period.to is some(to) { rows = rows.where("starts_at < {to}") }
+  tx.page<Unworked>(rows.where("unworked_minutes > 0"), "starts_at, place_id", paging.page())
+}
+
+// Timesheets that run beyond what was booked.
+fn unbooked(_: Scheduler, edit tx: Tx, period: Period, paging: Paging) -> Page<Matched> {
+  var rows = timesheets.matched(access.all_timesheets().read_only())
+  if period.from is some(from) { rows = rows.where("ends_at > {from}") }
+  if period.to is some(to) { rows = rows.where("starts_at < {to}") }
+  tx.page<Matched>(rows.where("unbooked_minutes > 0"), "starts_at, id", paging.page())
+}
+
+// An account that has lines for a new statement.
+data Unissued is Json, Row { account_id: Int, name: Text, role: Role, total_cents: Int }
+
+fn unissued(_: Scheduler, edit tx: Tx, paging: Paging) -> Page<Unissued> {
+  rows: sql.Rows<Unissued> = """
+    select line.account_id, account.name, account.role, sum(line.cents)::bigint as total_cents
+    from {access.all_lines()} join {access.all_accounts()} on account.id = line.account_id
+    where line.statement_id is null group by line.account_id, account.name, account.role
+    """
+  tx.page<Unissued>(rows, "account_id", paging.page())
+}
