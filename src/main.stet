@@ -25,9 +25,14 @@ fn add_routes(edit router: http.Router<Text>) {
   agency.add_routes(edit router)
   bookings.add_routes(edit router)
   sessions.add_routes(edit router)
-  places.add_routes(edit router)
-  timesheets.add_routes(edit router)
-  changes.add_routes(edit router)
+
+  // These settle sessions a minute at a time, and one request can reach hundreds of them.
+  router.with(http.Options { cpu: 5s }, settling => {
+    places.add_routes(edit settling)
+    timesheets.add_routes(edit settling)
+    changes.add_routes(edit settling)
+  })
+
   statements.add_routes(edit router)
   reports.add_routes(edit router)
   router.health("/healthz", () => true)
