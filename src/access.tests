@@ -30,6 +30,7 @@ fn set_up(name: Str) -> Customer {
       "PUT /terms",
       "/sessions/:id/places",
       "/places/:id/release",
+      "/cancellations/:id/waive",
       "POST /statements",
       "/reports/*",
     ],

@@ -25,6 +25,7 @@ pub fn add_routes(edit router: http.Router<Text>) {
   router.change("POST /places/:id/release", release)
   router.change("POST /places/:id/withdraw", withdraw)
   router.query("GET /cancellations", list_cancellations)
+  router.change("POST /cancellations/:id/waive", waive)
 }
 
 // ## The client's changes, which a scheduler may also make for them
@@ -51,9 +52,11 @@ fn reschedule(caller: Caller, edit tx: Tx, id: Int, time: Span) -> SessionView {
     fail error.conflict("The session has been changed too often.", code: "too_many_changes")
   }
 
+  team = places.held_on(edit tx, id)
+  if is_cut_short(session.time, time) { check_all_came(edit tx, team) }
+
   // Those who were assigned first stay, if they're free.
   team_size = notice.team_size_after(session.terms.value, Clock.now(), session.team_size, time)
-  team = places.held_on(edit tx, id)
   var staying = 0
   for place in team {
     is_free = places.held_during(edit tx, place.interpreter_id, time).all(it => it.id == place.id)
@@ -75,6 +78,24 @@ fn reschedule(caller: Caller, edit tx: Tx, id: Int, time: Span) -> SessionView {
     """)
   ledger.update(edit tx, id)
   sessions.view(edit tx, caller, id)
+}
+
+fn is_cut_short(time: Span, new_time: Span) -> Bool {
+  time.starts_at() <= Clock.now()
+    and time.overlaps(new_time)
+    and not time.without(new_time).is_empty()
+}
+
+// Otherwise the client could be billed a fee for an interpreter who never came.
+fn check_all_came(edit tx: Tx, team: [Place]) {
+  for place in team {
+    if timesheets.during(edit tx, place.interpreter_id, place.time).is_empty() {
+      fail error.conflict(
+        "Each interpreter first needs a timesheet, or to be withdrawn.",
+        code: "timesheet_missing",
+      )
+    }
+  }
 }
 
 fn cancel(edit tx: Tx, session: Session) {
@@ -183,4 +204,16 @@ fn list_cancellations(
   if filter.session_id is some(id) { rows = rows.where("session_id = {id}") }
   if filter.interpreter_id is some(id) { rows = rows.where("interpreter_id = {id}") }
   tx.page<CancellationView>(rows, "id", paging.page())
+}
+
+// The agency takes over the client's fee, as when it turns out to have been at fault. The
+// interpreter is paid the same.
+fn waive(_: Scheduler, edit tx: Tx, id: Int) -> CancellationView {
+  waived = error.found(
+    tx.execute_one<CancellationView>(
+      "update {access.all_cancellations()} set payer = 'agency' where id = {id} returning *"
+    )
+  )
+  ledger.update(edit tx, waived.session_id)
+  waived
 }

@@ -125,7 +125,16 @@ pub Migrations is db.Schema {
         create index cancellation_by_time on cancellation (starts_at)
         """,
     ),
-    db_rules.on_update("a_promise_is_final", "cancellation", "false"),
+    db_rules.on_update(
+      "a_promise_is_final",
+      "cancellation",
+      """
+        new.payer = 'agency' and new.id = old.id and new.session_id = old.session_id
+          and new.interpreter_id = old.interpreter_id and new.starts_at = old.starts_at
+          and new.ends_at = old.ends_at and new.hourly_cents = old.hourly_cents
+          and new.percent = old.percent
+        """,
+    ),
     db_rules.on_delete("a_promise_is_kept", "cancellation", "false"),
     db.step(
       "create_line",

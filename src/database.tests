@@ -42,7 +42,8 @@ test "the database itself refuses a write that breaks a rule" {
     expect refusal(
       "insert into timesheet select 9, interpreter_id, starts_at, ends_at from timesheet"
     ) == overlap
-    expect refusal("update cancellation set percent = 0").contains("a_promise_is_final")
+    expect refusal("update cancellation set percent = 0, payer = 'agency'")
+      .contains("a_promise_is_final")
     expect refusal("delete from cancellation").contains("a_promise_is_kept")
     expect refusal("update statement set kind = 'credit'").contains("a_statement_is_final")
     expect refusal("update line set minutes = 1").contains("an_issued_line_is_final")

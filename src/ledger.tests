@@ -91,3 +91,30 @@ test "an overrun is paid once a scheduler extends the session" {
     expect ann.lines() == "work 45 4500" and clinic.lines() == "work 45 6750"
   })
 }
+
+test "a session that ends early isn't billed for a partner who never came" {
+  with_server(() => {
+    (clinic, ann, bo) = (add_client("clinic"), add_interpreter("ann"), add_interpreter("bo"))
+    id = clinic.book("01 12:00-14:00")
+    (_, absent) = (assign(id, ann), assign(id, bo))
+    let_pass(24h)
+    _ = ann.report("01 12:00-13:00")
+    expect move_session(scheduler(), id, "01 12:00-13:00").text_at("code") == "timesheet_missing"
+
+    _ = scheduler().post("/places/{absent}/withdraw", "")
+    expect move_session(scheduler(), id, "01 12:00-13:00").status() == 200
+    expect clinic.lines() == "work 60 9000, cancellation_fee 60 9000" and bo.lines() == ""
+  })
+}
+
+test "a fee that's waived is credited to the client, and still paid to the interpreter" {
+  with_server(() => {
+    (clinic, ann) = (add_client("clinic"), add_interpreter("ann"))
+    id = clinic.book("01 12:00-13:00")
+    _ = (assign(id, ann), cancel(clinic.http, id), helpers.issue(clinic))
+    expect clinic.http.post("/cancellations/1/waive", "").status() == 403
+    expect scheduler().post("/cancellations/1/waive", "").text_at("payer") == "agency"
+    expect clinic.lines() == "cancellation_fee 60 9000, cancellation_fee -60 -9000"
+    expect ann.lines() == "cancellation_fee 60 6000"
+  })
+}

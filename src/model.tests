@@ -99,6 +99,12 @@ fn Model.changed(self, job: Int, to: Slots?) -> Model? {
   }
 
   team = @seats.filter(seat => seat.job == job)
+  is_cut_short = to is some(slots)
+    and before.slots.from <= @now
+    and slots.meets(before.slots)
+    and before.slots.all().any(slot => not slots.has(slot))
+  if is_cut_short and team.any(seat => @worked(seat).is_empty()) { return none }
+
   for seat in team {
     stays =
       to is some(slots) and staying < next.jobs[job].team and not @is_busy(seat.who, slots, job)
