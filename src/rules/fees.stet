@@ -55,6 +55,18 @@ pub fn Diary.replacement_rate(self, canceled: Cancellation, minute: Int) -> Hour
     }
   }
 
+  // Work always offsets a fee, unless an earlier one is owed for the same minute.
+  claim if result is none and @owes(canceled, minute) {
+    (every place in @places {
+      place.interpreter_id != canceled.interpreter_id or not place.is_worked(minute)
+    })
+      or any other in @cancellations {
+        other.interpreter_id == canceled.interpreter_id
+          and other.id < canceled.id
+          and @owes(other, minute)
+      }
+  }
+
   place = try @places.first_where(place => {
     place.interpreter_id == canceled.interpreter_id and place.is_worked(minute)
   })
@@ -71,6 +83,12 @@ pub fn Diary.replacement_rate(self, canceled: Cancellation, minute: Int) -> Hour
 
 // A replacement that pays less than the fee only offsets as much as it pays.
 pub fn Diary.offset(self, canceled: Cancellation, minute: Int) -> Int {
+  claim if @replacement_rate(canceled, minute) is some(rate) {
+    0 <= result <= rate * 100
+  } else {
+    result == 0
+  }
+
   rate = @replacement_rate(canceled, minute) else return 0
   min(canceled.fee_per_minute(), rate * 100)
 }
