@@ -23,3 +23,30 @@ SPEC.md leaves these open. Each is followed by what the service does until the o
 4. Nothing is billed or paid twice, and a statement never changes once it's issued.
 5. An interpreter is never booked in two places at once, and a session never has too many.
 6. Clients and interpreters see only their own bookings and money.
+
+## Other rules
+- Notice runs from when the service gets a change to the session's start. It can't be backdated.
+- Once a late change has taken part of a session, canceling the rest pays at least the same percent.
+  A move that keeps none of the old time starts afresh.
+- A session that takes the same minute from an interpreter twice owes it once, on the better promise.
+- Time that's canceled and then restored is like any replacement: the fee stands until it's worked.
+- Interpreters move with a session if they're free. If one isn't, a move to a wholly different time
+  releases them with their fee, and any other change is refused.
+- A session that's shortened to need one interpreter keeps whoever was assigned first. One that has
+  begun never loses its second place, and gains one if it's extended past the limit.
+- Only a scheduler can book, change or withdraw from time that has begun.
+- A session that has begun can be cut short only when everyone on it has a timesheet or is withdrawn.
+  Before canceling or moving all of one, withdraw anyone who didn't come, or else waive their fee.
+- Time that a timesheet covers can't be taken away, so a place that's partly worked can't be handed
+  to someone else.
+- A timesheet needs no approval. It has to be over, to overlap one of the interpreter's places, and
+  not to overlap another of their timesheets.
+- Booked minutes that are neither reported nor canceled aren't paid or billed.
+- The premium is for each minute worked alone in a session that needs two. It waits until the partner
+  has sent a timesheet or been withdrawn.
+- Each line of pay is rounded up to a cent, and each charge is rounded down. An offset is whatever
+  leaves the rest of the fee rounded that way.
+- A pay statement is negative if it mostly reverses a timesheet that was already paid.
+- Sizes: a session or a timesheet is whole minutes, up to 24 hours. A booking has up to 500 sessions,
+  terms have up to 20 tiers of up to 366 days, and a rate is up to 10,000,000 cents an hour. A session
+  with 200 recorded cancellations can be canceled, but no longer moved.

@@ -1,4 +1,85 @@
 # Canceled Interpreting Hours
 
-An HTTP service on Postgres that settles an interpreting agency's booked, worked and canceled hours.
-SPEC.md says what it's for, and NOTES.md has its rules.
+An HTTP service on Postgres for a sign language interpreting agency. Clients book series of sessions,
+schedulers assign interpreters, and interpreters send timesheets. The service settles the booked,
+worked and canceled hours into itemized bills, credits and pay, and reduces a late cancellation's fee
+when the interpreter works that time for another booking. NOTES.md has the rules and the open questions.
+
+## Running it
+It needs Postgres 14 or later. `stet build` writes the program to tmp/main, and `stet release` writes
+one for production to out/. It reads DATABASE_URL, ADMIN_TOKEN, and optionally HOST and PORT.
+
+    export ADMIN_TOKEN=$(openssl rand -hex 16)
+    kit/bin/with-database tmp/main &    # starts a development database, if DATABASE_URL isn't set
+
+ADMIN_TOKEN signs in the first scheduler. Once the server is listening, this cancels an hour too late,
+fills half of it with other work, and shows the bill. It uses past times, so that there's no waiting.
+
+    api() { curl -s "127.0.0.1:8080$1" -H "Authorization: Bearer $ADMIN_TOKEN" ${2:+--json "$2"}; echo; }
+    hour='{"starts_at": "2026-12-01T10:00:00Z", "ends_at": "2026-12-01T11:00:00Z"}'
+    half='{"starts_at": "2026-12-01T10:30:00Z", "ends_at": "2026-12-01T11:00:00Z"}'
+    api /accounts '{"name": "Clinic", "role": "client", "hourly_cents": 9000}'
+    api /accounts '{"name": "School", "role": "client", "hourly_cents": 9000}'
+    api /accounts '{"name": "Ann", "role": "interpreter", "hourly_cents": 6000}'
+    api /bookings '{"client_id": 2, "title": "Checkup", "sessions": ['"$hour"']}'
+    api /sessions/1/places '{"interpreter_id": 4}'
+    api /sessions/1/cancel '{}'
+    api /bookings '{"client_id": 3, "title": "Class", "sessions": ['"$half"']}'
+    api /sessions/2/places '{"interpreter_id": 4}'
+    api /timesheets '{"interpreter_id": 4, "time": '"$half"'}'
+    api /statements '{"account_id": 2}'
+    api /statements/1    # a fee of 9000 and an offset of -4500
+
+## Routes
+A *time* is `{starts_at, ends_at}` in RFC 3339, and money is in cents. A scheduler can use every route,
+and acts for someone else by sending `client_id` or `interpreter_id`. Others see only what's theirs.
+A list has `items`, and a `next` to pass as `?after=`. A write that's retried with the same
+`idempotency-key` header is done once. A conflict gets 409, with a `code` that says why.
+
+| Route | Also for | What it takes or does |
+|-|-|-|
+| `POST /accounts` | | `name`, `role` (client, interpreter or scheduler), `hourly_cents` |
+| `POST /accounts/:id/token` | | Returns a bearer token, and ends the last one |
+| `PUT /accounts/:id/rate` | | `hourly_cents`, for later bookings or places |
+| `PUT /terms` | | `cancellation: [{under_hours, percent}]`, `team_over_minutes`, `solo_premium_percent`, for later bookings |
+| `GET /accounts`, `/terms`, `/bookings`, `/bookings/:id` | Everyone | |
+| `GET /sessions` | Everyone | `?from=&to=` |
+| `POST /bookings` | Clients | `title`, `sessions: [time]` |
+| `PUT /sessions/:id/time` | Clients | A time. Shortens, extends or moves the session |
+| `POST /sessions/:id/cancel`, `/bookings/:id/cancel` | Clients | Cancels one session, or all that haven't begun |
+| `POST /sessions/:id/places` | | `interpreter_id`, and optionally their `hourly_cents` for this place |
+| `POST /places/:id/release` | | Takes an interpreter off, and the agency pays any fee |
+| `POST /places/:id/withdraw` | Interpreters | They gave it up or didn't come, so there's no fee |
+| `GET /places`, `/cancellations` | Interpreters | `?session_id=&interpreter_id=` |
+| `POST /cancellations/:id/waive` | | The agency takes over the client's fee |
+| `POST /timesheets` | Interpreters | `time`. Returns the sessions that it matched, and its `unbooked_minutes` |
+| `GET /timesheets`, `DELETE /timesheets/:id` | Interpreters | To correct one, delete it and send another |
+| `GET /lines` | Everyone | `?account_id=&session_id=`. Lines of `work`, `solo_premium`, `cancellation_fee` and `offset`. Negative minutes reverse an issued line |
+| `POST /statements` | | `account_id`. Issues its new lines as a `bill`, a `credit` or `pay` |
+| `GET /statements`, `/statements/:id` | Everyone | The second has a page of its `lines` |
+| `GET /reports/unfilled`, `/reports/idle` | | Open places, and paid time that isn't booked again. `?from=&to=`, from now by default |
+| `GET /reports/unworked`, `/reports/unbooked` | | Past places that timesheets don't cover, and the reverse. `?from=&to=` |
+| `GET /reports/unissued` | | Accounts that have new lines |
+
+## What's proved
+These are proved of the calculations in src/rules/, for any records that they're given.
+
+- A change cancels exactly the minutes that it takes from an interpreter, at no less than the percent
+  that the terms give for its notice. Less notice never pays less, and shortening a session before
+  canceling the rest never earns a lower percent than canceling it all in the first place.
+- For each canceled minute, the interpreter's remaining fees and their pay for work in that minute come
+  to at least what was promised. Rounding a session's pay takes nothing from that.
+- A canceled minute is offset only by the same interpreter's work in that same minute, by no more than
+  that work pays, and the work offsets no second cancellation.
+- A client's total for a session is no more than its rate for the minutes that someone worked, plus those
+  that it canceled on an assigned interpreter. It never has a premium for working alone.
+- For each account, what's been issued for a session plus what's still to issue equals what's due.
+
+## What's checked or only tested
+The database checks on every write that nobody is booked or reports twice for one minute, that no
+session has too many interpreters, that promises and issued statements don't change, and that each
+statement adds up.
+
+The rest is only tested: finding the records for those calculations and saving their answers, the
+premium's amount, team sizes, the reports, and who may see or do what. The tests compare random
+histories with a plain model, retry requests through crashes, and race two real servers.
