@@ -1,6 +1,6 @@
 // An interpreting agency's service, which settles booked, worked and canceled hours. Any number of
-// copies can share the database. rules/ decides time and money, with no SQL, and ledger.stet applies
-// that to a session after each change.
+// copies can share the database. rules/ decides time and money, with no SQL, and ledger.stet
+// applies that to a session after each change.
 //
 // What keeps each rule in NOTES.md:
 // 1. Promises are kept. rules/notice sets each one, the database refuses to change it, and
@@ -9,8 +9,8 @@
 //    a change could affect.
 // 3. A missing interpreter isn't billed. rules/items bills only timesheets and cancellations, and
 //    an empty place has neither.
-// 4. Nothing is issued twice. rules/corrections issues only the difference, and the database refuses
-//    to change an issued line.
+// 4. Nothing is issued twice. rules/corrections issues only the difference, and the database
+//    refuses to change an issued line.
 // 5. Nobody is double-booked. The database refuses that, whichever route or copy tries.
 // 6. People see only their own. A statement can only name a table through access.stet.
 
