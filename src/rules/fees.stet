@@ -84,7 +84,7 @@ pub fn Diary.replacement_rate(self, canceled: Cancellation, minute: Int) -> Hour
 // A replacement that pays less than the fee only offsets as much as it pays.
 pub fn Diary.offset(self, canceled: Cancellation, minute: Int) -> Int {
   claim if @replacement_rate(canceled, minute) is some(rate) {
-    0 <= result <= rate * 100
+    result == min(canceled.hourly_cents * canceled.percent, rate * 100)
   } else {
     result == 0
   }

@@ -99,7 +99,36 @@ spec fn paid_to(items: [Item], who: Int) -> Int {
   items.sum(item => if item.interpreter_id == who { item.cents } else { 0 })
 }
 
+spec fn rounded_up(units: Int) -> Int { (units + 5999) / 6000 }
+
+spec fn Session.premium(self, place: Place) -> Int {
+  if @team_size == 1 { return 0 }
+  rounded_up(place.solo_minutes(@team) * place.hourly_cents * @solo_premium_percent)
+}
+
+spec fn Session.earned_for_work(self, place: Place) -> Int {
+  rounded_up(place.worked_minutes() * place.hourly_cents * 100) + @premium(place)
+}
+
+spec fn Session.earned(self, who: Int, diary: Diary) -> Int {
+  @team.sum(it => if it.interpreter_id == who { @earned_for_work(it) } else { 0 })
+    + @cancellations.sum(it => if it.interpreter_id == who {
+      rounded_up(diary.fee(it).remaining)
+    } else {
+      0
+    })
+}
+
 pub fn Session.pay(self, diary: Diary) -> List<Item> {
+  claim every who: Int { paid_to(result, who) == @earned(who, diary) }
+
+  // The agency never pays more than for every worked minute with the premium and every canceled one
+  // as promised, plus under a cent for each amount that's rounded.
+  claim 6000 * total(result)
+    <= @team.sum(it => {
+      it.worked_minutes() * it.hourly_cents * (100 + @solo_premium_percent) + 2 * 5999
+    }) + @cancellations.sum(it => it.time.minutes() * it.hourly_cents * it.percent + 5999)
+
   // After rounding, each interpreter still gets all of their work and what's left of their fees.
   claim every who: Int {
     6000 * paid_to(result, who)
@@ -123,7 +152,21 @@ pub fn Session.pay(self, diary: Diary) -> List<Item> {
 
 fn Session.work_pay(self, place: Place) -> List<Item> {
   claim every item in result { item.interpreter_id == place.interpreter_id }
+  claim total(result) == @earned_for_work(place)
   claim 60 * total(result) >= place.worked_minutes() * place.hourly_cents
+  claim 6000 * total(result)
+    <= place.worked_minutes() * place.hourly_cents * (100 + @solo_premium_percent) + 2 * 5999
+
+  // The premium has a line of its own, which gives the minutes that were worked alone.
+  claim every item in result {
+    if item.kind == :solo_premium {
+      @team_size == 2
+        and item.minutes == place.solo_minutes(@team)
+        and item.cents == @premium(place)
+    } else {
+      item.kind == :work and item.minutes == place.worked_minutes()
+    }
+  }
 
   var items = List<Item>()
   (minutes, rate) = (place.worked_minutes(), place.hourly_cents)
@@ -142,7 +185,10 @@ fn Session.work_pay(self, place: Place) -> List<Item> {
 
 fn fee_pay(canceled: Cancellation, diary: Diary) -> List<Item> {
   claim every item in result { item.interpreter_id == canceled.interpreter_id }
+  claim total(result) == rounded_up(diary.fee(canceled).remaining)
   claim 0 <= 6000 * total(result) - diary.fee(canceled).remaining < 6000
+  claim 6000 * total(result)
+    <= canceled.time.minutes() * canceled.hourly_cents * canceled.percent + 5999
 
   fee = diary.fee(canceled)
   full = cents_to_pay(fee.minutes * canceled.fee_per_minute())

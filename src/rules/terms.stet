@@ -15,6 +15,8 @@ pub Terms is Json { is_saved = true }
 pub type TeamSize = Int where 1 <= it <= 2
 
 pub fn Terms.team_size(self, time: Span) -> TeamSize {
+  claim (result == 2) == (time.end - time.start > @team_over_minutes)
+
   if time.minutes() > @team_over_minutes { 2 } else { 1 }
 }
 

@@ -12,6 +12,10 @@ pub data Place {
 }
 
 pub fn Place.is_worked(self, minute: Int) -> Bool {
+  claim result
+    == (@time.start <= minute < @time.end
+      and any timesheet in @timesheets { timesheet.start <= minute < timesheet.end })
+
   @time.covers(minute) and @timesheets.any(timesheet => timesheet.covers(minute))
 }
 
@@ -21,9 +25,24 @@ pub fn Place.worked_minutes(self) -> Minutes {
   @time.count(minute => @is_worked(minute))
 }
 
+spec fn Place.is_alone(self, team: [Place], minute: Int) -> Bool {
+  @is_worked(minute) and every member in team {
+    if member.is_worked(minute) { member.interpreter_id == @interpreter_id }
+  }
+}
+
 // Returns how long the interpreter worked with nobody else from `team`. That's not known until
 // everyone on the team has sent a timesheet, so until then it's 0.
 pub fn Place.solo_minutes(self, team: [Place]) -> Minutes {
+  claim result
+    == if every member in team { member.worked_minutes() > 0 } {
+      range_list(@time.start, @time.end).count(minute => @is_alone(team, minute))
+    } else {
+      0
+    }
+
+  claim result <= @worked_minutes()
+
   if team.any(member => member.worked_minutes() == 0) { return 0 }
   @time.count(minute => {
     @is_worked(minute)
