@@ -1,6 +1,7 @@
-// Runs random histories on the server and on a plain model, and compares everyone's money after
-// each step. The model follows SPEC.md and NOTES.md, and calls none of the server's code. It counts
-// in half-hour slots from 10:00 on March 2, at rates that need no rounding.
+// Runs random histories on the server and on a plain model, and compares every line of everyone's
+// money after each step. The model follows SPEC.md and NOTES.md, and calls none of the server's
+// code. It counts in minutes from 10:00 on March 2.
+import json { Json }
 import keys
 import random
 import server/scenarios
@@ -10,71 +11,100 @@ import ./helpers { Person, add_client, add_interpreter, scheduler, with_server }
 with scenarios
 with keys.Keys, keys.KeyChecks = helpers.test_keys()
 
-data Slots { from: Int, to: Int }
+data Time { from: Int, to: Int }
 
-fn Slots.all(self) -> List<Int> { List.filled_by(@to - @from, i => @from + i) }
+fn Time.all(self) -> List<Int> { List.filled_by(@to - @from, i => @from + i) }
 
-fn Slots.has(self, slot: Int) -> Bool { @from <= slot < @to }
+fn Time.has(self, minute: Int) -> Bool { @from <= minute < @to }
 
-fn Slots.meets(self, other: Slots) -> Bool { @all().any(slot => other.has(slot)) }
+fn Time.meets(self, other: Time) -> Bool { @all().any(minute => other.has(minute)) }
 
-fn clock_time(slot: Int) -> Text { "{10 + slot / 2}:{(slot % 2 * 30).zero_pad(2)}" }
+fn clock_time(minute: Int) -> Text { "{10 + minute / 60}:{(minute % 60).zero_pad(2)}" }
 
-fn Slots.when(self) -> Text { "02 {clock_time(@from)}-{clock_time(@to)}" }
+fn Time.when(self) -> Text { "02 {clock_time(@from)}-{clock_time(@to)}" }
 
-// Rates are in cents for a slot.
-const client_rate = 4500
+data Tier { under_hours: Int, percent: Int }
+data Terms is Json { cancellation: List<Tier>, team_over_minutes: Int, solo_premium_percent: Int }
 
-data Job { id: Int, client: Int, slots: Slots, team: Int, is_canceled: Bool = false }
+fn Terms.team(self, time: Time) -> Int {
+  if time.all().size > @team_over_minutes { 2 } else { 1 }
+}
+
+data Job {
+  id: Int,
+  booking: Int,
+  client: Int,
+  rate: Int,
+  terms: Terms,
+  time: Time,
+  team: Int,
+  is_canceled: Bool = false,
+}
+
+// `job` is an index into the model's `jobs`.
 data Seat { id: Int, job: Int, who: Int, rate: Int, least_percent: Int = 0 }
-data Promise { job: Int, who: Int, slot: Int, cents: Int, client_cents: Int }
-data Sheet { id: Int, who: Int, slots: Slots }
+data Promise { job: Int, who: Int, time: Time, rate: Int, percent: Int, is_billed: Bool }
+data Sheet { id: Int, who: Int, time: Time }
 
-// `job` is an index into `jobs`. `now` is in slots too, so it starts at -50.
+// The real clock is a moment past `now`.
 data Model {
-  now: Int = -50,
+  now: Int = -25 * 60,
+  terms: Terms = Terms {
+    cancellation: [Tier { under_hours: 24, percent: 100 }, Tier { under_hours: 48, percent: 50 }],
+    team_over_minutes: 60,
+    solo_premium_percent: 50,
+  },
+  rates: Map<Int, Int>,
   jobs: List<Job> = [],
   seats: List<Seat> = [],
   promises: List<Promise> = [],
   sheets: List<Sheet> = [],
+  issued: Map<Int, List<Line>> = Map(),
 }
 
-fn Model.has_reported(self, who: Int, slot: Int) -> Bool {
-  @sheets.any(sheet => sheet.who == who and sheet.slots.has(slot))
+// ## Changes
+
+fn Model.has_reported(self, who: Int, minute: Int) -> Bool {
+  @sheets.any(sheet => sheet.who == who and sheet.time.has(minute))
 }
 
 fn Model.worked(self, seat: Seat) -> List<Int> {
-  @jobs[seat.job].slots.all().filter(slot => @has_reported(seat.who, slot))
+  @jobs[seat.job].time.all().filter(minute => @has_reported(seat.who, minute))
 }
 
-fn Model.is_busy(self, who: Int, slots: Slots, except_job: Int = -1) -> Bool {
+fn Model.is_busy(self, who: Int, time: Time, except_job: Int = -1) -> Bool {
   @seats.any(
-    seat => seat.who == who and seat.job != except_job and @jobs[seat.job].slots.meets(slots)
+    seat => seat.who == who and seat.job != except_job and @jobs[seat.job].time.meets(time)
   )
 }
 
 // Leaves the seat with only `kept`. Returns false if that would take away time that was worked.
-fn Model.take_from(edit self, seat: Seat, kept: Slots?, is_billed: Bool) -> Bool {
-  slots = @jobs[seat.job].slots
+fn Model.take_from(edit self, seat: Seat, kept: Time?, is_billed: Bool) -> Bool {
+  time = @jobs[seat.job].time
+  var percent = seat.least_percent
+  for tier in @jobs[seat.job].terms.cancellation {
+    if time.from - @now <= 60 * tier.under_hours { percent = max(percent, tier.percent) }
+  }
 
-  // The real clock is a moment past `now`, so exactly 24 hours is just under.
-  notice = slots.from - @now
-  percent = max(seat.least_percent, if notice <= 48 { 100 } else if notice <= 96 { 50 } else { 0 })
-  lost = slots.all().filter(slot => not (kept is some(it) and it.has(slot)))
-  if lost.any(slot => @has_reported(seat.who, slot)) { return false }
+  lost = time.all().filter(minute => not (kept is some(it) and it.has(minute)))
+  if lost.any(minute => @has_reported(seat.who, minute)) { return false }
 
-  for slot in lost {
-    cents = seat.rate * percent / 100
-    same = @promises.find_where(it => it.job == seat.job and it.who == seat.who and it.slot == slot)
-    if cents == 0 or (same is some(at) and @promises[at].cents > cents) { continue }
-    if same is some(at) { _ = @promises.remove(at) }
-    client_cents = if is_billed { client_rate * percent / 100 } else { 0 }
-    @promises.push(Promise { job: seat.job, who: seat.who, slot, cents, client_cents })
+  for from in lost.filter(minute => not lost.has(minute - 1)) {
+    var to = from
+    while lost.has(to) { to += 1 }
+    @promises.push(Promise {
+      job: seat.job,
+      who: seat.who,
+      time: Time { from, to },
+      rate: seat.rate,
+      percent,
+      is_billed,
+    })
   }
 
   at = @seats.find(seat) else panic("the seat is held")
   if kept is some(it) {
-    if not it.meets(slots) {
+    if not it.meets(time) {
       @seats[at].least_percent = 0
     } else if not lost.is_empty() {
       @seats[at].least_percent = percent
@@ -87,34 +117,33 @@ fn Model.take_from(edit self, seat: Seat, kept: Slots?, is_billed: Bool) -> Bool
 }
 
 // Cancels the job if `to` is none. Returns none if the change has to be refused.
-fn Model.changed(self, job: Int, to: Slots?) -> Model? {
+fn Model.changed(self, job: Int, to: Time?) -> Model? {
   before = @jobs[job]
   if before.is_canceled { return none }
-  if to == before.slots { return self }
+  if to == before.time { return self }
 
   var next = copy self, staying = 0
-  if to is some(slots) {
-    needed = if slots.to - slots.from > 2 { 2 } else { 1 }
-    next.jobs[job].team = if slots.from <= @now { max(needed, before.team) } else { needed }
+  if to is some(time) {
+    needed = before.terms.team(time)
+    next.jobs[job].team = if time.from <= @now { max(needed, before.team) } else { needed }
   }
 
   team = @seats.filter(seat => seat.job == job)
-  is_cut_short = to is some(slots)
-    and before.slots.from <= @now
-    and slots.meets(before.slots)
-    and before.slots.all().any(slot => not slots.has(slot))
+  is_cut_short = to is some(time)
+    and before.time.from <= @now
+    and time.meets(before.time)
+    and before.time.all().any(minute => not time.has(minute))
   if is_cut_short and team.any(seat => @worked(seat).is_empty()) { return none }
 
   for seat in team {
-    stays =
-      to is some(slots) and staying < next.jobs[job].team and not @is_busy(seat.who, slots, job)
+    stays = to is some(time) and staying < next.jobs[job].team and not @is_busy(seat.who, time, job)
     if stays { staying += 1 }
     if not next.take_from(seat, if stays { to } else { none }, true) { return none }
   }
 
-  if to is some(slots) {
-    if slots.meets(before.slots) and staying < min(team.size, next.jobs[job].team) { return none }
-    next.jobs[job].slots = slots
+  if to is some(time) {
+    if time.meets(before.time) and staying < min(team.size, next.jobs[job].team) { return none }
+    next.jobs[job].time = time
   } else {
     next.jobs[job].is_canceled = true
   }
@@ -122,71 +151,166 @@ fn Model.changed(self, job: Int, to: Slots?) -> Model? {
   next
 }
 
-fn Model.balances(self) -> Map<Int, Int> {
-  var cents = Map<Int, Int>(), unused_work = Map<(Int, Int), Int>()
-  for seat in @seats {
-    job = @jobs[seat.job]
-    partners = @seats.filter(it => it.job == seat.job and it.who != seat.who)
-    for slot in @worked(seat) {
-      cents.get_or_insert(job.client, 0) += client_rate
-      cents.get_or_insert(seat.who, 0) += seat.rate
-      unused_work[(seat.who, slot)] = seat.rate
-      is_alone = partners.all(it => not @worked(it).is_empty() and not @worked(it).has(slot))
-      if job.team == 2 and is_alone { cents.get_or_insert(seat.who, 0) += seat.rate / 2 }
-    }
-  }
+// ## Money
 
-  for promise in @promises {
-    if unused_work.swap_remove((promise.who, promise.slot)) is some(earned) {
-      cents.get_or_insert(promise.who, 0) += max(promise.cents - earned, 0)
-    } else {
-      cents.get_or_insert(promise.who, 0) += promise.cents
-      cents.get_or_insert(@jobs[promise.job].client, 0) += promise.client_cents
-    }
-  }
+// `label` has all that's on the line but its minutes and cents.
+data Line { account: Int, label: Text, minutes: Int, cents: Int }
 
-  cents.retain((_, amount) => amount != 0)
-  cents
+fn Line.text(self) -> Text { "{@account} {@label} {@minutes} {@cents}" }
+
+// Exact amounts are in 6000ths of a cent.
+fn paid(exact: Int) -> Int { (exact + 5999) / 6000 }
+
+fn billed(exact: Int) -> Int { exact / 6000 }
+
+fn Model.work_lines(self, seat: Seat) -> List<Line> {
+  (job, worked) = (@jobs[seat.job], @worked(seat))
+  partners = @seats.filter(it => it.job == seat.job and it.who != seat.who).map(it => @worked(it))
+  alone = worked.count(minute => {
+    job.team == 2 and partners.all(theirs => not theirs.is_empty() and not theirs.has(minute))
+  })
+
+  (about, premium) = ("{job.id} {seat.who} {job.time.when()}", job.terms.solo_premium_percent)
+  [
+    Line {
+      account: job.client,
+      label: "{about} work {job.rate} 100",
+      minutes: worked.size,
+      cents: billed(worked.size * job.rate * 100),
+    },
+    Line {
+      account: seat.who,
+      label: "{about} work {seat.rate} 100",
+      minutes: worked.size,
+      cents: paid(worked.size * seat.rate * 100),
+    },
+    Line {
+      account: seat.who,
+      label: "{about} solo_premium {seat.rate} {premium}",
+      minutes: if premium > 0 { alone } else { 0 },
+      cents: paid(alone * seat.rate * premium),
+    },
+  ]
 }
 
-fn server_balances() -> Map<Int, Int> {
-  rows = test_db.rows("select account_id, sum(cents) from line group by 1 having sum(cents) <> 0")
-  Map.of(rows, row => (number(row[0]), number(row[1])))
+// The indexes of the paid promises for this minute of the interpreter's, oldest first.
+fn Model.promised(self, who: Int, minute: Int) -> List<Int> {
+  List.filled_by(@promises.size, i => i).filter(i => {
+    @promises[i].who == who and @promises[i].percent > 0 and @promises[i].time.has(minute)
+  })
+}
+
+// Of a job's promises for one minute, the best counts, or the latest of the best.
+fn Model.counts(self, at: Int, minute: Int) -> Bool {
+  promise = @promises[at]
+  rivals = @promised(promise.who, minute).filter(i => @promises[i].job == promise.job)
+  rivals.max_by(i => (@promises[i].rate * @promises[i].percent, i)) == at
+}
+
+// The rate of the work that offsets this minute, or 0.
+fn Model.replacement(self, at: Int, minute: Int) -> Int {
+  who = @promises[at].who
+  first = @promised(who, minute).first_where(i => @counts(i, minute))
+  if first != at or not @has_reported(who, minute) { return 0 }
+  @seats.first_where(seat => seat.who == who and @jobs[seat.job].time.has(minute))?.rate else 0
+}
+
+fn Model.fee_lines(self, at: Int) -> List<Line> {
+  promise = @promises[at]
+  (job, percent) = (@jobs[promise.job], promise.percent)
+  owed = promise.time.all().filter(minute => @counts(at, minute))
+  kept = owed.sum(minute => max(0, promise.rate * percent - 100 * @replacement(at, minute)))
+  charged = if promise.is_billed { owed } else { [] }
+  unreplaced = charged.count(minute => @replacement(at, minute) == 0)
+
+  about = "{job.id} {promise.who} {promise.time.when()}"
+  [
+    (promise.who, promise.rate, owed, paid(owed.size * promise.rate * percent), paid(kept)),
+    (
+      job.client,
+      job.rate,
+      charged,
+      billed(charged.size * job.rate * percent),
+      billed(unreplaced * job.rate * percent),
+    ),
+  ].flat_map(((account, rate, minutes, full, left)) => [
+    Line {
+      account,
+      label: "{about} cancellation_fee {rate} {percent}",
+      minutes: minutes.size,
+      cents: full,
+    },
+    Line {
+      account,
+      label: "{about} offset {rate} {percent}",
+      minutes: minutes.count(minute => @replacement(at, minute) > 0),
+      cents: left - full,
+    },
+  ])
+}
+
+fn Model.lines(self) -> List<Line> {
+  var lines = @seats.flat_map(seat => @work_lines(seat))
+  for at in 0..@promises.size { lines.append(@fee_lines(at)) }
+  lines.filter(line => line.minutes > 0).sorted_by(line => line.text())
+}
+
+// Compares how many times each line stands, once reversals are taken off.
+fn Model.check_lines(self) {
+  var extra: Map<Text, Int> = Map.of(standing_lines(), row => (row[0] else "", number(row[1])))
+  for line in @lines() { extra.get_or_insert(line.text(), 0) -= 1 }
+  extra.retain((_, count) => count != 0)
+  expect extra.entry_list() == []
+}
+
+fn standing_lines() -> List<List<Text?>> {
+  test_db.rows("""
+    select concat_ws(' ', account_id, session_id, interpreter_id,
+        to_char(starts_at at time zone 'UTC', 'DD HH24:MI-')
+          || to_char(ends_at at time zone 'UTC', 'HH24:MI'),
+        kind, hourly_cents, percent, abs(minutes), cents * sign(minutes)::int),
+      sum(sign(minutes)::int)
+    from line group by 1 order by 1
+    """)
 }
 
 fn number(cell: Text?) -> Int {
   (cell else panic("it isn't null")).to_int() else panic("it's a number")
 }
 
-fn any_slots(edit rng: random.Rng) -> Slots {
-  from = rng.below(5)
-  Slots { from, to: from + 1 + rng.below(min(4, 6 - from)) }
+// ## Steps, which are each taken on both
+
+fn Model.book(edit self, client: Person, times: [Time]) {
+  sessions = times.map(time => helpers.span_json(time.when())).join(",")
+  body = "\{\"client_id\":{client.id},\"title\":\"Class\",\"sessions\":[{sessions}]}"
+  reply = scheduler().post("/bookings", body)
+  for i, time in times.sorted_by(time => time.from) {
+    @jobs.push(Job {
+      id: reply.int_at("sessions.{i}.id"),
+      booking: reply.int_at("id"),
+      client: client.id,
+      rate: @rates[client.id],
+      terms: @terms,
+      time,
+      team: @terms.team(time),
+    })
+  }
 }
 
-fn Model.book(edit self, client: Person, slots: Slots) {
-  times = helpers.span_json(slots.when())
-  body = "\{\"client_id\":{client.id},\"title\":\"Class\",\"sessions\":[{times}]}"
-  id = scheduler().post("/bookings", body).int_at("sessions.0.id")
-  @jobs.push(Job {
-    id,
-    client: client.id,
-    slots,
-    team: if slots.to - slots.from > 2 { 2 } else { 1 },
-  })
-}
-
-fn Model.assign(edit self, job: Int, interpreter: Person, rate: Int) {
+fn Model.assign(edit self, job: Int, interpreter: Person, agreed: Int?) {
   (wanted, who) = (@jobs[job], interpreter.id)
   has_room = not wanted.is_canceled and @seats.count(seat => seat.job == job) < wanted.team
-  reply = helpers.try_assign(wanted.id, interpreter, rate * 2)
-  expect reply.status() == if has_room and not @is_busy(who, wanted.slots) { 201 } else { 409 }
-  if reply.status() == 201 { @seats.push(Seat { id: reply.int_at("id"), job, who, rate }) }
+  reply = helpers.try_assign(wanted.id, interpreter, agreed)
+  expect reply.status() == if has_room and not @is_busy(who, wanted.time) { 201 } else { 409 }
+  if reply.status() == 201 {
+    @seats.push(Seat { id: reply.int_at("id"), job, who, rate: agreed else @rates[who] })
+  }
 }
 
-fn Model.change(edit self, job: Int, to: Slots?) {
+fn Model.change(edit self, job: Int, to: Time?) {
   id = @jobs[job].id
-  reply = if to is some(slots) {
-    helpers.move_session(scheduler(), id, slots.when())
+  reply = if to is some(time) {
+    helpers.move_session(scheduler(), id, time.when())
   } else {
     helpers.cancel(scheduler(), id)
   }
@@ -194,6 +318,19 @@ fn Model.change(edit self, job: Int, to: Slots?) {
   next = @changed(job, to)
   expect reply.status() == if next is none { 409 } else { 200 }
   if next is some(model) { self = model }
+}
+
+fn Model.cancel_series(edit self, booking: Int) {
+  reply = scheduler().post("/bookings/{booking}/cancel", "")
+  ahead = List
+    .filled_by(@jobs.size, i => i)
+    .filter(i => @jobs[i].booking == booking and not @jobs[i].is_canceled)
+    .filter(i => @jobs[i].time.from > @now)
+    .sorted_by(i => (@jobs[i].time.from, @jobs[i].id))
+  expect reply.json_at("session_ids") == json.encode(ahead.map(i => @jobs[i].id))
+  for job in ahead {
+    self = @changed(job, none) else panic("nobody has worked it yet")
+  }
 }
 
 fn Model.remove(edit self, seat: Seat, is_release: Bool) {
@@ -204,52 +341,114 @@ fn Model.remove(edit self, seat: Seat, is_release: Bool) {
   if is_release { _ = @take_from(seat, none, false) } else { @seats.retain(it => it != seat) }
 }
 
-fn Model.report(edit self, interpreter: Person, slots: Slots) {
+fn Model.report(edit self, interpreter: Person, time: Time) {
   who = interpreter.id
-  is_new = not slots.all().any(slot => @has_reported(who, slot))
-  reply = interpreter.report(slots.when())
+  is_new = not time.all().any(minute => @has_reported(who, minute))
+  reply = interpreter.report(time.when())
   expect reply.status()
-    == if slots.to <= @now and is_new and @is_busy(who, slots) { 201 } else { 409 }
-  if reply.status() == 201 { @sheets.push(Sheet { id: reply.int_at("id"), who, slots }) }
+    == if time.to <= @now and is_new and @is_busy(who, time) { 201 } else { 409 }
+  if reply.status() == 201 { @sheets.push(Sheet { id: reply.int_at("id"), who, time }) }
+}
+
+fn Model.waive(edit self, at: Int) {
+  id = number(test_db.rows("select id from cancellation order by id")[at][0])
+  expect scheduler().post("/cancellations/{id}/waive", "").status() == 200
+  @promises[at].is_billed = false
+}
+
+// There's a statement to issue only if the account's lines have changed since its last.
+fn Model.issue(edit self, to: Person) {
+  (due, before) = (@lines().filter(line => line.account == to.id), @issued.get(to.id) else [])
+  reply = helpers.issue(to)
+  expect reply.status() == if due == before { 409 } else { 201 }
+  if due != before {
+    expect reply.int_at("total_cents") == due.sum(it => it.cents) - before.sum(it => it.cents)
+  }
+
+  @issued[to.id] = due
+}
+
+fn Model.set_terms(edit self, take terms: Terms) {
+  expect scheduler().put("/terms", json.encode(terms)).status() == 200
+  @terms = terms
+}
+
+fn Model.set_rate(edit self, id: Int, rate: Int) {
+  expect scheduler().put("/accounts/{id}/rate", "\{\"hourly_cents\":{rate}}").status() == 200
+  @rates[id] = rate
+}
+
+// ## Random histories
+
+fn one_of<T: Copy>(edit rng: random.Rng, choices: [T]) -> T { choices[rng.below(choices.size)] }
+
+// Times often share an edge, or miss it by a minute.
+fn any_time(edit rng: random.Rng) -> Time {
+  edges = [0, 17, 37, 61, 77, 98, 121]
+  first = rng.below(5)
+  last = first + 1 + rng.below(min(4, 6 - first))
+  Time { from: edges[first] + rng.below(8) / 7, to: edges[last] - rng.below(8) / 7 }
+}
+
+fn any_rate(edit rng: random.Rng) -> Int { one_of(edit rng, [1, 1999, 6000, 6007, 10_000_000]) }
+
+fn any_terms(edit rng: random.Rng) -> Terms {
+  Terms {
+    cancellation: List.filled_by(1 + rng.below(3), _ => Tier {
+      under_hours: one_of(edit rng, [0, 1, 23, 24, 24, 48, 48]),
+      percent: one_of(edit rng, [0, 33, 50, 87, 100]),
+    }),
+    team_over_minutes: one_of(edit rng, [0, 37, 60]),
+    solo_premium_percent: one_of(edit rng, [0, 33, 100]),
+  }
 }
 
 fn Model.step(edit self, edit rng: random.Rng, clients: [Person], interpreters: [Person]) {
-  (client, interpreter) = (clients[rng.below(2)], interpreters[rng.below(3)])
-  (job, slots) = (@jobs.size - 1 - rng.below(4), any_slots(edit rng))
-  match rng.below(20) {
-    0..=1 => @book(client, slots)
-    2..=7 => @assign(job, interpreter, [1000, 3000, 5000][rng.below(3)])
-    8..=10 => @change(job, slots)
-    11 => @change(job, none)
-    12 => if not @seats.is_empty() {
-      @remove(copy @seats[rng.below(@seats.size)], rng.below(2) == 0)
-    }
-    13..=16 => @report(interpreter, slots)
-    17 => if not @sheets.is_empty() {
+  (client, interpreter) = (one_of(edit rng, clients), one_of(edit rng, interpreters))
+  anyone = one_of(edit rng, [client, interpreter])
+  (job, time) = (@jobs.size - 1 - rng.below(4), any_time(edit rng))
+  own_seat = rng.choice(@seats.filter(seat => seat.who == interpreter.id))
+  match rng.below(40) {
+    0..=1 => @book(client, if rng.below(2) == 0 { [time] } else { [time, any_time(edit rng)] })
+    2..=11 => @assign(job, interpreter, if rng.below(2) == 0 { any_rate(edit rng) } else { none })
+    12..=17 => @change(job, time)
+    // Goes back to time that it gave up.
+    18..=19 => if rng.choice(@promises) is some(promise) { @change(promise.job, promise.time) }
+    20 => @change(job, none)
+    21 => @cancel_series(@jobs[job].booking)
+    22..=24 => if own_seat is some(seat) { @remove(seat, rng.below(2) == 0) }
+    25..=29 => @report(interpreter, time)
+    30..=31 => if own_seat is some(seat) { @report(interpreter, @jobs[seat.job].time) }
+    32..=33 => if not @sheets.is_empty() {
       sheet = @sheets.remove(rng.below(@sheets.size))
       expect scheduler().delete("/timesheets/{sheet.id}").status() == 204
     }
-    else =>
-      expect helpers.issue(if job % 2 == 0 { client } else { interpreter }).status() is 201 | 409
+    34 => if not @promises.is_empty() { @waive(rng.below(@promises.size)) }
+    35 => @set_terms(any_terms(edit rng))
+    36 => @set_rate(anyone.id, any_rate(edit rng))
+    else => @issue(anyone)
   }
 }
 
 test "the server's money agrees with a plain model" {
   set_time_limit(5m)
-  var rng = random.new(each(0..16))
+  seed = each(0..32)
+  var rng = random.new(seed)
   with_server(() => {
     clients = [add_client("clinic"), add_client("school")]
     interpreters = [add_interpreter("ann"), add_interpreter("bo"), add_interpreter("cy")]
-    var model = Model {}
-    for i in 0..4 { model.book(clients[i % 2], any_slots(edit rng)) }
+    var model = Model { rates: Map() }
+    for person in clients[..] + interpreters { model.set_rate(person.id, any_rate(edit rng)) }
+    if seed % 2 == 1 { model.set_terms(any_terms(edit rng)) }
+    for i in 0..4 { model.book(clients[i % 2], [any_time(edit rng)]) }
 
     // First the notice is about 24 hours, then the sessions are under way, and then they're over.
-    for now in [-46, 2, 10] {
-      helpers.let_pass(30m * (now - model.now))
+    for now in [61 - 24 * 60, 61, 300] {
+      helpers.let_pass(1m * (now - model.now))
       model.now = now
-      for _ in 0..40 {
+      for _ in 0..50 {
         model.step(edit rng, clients, interpreters)
-        expect server_balances() == model.balances()
+        model.check_lines()
       }
     }
   })
