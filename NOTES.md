@@ -14,6 +14,8 @@ SPEC.md leaves these open. Each is followed by what the service does until the o
 5. **Are minutes worked beyond the booking paid?** Not until a scheduler extends the session.
 6. **What are the terms?** Schedulers set them. At first, under 24 hours' notice pays 100% and under
    48 hours' pays 50%, a session of over 60 minutes needs two, and working alone adds 50%.
+7. **Who pays a fee that was promised to an interpreter who then doesn't come?** The agency. Rule 1
+   lets the interpreter keep it, and rule 3 keeps it off the bill, even if a substitute is found.
 
 ## Rules that must always hold
 1. An interpreter never receives less than the cancellation terms promised.
@@ -37,6 +39,9 @@ SPEC.md leaves these open. Each is followed by what the service does until the o
 - Only a scheduler can book, change or withdraw from time that has begun.
 - A session that has begun can be cut short only when everyone on it has a timesheet or is withdrawn.
   Before canceling or moving all of one, withdraw anyone who didn't come, or else waive their fee.
+- When a place is withdrawn or released by the agency, the agency takes over for good that
+  interpreter's fees on the session that adjoin it: those that overlap or touch its time, or reach it
+  through others. A fee for a separate time that the session was moved from stays with the client.
 - Time that a timesheet covers can't be taken away, so a place that's partly worked can't be handed
   to someone else.
 - A timesheet needs no approval. It has to be over, to overlap one of the interpreter's places, and

@@ -11,10 +11,11 @@ import server/verbs { Verbs }
 import ./access { Caller, Scheduler }
 import ./ledger
 import ./places { Place }
-import ./rules/fees { Payer }
+import ./rules/fees { Cancellation, Payer }
 import ./rules/money { HourlyCents, Percent }
 import ./rules/notice
 import ./rules/span { Span }
+import ./rules/supply
 import ./sessions { Session, SessionView }
 import ./timesheets
 
@@ -140,6 +141,7 @@ fn release(_: Scheduler, edit tx: Tx, id: Int) {
   place = error.found(tx.find<Place>(access.all_places(), id))
   check_held(place)
   take_time(edit tx, sessions.find(edit tx, place.session_id), place, :agency, none)
+  take_over_fees(edit tx, place)
   ledger.update(edit tx, place.session_id)
 }
 
@@ -150,7 +152,19 @@ fn withdraw(caller: Caller, edit tx: Tx, id: Int) {
   caller.check_may_schedule(place.time)
   check_not_worked(edit tx, place.interpreter_id, place.time)
   tx.must_change("update {access.all_places()} set status = 'withdrawn' where id = {id}")
+  take_over_fees(edit tx, place)
   ledger.update(edit tx, place.session_id)
+}
+
+// The agency didn't supply this interpreter after all, so it pays for what the client had cut from
+// their time.
+fn take_over_fees(edit tx: Tx, place: Place) {
+  all = tx.all<Cancellation>(
+    "select * from {access.all_cancellations()} where session_id = {place.session_id}"
+  )
+  ids = supply.fees_to_take_over(all, place.interpreter_id, place.time).map(it => it.id)
+  if ids.is_empty() { return }
+  tx.execute("update {access.all_cancellations()} set payer = 'agency' where id = any({ids})")
 }
 
 // ## Canceled time

@@ -1,7 +1,8 @@
 import keys
 import server/scenarios
 import ./helpers {
-  add_client, add_interpreter, assign, cancel, let_pass, move_session, scheduler, with_server,
+  Person, add_client, add_interpreter, assign, cancel, let_pass, move_session, scheduler,
+  with_server,
 }
 
 with scenarios
@@ -116,5 +117,75 @@ test "a fee that's waived is credited to the client, and still paid to the inter
     expect scheduler().post("/cancellations/1/waive", "").text_at("payer") == "agency"
     expect clinic.lines() == "cancellation_fee 60 9000, cancellation_fee -60 -9000"
     expect ann.lines() == "cancellation_fee 60 6000"
+  })
+}
+
+// ## A second interpreter who wasn't there
+
+data Team { clinic: Person, ann: Person, bo: Person, session: Int, bos_place: Int }
+
+// Books Ann and Bo from 10:00 to 12:00, which is an hour from now.
+fn book_team() -> Team {
+  (clinic, ann, bo) = (add_client("clinic"), add_interpreter("ann"), add_interpreter("bo"))
+  session = clinic.book("01 10:00-12:00")
+  (_, bos_place) = (assign(session, ann), assign(session, bo))
+  Team { clinic, ann, bo, session, bos_place }
+}
+
+fn Team.move(self, times: [Str]) {
+  for when in times {
+    expect move_session(scheduler(), @session, when).status() == 200
+  }
+}
+
+fn Team.take_bo_off(self, how: Str) {
+  expect scheduler().post("/places/{@bos_place}/{how}", "").status() == 204
+}
+
+test "a fee is credited when its interpreter turns out not to have come" {
+  with_server(() => {
+    team = book_team()
+    let_pass(24h)
+    _ = team.ann.report("01 10:00-11:00")
+    timesheet = team.bo.report("01 10:00-11:00").int_at("id")
+    team.move(["01 10:00-11:00"])
+    expect helpers.issue(team.clinic).int_at("total_cents") == 4 * 9000
+
+    _ = scheduler().delete("/timesheets/{timesheet}")
+    team.take_bo_off("withdraw")
+    expect helpers.issue(team.clinic).int_at("total_cents") == -2 * 9000
+    expect team.bo.lines() == "cancellation_fee 60 6000"
+  })
+}
+
+test "moving a session away and back doesn't bill the time that a no-show missed" {
+  with_server(() => {
+    team = book_team()
+    let_pass(24h)
+    team.move(["08 10:00-12:00", "01 10:00-12:00"])
+    _ = team.ann.report("01 10:00-12:00")
+    team.take_bo_off("withdraw")
+    expect team.clinic.lines() == "work 120 18000, cancellation_fee 120 18000, offset 120 -18000"
+    expect team.bo.lines() == "cancellation_fee 120 12000"
+  })
+}
+
+test "the agency takes over each cut from a place that it gives up, whatever happens next" {
+  how = each("withdraw", "release")
+  with_server(() => {
+    team = book_team()
+    team.move(["01 10:00-11:40", "01 10:00-11:20"])
+    team.take_bo_off(how)
+    _ = cancel(team.clinic.http, team.session)
+    expect helpers.issue(team.clinic).int_at("total_cents") == 18000
+  })
+}
+
+test "giving up the day that a session moved to leaves the first day's fee with the client" {
+  with_server(() => {
+    team = book_team()
+    team.move(["08 10:00-12:00"])
+    team.take_bo_off("withdraw")
+    expect team.clinic.lines() == "cancellation_fee 120 18000, cancellation_fee 120 18000"
   })
 }

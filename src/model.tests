@@ -78,6 +78,14 @@ fn Model.is_busy(self, who: Int, time: Time, except_job: Int = -1) -> Bool {
   )
 }
 
+// The seat's time, with the paid time that the job has canceled on either side of it.
+fn Model.stretch(self, seat: Seat) -> Time {
+  var time = @jobs[seat.job].time
+  while @promised(seat.who, time.from - 1).any(i => @promises[i].job == seat.job) { time.from -= 1 }
+  while @promised(seat.who, time.to).any(i => @promises[i].job == seat.job) { time.to += 1 }
+  time
+}
+
 // Leaves the seat with only `kept`. Returns false if that would take away time that was worked.
 fn Model.take_from(edit self, seat: Seat, kept: Time?, is_billed: Bool) -> Bool {
   time = @jobs[seat.job].time
@@ -338,6 +346,13 @@ fn Model.remove(edit self, seat: Seat, is_release: Bool) {
     scheduler().post("/places/{seat.id}/{if is_release { "release" } else { "withdraw" }}", "")
   expect reply.status() == if @worked(seat).is_empty() { 204 } else { 409 }
   if reply.status() == 409 { return }
+  stretch = @stretch(seat)
+  for edit promise in @promises {
+    if promise.job == seat.job and promise.who == seat.who and promise.time.meets(stretch) {
+      promise.is_billed = false
+    }
+  }
+
   if is_release { _ = @take_from(seat, none, false) } else { @seats.retain(it => it != seat) }
 }
 
