@@ -42,6 +42,10 @@ SPEC.md leaves these open. Each is followed by what the service does until the o
 - When a place is withdrawn or released by the agency, the agency takes over for good that
   interpreter's fees on the session that adjoin it: those that overlap or touch its time, or reach it
   through others. A fee for a separate time that the session was moved from stays with the client.
+- A fee that adjoins a session's time is billed only if its interpreter is there, in the session's
+  minute that's nearest to the canceled one. If they're off the team and it needs two, then two have
+  to be there. Being there takes a timesheet once anyone has sent one for the session, or if the change
+  came after its start, so a fee can leave the bill and come back. Until then, being assigned is enough.
 - Time that a timesheet covers can't be taken away, so a place that's partly worked can't be handed
   to someone else.
 - A timesheet needs no approval. It has to be over, to overlap one of the interpreter's places, and

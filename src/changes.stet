@@ -87,7 +87,7 @@ fn is_cut_short(time: Span, new_time: Span) -> Bool {
     and not time.without(new_time).is_empty()
 }
 
-// Otherwise the client could be billed a fee for an interpreter who never came.
+// Otherwise an interpreter who never came would be promised a fee.
 fn check_all_came(edit tx: Tx, team: [Place]) {
   for place in team {
     if timesheets.during(edit tx, place.interpreter_id, place.time).is_empty() {

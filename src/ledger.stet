@@ -53,6 +53,7 @@ fn due(edit tx: Tx, session_id: Int) -> List<Entry> {
   booked = sessions.find(edit tx, session_id)
   diary = diary_around(edit tx, session_id)
   session = items.Session {
+    time: if booked.is_canceled { none } else { booked.time },
     hourly_cents: booked.hourly_cents,
     team_size: booked.team_size,
     solo_premium_percent: booked.terms.value.solo_premium_percent,

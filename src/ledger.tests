@@ -189,3 +189,58 @@ test "giving up the day that a session moved to leaves the first day's fee with 
     expect team.clinic.lines() == "cancellation_fee 120 18000, cancellation_fee 120 18000"
   })
 }
+
+test "an early end is billed only for whoever was there until then" {
+  (bos_time, bos_lines) = each(
+    ("01 10:00-10:10", "work 10 1500, cancellation_fee 60 9000"),
+    ("01 10:00-10:59", "work 59 8850, cancellation_fee 60 9000"),
+    ("01 10:59-11:00", "work 1 150, cancellation_fee 60 9000, cancellation_fee 60 9000"),
+  )
+  with_server(() => {
+    team = book_team()
+    let_pass(24h)
+    _ = (team.ann.report("01 10:00-11:00"), team.bo.report(bos_time))
+    team.move(["01 10:00-11:00"])
+    expect team.clinic.lines() == "work 60 9000, {bos_lines}"
+    expect team.bo.lines().ends_with("cancellation_fee 60 6000")
+  })
+}
+
+test "the fee for an early end lasts only as long as the timesheet" {
+  with_server(() => {
+    team = book_team()
+    let_pass(24h)
+    _ = (team.ann.report("01 10:00-11:00"), team.bo.report("01 10:00-11:00"))
+    team.move(["01 10:00-11:00"])
+    _ = scheduler().delete("/timesheets/2")
+    expect team.clinic.lines() == "work 60 9000, cancellation_fee 60 9000"
+    _ = scheduler().delete("/timesheets/1")
+    expect team.clinic.lines() == ""
+    _ = team.bo.report("01 10:00-11:00")
+    expect team.clinic.lines() == "work 60 9000, cancellation_fee 60 9000"
+  })
+}
+
+test "restored time that a partner misses isn't billed, though he can't be withdrawn" {
+  with_server(() => {
+    team = book_team()
+    team.move(["08 10:00-12:00", "01 10:00-12:00"])
+    expect helpers.issue(team.clinic).int_at("total_cents") == 2 * 18000
+    let_pass(24h)
+    _ = (team.ann.report("01 10:00-12:00"), team.bo.report("01 10:00-10:10"))
+    expect helpers.issue(team.clinic).int_at("total_cents") == 18000 + 1500 - 2 * 18000
+  })
+}
+
+test "a second place that's wanted again isn't billed while the agency leaves it empty" {
+  with_server(() => {
+    team = book_team()
+    team.move(["01 10:00-11:00"])
+    expect team.clinic.lines() == "cancellation_fee 60 9000, cancellation_fee 120 18000"
+    team.move(["01 10:00-12:00"])
+    expect team.clinic.lines() == "cancellation_fee 60 9000"
+    _ = assign(team.session, add_interpreter("cy"))
+    expect team.clinic.lines() == "cancellation_fee 60 9000, cancellation_fee 120 18000"
+    expect team.bo.lines() == "cancellation_fee 120 12000"
+  })
+}

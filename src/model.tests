@@ -43,7 +43,17 @@ data Job {
 
 // `job` is an index into the model's `jobs`.
 data Seat { id: Int, job: Int, who: Int, rate: Int, least_percent: Int = 0 }
-data Promise { job: Int, who: Int, time: Time, rate: Int, percent: Int, is_billed: Bool }
+
+data Promise {
+  job: Int,
+  who: Int,
+  time: Time,
+  rate: Int,
+  percent: Int,
+  is_billed: Bool,
+  made_at: Int,
+}
+
 data Sheet { id: Int, who: Int, time: Time }
 
 // The real clock is a moment past `now`.
@@ -78,11 +88,11 @@ fn Model.is_busy(self, who: Int, time: Time, except_job: Int = -1) -> Bool {
   )
 }
 
-// The seat's time, with the paid time that the job has canceled on either side of it.
-fn Model.stretch(self, seat: Seat) -> Time {
-  var time = @jobs[seat.job].time
-  while @promised(seat.who, time.from - 1).any(i => @promises[i].job == seat.job) { time.from -= 1 }
-  while @promised(seat.who, time.to).any(i => @promises[i].job == seat.job) { time.to += 1 }
+// The job's time, with the interpreter's paid time that it has canceled on either side.
+fn Model.stretch(self, job: Int, who: Int) -> Time {
+  var time = @jobs[job].time
+  while @promised(who, time.from - 1).any(i => @promises[i].job == job) { time.from -= 1 }
+  while @promised(who, time.to).any(i => @promises[i].job == job) { time.to += 1 }
   time
 }
 
@@ -107,6 +117,7 @@ fn Model.take_from(edit self, seat: Seat, kept: Time?, is_billed: Bool) -> Bool 
       rate: seat.rate,
       percent,
       is_billed,
+      made_at: @now,
     })
   }
 
@@ -223,12 +234,26 @@ fn Model.replacement(self, at: Int, minute: Int) -> Int {
   @seats.first_where(seat => seat.who == who and @jobs[seat.job].time.has(minute))?.rate else 0
 }
 
+// Leaves out the minutes for which the agency didn't supply the interpreter.
+fn Model.supplied(self, promise: Promise, minutes: [Int]) -> List<Int> {
+  (job, team) = (@jobs[promise.job], @seats.filter(seat => seat.job == promise.job))
+  is_apart = job.is_canceled or not promise.time.meets(@stretch(promise.job, promise.who))
+  has_begun = promise.made_at >= job.time.from or team.any(seat => not @worked(seat).is_empty())
+  minutes.filter(minute => {
+    nearest = max(job.time.from, min(minute, job.time.to - 1))
+    came = team.map(seat => seat.who).filter(who => not has_begun or @has_reported(who, nearest))
+    is_apart
+      or came.has(promise.who)
+      or (team.all(seat => seat.who != promise.who) and (job.team == 1 or came.size == 2))
+  })
+}
+
 fn Model.fee_lines(self, at: Int) -> List<Line> {
   promise = @promises[at]
   (job, percent) = (@jobs[promise.job], promise.percent)
   owed = promise.time.all().filter(minute => @counts(at, minute))
   kept = owed.sum(minute => max(0, promise.rate * percent - 100 * @replacement(at, minute)))
-  charged = if promise.is_billed { owed } else { [] }
+  charged = if promise.is_billed { @supplied(promise, owed) } else { [] }
   unreplaced = charged.count(minute => @replacement(at, minute) == 0)
 
   about = "{job.id} {promise.who} {promise.time.when()}"
@@ -346,7 +371,7 @@ fn Model.remove(edit self, seat: Seat, is_release: Bool) {
     scheduler().post("/places/{seat.id}/{if is_release { "release" } else { "withdraw" }}", "")
   expect reply.status() == if @worked(seat).is_empty() { 204 } else { 409 }
   if reply.status() == 409 { return }
-  stretch = @stretch(seat)
+  stretch = @stretch(seat.job, seat.who)
   for edit promise in @promises {
     if promise.job == seat.job and promise.who == seat.who and promise.time.meets(stretch) {
       promise.is_billed = false

@@ -20,6 +20,7 @@ pub data Cancellation is Row {
   hourly_cents: HourlyCents,
   percent: Percent,
   payer: Payer,
+  canceled_at: Moment,
 }
 
 pub fn Cancellation.fee_per_minute(self) -> Int { @hourly_cents * @percent }

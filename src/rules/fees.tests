@@ -8,6 +8,7 @@ fn canceled(id: Int, start: Int, end: Int, percent: Percent = 100) -> Cancellati
     hourly_cents: 6000,
     percent,
     payer: :client,
+    canceled_at: Moment.epoch(),
   }
 }
 

@@ -4,6 +4,7 @@ import sql { Row }
 import ./fees { Cancellation, Diary }
 import ./money { HourlyCents, Percent, cents_to_bill, cents_to_pay }
 import ./span { Span }
+import ./supply
 import ./terms { TeamSize }
 import ./work { Place }
 
@@ -23,8 +24,10 @@ pub data Item is Json, Row {
   cents: Int,
 }
 
-// A session with its own places and cancellations. `hourly_cents` is the client's rate.
+// A session with its own places and cancellations. `hourly_cents` is the client's rate, and
+// `time` is none if it's canceled.
 pub data Session {
+  time: Span?,
   hourly_cents: HourlyCents,
   team_size: TeamSize,
   solo_premium_percent: Percent,
@@ -63,10 +66,18 @@ spec fn Session.billed_for_work(self, place: Place) -> Int {
   place.worked_minutes() * @hourly_cents / 60
 }
 
+// Whether the client ends up paying for this minute of a cancellation.
+spec fn Session.is_billed(self, canceled: Cancellation, diary: Diary, minute: Int) -> Bool {
+  canceled.payer == :client
+    and diary.owes(canceled, minute)
+    and diary.replacement_rate(canceled, minute) is none
+    and supply.was_supplied(self, canceled, minute)
+}
+
 spec fn Session.billed_for_canceling(self, canceled: Cancellation, diary: Diary) -> Int {
-  if canceled.payer == :agency { return 0 }
-  fee = diary.fee(canceled)
-  (fee.minutes - fee.replaced_minutes) * @hourly_cents * canceled.percent / 6000
+  minutes = range_list(canceled.time.start, canceled.time.end)
+  minutes.count(minute => @is_billed(canceled, diary, minute)) * @hourly_cents * canceled.percent
+    / 6000
 }
 
 fn Session.work_bill(self, place: Place) -> List<Item> {
@@ -87,10 +98,14 @@ fn Session.fee_bill(self, canceled: Cancellation, diary: Diary) -> List<Item> {
   claim every item in result { item.kind != :solo_premium }
 
   if canceled.payer == :agency { return [] }
-  fee = diary.fee(canceled)
-  full = cents_to_bill(fee.minutes * @hourly_cents * canceled.percent)
-  left = cents_to_bill((fee.minutes - fee.replaced_minutes) * @hourly_cents * canceled.percent)
-  fee_items(canceled, fee, @hourly_cents, full, left)
+  owed = canceled.time.all().filter(minute => diary.owes(canceled, minute))
+  charged = supply.supplied(self, canceled, owed)
+  unreplaced = charged.count(minute => diary.replacement_rate(canceled, minute) is none)
+  prove unreplaced == range_list(canceled.time.start, canceled.time.end)
+    .count(minute => @is_billed(canceled, diary, minute))
+  full = cents_to_bill(charged.size * @hourly_cents * canceled.percent)
+  left = cents_to_bill(unreplaced * @hourly_cents * canceled.percent)
+  fee_items(canceled, charged.size, charged.size - unreplaced, @hourly_cents, full, left)
 }
 
 // ## The interpreters' pay
@@ -192,7 +207,8 @@ fn fee_pay(canceled: Cancellation, diary: Diary) -> List<Item> {
 
   fee = diary.fee(canceled)
   full = cents_to_pay(fee.minutes * canceled.fee_per_minute())
-  fee_items(canceled, fee, canceled.hourly_cents, full, cents_to_pay(fee.remaining))
+  left = cents_to_pay(fee.remaining)
+  fee_items(canceled, fee.minutes, fee.replaced_minutes, canceled.hourly_cents, full, left)
 }
 
 // ## Both
@@ -212,22 +228,23 @@ fn work_item(place: Place, minutes: Int, hourly_cents: HourlyCents, cents: Int) 
 // The fee in full, and an offset that brings it down to `left`.
 fn fee_items(
   canceled: Cancellation,
-  fee: fees.Fee,
+  minutes: Int,
+  replaced_minutes: Int,
   hourly_cents: HourlyCents,
   full: Int,
   left: Int,
 ) -> List<Item> {
-  if fee.minutes == 0 { return [] }
+  if minutes == 0 { return [] }
   charge = Item {
     interpreter_id: canceled.interpreter_id,
     kind: :cancellation_fee,
     time: canceled.time,
-    minutes: fee.minutes,
+    minutes,
     hourly_cents,
     percent: canceled.percent,
     cents: full,
   }
 
-  if fee.replaced_minutes == 0 { return [charge] }
-  [charge, Item { ..charge, kind: :offset, minutes: fee.replaced_minutes, cents: left - full }]
+  if replaced_minutes == 0 { return [charge] }
+  [charge, Item { ..charge, kind: :offset, minutes: replaced_minutes, cents: left - full }]
 }

@@ -9,7 +9,14 @@ fn place(
 }
 
 fn session(take team: List<Place>, take cancellations: List<Cancellation> = []) -> Session {
-  Session { hourly_cents: 9000, team_size: 2, solo_premium_percent: 50, team, cancellations }
+  Session {
+    time: if team.is_empty() { none } else { morning },
+    hourly_cents: 9000,
+    team_size: 2,
+    solo_premium_percent: 50,
+    team,
+    cancellations,
+  }
 }
 
 fn canceled(payer: fees.Payer) -> Cancellation {
@@ -21,6 +28,7 @@ fn canceled(payer: fees.Payer) -> Cancellation {
     hourly_cents: 6000,
     percent: 50,
     payer,
+    canceled_at: Moment.epoch(),
   }
 }
 

@@ -17,6 +17,12 @@ pub fn Span.covers(self, minute: Int) -> Bool { @start <= minute < @end }
 
 pub fn Span.overlaps(self, other: Span) -> Bool { @start < other.end and other.start < @end }
 
+pub fn Span.all(self) -> List<Int> {
+  claim result == range_list(@start, @end)
+
+  List.filled_by(@minutes(), i => @start + i)
+}
+
 // Returns how many of its minutes pass the test.
 pub fn Span.count(self, passes: fn(Int) -> Bool) -> Minutes {
   claim result == range_list(@start, @end).count(passes)

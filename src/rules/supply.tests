@@ -7,6 +7,7 @@ fn canceled(id: Int, start: Int, end: Int, interpreter_id: Int = 1) -> Cancellat
     hourly_cents: 6000,
     percent: 100,
     payer: :client,
+    canceled_at: Moment.epoch(),
   }
 }
 
