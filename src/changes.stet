@@ -138,6 +138,8 @@ fn check_held(place: Place) {
 
 // The agency chose this, so it pays the fee.
 fn release(_: Scheduler, edit tx: Tx, id: Int) {
+  claim before take_time(_, _, _, payer, _) { payer == :agency }
+
   place = error.found(tx.find<Place>(access.all_places(), id))
   check_held(place)
   take_time(edit tx, sessions.find(edit tx, place.session_id), place, :agency, none)

@@ -33,6 +33,11 @@ import ./sessions
 import ./statements
 import ./timesheets
 
+// A client is made to pay for a change only if it's the one who asked, or a scheduler asked for it.
+claim before changes.take_time(_, _, _, payer, _) inside db.change {
+  payer == :agency or any access.Caller.acts_for(_, role, _) returned _ { role == :client }
+}
+
 fn add_routes(edit router: http.Router<Text>) {
   accounts.add_routes(edit router)
   agency.add_routes(edit router)

@@ -1,4 +1,6 @@
 // Itemizes a session: what its client owes, and what its interpreters are owed.
+part bill_proofs
+
 import json { Json }
 import sql { Row }
 import ./fees { Cancellation, Diary }
@@ -37,12 +39,17 @@ pub data Session {
 
 pub spec fn total(items: [Item]) -> Int { items.sum(item => item.cents) }
 
+spec fn total_for(items: [Item], who: Int) -> Int {
+  items.sum(item => if item.interpreter_id == who { item.cents } else { 0 })
+}
+
 // ## The client's bill
 
 pub fn Session.bill(self, diary: Diary) -> List<Item> {
   claim total(result)
     == @team.sum(place => @billed_for_work(place))
       + @cancellations.sum(canceled => @billed_for_canceling(canceled, diary))
+  claim every who: Int { total_for(result, who) == @billed_for(who, diary) }
 
   // The client pays for no more than the minutes that someone worked, or was booked for until the
   // client canceled them. So an empty place and an absent interpreter cost nothing.
@@ -60,6 +67,15 @@ pub fn Session.bill(self, diary: Diary) -> List<Item> {
   for place in @team { items.append(@work_bill(place)) }
   for canceled in @cancellations { items.append(@fee_bill(canceled, diary)) }
   items
+}
+
+spec fn Session.billed_for(self, who: Int, diary: Diary) -> Int {
+  @team.sum(it => if it.interpreter_id == who { @billed_for_work(it) } else { 0 })
+    + @cancellations.sum(it => if it.interpreter_id == who {
+      @billed_for_canceling(it, diary)
+    } else {
+      0
+    })
 }
 
 spec fn Session.billed_for_work(self, place: Place) -> Int {
@@ -83,7 +99,9 @@ spec fn Session.billed_for_canceling(self, canceled: Cancellation, diary: Diary)
 fn Session.work_bill(self, place: Place) -> List<Item> {
   claim total(result) == @billed_for_work(place)
   claim 60 * total(result) <= @hourly_cents * place.worked_minutes()
-  claim every item in result { item.kind == :work }
+  claim every item in result {
+    item.kind == :work and item.interpreter_id == place.interpreter_id
+  }
 
   minutes = place.worked_minutes()
   if minutes == 0 { return [] }
@@ -95,7 +113,9 @@ fn Session.fee_bill(self, canceled: Cancellation, diary: Diary) -> List<Item> {
   claim total(result) == @billed_for_canceling(canceled, diary)
   claim 60 * total(result)
     <= if canceled.payer == :client { @hourly_cents * canceled.time.minutes() } else { 0 }
-  claim every item in result { item.kind != :solo_premium }
+  claim every item in result {
+    item.kind != :solo_premium and item.interpreter_id == canceled.interpreter_id
+  }
 
   if canceled.payer == :agency { return [] }
   owed = canceled.time.all().filter(minute => diary.owes(canceled, minute))
@@ -109,10 +129,6 @@ fn Session.fee_bill(self, canceled: Cancellation, diary: Diary) -> List<Item> {
 }
 
 // ## The interpreters' pay
-
-spec fn paid_to(items: [Item], who: Int) -> Int {
-  items.sum(item => if item.interpreter_id == who { item.cents } else { 0 })
-}
 
 spec fn rounded_up(units: Int) -> Int { (units + 5999) / 6000 }
 
@@ -135,7 +151,7 @@ spec fn Session.earned(self, who: Int, diary: Diary) -> Int {
 }
 
 pub fn Session.pay(self, diary: Diary) -> List<Item> {
-  claim every who: Int { paid_to(result, who) == @earned(who, diary) }
+  claim every who: Int { total_for(result, who) == @earned(who, diary) }
 
   // The agency never pays more than for every worked minute with the premium and every canceled one
   // as promised, plus under a cent for each amount that's rounded.
@@ -146,7 +162,7 @@ pub fn Session.pay(self, diary: Diary) -> List<Item> {
 
   // After rounding, each interpreter still gets all of their work and what's left of their fees.
   claim every who: Int {
-    6000 * paid_to(result, who)
+    6000 * total_for(result, who)
       >= @team.sum(it => if it.interpreter_id == who {
         it.worked_minutes() * it.hourly_cents * 100
       } else {

@@ -21,6 +21,9 @@ pub fn Place.is_worked(self, minute: Int) -> Bool {
 
 pub fn Place.worked_minutes(self) -> Minutes {
   claim result == range_list(@time.start, @time.end).count(minute => @is_worked(minute))
+  claim every minute: Int {
+    if @is_worked(minute) { result > 0 }
+  }
 
   @time.count(minute => @is_worked(minute))
 }
