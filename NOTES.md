@@ -8,7 +8,7 @@ SPEC.md leaves these open. Each is followed by what the service does until the o
 2. **What if the replacement pays less than the fee?** The interpreter keeps the difference. The
    client is still credited for the whole minute, so the agency bears it.
 3. **What if the replacement is canceled late too?** Both fees are owed, since both were promised.
-   Work in that minute offsets only the one that was canceled first.
+   Work in that minute offsets only the session that canceled it first.
 4. **Who pays the premium for working alone?** The agency. Billing it would charge the client for the
    missing second interpreter under another name.
 5. **Are minutes worked beyond the booking paid?** Not until a scheduler extends the session.
@@ -31,6 +31,7 @@ SPEC.md leaves these open. Each is followed by what the service does until the o
 - Once a late change has taken part of a session, canceling the rest pays at least the same percent.
   A move that keeps none of the old time starts afresh.
 - A session that takes the same minute from an interpreter twice owes it once, on the better promise.
+  The client's bill goes by the one with the higher percent, or else the later, whatever the rates.
 - Time that's canceled and then restored is like any replacement: the fee stands until it's worked.
 - Interpreters move with a session if they're free. If one isn't, a move to a wholly different time
   releases them with their fee, and any other change is refused.

@@ -219,18 +219,20 @@ fn Model.promised(self, who: Int, minute: Int) -> List<Int> {
   })
 }
 
-// Of a job's promises for one minute, the best counts, or the latest of the best.
-fn Model.counts(self, at: Int, minute: Int) -> Bool {
+// Of a job's promises for one minute, the one that's worth most counts, or the latest of those.
+fn Model.minutes_that_count(self, at: Int, worth: fn(Promise) -> Int) -> List<Int> {
   promise = @promises[at]
-  rivals = @promised(promise.who, minute).filter(i => @promises[i].job == promise.job)
-  rivals.max_by(i => (@promises[i].rate * @promises[i].percent, i)) == at
+  promise.time.all().filter(minute => {
+    rivals = @promised(promise.who, minute).filter(i => @promises[i].job == promise.job)
+    rivals.max_by(i => (worth(@promises[i]), i)) == at
+  })
 }
 
 // The rate of the work that offsets this minute, or 0.
 fn Model.replacement(self, at: Int, minute: Int) -> Int {
   who = @promises[at].who
-  first = @promised(who, minute).first_where(i => @counts(i, minute))
-  if first != at or not @has_reported(who, minute) { return 0 }
+  first = @promises[@promised(who, minute)[0]]
+  if first.job != @promises[at].job or not @has_reported(who, minute) { return 0 }
   @seats.first_where(seat => seat.who == who and @jobs[seat.job].time.has(minute))?.rate else 0
 }
 
@@ -251,9 +253,10 @@ fn Model.supplied(self, promise: Promise, minutes: [Int]) -> List<Int> {
 fn Model.fee_lines(self, at: Int) -> List<Line> {
   promise = @promises[at]
   (job, percent) = (@jobs[promise.job], promise.percent)
-  owed = promise.time.all().filter(minute => @counts(at, minute))
+  owed = @minutes_that_count(at, it => it.rate * it.percent)
   kept = owed.sum(minute => max(0, promise.rate * percent - 100 * @replacement(at, minute)))
-  charged = if promise.is_billed { @supplied(promise, owed) } else { [] }
+  billable = @minutes_that_count(at, it => it.percent)
+  charged = if promise.is_billed { @supplied(promise, billable) } else { [] }
   unreplaced = charged.count(minute => @replacement(at, minute) == 0)
 
   about = "{job.id} {promise.who} {promise.time.when()}"

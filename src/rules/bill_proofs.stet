@@ -97,7 +97,7 @@ pub proof fn a_fair_fee_is_billed(
   canceled: Cancellation,
   minute: Int,
 ) {
-  require canceled.payer == :client, diary.owes(canceled, minute)
+  require canceled.payer == :client, diary.charges(canceled, minute)
   require every place in diary.places {
     not place.is_worked(minute) or place.interpreter_id != canceled.interpreter_id
   }

@@ -45,9 +45,66 @@ pub fn Diary.owes(self, canceled: Cancellation, minute: Int) -> Bool {
     and not @cancellations.any(other => other.supersedes(canceled, minute))
 }
 
-// Returns the rate of the work that replaces this canceled minute, if any does. Where several
-// sessions owe the interpreter for the minute, the work replaces the one that was canceled first.
+// The client's bill mustn't depend on the interpreter's rates. So for that, it's the higher percent
+// that counts, or the later cancellation if they're equal.
+fn Cancellation.outranks(self, other: Cancellation, minute: Int) -> Bool {
+  @session_id == other.session_id
+    and @interpreter_id == other.interpreter_id
+    and @time.covers(minute)
+    and (@percent > other.percent or (@percent == other.percent and @id > other.id))
+}
+
+pub fn Diary.charges(self, canceled: Cancellation, minute: Int) -> Bool {
+  canceled.percent > 0
+    and canceled.time.covers(minute)
+    and not @cancellations.any(other => other.outranks(canceled, minute))
+}
+
+fn Cancellation.promises(self, interpreter_id: Int, minute: Int) -> Bool {
+  @interpreter_id == interpreter_id and @percent > 0 and @time.covers(minute)
+}
+
+// Where several sessions owe the interpreter for a minute, work replaces the one that canceled it
+// first. That doesn't depend on rates either.
+fn Diary.is_first(self, canceled: Cancellation, minute: Int) -> Bool {
+  @cancellations.any(own => {
+    own.session_id == canceled.session_id
+      and own.promises(canceled.interpreter_id, minute)
+      and @cancellations.all(other => {
+        other.session_id == canceled.session_id
+          or own.id < other.id
+          or not other.promises(canceled.interpreter_id, minute)
+      })
+  })
+}
+
+// Whether work replaces this minute for the cancellation's session.
+pub fn Diary.is_replaced(self, canceled: Cancellation, minute: Int) -> Bool {
+  spec is_worked = any place in @places {
+    place.interpreter_id == canceled.interpreter_id and place.is_worked(minute)
+  }
+
+  claim if result { is_worked }
+
+  // Work always replaces a paid minute, unless another session canceled it first.
+  claim if is_worked
+      and @cancellations.has(canceled)
+      and canceled.percent > 0
+      and canceled.time.covers(minute) {
+    result or any other in @cancellations {
+      other.session_id != canceled.session_id
+        and other.id <= canceled.id
+        and other.promises(canceled.interpreter_id, minute)
+    }
+  }
+
+  @places.any(place => place.interpreter_id == canceled.interpreter_id and place.is_worked(minute))
+    and @is_first(canceled, minute)
+}
+
+// Returns the rate of the work that replaces this canceled minute, if any does.
 pub fn Diary.replacement_rate(self, canceled: Cancellation, minute: Int) -> HourlyCents? {
+  claim (result is not none) == (@owes(canceled, minute) and @is_replaced(canceled, minute))
   claim if result is some(rate) {
     @owes(canceled, minute) and any place in @places {
       place.interpreter_id == canceled.interpreter_id
@@ -56,30 +113,11 @@ pub fn Diary.replacement_rate(self, canceled: Cancellation, minute: Int) -> Hour
     }
   }
 
-  // Work always offsets a fee, unless an earlier one is owed for the same minute.
-  claim if result is none and @owes(canceled, minute) {
-    (every place in @places {
-      place.interpreter_id != canceled.interpreter_id or not place.is_worked(minute)
-    })
-      or any other in @cancellations {
-        other.interpreter_id == canceled.interpreter_id
-          and other.id < canceled.id
-          and @owes(other, minute)
-      }
-  }
-
   place = try @places.first_where(place => {
     place.interpreter_id == canceled.interpreter_id and place.is_worked(minute)
   })
 
-  if not @owes(canceled, minute) { return none }
-  is_second = @cancellations.any(other => {
-    other.interpreter_id == canceled.interpreter_id
-      and other.id < canceled.id
-      and @owes(other, minute)
-  })
-
-  if is_second { none } else { place.hourly_cents }
+  if @owes(canceled, minute) and @is_first(canceled, minute) { place.hourly_cents } else { none }
 }
 
 // A replacement that pays less than the fee only offsets as much as it pays.
@@ -165,6 +203,11 @@ pub proof fn a_minute_replaces_only_one(
   require diary.cancellations.has(a), diary.cancellations.has(b)
   require a.id != b.id, a.interpreter_id == b.interpreter_id
   claim diary.replacement_rate(a, minute) is none or diary.replacement_rate(b, minute) is none
+
+  // Nor are two sessions' clients credited for it.
+  claim if diary.is_replaced(a, minute) and diary.is_replaced(b, minute) {
+    a.session_id == b.session_id
+  }
 }
 
 pub proof fn a_session_owes_a_minute_once(
@@ -176,4 +219,5 @@ pub proof fn a_session_owes_a_minute_once(
   require diary.cancellations.has(a), diary.cancellations.has(b)
   require a.id != b.id, a.interpreter_id == b.interpreter_id, a.session_id == b.session_id
   claim not (diary.owes(a, minute) and diary.owes(b, minute))
+  claim not (diary.charges(a, minute) and diary.charges(b, minute))
 }

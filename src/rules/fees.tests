@@ -58,3 +58,9 @@ test "a session that cancels a minute twice owes the better promise" {
   expect fees([canceled(1, 0, 60), again], []) == [(60, 0, 6000), (30, 0, 1500)]
   expect fees([canceled(1, 0, 60, 50), again], []) == [(30, 0, 1500), (60, 0, 3000)]
 }
+
+test "a session that cancels a minute again keeps its turn for the offset" {
+  again = Cancellation { ..canceled(3, 0, 60), session_id: 1 }
+  expect fees([canceled(1, 0, 60), canceled(2, 0, 60), again], [worked(0, 60)])
+    == [(0, 0, 0), (60, 0, 6000), (60, 60, 0)]
+}

@@ -85,8 +85,8 @@ spec fn Session.billed_for_work(self, place: Place) -> Int {
 // Whether the client ends up paying for this minute of a cancellation.
 spec fn Session.is_billed(self, canceled: Cancellation, diary: Diary, minute: Int) -> Bool {
   canceled.payer == :client
-    and diary.owes(canceled, minute)
-    and diary.replacement_rate(canceled, minute) is none
+    and diary.charges(canceled, minute)
+    and not diary.is_replaced(canceled, minute)
     and supply.was_supplied(self, canceled, minute)
 }
 
@@ -118,9 +118,9 @@ fn Session.fee_bill(self, canceled: Cancellation, diary: Diary) -> List<Item> {
   }
 
   if canceled.payer == :agency { return [] }
-  owed = canceled.time.all().filter(minute => diary.owes(canceled, minute))
+  owed = canceled.time.all().filter(minute => diary.charges(canceled, minute))
   charged = supply.supplied(self, canceled, owed)
-  unreplaced = charged.count(minute => diary.replacement_rate(canceled, minute) is none)
+  unreplaced = charged.count(minute => not diary.is_replaced(canceled, minute))
   prove unreplaced == range_list(canceled.time.start, canceled.time.end)
     .count(minute => @is_billed(canceled, diary, minute))
   full = cents_to_bill(charged.size * @hourly_cents * canceled.percent)

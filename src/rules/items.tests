@@ -71,3 +71,10 @@ test "pay rounds up, and a bill rounds down" {
   expect summary(odd.bill(empty_diary)) == "work 1 1"
   expect summary(odd.pay(empty_diary)) == "work 1 2"
 }
+
+test "of two promises for a minute, the better is paid and the higher percent is billed" {
+  again = Cancellation { ..canceled(:client), id: 2, hourly_cents: 2000, percent: 100 }
+  diary = Diary { cancellations: [canceled(:client), again], places: [] }
+  expect summary(session([], diary.cancellations).bill(diary)) == "cancellation_fee 120 18000"
+  expect summary(session([], diary.cancellations).pay(diary)) == "cancellation_fee 120 6000"
+}
