@@ -68,7 +68,8 @@ fn due(edit tx: Tx, session_id: Int) -> List<Entry> {
     + session.pay(diary).map(item => Entry { account_id: item.interpreter_id, item })
 }
 
-// Everything of the same interpreter's that overlaps one of this session's paid cancellations.
+// Everything of the same interpreter's that overlaps one of this session's paid cancellations. It
+// has to meet `Diary.is_enough` for each of them.
 fn diary_around(edit tx: Tx, session_id: Int) -> Diary {
   cancellations = tx.all<Cancellation>("""
     select distinct other.* from {access.all_cancellations()} own

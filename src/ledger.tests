@@ -1,4 +1,5 @@
 import keys
+import time
 import server/scenarios
 import ./helpers {
   Person, add_client, add_interpreter, assign, cancel, let_pass, move_session, scheduler,
@@ -242,5 +243,34 @@ test "a second place that's wanted again isn't billed while the agency leaves it
     _ = assign(team.session, add_interpreter("cy"))
     expect team.clinic.lines() == "cancellation_fee 60 9000, cancellation_fee 120 18000"
     expect team.bo.lines() == "cancellation_fee 120 12000"
+  })
+}
+
+// ## Finding a session's part of the diary
+
+// Books Ann for 24 hours, starting this many minutes after 10:00 on March 2.
+fn book_day(client: Person, ann: Person, offset: Int) -> (Int, Text) {
+  start = (time.parse("2027-03-02T10:00:00Z") else panic("it's a time")) + 1m * offset
+  day = "\{\"starts_at\":\"{start}\",\"ends_at\":\"{start + 24h}\"}"
+  id = client.http.post("/bookings", "\{\"title\":\"Day\",\"sessions\":[{day}]}")
+    .int_at("sessions.0.id")
+  _ = assign(id, ann)
+  (id, day)
+}
+
+test "the longest sessions offset each other's fees in the one minute that they share" {
+  offset = each(-1439, 1439)
+  with_server(() => {
+    (clinic, school, ann) = (add_client("clinic"), add_client("school"), add_interpreter("ann"))
+    terms = `{"cancellation":[{"under_hours":99,"percent":100}],"team_over_minutes":1440,"solo_premium_percent":0}`
+    _ = scheduler().put("/terms", terms)
+    _ = cancel(clinic.http, book_day(clinic, ann, 0).0)
+    _ = cancel(school.http, book_day(school, ann, offset).0)
+    (_, day) = book_day(add_client("court"), ann, offset)
+    let_pass(96h)
+
+    _ = ann.http.post("/timesheets", "\{\"time\":{day}}")
+    expect clinic.lines() == "cancellation_fee 1440 216000, offset 1 -150"
+    expect school.lines() == "cancellation_fee 1440 216000, offset 1439 -215850"
   })
 }

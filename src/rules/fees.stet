@@ -1,5 +1,7 @@
 // What's owed for canceled time, and how replacement work reduces it. It's decided a minute at a
 // time. Amounts are in money.stet's exact units.
+part diary_proofs
+
 import json { Json }
 import sql { Row }
 import ./money { HourlyCents, Percent }
@@ -26,7 +28,7 @@ pub data Cancellation is Row {
 pub fn Cancellation.fee_per_minute(self) -> Int { @hourly_cents * @percent }
 
 // To settle a cancellation, this needs every cancellation and place of that interpreter's that
-// overlaps it, itself included. Any others make no difference.
+// overlaps it, itself included. diary_proofs.stet proves that any others make no difference.
 pub data Diary { cancellations: List<Cancellation>, places: List<Place> }
 
 // A session that's moved away and back can take the same minute from an interpreter again. That

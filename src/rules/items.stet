@@ -264,3 +264,23 @@ fn fee_items(
   if replaced_minutes == 0 { return [charge] }
   [charge, Item { ..charge, kind: :offset, minutes: replaced_minutes, cents: left - full }]
 }
+
+// Settling a session on its own part of the diary bills and pays just what the whole would.
+pub proof fn the_rest_changes_no_amount(session: Session, some_of: Diary, whole: Diary, who: Int) {
+  require whole.has_no_double_booking()
+  require every it in session.cancellations { some_of.is_enough(whole, it) }
+  claim session.earned(who, some_of) == session.earned(who, whole)
+  claim session.billed_for(who, some_of) == session.billed_for(who, whole)
+
+  prove every it in session.cancellations { some_of.fee(it) == whole.fee(it) } by {
+    fees.the_rest_changes_no_fee(some_of, whole, it)
+  }
+
+  prove every it in session.cancellations {
+    session.billed_for_canceling(it, some_of) == session.billed_for_canceling(it, whole)
+  } by {
+    prove every minute in it.time.start..it.time.end {
+      session.is_billed(it, some_of, minute) == session.is_billed(it, whole, minute)
+    } by { fees.the_rest_changes_no_minute(some_of, whole, it, minute) }
+  }
+}
