@@ -72,7 +72,12 @@ test "no bill shows which of two rates was higher" {
     _ = (assign(call, ann), cancel(school.http, call))
     let_pass(2h)
     _ = (assign(class, ann, 6000), cancel(clinic.http, class))
-    _ = (assign(school.book("02 10:30-11:00"), ann), assign(clinic.book("09 12:00-13:00"), ann))
+    _ = assign(school.book("02 10:30-11:00"), ann)
+
+    // This shows two_worlds how to call these routes.
+    later = clinic.book("09 12:00-13:00")
+    _ = ann.http.post("/places/{assign(later, ann)}/withdraw", "")
+    _ = (assign(later, ann), move_session(clinic.http, later, "09 12:00-12:30"))
     let_pass(48h)
     _ = ann.report("02 10:30-11:00")
   })

@@ -1,5 +1,5 @@
 // Itemizes a session: what its client owes, and what its interpreters are owed.
-part bill_proofs
+part bill_proofs, rate_proofs
 
 import json { Json }
 import sql { Row }
