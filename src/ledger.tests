@@ -1,4 +1,5 @@
 import keys
+import tasks
 import time
 import server/scenarios
 import ./helpers {
@@ -179,6 +180,21 @@ test "the agency takes over each cut from a place that it gives up, whatever hap
     team.take_bo_off(how)
     _ = cancel(team.clinic.http, team.session)
     expect helpers.issue(team.clinic).int_at("total_cents") == 18000
+  })
+}
+
+test "when a withdrawal races a client's cut, only the one who stays is billed" {
+  with_server(() => {
+    team = book_team()
+    statuses = simulate(only: [], () => tasks.map_index(2, i => if i == 0 {
+      move_session(team.clinic.http, team.session, "01 10:00-11:20").status()
+    } else {
+      team.bo.http.post("/places/{team.bos_place}/withdraw", "").status()
+    }))
+
+    expect statuses == [200, 204]
+    _ = assign(team.session, add_interpreter("cy"))
+    expect team.clinic.lines() == "cancellation_fee 40 6000"
   })
 }
 
