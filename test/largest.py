@@ -121,6 +121,26 @@ def most_changes_to_one_session():
     assert issue(client)["total_cents"] == 3 * 24 * 6000
 
 
+def most_fees_in_one_stretch():
+    client, team = account("client"), [account("interpreter") for _ in range(2)]
+    times = [span((i - 102) * 120, 120) for i in range(101)]
+    _, [session] = book(client, times[:1])
+    for person in team:
+        assign(session, person)
+
+    for later in times[1:]:
+        call("PUT", f"/sessions/{session}/time", later)
+    for person in team:
+        timed("POST", "/timesheets", {"interpreter_id": person, "time": times[-1]})
+    assert issue(client)["total_cents"] == 2 * 101 * 2 * 6000
+
+    [timesheet] = call("GET", f"/timesheets?interpreter_id={team[1]}")["items"]
+    [place] = call("GET", f"/places?interpreter_id={team[1]}")["items"]
+    call("DELETE", f"/timesheets/{timesheet['id']}")
+    timed("POST", f"/places/{place['id']}/withdraw")
+    assert issue(client)["total_cents"] == -101 * 2 * 6000
+
+
 def a_timesheet_for_every_minute():
     client, person = account("client"), account("interpreter")
     _, [canceled, worked] = book(client, [span(-2 * DAY, DAY)] * 2)
@@ -160,6 +180,7 @@ try:
     two_copies_race()
     longest_series_at_the_highest_rate()
     most_changes_to_one_session()
+    most_fees_in_one_stretch()
     a_timesheet_for_every_minute()
 finally:
     for server in servers:
