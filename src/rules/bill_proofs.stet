@@ -69,23 +69,11 @@ pub proof fn a_no_show_costs_nothing(session: Session, time: Span, diary: Diary,
   claim session.billed_for(who, diary) == 0
 
   prove any place in session.team { place.worked_minutes() > 0 }
-  prove every minute in time.start..time.end {
-    session.team.count(place => place.is_worked(minute)) <= 1
-      and not session.has_worked(who, minute)
-  } by {
-    prove every place in session.team {
-      if place.is_worked(minute) { place.interpreter_id != who }
-    }
-  }
 
   prove every it in session.cancellations {
     if it.interpreter_id == who { session.billed_for_canceling(it, diary) == 0 }
   } by {
-    prove every minute in it.time.start..it.time.end {
-      not session.is_billed(it, diary, minute)
-    } by {
-      prove session.went_without(it, supply.nearest_minute(time, minute))
-    }
+    prove every minute in it.time.start..it.time.end { not session.is_billed(it, diary, minute) }
   }
 }
 

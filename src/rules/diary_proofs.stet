@@ -1,6 +1,6 @@
-// Rules 1 and 2 are proved of one diary, but each session is settled on its own part of the agency's.
-// This proves that the part gives the same answers as the whole. So it's also enough, after a
-// change, to settle the sessions whose part it touched.
+// Rules 1 and 2 are proved of one diary, but each session is settled on its own part of the
+// agency's. This proves that the part gives the same answers as the whole. So it's also enough,
+// after a change, to settle the sessions whose part it touched.
 part of fees
 
 spec fn Cancellation.meets(self, interpreter_id: Int, time: Span) -> Bool {
@@ -23,11 +23,18 @@ pub spec fn Diary.is_enough(self, whole: Diary, canceled: Cancellation) -> Bool 
 // This is rule 5, which the database checks.
 pub spec fn Diary.has_no_double_booking(self) -> Bool {
   every a in @places {
-    every b in @places { a.interpreter_id != b.interpreter_id or not a.time.overlaps(b.time) or a == b }
+    every b in @places {
+      a.interpreter_id != b.interpreter_id or not a.time.overlaps(b.time) or a == b
+    }
   }
 }
 
-pub proof fn the_rest_changes_no_minute(some_of: Diary, whole: Diary, canceled: Cancellation, minute: Int) {
+pub proof fn the_rest_changes_no_minute(
+  some_of: Diary,
+  whole: Diary,
+  canceled: Cancellation,
+  minute: Int,
+) {
   require some_of.is_enough(whole, canceled), whole.has_no_double_booking()
   require canceled.time.covers(minute)
   claim some_of.owes(canceled, minute) == whole.owes(canceled, minute)
@@ -35,8 +42,6 @@ pub proof fn the_rest_changes_no_minute(some_of: Diary, whole: Diary, canceled: 
   claim some_of.is_replaced(canceled, minute) == whole.is_replaced(canceled, minute)
   claim some_of.replacement_rate(canceled, minute) == whole.replacement_rate(canceled, minute)
   claim some_of.kept(canceled, minute) == whole.kept(canceled, minute)
-
-  prove some_of.is_first(canceled, minute) == whole.is_first(canceled, minute)
 }
 
 pub proof fn the_rest_changes_no_fee(some_of: Diary, whole: Diary, canceled: Cancellation) {
@@ -47,5 +52,7 @@ pub proof fn the_rest_changes_no_fee(some_of: Diary, whole: Diary, canceled: Can
     some_of.owes(canceled, minute) == whole.owes(canceled, minute)
       and some_of.replacement_rate(canceled, minute) == whole.replacement_rate(canceled, minute)
       and some_of.kept(canceled, minute) == whole.kept(canceled, minute)
-  } by { the_rest_changes_no_minute(some_of, whole, canceled, minute) }
+  } by {
+    the_rest_changes_no_minute(some_of, whole, canceled, minute)
+  }
 }

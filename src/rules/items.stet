@@ -281,6 +281,8 @@ pub proof fn the_rest_changes_no_amount(session: Session, some_of: Diary, whole:
   } by {
     prove every minute in it.time.start..it.time.end {
       session.is_billed(it, some_of, minute) == session.is_billed(it, whole, minute)
-    } by { fees.the_rest_changes_no_minute(some_of, whole, it, minute) }
+    } by {
+      fees.the_rest_changes_no_minute(some_of, whole, it, minute)
+    }
   }
 }

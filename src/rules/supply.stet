@@ -20,6 +20,7 @@ pub fn adjoins(all: [Cancellation], canceled: Cancellation, time: Span) -> Bool 
 
   var reached = min(canceled.time.end, time.end)
   while reached < max(canceled.time.start, time.start) {
+    // So far, there's no gap.
     invariant every minute in min(canceled.time.end, time.end)..reached {
       any it in all {
         it.interpreter_id == canceled.interpreter_id and it.percent > 0 and it.time.covers(minute)
