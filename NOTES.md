@@ -16,6 +16,9 @@ SPEC.md leaves these open. Each is followed by what the service does until the o
    48 hours' pays 50%, a session of over 60 minutes needs two, and working alone adds 50%.
 7. **Who pays a fee that was promised to an interpreter who then doesn't come?** The agency. Rule 1
    lets the interpreter keep it, and rule 3 keeps it off the bill, even if a substitute is found.
+8. **May ids count other people's rows?** They do, since each table has one counter. So gaps show a
+   client how many lines and statements others got. If a session took the same minute from an
+   interpreter at two rates, that count can hint at which promise was better, but not at an amount.
 
 ## Rules that must always hold
 1. An interpreter never receives less than the cancellation terms promised.
@@ -24,7 +27,8 @@ SPEC.md leaves these open. Each is followed by what the service does until the o
 3. A client is never billed for a second interpreter whom the agency failed to supply.
 4. Nothing is billed or paid twice, and a statement never changes once it's issued.
 5. An interpreter is never booked in two places at once, and a session never has too many.
-6. Clients and interpreters see only their own bookings and money.
+6. Clients and interpreters see only their own bookings and money, and neither side's money depends on
+   the other's rate.
 
 ## Other rules
 - Notice runs from when the service gets a change to the session's start. It can't be backdated.

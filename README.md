@@ -62,24 +62,67 @@ A list has `items`, and a `next` to pass as `?after=`. A write that's retried wi
 | `GET /reports/unissued` | | Accounts that have new lines |
 
 ## What's proved
-These are proved of the calculations in src/rules/, for any records that they're given.
+These are proved of the calculations in src/rules/, for any records that they're given. A proof can't
+see what SQL does, so none covers finding those records or saving the answers.
 
+**Promises and pay**
 - A change cancels exactly the minutes that it takes from an interpreter, at no less than the percent
   that the terms give for its notice. Less notice never pays less, and shortening a session before
   canceling the rest never earns a lower percent than canceling it all in the first place.
 - For each canceled minute, the interpreter's remaining fees and their pay for work in that minute come
   to at least what was promised. Rounding a session's pay takes nothing from that.
-- A canceled minute is offset only by the same interpreter's work in that same minute, by no more than
-  that work pays, and the work offsets no second cancellation.
+- An interpreter's pay for a session is exactly their work, their premium and what's left of their
+  fees, each rounded up. The premium is the terms' percent of their rate, for just the minutes that they
+  worked alone in a session that needs two, once everyone on its team has reported some of it.
+- A session never pays more than for every worked minute with the premium and every canceled one as
+  promised, plus under a cent for each amount that's rounded.
+
+**Offsets**
+- A canceled minute is offset only by the same interpreter's work in that same minute, and by exactly
+  the lesser of its fee and what that work pays. The work offsets no second cancellation, and is
+  credited to no second session. It always counts, unless another session canceled the minute first.
+- A session is billed and paid the same amounts from its own part of the diary as from the whole
+  agency's, provided that nobody is double-booked. Its part has to have each place and paid
+  cancellation of the same interpreter's that overlaps one of its cancellations.
+
+**Bills**
 - A client's total for a session is no more than its rate for the minutes that someone worked, plus those
   that it canceled on an assigned interpreter. It never has a premium for working alone.
-- For each account, what's been issued for a session plus what's still to issue equals what's due.
+- Once anyone has worked a session, no fee is billed for a minute of it that the fee's interpreter
+  missed. Nor is one billed for an early end if they missed the last minute that was kept, or for a late
+  start if they missed the first. That covers an interpreter who's on the team, and one who's off it if
+  the session needed two and had fewer.
+- So if only one of a team of two ever works, the client pays nothing for anyone else, however the
+  session was cut or moved, except a fee for a separate time that it was moved from.
+- A client's fee that's neither waived nor replaced is billed if the session is canceled, if it's for a
+  separate time, or if its interpreter worked all that was kept.
+- A withdrawal or a release picks, for the agency to take over, exactly that interpreter's fees that
+  adjoin the place. Saving that is only tested, and it's what protects the client if a substitute works,
+  or the session is later moved or canceled.
+- The amount billed for each interpreter doesn't depend on any interpreter's rate, and the amount paid
+  to each doesn't depend on the client's.
+
+**Statements**
+- What's been issued for a session plus what's still to issue equals what's due, line by line and for
+  each account. A line that's already right is neither reversed nor issued again.
+
+One thing is proved of the routes: the function that records cancellations is told that the client
+pays only after the caller has been let in as a client or a scheduler, and never for a release.
 
 ## What's checked or only tested
 The database checks on every write that nobody is booked or reports twice for one minute, that no
-session has too many interpreters, that promises and issued statements don't change, and that each
-statement adds up.
+session has too many interpreters, that issued statements don't change, that a promise doesn't either
+except to become the agency's, and that each statement adds up.
 
-The rest is only tested: finding the records for those calculations and saving their answers, the
-premium's amount, team sizes, the reports, and who may see or do what. The tests compare random
-histories with a plain model, retry requests through crashes, and race two real servers.
+The rest is only tested: finding the records for those calculations and saving their answers, what a
+fee's line shows beside its amount, team sizes after a change, the reports, and who may see or do what.
+The tests:
+
+- compare every line with a plain model, after each step of random histories that have odd minutes,
+  rates and terms, waivers and canceled series
+- play three scenes with two different rates, and compare every reply to the other side. That isn't
+  proved of replies, and gaps in ids are a known exception (NOTES.md, question 8)
+- retry requests through crashes, and race two real servers
+
+Nothing can tell who came to a session that has no timesheets, or that a scheduler cancels or moves
+whole after it began. There, rule 3 relies on the scheduler withdrawing a no-show or waiving the fee.

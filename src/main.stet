@@ -8,11 +8,13 @@
 // 2. A minute offsets only one. rules/fees picks which, and ledger.stet settles every session that
 //    a change could affect.
 // 3. A missing interpreter isn't billed. rules/items bills only timesheets and cancellations, and
-//    an empty place has neither.
+//    an empty place has neither. rules/supply leaves out a fee whose interpreter wasn't there, and
+//    changes.stet gives the agency the fees of one who leaves. rules/bill_proofs has the harms.
 // 4. Nothing is issued twice. rules/corrections issues only the difference, and the database
 //    refuses to change an issued line.
 // 5. Nobody is double-booked. The database refuses that, whichever route or copy tries.
-// 6. People see only their own. A statement can only name a table through access.stet.
+// 6. People see only their own. A statement can only name a table through access.stet, and
+//    rules/rate_proofs keeps each side's rates out of the other's amounts.
 
 import cores
 import keys
