@@ -36,7 +36,8 @@ SPEC.md leaves these open. Each is followed by what the service does until the o
   A move that keeps none of the old time starts afresh.
 - A session that takes the same minute from an interpreter twice owes it once, on the better promise.
   The client's bill goes by the one with the higher percent, or else the later, whatever the rates.
-- Time that's canceled and then restored is like any replacement: the fee stands until it's worked.
+- Time that's canceled and then restored is like any replacement: the interpreter's fee stands until
+  it's worked.
 - Interpreters move with a session if they're free. If one isn't, a move to a wholly different time
   releases them with their fee, and any other change is refused.
 - A session that's shortened to need one interpreter keeps whoever was assigned first. One that has

@@ -94,11 +94,12 @@ see what SQL does, so none covers finding those records or saving the answers.
   the session needed two and had fewer.
 - So if only one of a team of two ever works, the client pays nothing for anyone else, however the
   session was cut or moved, except a fee for a separate time that it was moved from.
-- A client's fee that's neither waived nor replaced is billed if the session is canceled, if it's for a
-  separate time, or if its interpreter worked all that was kept.
-- A withdrawal or a release picks, for the agency to take over, exactly that interpreter's fees that
-  adjoin the place. Saving that is only tested, and it's what protects the client if a substitute works,
-  or the session is later moved or canceled.
+- A minute that the client canceled once, and that's neither waived nor replaced, is billed if the
+  session is canceled, if it's a separate time, or if its interpreter worked all that was kept. So is
+  one that was cut ahead of time from someone still on the team, until the first timesheet comes.
+- The fees that are picked for the agency to take over, when an interpreter leaves a place, are exactly
+  those of theirs that adjoin it. That a withdrawal and a release do take them over is only tested, and
+  it's what protects the client if a substitute works, or the session is later moved or canceled.
 - The amount billed for each interpreter doesn't depend on any interpreter's rate, and the amount paid
   to each doesn't depend on the client's.
 
@@ -115,8 +116,8 @@ session has too many interpreters, that issued statements don't change, that a p
 except to become the agency's, and that each statement adds up.
 
 The rest is only tested: finding the records for those calculations and saving their answers, what a
-fee's line shows beside its amount, team sizes after a change, the reports, and who may see or do what.
-The tests:
+fee's line shows beside its amount, which fee is billed for a minute that a session took twice, team
+sizes after a change, the reports, and who may see or do what. The tests:
 
 - compare every line with a plain model, after each step of random histories that have odd minutes,
   rates and terms, waivers and canceled series

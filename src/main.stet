@@ -35,7 +35,7 @@ import ./sessions
 import ./statements
 import ./timesheets
 
-// A client is made to pay for a change only if it's the one who asked, or a scheduler asked for it.
+// A change is a client's to pay for only if its caller was let in to act for a client.
 claim before changes.take_time(_, _, _, payer, _) inside db.change {
   payer == :agency or any access.Caller.acts_for(_, role, _) returned _ { role == :client }
 }

@@ -78,20 +78,30 @@ pub proof fn a_no_show_costs_nothing(session: Session, time: Span, diary: Diary,
 }
 
 // A bill that left out every fee would pass the claims above, so this says when one is due: the
-// session is off, or it's a separate time, or the interpreter was there for all that was kept.
+// session is off, or it's a separate time, or the interpreter is still expected, or they were there
+// for all that was kept.
 pub proof fn a_fair_fee_is_billed(
   session: Session,
   diary: Diary,
   canceled: Cancellation,
   minute: Int,
 ) {
-  require canceled.payer == :client, diary.charges(canceled, minute)
-  require every place in diary.places {
-    not place.is_worked(minute) or place.interpreter_id != canceled.interpreter_id
+  require canceled.payer == :client, canceled.percent > 0, canceled.time.covers(minute)
+  require not diary.is_replaced(canceled, minute)
+
+  // The session took this minute from them only once.
+  require every other in diary.cancellations {
+    other == canceled
+      or other.session_id != canceled.session_id
+      or other.interpreter_id != canceled.interpreter_id
+      or not other.time.covers(minute)
   }
 
   require if session.time is some(time) {
     not supply.is_one_stretch(session.cancellations, canceled, time)
+      or (canceled.canceled_at < time.starts_at()
+        and (every place in session.team { place.worked_minutes() == 0 })
+        and any place in session.team { place.interpreter_id == canceled.interpreter_id })
       or every kept in time.start..time.end { session.has_worked(canceled.interpreter_id, kept) }
   }
 
