@@ -1,24 +1,7 @@
 # Notes
 
 ## Open questions
-SPEC.md leaves these open. Each is followed by what the service does until the owner decides.
-
-1. **Does a fee shrink when the time is booked again, or when it's worked?** When it's worked, as a
-   timesheet shows. A replacement that's only booked may fall through, and the promise still holds.
-2. **What if the replacement pays less than the fee?** The interpreter keeps the difference. The
-   client is still credited for the whole minute, so the agency bears it.
-3. **What if the replacement is canceled late too?** Both fees are owed, since both were promised.
-   Work in that minute offsets only the session that canceled it first.
-4. **Who pays the premium for working alone?** The agency. Billing it would charge the client for the
-   missing second interpreter under another name.
-5. **Are minutes worked beyond the booking paid?** Not until a scheduler extends the session.
-6. **What are the terms?** Schedulers set them. At first, under 24 hours' notice pays 100% and under
-   48 hours' pays 50%, a session of over 60 minutes needs two, and working alone adds 50%.
-7. **Who pays a fee that was promised to an interpreter who then doesn't come?** The agency. Rule 1
-   lets the interpreter keep it, and rule 3 keeps it off the bill, even if a substitute is found.
-8. **May ids count other people's rows?** They do, since each table has one counter. So gaps show a
-   client how many lines and statements others got. If a session took the same minute from an
-   interpreter at two rates, that count can hint at which promise was better, but not at an amount.
+None.
 
 ## Rules that must always hold
 1. An interpreter never receives less than the cancellation terms promised.
@@ -31,11 +14,18 @@ SPEC.md leaves these open. Each is followed by what the service does until the o
    the other's rate.
 
 ## Other rules
+- Schedulers set the terms. At first, under 24 hours' notice pays 100% and under 48 hours' pays 50%, a
+  session of over 60 minutes needs two, and working alone adds 50%.
 - Notice runs from when the service gets a change to the session's start. It can't be backdated.
 - Once a late change has taken part of a session, canceling the rest pays at least the same percent.
   A move that keeps none of the old time starts afresh.
 - A session that takes the same minute from an interpreter twice owes it once, on the better promise.
   The client's bill goes by the one with the higher percent, or else the later, whatever the rates.
+- A fee shrinks when its time is worked, as a timesheet shows, and not when it's only booked again.
+- If a replacement pays less than the fee, the interpreter keeps the difference. The client is still
+  credited for the whole minute, so the agency bears it.
+- If a replacement is canceled late too, both fees are owed. Work in that minute offsets only the
+  session that canceled it first.
 - Time that's canceled and then restored is like any replacement: the interpreter's fee stands until
   it's worked.
 - Interpreters move with a session if they're free. If one isn't, a move to a wholly different time
@@ -45,6 +35,8 @@ SPEC.md leaves these open. Each is followed by what the service does until the o
 - Only a scheduler can book, change or withdraw from time that has begun.
 - A session that has begun can be cut short only when everyone on it has a timesheet or is withdrawn.
   Before canceling or moving all of one, withdraw anyone who didn't come, or else waive their fee.
+- The agency pays a fee that was promised to an interpreter who then doesn't come. They keep it, and
+  it stays off the client's bill even if a substitute is found.
 - When a place is withdrawn or released by the agency, the agency takes over for good that
   interpreter's fees on the session that adjoin it: those that overlap or touch its time, or reach it
   through others. A fee for a separate time that the session was moved from stays with the client.
@@ -57,11 +49,15 @@ SPEC.md leaves these open. Each is followed by what the service does until the o
 - A timesheet needs no approval. It has to be over, to overlap one of the interpreter's places, and
   not to overlap another of their timesheets.
 - Booked minutes that are neither reported nor canceled aren't paid or billed.
+- Minutes worked beyond the booking aren't paid until a scheduler extends the session.
 - The premium is for each minute worked alone in a session that needs two. It waits until the partner
-  has sent a timesheet or been withdrawn.
+  has sent a timesheet or been withdrawn. The agency pays it, and never bills it.
 - Each line of pay is rounded up to a cent, and each charge is rounded down. An offset is whatever
   leaves the rest of the fee rounded that way.
 - A pay statement is negative if it mostly reverses a timesheet that was already paid.
+- Ids may count other people's rows, since each table has one counter. So gaps show a client how many
+  lines and statements others got. If a session took the same minute from an interpreter at two rates,
+  that count can hint at which promise was better, but not at an amount.
 - Sizes: a session or a timesheet is whole minutes, up to 24 hours. A booking has up to 500 sessions,
   terms have up to 20 tiers of up to 366 days, and a rate is up to 10,000,000 cents an hour. A session
   with 200 recorded cancellations can be canceled, but no longer moved.

@@ -122,7 +122,7 @@ sizes after a change, the reports, and who may see or do what. The tests:
 - compare every line with a plain model, after each step of random histories that have odd minutes,
   rates and terms, waivers and canceled series
 - play three scenes with two different rates, and compare every reply to the other side. That isn't
-  proved of replies, and gaps in ids are a known exception (NOTES.md, question 8)
+  proved of replies, and gaps in ids are an exception that NOTES.md allows
 - retry requests through crashes, and race two real servers
 
 Nothing can tell who came to a session that has no timesheets, or that a scheduler cancels or moves
