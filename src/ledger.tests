@@ -126,10 +126,10 @@ test "a fee that's waived is credited to the client, and still paid to the inter
 
 data Team { clinic: Person, ann: Person, bo: Person, session: Int, bos_place: Int }
 
-// Books Ann and Bo from 10:00 to 12:00, which is an hour from now.
-fn book_team() -> Team {
+// Books Ann and Bo, by default for two hours that start an hour from now.
+fn book_team(when: Str = "01 10:00-12:00") -> Team {
   (clinic, ann, bo) = (add_client("clinic"), add_interpreter("ann"), add_interpreter("bo"))
-  session = clinic.book("01 10:00-12:00")
+  session = clinic.book(when)
   (_, bos_place) = (assign(session, ann), assign(session, bo))
   Team { clinic, ann, bo, session, bos_place }
 }
@@ -259,6 +259,111 @@ test "a second place that's wanted again isn't billed while the agency leaves it
     _ = assign(team.session, add_interpreter("cy"))
     expect team.clinic.lines() == "cancellation_fee 60 9000, cancellation_fee 120 18000"
     expect team.bo.lines() == "cancellation_fee 120 12000"
+  })
+}
+
+// ## A session that doesn't run to the minute
+
+// Books Ann and Bo from 10:00 to 14:00 tomorrow, and waits until that's ten hours off.
+fn book_long_team() -> Team {
+  team = book_team("02 10:00-14:00")
+  let_pass(15h)
+  team
+}
+
+fn Team.cut(self, when: Str) {
+  expect move_session(@clinic.http, @session, when).status() == 200
+}
+
+fn Team.report(self, anns_time: Str, bos_time: Str) {
+  expect @ann.report(anns_time).status() == 201 and @bo.report(bos_time).status() == 201
+}
+
+fn issued_cents(to: Person) -> Int { helpers.issue(to).int_at("total_cents") }
+
+test "a team that finishes early together is still billed both fees" {
+  (worked, work, bill, pay) = each(
+    ("02 10:00-11:55", "work 115 17250", 70500, 23500),
+    ("02 10:00-11:30", "work 90 13500", 63000, 21000),
+  )
+  with_server(() => {
+    team = book_long_team()
+    team.cut("02 10:00-12:00")
+    let_pass(24h)
+    team.report(worked, worked)
+    expect team.clinic.lines()
+      == "{work}, {work}, cancellation_fee 120 18000, cancellation_fee 120 18000"
+    expect issued_cents(team.clinic) == bill
+    expect issued_cents(team.ann) == pay and issued_cents(team.bo) == pay
+  })
+}
+
+test "fees that were already billed aren't credited when the team finishes early" {
+  with_server(() => {
+    team = book_long_team()
+    team.cut("02 10:00-12:00")
+    expect issued_cents(team.clinic) == 36000
+    let_pass(24h)
+    team.report("02 10:00-11:55", "02 10:00-11:55")
+
+    next = helpers.issue(team.clinic)
+    expect next.text_at("kind") == "bill" and next.int_at("total_cents") == 34500
+    lines = team.clinic.http.get("/statements/{next.int_at("id")}").json_at("lines.items")
+    expect helpers.summary(lines) == "work 115 17250, work 115 17250"
+  })
+}
+
+test "a cut that's made after the team finished early is billed too" {
+  with_server(() => {
+    team = book_long_team()
+    let_pass(24h)
+    team.report("02 10:00-11:55", "02 10:00-11:55")
+    team.move(["02 10:00-12:00"])
+    expect issued_cents(team.clinic) == 70500
+  })
+}
+
+test "a partner may leave 10 minutes before the real end, or come 10 after the real start" {
+  (kept, anns_time, bos_time, bill, bos_pay) = each(
+    ("02 10:00-12:00", "02 10:00-12:00", "02 10:00-11:50", 70500, 23000),
+    ("02 10:00-12:00", "02 10:00-12:00", "02 10:00-11:49", 52350, 22900),
+    ("02 12:00-14:00", "02 12:02-14:00", "02 12:12-14:00", 69900, 22800),
+    ("02 12:00-14:00", "02 12:02-14:00", "02 12:13-14:00", 51750, 22700),
+    // Time that's reported outside the session doesn't move its real end or start.
+    ("02 10:00-12:00", "02 10:00-12:30", "02 10:00-11:50", 70500, 23000),
+    ("02 12:00-14:00", "02 11:30-14:00", "02 12:10-14:00", 70500, 23000),
+  )
+  with_server(() => {
+    team = book_long_team()
+    team.cut(kept)
+    let_pass(24h)
+    team.report(anns_time, bos_time)
+    expect issued_cents(team.clinic) == bill and issued_cents(team.bo) == bos_pay
+  })
+}
+
+test "when one finishes early and the other never came, only the first one's fee is billed" {
+  is_withdrawn = each(false, true)
+  with_server(() => {
+    team = book_long_team()
+    team.cut("02 10:00-12:00")
+    let_pass(24h)
+    _ = team.ann.report("02 10:00-11:55")
+    if is_withdrawn { team.take_bo_off("withdraw") }
+    expect issued_cents(team.clinic) == 35250 and issued_cents(team.bo) == 12000
+  })
+}
+
+test "a single interpreter who finishes a minute early is still billed the fee" {
+  with_server(() => {
+    (clinic, ann) = (add_client("clinic"), add_interpreter("ann"))
+    id = clinic.book("02 10:00-11:00")
+    _ = assign(id, ann)
+    let_pass(15h)
+    _ = move_session(clinic.http, id, "02 10:00-10:30")
+    let_pass(24h)
+    _ = ann.report("02 10:00-10:29")
+    expect issued_cents(clinic) == 8850 and issued_cents(ann) == 5900
   })
 }
 
