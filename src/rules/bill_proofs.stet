@@ -6,6 +6,32 @@ spec fn Session.has_worked(self, who: Int, minute: Int) -> Bool {
   any place in @team { place.interpreter_id == who and place.is_worked(minute) }
 }
 
+spec fn works_in(place: Place, start: Int, end: Int) -> Bool {
+  any minute in start..end { place.is_worked(minute) }
+}
+
+spec fn Session.has_work(self, start: Int, end: Int) -> Bool {
+  any place in @team { works_in(place, start, end) }
+}
+
+spec fn Session.is_on_team(self, canceled: Cancellation) -> Bool {
+  any place in @team { place.interpreter_id == canceled.interpreter_id }
+}
+
+// The fee's interpreter worked some of these minutes. If they're off the team and it needs two,
+// then two others did.
+spec fn Session.had(self, canceled: Cancellation, start: Int, end: Int) -> Bool {
+  if @is_on_team(canceled) {
+    any place in @team {
+      place.interpreter_id == canceled.interpreter_id and works_in(place, start, end)
+    }
+  } else {
+    @team_size == 1 or @team.count(place => works_in(place, start, end)) >= 2
+  }
+}
+
+// ## What must never be billed
+
 // The canceled time is an interpreter's who was expected in this minute: they're on the team, or
 // the session needs two and had fewer. They didn't work it, though the session went ahead.
 spec fn Session.went_without(self, canceled: Cancellation, minute: Int) -> Bool {
@@ -77,26 +103,32 @@ pub proof fn a_no_show_costs_nothing(session: Session, time: Span, diary: Diary,
   }
 }
 
-// A bill that left out every fee would pass the claims above, so this says when one is due: the
-// session is off, or it's a separate time, or the interpreter is still expected, or they were there
-// for all that was kept.
+// ## What must be billed
+// A bill that left out every fee would pass the claims above.
+
+// The client canceled this minute late, and only once, and it's neither waived nor replaced.
+spec fn is_fair(canceled: Cancellation, diary: Diary, minute: Int) -> Bool {
+  canceled.payer == :client
+    and canceled.percent > 0
+    and canceled.time.covers(minute)
+    and not diary.is_replaced(canceled, minute)
+    and every other in diary.cancellations {
+      other == canceled
+        or other.session_id != canceled.session_id
+        or other.interpreter_id != canceled.interpreter_id
+        or not other.time.covers(minute)
+    }
+}
+
+// The session is off, or it's a separate time, or the interpreter is still expected, or they were
+// there for all that was kept.
 pub proof fn a_fair_fee_is_billed(
   session: Session,
   diary: Diary,
   canceled: Cancellation,
   minute: Int,
 ) {
-  require canceled.payer == :client, canceled.percent > 0, canceled.time.covers(minute)
-  require not diary.is_replaced(canceled, minute)
-
-  // The session took this minute from them only once.
-  require every other in diary.cancellations {
-    other == canceled
-      or other.session_id != canceled.session_id
-      or other.interpreter_id != canceled.interpreter_id
-      or not other.time.covers(minute)
-  }
-
+  require is_fair(canceled, diary, minute)
   require if session.time is some(time) {
     not supply.is_one_stretch(session.cancellations, canceled, time)
       or (canceled.canceled_at < time.starts_at()
@@ -105,5 +137,59 @@ pub proof fn a_fair_fee_is_billed(
       or every kept in time.start..time.end { session.has_worked(canceled.interpreter_id, kept) }
   }
 
+  claim session.is_billed(canceled, diary, minute)
+}
+
+// However late a whole team begins or early it finishes, if they do it together, that takes no fee
+// for time outside the session off the bill. `edge` is the minute that they all began or ended
+// with.
+pub proof fn a_team_that_starts_or_stops_together_is_billed(
+  session: Session,
+  time: Span,
+  diary: Diary,
+  canceled: Cancellation,
+  minute: Int,
+  edge: Int,
+) {
+  require session.time == time, time.covers(edge), not time.covers(minute)
+  require is_fair(canceled, diary, minute)
+  require session.is_on_team(canceled) or session.team.size >= session.team_size
+  require every place in session.team { place.is_worked(edge) }
+  require if minute < time.start {
+    not session.has_work(time.start, edge)
+  } else {
+    not session.has_work(edge + 1, time.end)
+  }
+
+  claim session.is_billed(canceled, diary, minute)
+}
+
+// Nobody worked after `last`.
+pub proof fn an_early_end_is_billed_for_one_who_stayed(
+  session: Session,
+  time: Span,
+  diary: Diary,
+  canceled: Cancellation,
+  minute: Int,
+  last: Int,
+) {
+  require session.time == time, minute >= time.end, is_fair(canceled, diary, minute)
+  require time.covers(last), not session.has_work(last + 1, time.end)
+  require session.had(canceled, max(last - 10, time.start), time.end)
+  claim session.is_billed(canceled, diary, minute)
+}
+
+// Nobody worked before `first`.
+pub proof fn a_late_start_is_billed_for_one_who_came_in_time(
+  session: Session,
+  time: Span,
+  diary: Diary,
+  canceled: Cancellation,
+  minute: Int,
+  first: Int,
+) {
+  require session.time == time, minute < time.start, is_fair(canceled, diary, minute)
+  require time.covers(first), not session.has_work(time.start, first)
+  require session.had(canceled, time.start, min(first + 11, time.end))
   claim session.is_billed(canceled, diary, minute)
 }
