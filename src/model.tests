@@ -236,14 +236,25 @@ fn Model.replacement(self, at: Int, minute: Int) -> Int {
   @seats.first_where(seat => seat.who == who and @jobs[seat.job].time.has(minute))?.rate else 0
 }
 
+// Whether the timesheets show that the interpreter was there for this canceled minute.
+fn Model.was_there(self, seat: Seat, minute: Int) -> Bool {
+  (time, own) = (@jobs[seat.job].time, @worked(seat))
+  if time.has(minute) or own.is_empty() { return own.has(minute) }
+  ran = @seats.filter(it => it.job == seat.job).flat_map(it => @worked(it)).sorted()
+  if minute < time.from {
+    own[0] - ran[0] <= 10
+  } else {
+    ran[ran.size - 1] - own[own.size - 1] <= 10
+  }
+}
+
 // Leaves out the minutes for which the agency didn't supply the interpreter.
 fn Model.supplied(self, promise: Promise, minutes: [Int]) -> List<Int> {
   (job, team) = (@jobs[promise.job], @seats.filter(seat => seat.job == promise.job))
   is_apart = job.is_canceled or not promise.time.meets(@stretch(promise.job, promise.who))
   has_begun = promise.made_at >= job.time.from or team.any(seat => not @worked(seat).is_empty())
   minutes.filter(minute => {
-    nearest = max(job.time.from, min(minute, job.time.to - 1))
-    came = team.map(seat => seat.who).filter(who => not has_begun or @has_reported(who, nearest))
+    came = team.filter(seat => not has_begun or @was_there(seat, minute)).map(seat => seat.who)
     is_apart
       or came.has(promise.who)
       or (team.all(seat => seat.who != promise.who) and (job.team == 1 or came.size == 2))
@@ -393,6 +404,10 @@ fn Model.report(edit self, interpreter: Person, time: Time) {
   if reply.status() == 201 { @sheets.push(Sheet { id: reply.int_at("id"), who, time }) }
 }
 
+fn Model.take_back(edit self, at: Int) {
+  expect scheduler().delete("/timesheets/{@sheets.remove(at).id}").status() == 204
+}
+
 fn Model.waive(edit self, at: Int) {
   id = number(test_db.rows("select id from cancellation order by id")[at][0])
   expect scheduler().post("/cancellations/{id}/waive", "").status() == 200
@@ -462,10 +477,7 @@ fn Model.step(edit self, edit rng: random.Rng, clients: [Person], interpreters: 
     22..=24 => if own_seat is some(seat) { @remove(seat, rng.below(2) == 0) }
     25..=29 => @report(interpreter, time)
     30..=31 => if own_seat is some(seat) { @report(interpreter, @jobs[seat.job].time) }
-    32..=33 => if not @sheets.is_empty() {
-      sheet = @sheets.remove(rng.below(@sheets.size))
-      expect scheduler().delete("/timesheets/{sheet.id}").status() == 204
-    }
+    32..=33 => if not @sheets.is_empty() { @take_back(rng.below(@sheets.size)) }
     34 => if not @promises.is_empty() { @waive(rng.below(@promises.size)) }
     35 => @set_terms(any_terms(edit rng))
     36 => @set_rate(anyone.id, any_rate(edit rng))
@@ -493,6 +505,57 @@ test "the server's money agrees with a plain model" {
         model.step(edit rng, clients, interpreters)
         model.check_lines()
       }
+    }
+  })
+}
+
+// Starts late and ends early by amounts that are often 10 or 11 apart, and may overrun instead.
+fn roughly(edit rng: random.Rng, time: Time) -> Time {
+  slips = [-5, 0, 0, 1, 10, 11, 12, 22]
+  Time { from: time.from + one_of(edit rng, slips), to: time.to - one_of(edit rng, slips) }
+}
+
+type History = cut_ahead | cut_after | partner_dropped | partner_replaced
+
+test "a session that's cut at both ends agrees with the model, whoever is late or leaves early" {
+  set_time_limit(2m)
+  (history, seed) = (each(History.all), each(0..2))
+  var rng = random.new(seed)
+  with_server(() => {
+    clinic = add_client("clinic")
+    (ann, bo, cy) = (add_interpreter("ann"), add_interpreter("bo"), add_interpreter("cy"))
+    var model = Model { rates: Map() }
+    for person in [clinic, ann, bo, cy] { model.set_rate(person.id, 6000) }
+    model.book(clinic, [Time { from: 0, to: 150 }])
+    for person in [ann, bo] { model.assign(0, person, none) }
+
+    // An hour needs only Ann, so Bo is off the team even if it's then extended.
+    (hour, longer) = (Time { from: 40, to: 100 }, Time { from: 30, to: 110 })
+    if history is :partner_dropped | :partner_replaced { model.change(0, hour) }
+    if history is :cut_ahead | :partner_replaced { model.change(0, longer) }
+    if history is :partner_replaced { model.assign(0, cy, none) }
+    helpers.let_pass(1m * (300 - model.now))
+    model.now = 300
+    if history is :cut_after {
+      for person in [ann, bo] { model.report(person, longer) }
+      model.change(0, longer)
+    }
+
+    // Each step corrects one interpreter's timesheets, sometimes with a break in the middle.
+    for _ in 0..40 {
+      seat = one_of(edit rng, model.seats)
+      person = [ann, bo, cy].first_where(it => it.id == seat.who) else panic("they're assigned")
+      while model.sheets.find_where(it => it.who == seat.who) is some(at) { model.take_back(at) }
+      time = roughly(edit rng, model.jobs[0].time)
+      match rng.below(8) {
+        0 => {}
+        1..=2 => for part in [Time { ..time, to: 65 }, Time { ..time, from: 77 }] {
+          model.report(person, part)
+        }
+        else => model.report(person, time)
+      }
+
+      model.check_lines()
     }
   })
 }
