@@ -1,17 +1,22 @@
 # Notes
 
 ## Open questions
-None.
+1. **Should sessions that were settled under an earlier rule be settled again?** They aren't. A
+   session's lines stay as they are until something changes it, such as a timesheet that's deleted and
+   sent again. Then any fee that's now due goes on the client's next statement.
 
 ## Rules that must always hold
 1. An interpreter never receives less than the cancellation terms promised.
 2. A replacement minute offsets only one canceled minute, at the same time and for the same
    interpreter.
-3. A client is never billed for a second interpreter whom the agency failed to supply.
+3. A client is never billed for a second interpreter whom the agency failed to supply. That includes
+   one who never came, and one who wasn't there by the rule in README.md.
 4. Nothing is billed or paid twice, and a statement never changes once it's issued.
 5. An interpreter is never booked in two places at once, and a session never has too many.
 6. Clients and interpreters see only their own bookings and money, and neither side's money depends on
    the other's rate.
+7. A fee for time outside a session never leaves the bill just because the whole team began late or
+   finished early together.
 
 ## Other rules
 - Schedulers set the terms. At first, under 24 hours' notice pays 100% and under 48 hours' pays 50%, a
@@ -40,10 +45,11 @@ None.
 - When a place is withdrawn or released by the agency, the agency takes over for good that
   interpreter's fees on the session that adjoin it: those that overlap or touch its time, or reach it
   through others. A fee for a separate time that the session was moved from stays with the client.
-- A fee that adjoins a session's time is billed only if its interpreter is there, in the session's
-  minute that's nearest to the canceled one. If they're off the team and it needs two, then two have
-  to be there. Being there takes a timesheet once anyone has sent one for the session, or if the change
-  came after its start, so a fee can leave the bill and come back. Until then, being assigned is enough.
+- A fee that adjoins a session's time is billed only if its interpreter is there, as README.md defines
+  it. If they're off the team and it needs two, then two have to be there. Being there takes a timesheet
+  once anyone has sent one for the session, or if the change came after its start. Until then, being
+  assigned is enough. So a fee can leave the bill and come back, and a partner's timesheet can take it
+  off by showing that the session ran longer.
 - Time that a timesheet covers can't be taken away, so a place that's partly worked can't be handed
   to someone else.
 - A timesheet needs no approval. It has to be over, to overlap one of the interpreter's places, and

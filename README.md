@@ -3,7 +3,7 @@
 An HTTP service on Postgres for a sign language interpreting agency. Clients book series of sessions,
 schedulers assign interpreters, and interpreters send timesheets. The service settles the booked,
 worked and canceled hours into itemized bills, credits and pay, and reduces a late cancellation's fee
-when the interpreter works that time for another booking. NOTES.md has the rules and the open questions.
+when the interpreter works that time for another booking. NOTES.md has the rules and any open questions.
 
 ## Running it
 It needs Postgres 14 or later. `stet build` writes the program to tmp/main, and `stet release` writes
@@ -61,6 +61,21 @@ A list has `items`, and a `next` to pass as `?after=`. A write that's retried wi
 | `GET /reports/unworked`, `/reports/unbooked` | | Past places that timesheets don't cover, and the reverse. `?from=&to=` |
 | `GET /reports/unissued` | | Accounts that have new lines |
 
+## Who was there
+Once a session has a timesheet, a fee for canceled time that adjoins it is billed only if its
+interpreter was there. (NOTES.md covers one who's no longer on the team.) Timesheets can't say why
+someone stopped, so there's one rule, whenever the cut was made, and its limit is **10 minutes**.
+
+- A session really ran from the first to the last minute of its time that anyone on its team worked.
+- For canceled minutes after the session's time, an interpreter was there if they worked some of it,
+  and last worked no more than 10 minutes before it really ended.
+- For canceled minutes before its time, they were there if they worked some of it, and began no more
+  than 10 minutes after it really began.
+- For a canceled minute inside its time, they were there only if they worked that minute.
+
+So for an early end, a team that stops together was there however early it stopped, and someone who
+left 11 minutes before their partner wasn't, whatever the reason. They're paid the fee either way.
+
 ## What's proved
 These are proved of the calculations in src/rules/, for any records that they're given. A proof can't
 see what SQL does, so none covers finding those records or saving the answers.
@@ -89,14 +104,19 @@ see what SQL does, so none covers finding those records or saving the answers.
 - A client's total for a session is no more than its rate for the minutes that someone worked, plus those
   that it canceled on an assigned interpreter. It never has a premium for working alone.
 - Once anyone has worked a session, no fee is billed for a minute of it that the fee's interpreter
-  missed. Nor is one billed for an early end if they missed the last minute that was kept, or for a late
-  start if they missed the first. That covers an interpreter who's on the team, and one who's off it if
-  the session needed two and had fewer.
+  missed. Nor is one billed for adjoining time after it if they left over 10 minutes before it really
+  ended, or for adjoining time before it if they came over 10 minutes after it really began, or for
+  either if they never came. That covers an interpreter who's on the team, and one who's off it if the
+  session needed two and fewer were there.
 - So if only one of a team of two ever works, the client pays nothing for anyone else, however the
   session was cut or moved, except a fee for a separate time that it was moved from.
 - A minute that the client canceled once, and that's neither waived nor replaced, is billed if the
   session is canceled, if it's a separate time, or if its interpreter worked all that was kept. So is
   one that was cut ahead of time from someone still on the team, until the first timesheet comes.
+- Such a minute before or after the session's time is billed whenever its interpreter was there by the
+  10-minute rule. If they're off the team, it's billed if the session needs only one, or two were there.
+- So it's billed however late the whole team began or early it finished, if they did so together and
+  the fee's interpreter is one of them or the team is full.
 - The fees that are picked for the agency to take over, when an interpreter leaves a place, are exactly
   those of theirs that adjoin it. That a withdrawal and a release do take them over is only tested, and
   it's what protects the client if a substitute works, or the session is later moved or canceled.
@@ -120,7 +140,7 @@ fee's line shows beside its amount, which fee is billed for a minute that a sess
 sizes after a change, the reports, and who may see or do what. The tests:
 
 - compare every line with a plain model, after each step of random histories that have odd minutes,
-  rates and terms, waivers and canceled series
+  rates and terms, waivers and canceled series, and of timesheets on either side of the 10-minute limit
 - play three scenes with two different rates, and compare every reply to the other side. That isn't
   proved of replies, and gaps in ids are an exception that NOTES.md allows
 - retry requests through crashes, and race two real servers

@@ -207,10 +207,11 @@ test "giving up the day that a session moved to leaves the first day's fee with 
   })
 }
 
-test "an early end is billed only for whoever was there until then" {
+test "an early end is billed only for whoever was there within 10 minutes of it" {
   (bos_time, bos_lines) = each(
     ("01 10:00-10:10", "work 10 1500, cancellation_fee 60 9000"),
-    ("01 10:00-10:59", "work 59 8850, cancellation_fee 60 9000"),
+    ("01 10:00-10:49", "work 49 7350, cancellation_fee 60 9000"),
+    ("01 10:00-10:59", "work 59 8850, cancellation_fee 60 9000, cancellation_fee 60 9000"),
     ("01 10:59-11:00", "work 1 150, cancellation_fee 60 9000, cancellation_fee 60 9000"),
   )
   with_server(() => {

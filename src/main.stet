@@ -15,6 +15,8 @@
 // 5. Nobody is double-booked. The database refuses that, whichever route or copy tries.
 // 6. People see only their own. A statement can only name a table through access.stet, and
 //    rules/rate_proofs keeps each side's rates out of the other's amounts.
+// 7. A team that starts or stops together keeps its fees on the bill. rules/supply goes by when the
+//    session really ran, and rules/bill_proofs has the harm.
 
 import cores
 import keys

@@ -155,6 +155,20 @@ def a_timesheet_for_every_minute():
     assert timed("GET", "/reports/unbooked")["items"] == []
 
 
+def most_fees_beside_most_timesheets():
+    client, team = account("client"), [account("interpreter") for _ in range(2)]
+    _, [session] = book(client, [span(-2 * DAY, DAY)])
+    for person in team:
+        assign(session, person)
+        for minute in range(55, DAY - 55):
+            call("POST", "/timesheets", {"interpreter_id": person, "time": span(minute - 2 * DAY, 1)})
+
+    # It's cut a minute at a time, until the team began five minutes late and finished five early.
+    for cut in range(1, 51):
+        (timed if cut == 50 else call)("PUT", f"/sessions/{session}/time", span(cut - 2 * DAY, DAY - 2 * cut))
+    assert issue(client)["total_cents"] == 2 * (DAY - 10) * 100
+
+
 def wait_until_up(copy):
     for _ in range(300):
         try:
@@ -182,6 +196,7 @@ try:
     most_changes_to_one_session()
     most_fees_in_one_stretch()
     a_timesheet_for_every_minute()
+    most_fees_beside_most_timesheets()
 finally:
     for server in servers:
         server.terminate()

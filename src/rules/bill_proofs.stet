@@ -32,15 +32,7 @@ spec fn Session.had(self, canceled: Cancellation, start: Int, end: Int) -> Bool 
 
 // ## What must never be billed
 
-// The canceled time is an interpreter's who was expected in this minute: they're on the team, or
-// the session needs two and had fewer. They didn't work it, though the session went ahead.
-spec fn Session.went_without(self, canceled: Cancellation, minute: Int) -> Bool {
-  (any place in @team { place.worked_minutes() > 0 })
-    and not @has_worked(canceled.interpreter_id, minute)
-    and ((any place in @team { place.interpreter_id == canceled.interpreter_id })
-      or (@team_size == 2 and @team.count(place => place.is_worked(minute)) < 2))
-}
-
+// The session went ahead, but without the fee's interpreter in this minute of it.
 pub proof fn a_missed_minute_is_not_billed(
   session: Session,
   time: Span,
@@ -49,33 +41,41 @@ pub proof fn a_missed_minute_is_not_billed(
   minute: Int,
 ) {
   require session.time == time, time.start <= minute < time.end
-  require session.went_without(canceled, minute)
+  require any place in session.team { place.worked_minutes() > 0 }
+  require not session.had(canceled, minute, minute + 1)
   claim not session.is_billed(canceled, diary, minute)
 }
 
+// The session was still going in the minute `worked`, and they'd left over 10 minutes before it, or
+// never came.
 pub proof fn an_early_end_is_not_billed_for_one_who_had_left(
   session: Session,
   time: Span,
   diary: Diary,
   canceled: Cancellation,
   minute: Int,
+  worked: Int,
 ) {
   require session.time == time, minute >= time.end
   require supply.is_one_stretch(session.cancellations, canceled, time)
-  require session.went_without(canceled, time.end - 1)
+  require time.covers(worked), session.has_work(worked, worked + 1)
+  require not session.had(canceled, max(worked - 10, time.start), time.end)
   claim not session.is_billed(canceled, diary, minute)
 }
 
+// The session had begun by the minute `worked`, and they came over 10 minutes after it, or never.
 pub proof fn a_late_start_is_not_billed_for_one_who_had_not_come(
   session: Session,
   time: Span,
   diary: Diary,
   canceled: Cancellation,
   minute: Int,
+  worked: Int,
 ) {
   require session.time == time, minute < time.start
   require supply.is_one_stretch(session.cancellations, canceled, time)
-  require session.went_without(canceled, time.start)
+  require time.covers(worked), session.has_work(worked, worked + 1)
+  require not session.had(canceled, time.start, min(worked + 11, time.end))
   claim not session.is_billed(canceled, diary, minute)
 }
 

@@ -52,6 +52,13 @@ pub proof fn a_bill_ignores_the_interpreters_rates(
       a.is_billed(x, a_diary, minute) == b.is_billed(y, b_diary, minute)
     } by {
       prove a_diary.is_replaced(x, minute) == b_diary.is_replaced(y, minute)
+      prove if a.time is some(time) {
+        every j in 0..a.team.size {
+          supply.is_present(a.team, time, a.team[j], minute)
+            == supply.is_present(b.team, time, b.team[j], minute)
+        }
+      }
+
       prove supply.was_supplied(a, x, minute) == supply.was_supplied(b, y, minute)
     }
   }

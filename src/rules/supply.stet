@@ -3,6 +3,7 @@
 import ./fees { Cancellation }
 import ./items { Session }
 import ./span { Span }
+import ./work { Place }
 
 // Every minute between the canceled time and `time` was canceled too, so they were one stretch.
 pub spec fn is_one_stretch(all: [Cancellation], canceled: Cancellation, time: Span) -> Bool {
@@ -64,32 +65,55 @@ pub spec fn has_begun(session: Session, time: Span, canceled: Cancellation) -> B
     or any place in session.team { place.worked_minutes() > 0 }
 }
 
-pub spec fn nearest_minute(time: Span, minute: Int) -> Int {
-  if minute < time.start { time.start } else if minute >= time.end { time.end - 1 } else { minute }
-}
+// How long after a session really began an interpreter may come, and how long before it really
+// ended they may leave. It really ran from the first to the last minute of its time that anyone
+// worked.
+const grace_minutes = 10
 
-// An interpreter who's on the team has to be there. For one who's off it, a team of two has to be.
-spec fn is_there(session: Session, who: Int, minute: Int, needs_timesheet: Bool) -> Bool {
-  if every place in session.team { place.interpreter_id != who } {
-    session.team_size == 1
-      or session.team.count(place => place.is_worked(minute) or not needs_timesheet) >= 2
-  } else {
-    any place in session.team {
-      place.interpreter_id == who and (place.is_worked(minute) or not needs_timesheet)
+// A canceled minute of the session's own time has to be worked. For one before or after that, the
+// interpreter has to have worked within the grace of the session's real start or end.
+pub spec fn is_present(team: [Place], time: Span, place: Place, minute: Int) -> Bool {
+  if time.covers(minute) { return place.is_worked(minute) }
+  any own in time.start..time.end {
+    place.is_worked(own) and every member in team {
+      every theirs in time.start..time.end {
+        if member.is_worked(theirs) {
+          if minute < time.start {
+            own - theirs <= grace_minutes
+          } else {
+            theirs - own <= grace_minutes
+          }
+        }
+      }
     }
   }
 }
 
-// Nobody can report a canceled minute, so it's judged by the session's minute that's nearest to it.
+// An interpreter who's on the team has to be there. For one who's off it, a team of two has to be.
+spec fn is_there(
+  session: Session,
+  time: Span,
+  who: Int,
+  minute: Int,
+  needs_timesheet: Bool,
+) -> Bool {
+  if every place in session.team { place.interpreter_id != who } {
+    session.team_size == 1
+      or session.team.count(
+        place => is_present(session.team, time, place, minute) or not needs_timesheet
+      ) >= 2
+  } else {
+    any place in session.team {
+      place.interpreter_id == who
+        and (is_present(session.team, time, place, minute) or not needs_timesheet)
+    }
+  }
+}
+
 pub spec fn was_supplied(session: Session, canceled: Cancellation, minute: Int) -> Bool {
   time = session.time else return true
   not is_one_stretch(session.cancellations, canceled, time)
-    or is_there(
-      session,
-      canceled.interpreter_id,
-      nearest_minute(time, minute),
-      has_begun(session, time, canceled),
-    )
+    or is_there(session, time, canceled.interpreter_id, minute, has_begun(session, time, canceled))
 }
 
 // Returns those of a cancellation's `minutes` for which the agency supplied the interpreter.
@@ -101,19 +125,53 @@ pub fn supplied(session: Session, canceled: Cancellation, take minutes: List<Int
   is_ahead = canceled.canceled_at < time.starts_at()
     and session.team.all(place => place.worked_minutes() == 0)
   prove is_ahead == not has_begun(session, time, canceled)
-  minutes.filter(minute => {
-    is_staffed(session, canceled.interpreter_id, minute.clamp(time.start, time.end - 1), is_ahead)
+
+  // All minutes before the session get the same answer, and so do all after it.
+  who = canceled.interpreter_id
+  is_staffed_before = is_staffed(session, time, who, time.start - 1, is_ahead)
+  is_staffed_after = is_staffed(session, time, who, time.end, is_ahead)
+  prove every minute in minutes {
+    if not time.covers(minute) {
+      is_there(session, time, who, minute, not is_ahead)
+        == if minute < time.start { is_staffed_before } else { is_staffed_after }
+    }
+  } by {
+    spec edge = if minute < time.start { time.start - 1 } else { time.end }
+    prove every place in session.team {
+      is_present(session.team, time, place, minute) == is_present(session.team, time, place, edge)
+    }
+  }
+
+  minutes.filter(minute => if minute < time.start {
+    is_staffed_before
+  } else if minute >= time.end {
+    is_staffed_after
+  } else {
+    is_staffed(session, time, who, minute, is_ahead)
   })
 }
 
-fn is_staffed(session: Session, interpreter_id: Int, minute: Int, is_ahead: Bool) -> Bool {
-  claim result == is_there(session, interpreter_id, minute, not is_ahead)
+fn is_staffed(session: Session, time: Span, who: Int, minute: Int, is_ahead: Bool) -> Bool {
+  claim result == is_there(session, time, who, minute, not is_ahead)
 
-  if session.team.any(place => place.interpreter_id == interpreter_id) {
+  if session.team.any(place => place.interpreter_id == who) {
     session.team.any(place => {
-      place.interpreter_id == interpreter_id and (is_ahead or place.is_worked(minute))
+      place.interpreter_id == who and (is_ahead or attends(session.team, time, place, minute))
     })
   } else {
-    session.team_size == 1 or session.team.count(place => is_ahead or place.is_worked(minute)) >= 2
+    session.team_size == 1
+      or session.team.count(place => is_ahead or attends(session.team, time, place, minute)) >= 2
   }
+}
+
+fn attends(team: [Place], time: Span, place: Place, minute: Int) -> Bool {
+  claim result == is_present(team, time, place, minute)
+
+  if time.covers(minute) { return place.is_worked(minute) }
+  own = place.attendance(time) else return false
+  team.all(member => {
+    theirs = member.attendance(time) else return true
+    missed = if minute < time.start { own.start - theirs.start } else { theirs.end - own.end }
+    missed <= grace_minutes
+  })
 }

@@ -28,6 +28,25 @@ pub fn Place.worked_minutes(self) -> Minutes {
   @time.count(minute => @is_worked(minute))
 }
 
+// Returns the part of `time` from the first to the last minute of it that the interpreter worked.
+pub fn Place.attendance(self, time: Span) -> Span? {
+  claim if result is some(it) {
+    time.start <= it.start
+      and it.end <= time.end
+      and @is_worked(it.start)
+      and @is_worked(it.end - 1)
+  }
+
+  claim every minute in time.start..time.end {
+    if @is_worked(minute) { result is some(it) and it.start <= minute < it.end }
+  }
+
+  (start, end) = (max(time.start, @time.start), min(time.end, @time.end))
+  worked = @timesheets.filter(it => max(it.start, start) < min(it.end, end))
+  (first, last) = (try worked.min_by(it => it.start), try worked.max_by(it => it.end))
+  Span { start: max(first.start, start), end: min(last.end, end) }
+}
+
 spec fn Place.is_alone(self, team: [Place], minute: Int) -> Bool {
   @is_worked(minute) and every member in team {
     if member.is_worked(minute) { member.interpreter_id == @interpreter_id }

@@ -16,6 +16,14 @@ test "only minutes that are both booked and reported are work" {
   expect reported(1, [(600, 660), (600, 660)]).worked_minutes() == 60
 }
 
+test "attendance runs from the first minute of work to the last, in any order of timesheets" {
+  time = Span { start: 600, end: 720 }
+  expect reported(1, [(700, 710), (610, 640)]).attendance(time) == Span { start: 610, end: 710 }
+  expect reported(1, [(590, 730)]).attendance(time) == time
+  expect reported(1, [(590, 600), (720, 730)]).attendance(time) is none
+  expect reported(1, []).attendance(time) is none
+}
+
 test "an interpreter with no partner works alone throughout" {
   ann = reported(1, [(600, 720)])
   expect ann.solo_minutes([ann]) == 120
