@@ -95,3 +95,22 @@ test "a scheduler records an early end, but can't take away time that was worked
     expect promises(ann) == "01 12:45-14:00 100% client"
   })
 }
+
+// ## The limit on changes
+
+test "free moves don't stop a scheduler from recording an early end" {
+  with_server(() => {
+    (clinic, ann, bo) = (add_client("clinic"), add_interpreter("ann"), add_interpreter("bo"))
+    id = clinic.book("04 10:00-14:00")
+    _ = (assign(id, ann), assign(id, bo))
+    for _ in 0..50 {
+      for when in ["05 10:00-14:00", "04 10:00-14:00"] { _ = move_session(clinic.http, id, when) }
+    }
+
+    expect move_session(clinic.http, id, "04 10:00-10:10").text_at("code") == "too_many_changes"
+    let_pass(96h)
+    _ = (ann.report("04 10:00-10:10"), bo.report("04 10:00-10:10"))
+    expect move_session(scheduler(), id, "04 10:00-10:10").status() == 200
+    expect ann.lines() == "work 10 1000, cancellation_fee 230 23000"
+  })
+}
