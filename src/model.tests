@@ -559,3 +559,47 @@ test "a session that's cut at both ends agrees with the model, whoever is late o
     }
   })
 }
+
+type Churn = free_moves | late_moves | releases
+
+// The model has no limit on changes.
+test "however often a session was changed, what happened at it is settled as the model says" {
+  set_time_limit(2m)
+  churn = each(Churn.all)
+  var rng = random.new(Int(churn))
+  with_server(() => {
+    (clinic, team) = (add_client("clinic"), [add_interpreter("ann"), add_interpreter("bo")])
+    var model = Model { rates: Map() }
+    for person in [clinic][..] + team { model.set_rate(person.id, 6000) }
+    tier = Tier { under_hours: if churn == :free_moves { 1 } else { 48 }, percent: 100 }
+    model.set_terms(Terms { ..model.terms, cancellation: [tier], team_over_minutes: 0 })
+    (booked, elsewhere) = (Time { from: 30, to: 90 }, Time { from: 200, to: 201 })
+    model.book(clinic, [elsewhere])
+    for person in team { model.assign(0, person, none) }
+
+    // Each round records two cancellations.
+    for round in 1..100 {
+      if churn == :releases {
+        for person in team {
+          model.remove(copy model.seats[0], true)
+          model.assign(0, person, none)
+        }
+      } else {
+        model.change(0, Time { from: 200 + round, to: 201 + round })
+      }
+    }
+
+    model.change(0, booked)
+    helpers.let_pass(1m * (400 - model.now))
+    model.now = 400
+
+    // It began and ended early or late, and a scheduler records that.
+    for _ in 0..10 {
+      while not model.sheets.is_empty() { model.take_back(0) }
+      ran = roughly(edit rng, booked)
+      for person in team { model.report(person, ran) }
+      model.change(0, ran)
+      model.check_lines()
+    }
+  })
+}
