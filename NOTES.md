@@ -66,4 +66,5 @@
   that count can hint at which promise was better, but not at an amount.
 - Sizes: a session or a timesheet is whole minutes, up to 24 hours. A booking has up to 500 sessions,
   terms have up to 20 tiers of up to 366 days, and a rate is up to 10,000,000 cents an hour. A session
-  with 200 recorded cancellations can be canceled, but no longer moved.
+  with 200 recorded cancellations can be canceled, but no longer moved. Once it has begun, a scheduler
+  can still make any change that keeps some of its time.

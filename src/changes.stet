@@ -40,21 +40,17 @@ fn changeable_session(edit tx: Tx, caller: Caller, id: Int) -> Session {
   session
 }
 
-// This bounds the work of settling one session. It can still be canceled.
-const max_cancellations = 200
-
 fn reschedule(caller: Caller, edit tx: Tx, id: Int, time: Span) -> SessionView {
   session = changeable_session(edit tx, caller, id)
   caller.check_may_schedule(time)
   if time == session.time { return sessions.view(edit tx, caller, id) }
 
-  so_far = tx.one<Int>("select count(*) from {access.all_cancellations()} where session_id = {id}")
-  if row.required(so_far) >= max_cancellations {
-    fail error.conflict("The session has been changed too often.", code: "too_many_changes")
-  }
+  // Only a scheduler can record how a session really ran. Pay depends on that, so it has no limit.
+  is_how_it_ran = session.time.starts_at() <= Clock.now() and time.overlaps(session.time)
+  if not is_how_it_ran { check_change_limit(edit tx, session) }
 
   team = places.held_on(edit tx, id)
-  if is_cut_short(session.time, time) { check_all_came(edit tx, team) }
+  if is_how_it_ran and not session.time.without(time).is_empty() { check_all_came(edit tx, team) }
 
   // Those who were assigned first stay, if they're free.
   team_size = notice.team_size_after(session.terms.value, Clock.now(), session.team_size, time)
@@ -81,10 +77,15 @@ fn reschedule(caller: Caller, edit tx: Tx, id: Int, time: Span) -> SessionView {
   sessions.view(edit tx, caller, id)
 }
 
-fn is_cut_short(time: Span, new_time: Span) -> Bool {
-  time.starts_at() <= Clock.now()
-    and time.overlaps(new_time)
-    and not time.without(new_time).is_empty()
+const max_cancellations = 200
+
+// This bounds the work of settling one session. It can still be canceled.
+fn check_change_limit(edit tx: Tx, session: Session) {
+  so_far =
+    tx.one<Int>("select count(*) from {access.all_cancellations()} where session_id = {session.id}")
+  if row.required(so_far) >= max_cancellations {
+    fail error.conflict("The session has been changed too often.", code: "too_many_changes")
+  }
 }
 
 // Otherwise an interpreter who never came would be promised a fee.
