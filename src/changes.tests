@@ -96,6 +96,17 @@ test "a scheduler records an early end, but can't take away time that was worked
   })
 }
 
+test "an overrun that's refused because a partner is booked next says so" {
+  with_server(() => {
+    (clinic, ann, bo) = (add_client("clinic"), add_interpreter("ann"), add_interpreter("bo"))
+    id = clinic.book("01 10:00-12:00")
+    _ = (assign(id, ann), assign(id, bo), assign(clinic.book("01 12:00-13:00"), bo))
+    let_pass(24h)
+    _ = (ann.report("01 10:00-12:15"), bo.report("01 10:00-12:00"))
+    expect move_session(scheduler(), id, "01 10:00-12:15").text_at("code") == "interpreter_busy"
+  })
+}
+
 // ## The limit on changes
 
 test "free moves don't stop a scheduler from recording an early end" {
