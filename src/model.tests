@@ -96,8 +96,8 @@ fn Model.stretch(self, job: Int, who: Int) -> Time {
   time
 }
 
-// Leaves the seat with only `kept`. Returns false if that would take away time that was worked.
-fn Model.take_from(edit self, seat: Seat, kept: Time?, is_billed: Bool) -> Bool {
+// Leaves the seat with only `kept`.
+fn Model.take_from(edit self, seat: Seat, kept: Time?, is_billed: Bool) {
   time = @jobs[seat.job].time
   var percent = seat.least_percent
   for tier in @jobs[seat.job].terms.cancellation {
@@ -105,8 +105,6 @@ fn Model.take_from(edit self, seat: Seat, kept: Time?, is_billed: Bool) -> Bool 
   }
 
   lost = time.all().filter(minute => not (kept is some(it) and it.has(minute)))
-  if lost.any(minute => @has_reported(seat.who, minute)) { return false }
-
   for from in lost.filter(minute => not lost.has(minute - 1)) {
     var to = from
     while lost.has(to) { to += 1 }
@@ -131,43 +129,46 @@ fn Model.take_from(edit self, seat: Seat, kept: Time?, is_billed: Bool) -> Bool 
   } else {
     _ = @seats.remove(at)
   }
-
-  true
 }
 
-// Cancels the job if `to` is none. Returns none if the change has to be refused.
-fn Model.changed(self, job: Int, to: Time?) -> Model? {
-  before = @jobs[job]
-  if before.is_canceled { return none }
-  if to == before.time { return self }
+fn Model.team_at(self, job: Int, time: Time) -> Int {
+  needed = @jobs[job].terms.team(time)
+  if time.from <= @now { max(needed, @jobs[job].team) } else { needed }
+}
 
-  var next = copy self, staying = 0
-  if to is some(time) {
-    needed = before.terms.team(time)
-    next.jobs[job].team = if time.from <= @now { max(needed, before.team) } else { needed }
+// The code for each reason that there is to refuse a move, or a cancellation if `to` is none.
+fn Model.objections(self, job: Int, to: Time?) -> List<Text> {
+  (before, team) = (@jobs[job].time, @seats.filter(seat => seat.job == job))
+  lost = before.all().filter(minute => not (to is some(it) and it.has(minute)))
+  var codes = List<Text>()
+  if @jobs[job].is_canceled { codes.push("canceled") }
+  if team.any(seat => lost.any(minute => @has_reported(seat.who, minute))) { codes.push("worked") }
+
+  if to is some(time) and time.meets(before) {
+    if before.from <= @now and not lost.is_empty() and team.any(seat => @worked(seat).is_empty()) {
+      codes.push("timesheet_missing")
+    }
+
+    free = team.count(seat => not @is_busy(seat.who, time, job))
+    if free < min(team.size, @team_at(job, time)) { codes.push("interpreter_busy") }
   }
 
-  team = @seats.filter(seat => seat.job == job)
-  is_cut_short = to is some(time)
-    and before.time.from <= @now
-    and time.meets(before.time)
-    and before.time.all().any(minute => not time.has(minute))
-  if is_cut_short and team.any(seat => @worked(seat).is_empty()) { return none }
+  codes
+}
 
-  for seat in team {
-    stays = to is some(time) and staying < next.jobs[job].team and not @is_busy(seat.who, time, job)
+// Moves the job, or cancels it if `to` is none.
+fn Model.apply(edit self, job: Int, to: Time?) {
+  if to == @jobs[job].time { return }
+  if to is some(time) { @jobs[job].team = @team_at(job, time) }
+
+  var staying = 0
+  for seat in @seats.filter(seat => seat.job == job) {
+    stays = to is some(time) and staying < @jobs[job].team and not @is_busy(seat.who, time, job)
     if stays { staying += 1 }
-    if not next.take_from(seat, if stays { to } else { none }, true) { return none }
+    @take_from(seat, if stays { to } else { none }, true)
   }
 
-  if to is some(time) {
-    if time.meets(before.time) and staying < min(team.size, next.jobs[job].team) { return none }
-    next.jobs[job].time = time
-  } else {
-    next.jobs[job].is_canceled = true
-  }
-
-  next
+  if to is some(time) { @jobs[job].time = time } else { @jobs[job].is_canceled = true }
 }
 
 // ## Money
@@ -362,9 +363,10 @@ fn Model.change(edit self, job: Int, to: Time?) {
     helpers.cancel(scheduler(), id)
   }
 
-  next = @changed(job, to)
-  expect reply.status() == if next is none { 409 } else { 200 }
-  if next is some(model) { self = model }
+  objections = @objections(job, to)
+  expect reply.status() == if objections.is_empty() { 200 } else { 409 }
+  if objections.is_empty() { return @apply(job, to) }
+  expect objections.has(reply.text_at("code"))
 }
 
 fn Model.cancel_series(edit self, booking: Int) {
@@ -375,9 +377,7 @@ fn Model.cancel_series(edit self, booking: Int) {
     .filter(i => @jobs[i].time.from > @now)
     .sorted_by(i => (@jobs[i].time.from, @jobs[i].id))
   expect reply.json_at("session_ids") == json.encode(ahead.map(i => @jobs[i].id))
-  for job in ahead {
-    self = @changed(job, none) else panic("nobody has worked it yet")
-  }
+  for job in ahead { @apply(job, none) }
 }
 
 fn Model.remove(edit self, seat: Seat, is_release: Bool) {
@@ -392,7 +392,7 @@ fn Model.remove(edit self, seat: Seat, is_release: Bool) {
     }
   }
 
-  if is_release { _ = @take_from(seat, none, false) } else { @seats.retain(it => it != seat) }
+  if is_release { @take_from(seat, none, false) } else { @seats.retain(it => it != seat) }
 }
 
 fn Model.report(edit self, interpreter: Person, time: Time) {
@@ -555,6 +555,30 @@ test "a session that's cut at both ends agrees with the model, whoever is late o
         else => model.report(person, time)
       }
 
+      model.check_lines()
+    }
+  })
+}
+
+test "changes to a worked session between other jobs agree with the model" {
+  set_time_limit(2m)
+  var rng = random.new(each(0..4))
+  with_server(() => {
+    (clinic, team) = (add_client("clinic"), [add_interpreter("ann"), add_interpreter("bo")])
+    var model = Model { rates: Map() }
+    for person in [clinic][..] + team { model.set_rate(person.id, 6000) }
+    booked = Time { from: 30, to: 120 }
+    model.book(clinic, [Time { from: 0, to: 29 }, booked, Time { from: 120, to: 150 }])
+    for person in team { model.assign(1, person, none) }
+    for job in [0, 2] { model.assign(job, one_of(edit rng, team), none) }
+    helpers.let_pass(1m * (300 - model.now))
+    model.now = 300
+
+    for _ in 0..25 {
+      person = one_of(edit rng, team)
+      while model.sheets.find_where(it => it.who == person.id) is some(at) { model.take_back(at) }
+      if rng.below(6) > 0 { model.report(person, roughly(edit rng, booked)) }
+      model.change(1, roughly(edit rng, booked))
       model.check_lines()
     }
   })
