@@ -54,19 +54,17 @@ fn reschedule(caller: Caller, edit tx: Tx, id: Int, time: Span) -> SessionView {
 
   // Those who were assigned first stay, if they're free.
   team_size = notice.team_size_after(session.terms.value, Clock.now(), session.team_size, time)
-  var staying = 0
-  for place in team {
-    is_free = places.held_during(edit tx, place.interpreter_id, time).all(it => it.id == place.id)
-    if is_free and staying < team_size {
-      take_time(edit tx, session, place, :client, time)
-      staying += 1
-    } else {
-      take_time(edit tx, session, place, :client, none)
-    }
-  }
+  free = team.filter(place => {
+    places.held_during(edit tx, place.interpreter_id, time).all(it => it.id == place.id)
+  })
 
   // Otherwise the client would pay both a fee and a stand-in for time that it never gave up.
-  if time.overlaps(session.time) and staying < min(team.size, team_size) { fail places.busy() }
+  if time.overlaps(session.time) and free.size < min(team.size, team_size) { fail places.busy() }
+
+  for place in team {
+    stays = free.first_items(team_size).has(place)
+    take_time(edit tx, session, place, :client, if stays { time } else { none })
+  }
 
   tx.must_change("""
     update {access.all_sessions()}
