@@ -58,6 +58,24 @@ test "paid idle time leaves out what's booked again or unpaid, and counts a minu
   })
 }
 
+test "a stretch of paid idle time is the same whatever period it's found in" {
+  with_server(() => {
+    (clinic, ann) = (add_client("clinic"), add_interpreter("ann"))
+    id = clinic.book("01 12:00-15:00")
+    _ = (assign(id, ann), helpers.move_session(clinic.http, id, "01 13:00-14:00"))
+    _ = cancel(clinic.http, id)
+    expect report("idle?to=2027-03-01T12:30:00Z", "minutes") == "01 12:00-15:00 180"
+    expect report("idle?from=2027-03-01T14:30:00Z", "minutes") == "01 12:00-15:00 180"
+
+    // It now runs on until 14:00 the next day.
+    rest = `{"starts_at":"2027-03-01T15:00:00Z","ends_at":"2027-03-02T14:00:00Z"}`
+    next = clinic.http.post("/bookings", "\{\"title\":\"Night\",\"sessions\":[{rest}]}")
+      .int_at("sessions.0.id")
+    _ = (assign(next, ann), cancel(clinic.http, next))
+    expect report("idle?from=2027-03-02T13:30:00Z", "minutes") == "01 12:00-14:00 1560"
+  })
+}
+
 test "timesheets that differ from their bookings are listed, as is money to issue" {
   with_server(() => {
     (clinic, ann) = (add_client("clinic"), add_interpreter("ann"))
