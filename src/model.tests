@@ -1,6 +1,6 @@
 // Runs random histories on the server and on a plain model, and compares every line of everyone's
-// money after each step. The model follows SPEC.md and NOTES.md, and calls none of the server's
-// code. It counts in minutes from 10:00 on March 2.
+// money after each step, and the reports now and then. The model follows SPEC.md and NOTES.md, and
+// calls none of the server's code. It counts in minutes from 10:00 on March 2.
 import json { Json }
 import keys
 import random
@@ -18,6 +18,15 @@ fn Time.all(self) -> List<Int> { List.filled_by(@to - @from, i => @from + i) }
 fn Time.has(self, minute: Int) -> Bool { @from <= minute < @to }
 
 fn Time.meets(self, other: Time) -> Bool { @all().any(minute => other.has(minute)) }
+
+// Joins minutes that follow each other.
+fn runs(minutes: [Int]) -> List<Time> {
+  minutes.filter(minute => not minutes.has(minute - 1)).map(from => {
+    var to = from
+    while minutes.has(to) { to += 1 }
+    Time { from, to }
+  })
+}
 
 fn clock_time(minute: Int) -> Text { "{10 + minute / 60}:{(minute % 60).zero_pad(2)}" }
 
@@ -105,13 +114,11 @@ fn Model.take_from(edit self, seat: Seat, kept: Time?, is_billed: Bool) {
   }
 
   lost = time.all().filter(minute => not (kept is some(it) and it.has(minute)))
-  for from in lost.filter(minute => not lost.has(minute - 1)) {
-    var to = from
-    while lost.has(to) { to += 1 }
+  for run in runs(lost) {
     @promises.push(Promise {
       job: seat.job,
       who: seat.who,
-      time: Time { from, to },
+      time: run,
       rate: seat.rate,
       percent,
       is_billed,
@@ -326,6 +333,69 @@ fn number(cell: Text?) -> Int {
   (cell else panic("it isn't null")).to_int() else panic("it's a number")
 }
 
+// ## Reports
+
+// Each item is its time, whose or which it is, and its count.
+data Reported { time: Time, id: Int, count: Int }
+
+fn Model.idle(self, who: Int) -> List<Reported> {
+  idle = Time { from: 0, to: 300 }.all().filter(minute => {
+    not @promised(who, minute).is_empty()
+      and not @is_busy(who, Time { from: minute, to: minute + 1 })
+  })
+
+  runs(idle).map(time => Reported { time, id: who, count: time.to - time.from })
+}
+
+fn Model.unfilled(self, at: Int) -> Reported {
+  job = @jobs[at]
+  open = if job.is_canceled { 0 } else { job.team - @seats.count(seat => seat.job == at) }
+  Reported { time: job.time, id: job.id, count: open }
+}
+
+fn Model.unworked(self, seat: Seat) -> Reported {
+  time = @jobs[seat.job].time
+  missed = if time.to <= @now { time.all().size - @worked(seat).size } else { 0 }
+  Reported { time, id: seat.id, count: missed }
+}
+
+fn Model.unbooked(self, sheet: Sheet) -> Reported {
+  extra = sheet.time.all().count(minute => {
+    not @is_busy(sheet.who, Time { from: minute, to: minute + 1 })
+  })
+
+  Reported { time: sheet.time, id: sheet.id, count: extra }
+}
+
+// A report has each item that overlaps the period, whole and in order.
+fn check_report(name: Str, id: Str, count: Str, items: [Reported]) {
+  for (from, to) in [(0, 300), (0, 17), (37, 38), (60, 77), (98, 121)] {
+    period = "from=2027-03-02T{clock_time(from)}:00Z&to=2027-03-02T{clock_time(to)}:00Z"
+    listed = json.parse(scheduler().get("/reports/{name}?{period}").body)
+    found = listed.at("items").items().map(it => {
+      "{helpers.short_time(it.at("time"))} {it.at(id).int()} {it.at(count).int()}"
+    })
+
+    expect found
+      == items
+        .filter(it => it.count > 0 and it.time.meets(Time { from, to }))
+        .sorted_by(it => (it.time.from, it.id))
+        .map(it => "{it.time.when()} {it.id} {it.count}")
+  }
+}
+
+fn Model.check_reports(self) {
+  check_report("idle", "interpreter_id", "minutes", @rates.keys().flat_map(who => @idle(who)))
+  check_report(
+    "unfilled",
+    "session_id",
+    "open_places",
+    List.filled_by(@jobs.size, i => @unfilled(i)),
+  )
+  check_report("unworked", "place_id", "unworked_minutes", @seats.map(seat => @unworked(seat)))
+  check_report("unbooked", "id", "unbooked_minutes", @sheets.map(sheet => @unbooked(sheet)))
+}
+
 // ## Steps, which are each taken on both
 
 fn Model.book(edit self, client: Person, times: [Time]) {
@@ -505,6 +575,8 @@ test "the server's money agrees with a plain model" {
         model.step(edit rng, clients, interpreters)
         model.check_lines()
       }
+
+      model.check_reports()
     }
   })
 }
