@@ -61,6 +61,8 @@
 - Each line of pay is rounded up to a cent, and each charge is rounded down. An offset is whatever
   leaves the rest of the fee rounded that way.
 - A pay statement is negative if it mostly reverses a timesheet that was already paid.
+- A list or a report for a period has each item that overlaps it, whole. So a stretch of idle time, and
+  its minutes, can reach beyond `from` and `to`.
 - Ids may count other people's rows, since each table has one counter. So gaps show a client how many
   lines and statements others got. If a session took the same minute from an interpreter at two rates,
   that count can hint at which promise was better, but not at an amount.

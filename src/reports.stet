@@ -65,21 +65,21 @@ data Idle is Json, Row { interpreter_id: Int, time: span.Times, minutes: Int }
 
 fn idle(_: Scheduler, edit tx: Tx, period: Period, paging: Paging) -> Page<Idle> {
   from = period.from else Clock.now()
-  var paid = access.all_cancellations().where("percent > 0 and starts_at > {from - 24h}")
-  if period.to is some(to) { paid = paid.where("starts_at < {to}") }
 
+  // A stretch can run any distance beyond the period, so the cancellations are joined up first.
   var rows: sql.Rows<Idle> = """
     select paid.interpreter_id, lower(stretch) as starts_at, upper(stretch) as ends_at,
       (extract(epoch from upper(stretch) - lower(stretch)) / 60)::bigint as minutes
     from (
-      select interpreter_id, range_agg(tstzrange(starts_at, ends_at)) as times
-      from {paid} group by interpreter_id
+      select interpreter_id, unnest(range_agg(tstzrange(starts_at, ends_at))) as run
+      from {access.all_cancellations()} where percent > 0 group by interpreter_id
     ) paid
-    cross join lateral unnest(paid.times - coalesce((
+    cross join lateral unnest(tstzmultirange(paid.run) - coalesce((
       select range_agg(tstzrange(place.starts_at, place.ends_at)) from {access.all_places()}
       where place.interpreter_id = paid.interpreter_id and place.status = 'held'
-        and place.starts_at between lower(paid.times) - interval '24 hours' and upper(paid.times)
+        and place.starts_at between lower(paid.run) - interval '24 hours' and upper(paid.run)
     ), tstzmultirange())) stretch
+    where upper(paid.run) > {from}
     """
   rows = rows.where("ends_at > {from}")
   if period.to is some(to) { rows = rows.where("starts_at < {to}") }
