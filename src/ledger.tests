@@ -2,6 +2,7 @@ import keys
 import tasks
 import time
 import server/scenarios
+import server/test_db
 import ./helpers {
   Person, add_client, add_interpreter, assign, cancel, let_pass, move_session, scheduler,
   with_server,
@@ -394,5 +395,50 @@ test "the longest sessions offset each other's fees in the one minute that they 
     _ = ann.http.post("/timesheets", "\{\"time\":{day}}")
     expect clinic.lines() == "cancellation_fee 1440 216000, offset 1 -150"
     expect school.lines() == "cancellation_fee 1440 216000, offset 1439 -215850"
+  })
+}
+
+// ## The work of settling
+
+// Settling a session writes its unissued lines again, under new ids.
+fn lines_written(request: fn()) -> Int {
+  before = last_line_id()
+  request()
+  last_line_id() - before
+}
+
+fn last_line_id() -> Int {
+  id = test_db.rows("select max(id) from line")[0][0] else panic("there are lines")
+  id.to_int() else panic("it's a number")
+}
+
+test "canceling a series settles each session once, though they all gave up the same hour" {
+  with_server(() => {
+    (clinic, ann) = (add_client("clinic"), add_interpreter("ann"))
+    _ = clinic.book_series(["11 10:00-11:00", "12 10:00-11:00", "13 10:00-11:00", "14 10:00-11:00"])
+    for id in 1..=4 {
+      _ = assign(id, ann)
+      for when in ["01 12:00-13:00", "1{id} 10:00-11:00"] {
+        _ = move_session(clinic.http, id, when)
+      }
+    }
+
+    // Each has a line for the client and one for Ann.
+    expect lines_written(() => { _ = clinic.http.post("/bookings/1/cancel", "") }) == 4 * 2
+  })
+}
+
+test "a timesheet for several sessions settles the one that they replace once" {
+  with_server(() => {
+    (clinic, ann) = (add_client("clinic"), add_interpreter("ann"))
+    off = clinic.book("01 12:00-13:00")
+    _ = (assign(off, ann), cancel(clinic.http, off))
+    for when in ["01 12:00-12:20", "01 12:20-12:40", "01 12:40-13:00"] {
+      _ = assign(clinic.book(when), ann)
+    }
+
+    // Each side has three lines of work, a fee and an offset.
+    let_pass(24h)
+    expect lines_written(() => { _ = ann.report("01 12:00-13:00") }) == 2 * 5
   })
 }
