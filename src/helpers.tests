@@ -110,3 +110,18 @@ pub fn Person.lines(self) -> Text { summary(@http.get("/lines").json_at("items")
 pub fn issue(to: Person) -> Reply {
   scheduler().post("/statements", json.object().put("account_id", to.id).finish())
 }
+
+pub fn number(cell: Text?) -> Int {
+  (cell else panic("it isn't null")).to_int() else panic("it's a number")
+}
+
+// Settling a session writes its unissued lines again, under new ids. Returns how many were written.
+pub fn lines_written(request: fn()) -> Int {
+  before = last_line_id()
+  request()
+  last_line_id() - before
+}
+
+pub fn last_line_id() -> Int {
+  number(test_db.rows("select last_value - (not is_called)::int from line_id_seq")[0][0])
+}

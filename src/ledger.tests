@@ -2,9 +2,8 @@ import keys
 import tasks
 import time
 import server/scenarios
-import server/test_db
 import ./helpers {
-  Person, add_client, add_interpreter, assign, cancel, let_pass, move_session, scheduler,
+  Person, add_client, add_interpreter, assign, cancel, let_pass, lines_written, move_session, scheduler,
   with_server,
 }
 
@@ -399,18 +398,6 @@ test "the longest sessions offset each other's fees in the one minute that they 
 }
 
 // ## The work of settling
-
-// Settling a session writes its unissued lines again, under new ids.
-fn lines_written(request: fn()) -> Int {
-  before = last_line_id()
-  request()
-  last_line_id() - before
-}
-
-fn last_line_id() -> Int {
-  id = test_db.rows("select max(id) from line")[0][0] else panic("there are lines")
-  id.to_int() else panic("it's a number")
-}
 
 test "canceling a series settles each session once, though they all gave up the same hour" {
   with_server(() => {

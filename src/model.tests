@@ -6,7 +6,7 @@ import keys
 import random
 import server/scenarios
 import server/test_db
-import ./helpers { Person, add_client, add_interpreter, scheduler, with_server }
+import ./helpers { Person, add_client, add_interpreter, number, scheduler, with_server }
 
 with scenarios
 with keys.Keys, keys.KeyChecks = helpers.test_keys()
@@ -329,8 +329,11 @@ fn standing_lines() -> List<List<Text?>> {
     """)
 }
 
-fn number(cell: Text?) -> Int {
-  (cell else panic("it isn't null")).to_int() else panic("it's a number")
+// A request that settled a session twice would have replaced lines that it wrote itself.
+fn check_settles_once(request: fn()) {
+  before = helpers.last_line_id()
+  written = helpers.lines_written(request)
+  expect number(test_db.rows("select count(*) from line where id > {before}")[0][0]) == written
 }
 
 // ## Reports
@@ -572,7 +575,7 @@ test "the server's money agrees with a plain model" {
       helpers.let_pass(1m * (now - model.now))
       model.now = now
       for _ in 0..50 {
-        model.step(edit rng, clients, interpreters)
+        check_settles_once(() => model.step(edit rng, clients, interpreters))
         model.check_lines()
       }
 
