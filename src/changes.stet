@@ -71,7 +71,7 @@ fn reschedule(caller: Caller, edit tx: Tx, id: Int, time: Span) -> SessionView {
     set starts_at = {time.starts_at()}, ends_at = {time.ends_at()}, team_size = {team_size}
     where id = {id}
     """)
-  ledger.update(edit tx, id)
+  ledger.update(edit tx, [id])
   sessions.view(edit tx, caller, id)
 }
 
@@ -98,17 +98,19 @@ fn check_all_came(edit tx: Tx, team: [Place]) {
   }
 }
 
-fn cancel(edit tx: Tx, session: Session) {
-  for place in places.held_on(edit tx, session.id) {
-    take_time(edit tx, session, place, :client, none)
+fn cancel(edit tx: Tx, session_ids: [Int]) {
+  for id in session_ids {
+    session = sessions.find(edit tx, id)
+    for place in places.held_on(edit tx, id) { take_time(edit tx, session, place, :client, none) }
+    tx.must_change("update {access.all_sessions()} set is_canceled = true where id = {id}")
   }
 
-  tx.must_change("update {access.all_sessions()} set is_canceled = true where id = {session.id}")
-  ledger.update(edit tx, session.id)
+  ledger.update(edit tx, session_ids)
 }
 
 fn cancel_session(caller: Caller, edit tx: Tx, id: Int) -> SessionView {
-  cancel(edit tx, changeable_session(edit tx, caller, id))
+  _ = changeable_session(edit tx, caller, id)
+  cancel(edit tx, [id])
   sessions.view(edit tx, caller, id)
 }
 
@@ -123,7 +125,7 @@ fn cancel_series(caller: Caller, edit tx: Tx, id: Int) -> Canceled {
     where booking_id = {id} and not is_canceled and starts_at > {Clock.now()} order by starts_at, id
     """)
 
-  for session_id in session_ids { cancel(edit tx, sessions.find(edit tx, session_id)) }
+  cancel(edit tx, session_ids)
   Canceled { session_ids }
 }
 
@@ -143,7 +145,7 @@ fn release(_: Scheduler, edit tx: Tx, id: Int) {
   check_held(place)
   take_time(edit tx, sessions.find(edit tx, place.session_id), place, :agency, none)
   take_over_fees(edit tx, place)
-  ledger.update(edit tx, place.session_id)
+  ledger.update(edit tx, [place.session_id])
 }
 
 // The interpreter chose this, or didn't come, so there's no fee.
@@ -154,7 +156,7 @@ fn withdraw(caller: Caller, edit tx: Tx, id: Int) {
   check_not_worked(edit tx, place.interpreter_id, place.time)
   tx.must_change("update {access.all_places()} set status = 'withdrawn' where id = {id}")
   take_over_fees(edit tx, place)
-  ledger.update(edit tx, place.session_id)
+  ledger.update(edit tx, [place.session_id])
 }
 
 // The agency didn't supply this interpreter after all, so it pays for what the client had cut from
@@ -229,6 +231,6 @@ fn waive(_: Scheduler, edit tx: Tx, id: Int) -> CancellationView {
       "update {access.all_cancellations()} set payer = 'agency' where id = {id} returning *"
     )
   )
-  ledger.update(edit tx, waived.session_id)
+  ledger.update(edit tx, [waived.session_id])
   waived
 }

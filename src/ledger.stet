@@ -12,27 +12,29 @@ import ./rules/work
 import ./sessions
 import ./timesheets
 
-// Call this in the transaction that changes a session, its places or their timesheets. Those can
-// change an offset on any session that was canceled at the same time, so it settles them too.
-pub fn update(edit tx: Tx, session_id: Int) {
-  affected = tx.all<Int>("""
+// Call this once in a transaction that changes sessions, their places or their timesheets.
+pub fn update(edit tx: Tx, session_ids: [Int]) {
+  for id in session_ids + affected_by(edit tx, session_ids) { settle(edit tx, id) }
+}
+
+// Returns the other sessions whose offsets these can change, since they were canceled at the same
+// time.
+fn affected_by(edit tx: Tx, session_ids: [Int]) -> List<Int> {
+  tx.all<Int>("""
     select distinct other.session_id
     from (
       select interpreter_id, starts_at, ends_at from {access.all_places()}
-      where session_id = {session_id} and status = 'held'
+      where session_id = any({session_ids}) and status = 'held'
       union
       select interpreter_id, starts_at, ends_at from {access.all_cancellations()}
-      where session_id = {session_id} and percent > 0
+      where session_id = any({session_ids}) and percent > 0
     ) own
     join {access.all_cancellations()} other on other.interpreter_id = own.interpreter_id
       and other.starts_at > own.starts_at - interval '24 hours'
       and other.starts_at < own.ends_at and other.ends_at > own.starts_at
-    where other.percent > 0 and other.session_id <> {session_id}
+    where other.percent > 0 and other.session_id <> all({session_ids})
     order by other.session_id
     """)
-
-  settle(edit tx, session_id)
-  for other_id in affected { settle(edit tx, other_id) }
 }
 
 data NewLine is Row { session_id: Int, entry: Entry }

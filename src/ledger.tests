@@ -3,8 +3,8 @@ import tasks
 import time
 import server/scenarios
 import ./helpers {
-  Person, add_client, add_interpreter, assign, cancel, let_pass, lines_written, move_session, scheduler,
-  with_server,
+  Person, add_client, add_interpreter, assign, cancel, let_pass, lines_written, move_session,
+  scheduler, with_server,
 }
 
 with scenarios

@@ -74,7 +74,7 @@ fn fill(_: Scheduler, edit tx: Tx, id: Int, new: NewPlace) -> Created<Place> {
       {new.hourly_cents else usual_rate})
     returning *
     """))
-  ledger.update(edit tx, id)
+  ledger.update(edit tx, [id])
   Created(place)
 }
 

@@ -104,7 +104,6 @@ fn take_back(caller: Caller, edit tx: Tx, id: Int) {
 }
 
 fn settle_sessions(edit tx: Tx, interpreter_id: Int, time: Span) {
-  for place in places.held_during(edit tx, interpreter_id, time) {
-    ledger.update(edit tx, place.session_id)
-  }
+  held = places.held_during(edit tx, interpreter_id, time)
+  ledger.update(edit tx, held.map(place => place.session_id))
 }
