@@ -125,3 +125,33 @@ test "free moves don't stop a scheduler from recording an early end" {
     expect ann.lines() == "work 10 1000, cancellation_fee 230 23000"
   })
 }
+
+// Ann and Bo are on each of the client's sessions, which are on later days than the 10th.
+fn book_far_off(client: Person, team: [Person], days: [Int]) -> List<Int> {
+  days.map(day => {
+    id = client.book("{day} 10:00-12:00")
+    for person in team { _ = assign(id, person) }
+    id
+  })
+}
+
+// Moves a session to `late` and back, which records four cancellations. Returns the refusal, if
+// any.
+fn visit(client: Person, id: Int, day: Int, late: Str) -> Text? {
+  for when in [late, "{day} 10:00-12:00"] {
+    reply = move_session(client.http, id, when)
+    if reply.status() != 200 { return reply.text_at("code") }
+  }
+
+  none
+}
+
+test "a client can't get round the limit by piling several sessions on one time" {
+  with_server(() => {
+    (clinic, team) = (add_client("clinic"), [add_interpreter("ann"), add_interpreter("bo")])
+    ids = book_far_off(clinic, team, [11, 12])
+    for _ in 0..50 { expect visit(clinic, ids[0], 11, "01 12:00-14:00") is none }
+
+    expect visit(clinic, ids[1], 12, "01 12:00-14:00") == "too_many_changes"
+  })
+}
