@@ -1,4 +1,5 @@
 import keys
+import random
 import server/scenarios
 import ./helpers {
   Person, add_client, add_interpreter, assign, let_pass, move_session, scheduler, short_time,
@@ -153,5 +154,31 @@ test "a client can't get round the limit by piling several sessions on one time"
     for _ in 0..50 { expect visit(clinic, ids[0], 11, "01 12:00-14:00") is none }
 
     expect visit(clinic, ids[1], 12, "01 12:00-14:00") == "too_many_changes"
+  })
+}
+
+test "sessions that gave up the same time share one limit, which stops nothing else" {
+  set_time_limit(2m)
+  count = each(1, 3, 8)
+  var rng = random.new(count)
+  with_server(() => {
+    (clinic, school) = (add_client("clinic"), add_client("school"))
+    team = [add_interpreter("ann"), add_interpreter("bo")]
+    ids = book_far_off(clinic, team, List.filled_by(count, i => 11 + i))
+
+    // These all have the minute at 13:00.
+    times = ["01 11:00-13:01", "01 12:00-14:00", "01 13:00-15:00"]
+    for _ in 0..50 {
+      at = rng.below(count)
+      expect visit(clinic, ids[at], 11 + at, times[rng.below(3)]) is none
+    }
+
+    for at, id in ids {
+      expect visit(clinic, id, 11 + at, times[rng.below(3)]) == "too_many_changes"
+    }
+
+    expect visit(clinic, book_far_off(clinic, team, [20])[0], 20, "01 15:00-17:00") is none
+    expect visit(school, book_far_off(school, team, [21])[0], 21, times[1]) is none
+    for id in ids { expect helpers.cancel(clinic.http, id).status() == 200 }
   })
 }
