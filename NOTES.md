@@ -67,6 +67,8 @@
   lines and statements others got. If a session took the same minute from an interpreter at two rates,
   that count can hint at which promise was better, but not at an amount.
 - Sizes: a session or a timesheet is whole minutes, up to 24 hours. A booking has up to 500 sessions,
-  terms have up to 20 tiers of up to 366 days, and a rate is up to 10,000,000 cents an hour. A session
-  with 200 recorded cancellations can be canceled, but no longer moved. Once it has begun, a scheduler
-  can still make any change that keeps some of its time.
+  terms have up to 20 tiers of up to 366 days, and a rate is up to 10,000,000 cents an hour.
+- A move is refused if it would leave a session with over 200 recorded cancellations. That counts all
+  of those of the client's other sessions that owe the same interpreter a fee for time that this one
+  holds or owes a fee for. It can still be canceled, and once it has begun, a scheduler can make any
+  change that keeps some of its time.

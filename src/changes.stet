@@ -45,11 +45,8 @@ fn reschedule(caller: Caller, edit tx: Tx, id: Int, time: Span) -> SessionView {
   caller.check_may_schedule(time)
   if time == session.time { return sessions.view(edit tx, caller, id) }
 
-  // Only a scheduler can record how a session really ran. Pay depends on that, so it has no limit.
-  is_how_it_ran = session.time.starts_at() <= Clock.now() and time.overlaps(session.time)
-  if not is_how_it_ran { check_change_limit(edit tx, session) }
-
   team = places.held_on(edit tx, id)
+  is_how_it_ran = session.time.starts_at() <= Clock.now() and time.overlaps(session.time)
   if is_how_it_ran and not session.time.without(time).is_empty() { check_all_came(edit tx, team) }
 
   // Those who were assigned first stay, if they're free.
@@ -71,18 +68,30 @@ fn reschedule(caller: Caller, edit tx: Tx, id: Int, time: Span) -> SessionView {
     set starts_at = {time.starts_at()}, ends_at = {time.ends_at()}, team_size = {team_size}
     where id = {id}
     """)
+
+  // Only a scheduler can record how a session really ran. Pay depends on that, so it has no limit.
+  if not is_how_it_ran { check_change_limit(edit tx, session) }
   ledger.update(edit tx, [id])
   sessions.view(edit tx, caller, id)
 }
 
 const max_cancellations = 200
 
-// This bounds the work of settling one session. It can still be canceled.
+// This bounds the work of settling a session that was just moved, along with those that it affects.
+// Other clients' don't count, or one could stop another's changes.
 fn check_change_limit(edit tx: Tx, session: Session) {
-  so_far =
-    tx.one<Int>("select count(*) from {access.all_cancellations()} where session_id = {session.id}")
-  if row.required(so_far) >= max_cancellations {
-    fail error.conflict("The session has been changed too often.", code: "too_many_changes")
+  ids = ledger.affected_by(edit tx, [session.id]) + [session.id]
+  count = tx.one<Int>("""
+    select count(*) from {access.all_cancellations()}
+    join {access.all_sessions()} on session.id = cancellation.session_id
+    join {access.all_bookings()} on booking.id = session.booking_id
+    where session.id = any({ids}) and booking.client_id = {session.client_id}
+    """)
+  if row.required(count) > max_cancellations {
+    fail error.conflict(
+      "The session, or others at the same time, have been changed too often.",
+      code: "too_many_changes",
+    )
   }
 }
 

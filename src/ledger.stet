@@ -19,7 +19,7 @@ pub fn update(edit tx: Tx, session_ids: [Int]) {
 
 // Returns the other sessions whose offsets these can change, since they were canceled at the same
 // time.
-fn affected_by(edit tx: Tx, session_ids: [Int]) -> List<Int> {
+pub fn affected_by(edit tx: Tx, session_ids: [Int]) -> List<Int> {
   tx.all<Int>("""
     select distinct other.session_id
     from (
