@@ -56,3 +56,17 @@ test "new terms and rates apply only to new bookings" {
     expect clinic.http.get("/bookings/1").body == before.body
   })
 }
+
+test "the longest series is accepted when its JSON is laid out for reading" {
+  with_server(() => {
+    session = """
+              \{
+                  "starts_at": "2027-03-02T10:00:00.000000-05:00",
+                  "ends_at": "2027-03-02T11:00:00.000000-05:00"
+              }
+      """
+    (clinic, sessions) = (add_client("clinic"), List.filled(500, session).join(",\n"))
+    booked = clinic.http.post("/bookings", "\{\"title\": \"Term\", \"sessions\": [\n{sessions}\n]}")
+    expect booked.status() == 201 and booked.int_at("sessions.size") == 500
+  })
+}
