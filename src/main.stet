@@ -45,8 +45,10 @@ claim before changes.take_time(_, _, _, payer, _) inside db.change {
 fn add_routes(edit router: http.Router<Text>) {
   accounts.add_routes(edit router)
   agency.add_routes(edit router)
-  bookings.add_routes(edit router)
   sessions.add_routes(edit router)
+
+  // This leaves the longest series over 500 bytes for each session.
+  router.with(http.Options { max_body: 256 << 10 }, large => bookings.add_routes(edit large))
 
   // These settle sessions a minute at a time, and one request can reach hundreds of them.
   router.with(http.Options { cpu: 5s }, settling => {
