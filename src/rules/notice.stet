@@ -18,6 +18,7 @@ pub fn Hold.loss(self, terms: Terms, now: Moment, new_time: Span?) -> Loss {
   }
 
   claim result.percent >= terms.fee_percent(@time.starts_at() - now)
+  claim result.percent >= @least_percent
   claim result.percent == terms.fee_percent(@time.starts_at() - now)
     or result.percent == @least_percent
 
@@ -29,6 +30,18 @@ pub fn Hold.loss(self, terms: Terms, now: Moment, new_time: Span?) -> Loss {
 
 // A move that keeps none of the old time starts afresh, since all of that has been settled.
 pub fn Hold.moved(self, terms: Terms, now: Moment, new_time: Span) -> Hold {
+  spec keeps_some = new_time.start < @time.end and @time.start < new_time.end
+  spec takes_some = @time.start < new_time.start or new_time.end < @time.end
+  claim result.time == new_time
+  claim result.least_percent
+    == if not keeps_some {
+      0
+    } else if takes_some {
+      max(@least_percent, terms.fee_percent(@time.starts_at() - now))
+    } else {
+      @least_percent
+    }
+
   if not @time.overlaps(new_time) { return Hold { time: new_time, least_percent: 0 } }
   loss = @loss(terms, now, new_time)
   Hold {
@@ -47,6 +60,20 @@ pub proof fn canceling_in_steps_never_pays_less(
   require hold.time.start <= rest.start, rest.end <= hold.time.end, rest != hold.time
   claim hold.moved(terms, first, rest).loss(terms, second, none).percent
     >= hold.loss(terms, first, none).percent
+}
+
+// So no later cut, extension or shift wins that percent back, however many there are.
+pub proof fn a_change_that_keeps_some_time_keeps_the_percent(
+  hold: Hold,
+  terms: Terms,
+  now: Moment,
+  new_time: Span,
+  later: Moment,
+  last_time: Span?,
+) {
+  require new_time.start < hold.time.end, hold.time.start < new_time.end
+  claim hold.moved(terms, now, new_time).least_percent >= hold.least_percent
+  claim hold.moved(terms, now, new_time).loss(terms, later, last_time).percent >= hold.least_percent
 }
 
 // A session that's cut short after it began keeps its team, who have already come.
