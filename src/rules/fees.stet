@@ -57,6 +57,17 @@ fn Cancellation.outranks(self, other: Cancellation, minute: Int) -> Bool {
 }
 
 pub fn Diary.charges(self, canceled: Cancellation, minute: Int) -> Bool {
+  claim result
+    == (canceled.percent > 0
+      and canceled.time.start <= minute < canceled.time.end
+      and every it in @cancellations {
+        if it.session_id == canceled.session_id
+            and it.interpreter_id == canceled.interpreter_id
+            and it.time.start <= minute < it.time.end {
+          (it.percent, it.id) <= (canceled.percent, canceled.id)
+        }
+      })
+
   canceled.percent > 0
     and canceled.time.covers(minute)
     and not @cancellations.any(other => other.outranks(canceled, minute))
@@ -222,4 +233,31 @@ pub proof fn a_session_owes_a_minute_once(
   require a.id != b.id, a.interpreter_id == b.interpreter_id, a.session_id == b.session_id
   claim not (diary.owes(a, minute) and diary.owes(b, minute))
   claim not (diary.charges(a, minute) and diary.charges(b, minute))
+}
+
+// A client can't lose a fee, or lower it, by taking the same minute again.
+pub proof fn a_minute_taken_twice_is_still_charged(
+  diary: Diary,
+  canceled: Cancellation,
+  minute: Int,
+) {
+  require diary.cancellations.has(canceled), canceled.percent > 0, canceled.time.covers(minute)
+  claim any it in diary.cancellations {
+    it.session_id == canceled.session_id
+      and it.interpreter_id == canceled.interpreter_id
+      and it.percent >= canceled.percent
+      and diary.charges(it, minute)
+  }
+
+  prove diary.charges(top_ranked(diary.cancellations, canceled, minute), minute)
+}
+
+// The cancellation that this minute is charged on, which is `canceled` unless another outranks it.
+spec fn top_ranked(all: [Cancellation], canceled: Cancellation, minute: Int) -> Cancellation {
+  claim result == canceled or (all.has(result) and result.outranks(canceled, minute))
+  claim every other in all { not other.outranks(result, minute) }
+
+  last = all.last() else return canceled
+  top = top_ranked(all[..all.size - 1], canceled, minute)
+  if last.outranks(top, minute) { last } else { top }
 }

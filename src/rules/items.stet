@@ -63,6 +63,9 @@ pub fn Session.bill(self, diary: Diary) -> List<Item> {
 
   claim every item in result { item.kind != :solo_premium }
 
+  // No line shows an interpreter's rate.
+  claim every item in result { item.hourly_cents == @hourly_cents }
+
   var items = List<Item>()
   for place in @team { items.append(@work_bill(place)) }
   for canceled in @cancellations { items.append(@fee_bill(canceled, diary)) }
@@ -100,7 +103,9 @@ fn Session.work_bill(self, place: Place) -> List<Item> {
   claim total(result) == @billed_for_work(place)
   claim 60 * total(result) <= @hourly_cents * place.worked_minutes()
   claim every item in result {
-    item.kind == :work and item.interpreter_id == place.interpreter_id
+    item.kind == :work
+      and item.interpreter_id == place.interpreter_id
+      and item.hourly_cents == @hourly_cents
   }
 
   minutes = place.worked_minutes()
@@ -114,7 +119,9 @@ fn Session.fee_bill(self, canceled: Cancellation, diary: Diary) -> List<Item> {
   claim 60 * total(result)
     <= if canceled.payer == :client { @hourly_cents * canceled.time.minutes() } else { 0 }
   claim every item in result {
-    item.kind != :solo_premium and item.interpreter_id == canceled.interpreter_id
+    item.kind != :solo_premium
+      and item.interpreter_id == canceled.interpreter_id
+      and item.hourly_cents == @hourly_cents
   }
 
   if canceled.payer == :agency { return [] }
@@ -150,6 +157,11 @@ spec fn Session.earned(self, who: Int, diary: Diary) -> Int {
     })
 }
 
+spec fn Session.has_rate(self, who: Int, rate: Int) -> Bool {
+  (any it in @team { it.interpreter_id == who and it.hourly_cents == rate })
+    or any it in @cancellations { it.interpreter_id == who and it.hourly_cents == rate }
+}
+
 pub fn Session.pay(self, diary: Diary) -> List<Item> {
   claim every who: Int { total_for(result, who) == @earned(who, diary) }
 
@@ -159,6 +171,9 @@ pub fn Session.pay(self, diary: Diary) -> List<Item> {
     <= @team.sum(it => {
       it.worked_minutes() * it.hourly_cents * (100 + @solo_premium_percent) + 2 * 5999
     }) + @cancellations.sum(it => it.time.minutes() * it.hourly_cents * it.percent + 5999)
+
+  // A line shows one of its own interpreter's rates, and not the client's or a partner's.
+  claim every item in result { @has_rate(item.interpreter_id, item.hourly_cents) }
 
   // After rounding, each interpreter still gets all of their work and what's left of their fees.
   claim every who: Int {
@@ -182,7 +197,10 @@ pub fn Session.pay(self, diary: Diary) -> List<Item> {
 }
 
 fn Session.work_pay(self, place: Place) -> List<Item> {
-  claim every item in result { item.interpreter_id == place.interpreter_id }
+  claim every item in result {
+    item.interpreter_id == place.interpreter_id and item.hourly_cents == place.hourly_cents
+  }
+
   claim total(result) == @earned_for_work(place)
   claim 60 * total(result) >= place.worked_minutes() * place.hourly_cents
   claim 6000 * total(result)
@@ -215,7 +233,10 @@ fn Session.work_pay(self, place: Place) -> List<Item> {
 }
 
 fn fee_pay(canceled: Cancellation, diary: Diary) -> List<Item> {
-  claim every item in result { item.interpreter_id == canceled.interpreter_id }
+  claim every item in result {
+    item.interpreter_id == canceled.interpreter_id and item.hourly_cents == canceled.hourly_cents
+  }
+
   claim total(result) == rounded_up(diary.fee(canceled).remaining)
   claim 0 <= 6000 * total(result) - diary.fee(canceled).remaining < 6000
   claim 6000 * total(result)
