@@ -1,7 +1,35 @@
 # Notes
 
 ## Open questions
-1. **Should sessions that were settled under an earlier rule be settled again?** They aren't. A
+Each says what the service does today, and then the alternative. The first three can break rule 3.
+
+1. **Should a timesheet name its session?** It counts for every place that it overlaps. Bo's 9:00-10:00
+   job runs to 10:30, and he never reaches the team session that he has at 10:00. He reports 9:00-10:30,
+   so the second client is billed 30 minutes of him, his partner loses that much premium, and no report
+   flags the overrun. To mend it, a scheduler deletes the timesheet, withdraws him, extends the first
+   session and sends it again. Naming the session would prevent this, but changes what interpreters send.
+2. **Should canceling or moving all of a session that has begun ask who came?** It doesn't, so a
+   no-show's fee is billed unless the scheduler remembers to withdraw them or waive it. The same goes
+   for a session that never gets a timesheet. The request could have to list those who came.
+3. **Should a no-show's fee for a separate time on the same day leave the bill?** If 10:00-12:00 is
+   moved late to 12:00-14:00 and Bo never comes, his fee isn't billed. If it's moved to 12:01-14:01, it
+   is. The gap that makes a time separate could be hours instead of one minute.
+4. **Should a small extension take a dropped partner's fee off the bill?** A client cuts two hours to
+   one, which drops Bo with his whole fee. If the client then adds a minute, or a scheduler records a
+   minute's overrun, the session needs two again. Unless two are there, the agency pays all of Bo's fee.
+   Likewise, if both of a team are left behind by a move to an adjoining time and only one is replaced,
+   neither's fee is billed. The client could keep a fee for an interpreter whom it dropped itself.
+5. **Should one member of a team be able to have different hours?** A change applies to the whole team.
+   So Ann's overrun can't be added if Bo is booked straight afterwards, except as a new session, and one
+   who's sent home while the other works on gets no fee. A place could be cut or extended by itself.
+6. **Is a minute enough to have been there?** By the rule in README.md, someone who works only a
+   session's last minute was there for an early end, so their whole fee is billed. It could take a
+   share of the session.
+7. **Should an interpreter who's off a session still see it?** One who was released or withdrew still
+   sees its title, and its later times and team. They could see only their own places and lines.
+8. **Should there be a limit on what a client books?** There's none, so one can add 500 sessions with
+   each request and bury the unfilled report. A limit has to fit the agency's largest client.
+9. **Should sessions that were settled under an earlier rule be settled again?** They aren't. A
    session's lines stay as they are until something changes it, such as a timesheet that's deleted and
    sent again. Then any fee that's now due goes on the client's next statement.
 
@@ -22,8 +50,8 @@
 - Schedulers set the terms. At first, under 24 hours' notice pays 100% and under 48 hours' pays 50%, a
   session of over 60 minutes needs two, and working alone adds 50%.
 - Notice runs from when the service gets a change to the session's start. It can't be backdated.
-- Once a late change has taken part of a session, canceling the rest pays at least the same percent.
-  A move that keeps none of the old time starts afresh.
+- Once a late change has taken part of an interpreter's place, canceling the rest pays them at least
+  the same percent. A new place starts afresh, and so does a move that keeps none of the old time.
 - A session that takes the same minute from an interpreter twice owes it once, on the better promise.
   The client's bill goes by the one with the higher percent, or else the later, whatever the rates.
 - A fee shrinks when its time is worked, as a timesheet shows, and not when it's only booked again.
@@ -35,8 +63,9 @@
   it's worked.
 - Interpreters move with a session if they're free. If one isn't, a move to a wholly different time
   releases them with their fee, and any other change is refused.
-- A session that's shortened to need one interpreter keeps whoever was assigned first. One that has
-  begun never loses its second place, and gains one if it's extended past the limit.
+- A session that's shortened to need one interpreter keeps whoever was assigned first, of those who are
+  free. It doesn't lose its second place if its new time has begun, and it gains one if it's extended
+  past the limit.
 - Only a scheduler can book, change or withdraw from time that has begun.
 - A session that has begun can be cut short only when everyone on it has a timesheet or is withdrawn.
   Before canceling or moving all of one, withdraw anyone who didn't come, or else waive their fee.
@@ -60,6 +89,7 @@
   has sent a timesheet or been withdrawn. The agency pays it, and never bills it.
 - Each line of pay is rounded up to a cent, and each charge is rounded down. An offset is whatever
   leaves the rest of the fee rounded that way.
+- A line that's on no statement yet gets a new id whenever its session is settled again.
 - A pay statement is negative if it mostly reverses a timesheet that was already paid.
 - A list or a report for a period has each item that overlaps it, whole. So a stretch of idle time, and
   its minutes, can reach beyond `from` and `to`.

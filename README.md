@@ -12,8 +12,11 @@ one for production to out/. It reads DATABASE_URL, ADMIN_TOKEN, and optionally H
     export ADMIN_TOKEN=$(openssl rand -hex 16)
     kit/bin/with-database tmp/main &    # starts a development database, if DATABASE_URL isn't set
 
-ADMIN_TOKEN signs in the first scheduler. Once the server is listening, this cancels an hour too late,
-fills half of it with other work, and shows the bill. It uses past times, so that there's no waiting.
+ADMIN_TOKEN signs in the first scheduler, until that setting is changed. Any token that's made for the
+same account works beside it, and has to be ended separately.
+
+Once the server is listening, this cancels an hour too late, fills half of it with other work, and
+shows the bill. It uses past times, so that there's no waiting.
 
     api() { curl -s "127.0.0.1:8080$1" -H "Authorization: Bearer $ADMIN_TOKEN" ${2:+--json "$2"}; echo; }
     hour='{"starts_at": "2026-12-01T10:00:00Z", "ends_at": "2026-12-01T11:00:00Z"}'
@@ -39,7 +42,7 @@ A list has `items`, and a `next` to pass as `?after=`. A write that's retried wi
 | Route | Also for | What it takes or does |
 |-|-|-|
 | `POST /accounts` | | `name`, `role` (client, interpreter or scheduler), `hourly_cents` |
-| `POST /accounts/:id/token` | | Returns a bearer token, and ends the last one |
+| `POST /accounts/:id/token` | | Returns a bearer token, and ends the last one. A retry makes another |
 | `PUT /accounts/:id/rate` | | `hourly_cents`, for later bookings or places |
 | `PUT /terms` | | `cancellation: [{under_hours, percent}]`, `team_over_minutes`, `solo_premium_percent`, for later bookings |
 | `GET /accounts`, `/terms`, `/bookings`, `/bookings/:id` | Everyone | |
@@ -84,6 +87,7 @@ see what SQL does, so none covers finding those records or saving the answers.
 - A change cancels exactly the minutes that it takes from an interpreter, at no less than the percent
   that the terms give for its notice. Less notice never pays less, and shortening a session before
   canceling the rest never earns a lower percent than canceling it all in the first place.
+  No later cut, extension or shift that keeps some of the time wins that percent back.
 - For each canceled minute, the interpreter's remaining fees and their pay for work in that minute come
   to at least what was promised. Rounding a session's pay takes nothing from that.
 - An interpreter's pay for a session is exactly their work, their premium and what's left of their
@@ -108,8 +112,8 @@ see what SQL does, so none covers finding those records or saving the answers.
   ended, or for adjoining time before it if they came over 10 minutes after it really began, or for
   either if they never came. That covers an interpreter who's on the team, and one who's off it if the
   session needed two and fewer were there.
-- So if only one of a team of two ever works, the client pays nothing for anyone else, however the
-  session was cut or moved, except a fee for a separate time that it was moved from.
+- So if a session still needs two and only one ever works, the client pays nothing for anyone else,
+  however it was cut or moved, except a fee for a separate time that it was moved from.
 - A minute that the client canceled once, and that's neither waived nor replaced, is billed if the
   session is canceled, if it's a separate time, or if its interpreter worked all that was kept. So is
   one that was cut ahead of time from someone still on the team, until the first timesheet comes.
@@ -117,11 +121,14 @@ see what SQL does, so none covers finding those records or saving the answers.
   10-minute rule. If they're off the team, it's billed if the session needs only one, or two were there.
 - So it's billed however late the whole team began or early it finished, if they did so together and
   the fee's interpreter is one of them or the team is full.
+- A minute that a session took from an interpreter more than once is judged on exactly one of those
+  fees: the one with the highest percent, or else the latest.
 - The fees that are picked for the agency to take over, when an interpreter leaves a place, are exactly
   those of theirs that adjoin it. That a withdrawal and a release do take them over is only tested, and
   it's what protects the client if a substitute works, or the session is later moved or canceled.
 - The amount billed for each interpreter doesn't depend on any interpreter's rate, and the amount paid
-  to each doesn't depend on the client's.
+  to each doesn't depend on the client's. The rate on a client's line is its own, and so is the rate on
+  an interpreter's.
 
 **Statements**
 - What's been issued for a session plus what's still to issue equals what's due, line by line and for
@@ -132,18 +139,21 @@ pays only after the caller has been let in as a client or a scheduler, and never
 
 ## What's checked or only tested
 The database checks on every write that nobody is booked or reports twice for one minute, that no
-session has too many interpreters, that issued statements don't change, that a promise doesn't either
-except to become the agency's, and that each statement adds up.
+session has too many interpreters, that a statement's total and the lines that are on it don't change,
+that a promise doesn't either except to become the agency's, and that each statement adds up.
 
-The rest is only tested: finding the records for those calculations and saving their answers, what a
-fee's line shows beside its amount, which fee is billed for a minute that a session took twice, team
-sizes after a change, the reports, and who may see or do what. The tests:
+The rest is only tested: finding the records for those calculations and saving their answers, the
+minutes and percent that a fee's line shows, that no line is added to an old statement, team sizes
+after a change, the limit on changes, the reports, and who may see or do what. The tests:
 
 - compare every line with a plain model, after each step of random histories that have odd minutes,
   rates and terms, waivers and canceled series, and of timesheets on either side of the 10-minute limit
+- compare the reports on time with that model, and the reason that's given for refusing a change
 - play three scenes with two different rates, and compare every reply to the other side. That isn't
   proved of replies, and gaps in ids are an exception that NOTES.md allows
-- retry requests through crashes, and race two real servers
+- retry requests through crashes, race two real servers, and send them the largest inputs. One of those
+  is in slow/, and is run by hand
 
 Nothing can tell who came to a session that has no timesheets, or that a scheduler cancels or moves
 whole after it began. There, rule 3 relies on the scheduler withdrawing a no-show or waiving the fee.
+Nor can anything tell that a timesheet which runs into the interpreter's next place was an overrun.
