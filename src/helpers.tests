@@ -71,8 +71,19 @@ pub fn assign(session_id: Int, interpreter: Person, hourly_cents: Int? = none) -
   try_assign(session_id, interpreter, hourly_cents).int_at("id")
 }
 
-pub fn Person.report(self, when: Str) -> Reply {
-  @http.post("/timesheets", "\{\"time\":{span_json(when)}}")
+pub fn Person.report(self, when: Str, session_ids: List<Int>? = none) -> Reply {
+  @http.post("/timesheets", "\{{timesheet_fields(when, session_ids)}}")
+}
+
+// A scheduler sends it for them.
+pub fn report_for(interpreter: Person, when: Str, session_ids: List<Int>? = none) -> Reply {
+  fields = timesheet_fields(when, session_ids)
+  scheduler().post("/timesheets", "\{\"interpreter_id\":{interpreter.id},{fields}}")
+}
+
+fn timesheet_fields(when: Str, session_ids: List<Int>?) -> Text {
+  time = "\"time\":{span_json(when)}"
+  if session_ids is some(ids) { "{time},\"session_ids\":{json.encode(ids)}" } else { time }
 }
 
 // Time passes quickest while the server is off.
@@ -110,6 +121,8 @@ pub fn Person.lines(self) -> Text { summary(@http.get("/lines").json_at("items")
 pub fn issue(to: Person) -> Reply {
   scheduler().post("/statements", json.object().put("account_id", to.id).finish())
 }
+
+pub fn issued_cents(to: Person) -> Int { issue(to).int_at("total_cents") }
 
 pub fn number(cell: Text?) -> Int {
   (cell else panic("it isn't null")).to_int() else panic("it's a number")

@@ -3,7 +3,7 @@ import tasks
 import time
 import server/scenarios
 import ./helpers {
-  Person, add_client, add_interpreter, assign, cancel, let_pass, lines_written, move_session,
+  Person, add_client, add_interpreter, assign, cancel, issued_cents, let_pass, lines_written, move_session,
   scheduler, with_server,
 }
 
@@ -279,8 +279,6 @@ fn Team.cut(self, when: Str) {
 fn Team.report(self, anns_time: Str, bos_time: Str) {
   expect @ann.report(anns_time).status() == 201 and @bo.report(bos_time).status() == 201
 }
-
-fn issued_cents(to: Person) -> Int { helpers.issue(to).int_at("total_cents") }
 
 test "a team that finishes early together is still billed both fees" {
   (worked, work, bill, pay) = each(

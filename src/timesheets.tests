@@ -1,7 +1,9 @@
 import keys
 import tasks
 import server/scenarios
-import ./helpers { add_client, add_interpreter, assign, let_pass, scheduler, with_server }
+import ./helpers {
+  Person, add_client, add_interpreter, assign, issued_cents, let_pass, scheduler, with_server,
+}
 
 with scenarios
 with keys.Keys, keys.KeyChecks = helpers.test_keys()
@@ -36,5 +38,74 @@ test "a minute is reported once, until its timesheet is taken back" {
     expect bo.http.delete("/timesheets/{id}").status() == 404
     expect ann.http.delete("/timesheets/{id}").status() == 204
     expect ann.report("01 10:59-11:30").status() == 201
+  })
+}
+
+// ## A job that runs into the next one
+
+// The school's session is 1, and the clinic's is 2.
+data Morning { school: Person, clinic: Person, ann: Person, bo: Person, bos_clinic_place: Int }
+
+// Bo had a school, and then a clinic with Ann, who has reported all of it.
+fn school_then_clinic() -> Morning {
+  (school, clinic) = (add_client("school"), add_client("clinic"))
+  (ann, bo) = (add_interpreter("ann"), add_interpreter("bo"))
+  (first, second) = (school.book("02 09:00-10:00"), clinic.book("02 10:00-12:00"))
+  (_, _, bos_clinic_place) = (assign(first, bo), assign(second, ann), assign(second, bo))
+  let_pass(27h)
+  expect ann.report("02 10:00-12:00").status() == 201
+  Morning { school, clinic, ann, bo, bos_clinic_place }
+}
+
+fn Morning.withdraw_bo(self) -> Int {
+  scheduler().post("/places/{@bos_clinic_place}/withdraw", "").status()
+}
+
+test "a timesheet that runs into the next place is refused unless it names just those two" {
+  with_server(() => {
+    morning = school_then_clinic()
+    third = morning.school.book("03 09:00-10:00")
+    _ = assign(third, morning.bo)
+    lists: List<List<Int>?> = [none, some([]), some([1]), some([1, 2, third])]
+    for list in lists {
+      own = morning.bo.report("02 09:00-10:30", list)
+      for reply in [own, helpers.report_for(morning.bo, "02 09:00-10:30", list)] {
+        expect reply.status() == 409 and reply.text_at("code") == "which_sessions"
+        expect reply.contains("session_ids") and reply.contains("withdraw")
+      }
+    }
+
+    expect morning.bo.http.get("/timesheets").int_at("items.size") == 0
+    expect issued_cents(morning.clinic) == 18000 and morning.school.lines() == ""
+  })
+}
+
+test "an overrun is recorded by withdrawing the interpreter from the session that they missed" {
+  with_server(() => {
+    morning = school_then_clinic()
+    expect morning.withdraw_bo() == 204
+    expect morning.bo.report("02 09:00-10:30", some([1, 2])).text_at("code") == "which_sessions"
+    sent = morning.bo.report("02 09:00-10:30")
+    expect sent.int_at("unbooked_minutes") == 30
+    expect scheduler().get("/reports/unbooked").int_at("items.0.id") == sent.int_at("id")
+
+    expect helpers.move_session(scheduler(), 1, "02 09:00-10:30").status() == 200
+    expect issued_cents(morning.school) == 13500 and issued_cents(morning.clinic) == 18000
+    expect issued_cents(morning.bo) == 13500 and issued_cents(morning.ann) == 18000
+  })
+}
+
+test "someone who works both sessions names both, or sends a timesheet for each" {
+  list: List<Int>? = each(some([1, 2]), some([2, 1]), some([2, 1, 2]), none)
+  with_server(() => {
+    morning = school_then_clinic()
+    if list is none {
+      for when in ["02 09:00-10:00", "02 10:00-12:00"] { _ = morning.bo.report(when) }
+    } else {
+      expect morning.bo.report("02 09:00-12:00", list).json_at("session_ids") == "[1,2]"
+    }
+
+    expect issued_cents(morning.school) == 9000 and issued_cents(morning.clinic) == 36000
+    expect issued_cents(morning.bo) == 18000 and issued_cents(morning.ann) == 12000
   })
 }
