@@ -468,13 +468,47 @@ fn Model.remove(edit self, seat: Seat, is_release: Bool) {
   if is_release { @take_from(seat, none, false) } else { @seats.retain(it => it != seat) }
 }
 
+// The sessions in which the interpreter has a seat for some of this time.
+fn Model.sessions_during(self, who: Int, time: Time) -> List<Int> {
+  @seats
+    .filter(seat => seat.who == who and @jobs[seat.job].time.meets(time))
+    .map(seat => @jobs[seat.job].id)
+}
+
+// The code that a timesheet is refused with, if any.
+fn Model.refusal(self, who: Int, time: Time, listed: List<Int>?) -> Text? {
+  met = @sessions_during(who, time)
+  if time.to > @now { return "not_over" }
+  if time.all().any(minute => @has_reported(who, minute)) { return "already_reported" }
+  if met.is_empty() { return "not_booked" }
+  is_clear = if listed is some(ids) {
+    ids.all(id => met.has(id)) and met.all(id => ids.has(id))
+  } else {
+    met.size == 1
+  }
+
+  if is_clear { none } else { "which_sessions" }
+}
+
+fn Model.send(edit self, interpreter: Person, time: Time, listed: List<Int>?, is_own: Bool = true) {
+  reply = if is_own {
+    interpreter.report(time.when(), listed)
+  } else {
+    helpers.report_for(interpreter, time.when(), listed)
+  }
+
+  if @refusal(interpreter.id, time, listed) is some(code) {
+    expect reply.status() == 409 and reply.text_at("code") == code
+  } else {
+    expect reply.status() == 201
+    @sheets.push(Sheet { id: reply.int_at("id"), who: interpreter.id, time })
+  }
+}
+
+// Lists the sessions only where that's needed.
 fn Model.report(edit self, interpreter: Person, time: Time) {
-  who = interpreter.id
-  is_new = not time.all().any(minute => @has_reported(who, minute))
-  reply = interpreter.report(time.when())
-  expect reply.status()
-    == if time.to <= @now and is_new and @is_busy(who, time) { 201 } else { 409 }
-  if reply.status() == 201 { @sheets.push(Sheet { id: reply.int_at("id"), who, time }) }
+  met = @sessions_during(interpreter.id, time)
+  @send(interpreter, time, if met.size > 1 { some(met) } else { none })
 }
 
 fn Model.take_back(edit self, at: Int) {
@@ -654,6 +688,50 @@ test "changes to a worked session between other jobs agree with the model" {
       while model.sheets.find_where(it => it.who == person.id) is some(at) { model.take_back(at) }
       if rng.below(6) > 0 { model.report(person, roughly(edit rng, booked)) }
       model.change(1, roughly(edit rng, booked))
+      model.check_lines()
+    }
+  })
+}
+
+// The sessions whose clients are billed for some work.
+fn sessions_with_work() -> List<Int> {
+  test_db.rows("select distinct session_id from line where kind = 'work'").map(it => number(it[0]))
+}
+
+test "whatever a timesheet overlaps and lists, it's never billed to two sessions without naming both" {
+  set_time_limit(2m)
+  var rng = random.new(each(0..4))
+  with_server(() => {
+    (clinic, bo) = (add_client("clinic"), add_interpreter("bo"))
+    var model = Model { rates: Map() }
+    for person in [clinic, bo] { model.set_rate(person.id, 6000) }
+    edges = [0, 17, 37, 61, 98, 121]
+    model.book(clinic, List.filled_by(5, i => Time { from: edges[i], to: edges[i + 1] }))
+    for job in 0..5 { model.assign(job, bo, none) }
+
+    // The last session isn't over.
+    helpers.let_pass(1m * (120 - model.now))
+    model.now = 120
+    for _ in 0..60 {
+      while not model.sheets.is_empty() { model.take_back(0) }
+      if rng.below(4) == 0 and rng.choice(copy model.seats) is some(seat) {
+        model.remove(seat, rng.below(2) == 0)
+      }
+
+      model.assign(rng.below(5), bo, none)
+
+      // A list is often right, or else has a session too few or too many.
+      time = any_time(edit rng)
+      var ids = model.sessions_during(bo.id, time)
+      rng.shuffle(edit ids)
+      if rng.below(3) == 0 { _ = ids.pop() }
+      if rng.below(3) == 0 { ids.push(1 + rng.below(6)) }
+      listed = if rng.below(3) == 0 { none } else { some(ids) }
+      model.send(bo, time, listed, is_own: rng.below(2) == 0)
+
+      worked = sessions_with_work()
+      expect worked.all(id => if listed is some(named) { named.has(id) } else { worked == [id] })
+      if rng.below(4) == 0 { model.send(bo, any_time(edit rng), none) }
       model.check_lines()
     }
   })
