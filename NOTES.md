@@ -1,13 +1,8 @@
 # Notes
 
 ## Open questions
-Each says what the service does today, and then the alternative. The first three can break rule 3.
+Each says what the service does today, and then the alternative. Questions 2 and 3 can break rule 3.
 
-1. **Should a timesheet name its session?** It counts for every place that it overlaps. Bo's 9:00-10:00
-   job runs to 10:30, and he never reaches the team session that he has at 10:00. He reports 9:00-10:30,
-   so the second client is billed 30 minutes of him, his partner loses that much premium, and no report
-   flags the overrun. To mend it, a scheduler deletes the timesheet, withdraws him, extends the first
-   session and sends it again. Naming the session would prevent this, but changes what interpreters send.
 2. **Should canceling or moving all of a session that has begun ask who came?** It doesn't, so a
    no-show's fee is billed unless the scheduler remembers to withdraw them or waive it. The same goes
    for a session that never gets a timesheet. The request could have to list those who came.
@@ -38,7 +33,8 @@ Each says what the service does today, and then the alternative. The first three
 2. A replacement minute offsets only one canceled minute, at the same time and for the same
    interpreter.
 3. A client is never billed for a second interpreter whom the agency failed to supply. That includes
-   one who never came, and one who wasn't there by the rule in README.md.
+   one who never came, and one who wasn't there by the rule in README.md. No timesheet is accepted
+   for two sessions unless it names both.
 4. Nothing is billed or paid twice, and a statement never changes once it's issued.
 5. An interpreter is never booked in two places at once, and a session never has too many.
 6. Clients and interpreters see only their own bookings and money, and neither side's money depends on
@@ -82,7 +78,7 @@ Each says what the service does today, and then the alternative. The first three
 - Time that a timesheet covers can't be taken away, so a place that's partly worked can't be handed
   to someone else.
 - A timesheet needs no approval. It has to be over, to overlap one of the interpreter's places, and
-  not to overlap another of their timesheets.
+  not to overlap another of their timesheets. Those refusals come before `which_sessions`.
 - Booked minutes that are neither reported nor canceled aren't paid or billed.
 - Minutes worked beyond the booking aren't paid until a scheduler extends the session.
 - The premium is for each minute worked alone in a session that needs two. It waits until the partner

@@ -55,7 +55,7 @@ A list has `items`, and a `next` to pass as `?after=`. A write that's retried wi
 | `POST /places/:id/withdraw` | Interpreters | They gave it up or didn't come, so there's no fee |
 | `GET /places`, `/cancellations` | Interpreters | `?session_id=&interpreter_id=` |
 | `POST /cancellations/:id/waive` | | The agency takes over the client's fee |
-| `POST /timesheets` | Interpreters | `time`. Returns the sessions that it matched, and its `unbooked_minutes` |
+| `POST /timesheets` | Interpreters | `time`, and `session_ids` if it overlaps several of their places. Returns the sessions that it matched, and its `unbooked_minutes` |
 | `GET /timesheets`, `DELETE /timesheets/:id` | Interpreters | To correct one, delete it and send another |
 | `GET /lines` | Everyone | `?account_id=&session_id=`. Lines of `work`, `solo_premium`, `cancellation_fee` and `offset`. Negative minutes reverse an issued line |
 | `POST /statements` | | `account_id`. Issues its new lines as a `bill`, a `credit` or `pay` |
@@ -63,6 +63,23 @@ A list has `items`, and a `next` to pass as `?after=`. A write that's retried wi
 | `GET /reports/unfilled`, `/reports/idle` | | Open places, and paid time that isn't booked again. `?from=&to=`, from now by default |
 | `GET /reports/unworked`, `/reports/unbooked` | | Past places that timesheets don't cover, and the reverse. `?from=&to=` |
 | `GET /reports/unissued` | | Accounts that have new lines |
+
+## When a job runs over
+Times alone can't say whether an interpreter reached their next session. So a timesheet that overlaps
+two or more of the places that they hold needs `session_ids`, the sessions at which they worked. Any
+list has to name exactly the sessions whose places it overlaps, in any order and with any repeats.
+Otherwise it gets 409 `which_sessions`, whoever sends it, and nothing is stored.
+
+To record an overrun that kept someone from their next session:
+1. A scheduler withdraws them from the session that they missed. If a timesheet already covers some of
+   it, delete that first.
+2. They send a timesheet for the time that they worked. It needs no list, and is in the unbooked report.
+3. A scheduler extends the first session, so that the overrun is paid and billed.
+
+**We take the list on trust.** Someone who lists a session that they never reached is billed and paid
+for it, as they are if they send it a timesheet of its own. And the list is checked only when it's sent:
+a stored timesheet counts for every place that it overlaps, even one that's later assigned or moved
+onto it.
 
 ## Who was there
 Once a session has a timesheet, a fee for canceled time that adjoins it is billed only if its
@@ -82,6 +99,11 @@ left 11 minutes before their partner wasn't, whatever the reason. They're paid t
 ## What's proved
 These are proved of the calculations in src/rules/, for any records that they're given. A proof can't
 see what SQL does, so none covers finding those records or saving the answers.
+
+**Timesheets**
+- A timesheet passes the check on its sessions just when it lists exactly those that it overlaps, or
+  has no list and overlaps fewer than two. So it never passes for two without naming both. Finding
+  those sessions, and refusing one that doesn't pass, are only tested.
 
 **Promises and pay**
 - A change cancels exactly the minutes that it takes from an interpreter, at no less than the percent
@@ -156,4 +178,3 @@ after a change, the limit on changes, the reports, and who may see or do what. T
 
 Nothing can tell who came to a session that has no timesheets, or that a scheduler cancels or moves
 whole after it began. There, rule 3 relies on the scheduler withdrawing a no-show or waiving the fee.
-Nor can anything tell that a timesheet which runs into the interpreter's next place was an overrun.

@@ -3,8 +3,8 @@ import tasks
 import time
 import server/scenarios
 import ./helpers {
-  Person, add_client, add_interpreter, assign, cancel, issued_cents, let_pass, lines_written, move_session,
-  scheduler, with_server,
+  Person, add_client, add_interpreter, assign, cancel, issued_cents, let_pass, lines_written,
+  move_session, scheduler, with_server,
 }
 
 with scenarios
@@ -424,6 +424,6 @@ test "a timesheet for several sessions settles the one that they replace once" {
 
     // Each side has three lines of work, a fee and an offset.
     let_pass(24h)
-    expect lines_written(() => { _ = ann.report("01 12:00-13:00") }) == 2 * 5
+    expect lines_written(() => { _ = ann.report("01 12:00-13:00", some([2, 3, 4])) }) == 2 * 5
   })
 }

@@ -10,6 +10,8 @@
 // 3. A missing interpreter isn't billed. rules/items bills only timesheets and cancellations, and
 //    an empty place has neither. rules/supply leaves out a fee whose interpreter wasn't there, and
 //    changes.stet gives the agency the fees of one who leaves. rules/bill_proofs has the harms.
+//    rules/work says when a timesheet has to name its sessions, and timesheets.stet refuses it if
+//    not.
 // 4. Nothing is issued twice. rules/corrections issues only the difference, and the database
 //    refuses to change an issued line.
 // 5. Nobody is double-booked. The database refuses that, whichever route or copy tries.

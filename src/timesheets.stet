@@ -1,5 +1,5 @@
-// A timesheet says only who worked and when. It's matched to the places that they hold at that
-// time.
+// A timesheet says who worked and when. It's matched to the places that they hold at that time. A
+// list of sessions that's sent with it is only checked, and isn't kept.
 import error
 import json { Json }
 import sql { Row }
@@ -13,6 +13,7 @@ import ./accounts
 import ./ledger
 import ./places
 import ./rules/span { Span }
+import ./rules/work
 
 pub fn add_routes(edit router: http.Router<Text>) {
   router.change("POST /timesheets", submit)
@@ -58,7 +59,7 @@ pub fn matched(timesheets: sql.Rows<access.Timesheets>) -> sql.Rows<Matched> {
 }
 
 // Only a scheduler needs to name the interpreter.
-data NewTimesheet is Json { interpreter_id: Int?, time: Span }
+data NewTimesheet is Json { interpreter_id: Int?, time: Span, session_ids: List<Int>? }
 
 fn submit(caller: Caller, edit tx: Tx, new: NewTimesheet) -> Created<Matched> {
   interpreter_id = caller.acts_for(:interpreter, new.interpreter_id)
@@ -71,15 +72,23 @@ fn submit(caller: Caller, edit tx: Tx, new: NewTimesheet) -> Created<Matched> {
     fail error.conflict("Another timesheet has some of that time.", code: "already_reported")
   }
 
-  if places.held_during(edit tx, interpreter_id, new.time).is_empty() {
+  session_ids = sessions_during(edit tx, interpreter_id, new.time)
+  if session_ids.is_empty() {
     fail error.conflict("The interpreter isn't booked for any of that time.", code: "not_booked")
+  }
+
+  if not work.says_which_sessions(session_ids, new.session_ids) {
+    fail error.conflict(
+      "List in session_ids exactly the sessions that the interpreter is booked for in that time, or have a scheduler withdraw them from any that they missed.",
+      code: "which_sessions",
+    )
   }
 
   id = row.required(tx.execute_one<Int>("""
     insert into {access.all_timesheets()} (interpreter_id, starts_at, ends_at)
     values ({interpreter_id}, {new.time.starts_at()}, {new.time.ends_at()}) returning id
     """))
-  settle_sessions(edit tx, interpreter_id, new.time)
+  ledger.update(edit tx, session_ids)
   Created(row.required(tx.find<Matched>(matched(access.visible_timesheets(caller)), id)))
 }
 
@@ -100,10 +109,9 @@ fn list_timesheets(
 fn take_back(caller: Caller, edit tx: Tx, id: Int) {
   timesheet = error.found(tx.find<Timesheet>(access.visible_timesheets(caller), id))
   tx.delete(access.all_timesheets(), timesheet)
-  settle_sessions(edit tx, timesheet.interpreter_id, timesheet.time)
+  ledger.update(edit tx, sessions_during(edit tx, timesheet.interpreter_id, timesheet.time))
 }
 
-fn settle_sessions(edit tx: Tx, interpreter_id: Int, time: Span) {
-  held = places.held_during(edit tx, interpreter_id, time)
-  ledger.update(edit tx, held.map(place => place.session_id))
+fn sessions_during(edit tx: Tx, interpreter_id: Int, time: Span) -> List<Int> {
+  places.held_during(edit tx, interpreter_id, time).map(place => place.session_id)
 }

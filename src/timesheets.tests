@@ -18,7 +18,7 @@ test "a timesheet is matched to each session that it overlaps" {
     expect bo.report("01 10:00-11:00").text_at("code") == "not_booked"
     expect ann.report("01 11:00-11:15").text_at("code") == "not_booked"
     expect clinic.report("01 10:00-11:00").status() == 403
-    sent = ann.report("01 10:30-12:05")
+    sent = ann.report("01 10:30-12:05", some([1, 2]))
     expect sent.json_at("session_ids") == "[1,2]" and sent.int_at("unbooked_minutes") == 20
   })
 }
@@ -107,5 +107,46 @@ test "someone who works both sessions names both, or sends a timesheet for each"
 
     expect issued_cents(morning.school) == 9000 and issued_cents(morning.clinic) == 36000
     expect issued_cents(morning.bo) == 18000 and issued_cents(morning.ann) == 12000
+  })
+}
+
+test "the other refusals come before the question of which sessions" {
+  with_server(() => {
+    morning = school_then_clinic()
+    expect morning.bo.report("02 09:00-13:00").text_at("code") == "not_over"
+    expect morning.bo.report("02 08:00-09:00", some([1])).text_at("code") == "not_booked"
+    _ = morning.bo.report("02 09:00-10:00")
+    expect morning.bo.report("02 09:00-10:30").text_at("code") == "already_reported"
+  })
+}
+
+test "a stored timesheet counts for a place that's later assigned or moved onto it" {
+  is_moved = each(false, true)
+  with_server(() => {
+    (school, clinic, bo) = (add_client("school"), add_client("clinic"), add_interpreter("bo"))
+    _ = assign(school.book("02 09:00-10:00"), bo)
+    next = clinic.book(if is_moved { "09 10:00-11:00" } else { "02 10:00-11:00" })
+    let_pass(27h)
+    expect bo.report("02 09:00-10:30").status() == 201
+    _ = assign(next, bo)
+    if is_moved {
+      _ = helpers.move_session(scheduler(), next, "02 10:00-11:00")
+    }
+
+    expect clinic.lines() == "work 30 4500"
+  })
+}
+
+test "when a withdrawal races a timesheet that names the session, only one of them is accepted" {
+  with_server(() => {
+    morning = school_then_clinic()
+    statuses = simulate(only: [], () => tasks.map_index(2, i => if i == 0 {
+      morning.withdraw_bo()
+    } else {
+      morning.bo.report("02 09:00-10:30", some([1, 2])).status()
+    }))
+
+    outcome = (statuses[0], statuses[1], issued_cents(morning.clinic))
+    expect outcome == (204, 409, 18000) or outcome == (409, 201, 22500)
   })
 }

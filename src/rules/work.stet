@@ -2,6 +2,26 @@
 import ./money { HourlyCents }
 import ./span { Minutes, Span }
 
+// Times alone can't tell an overrun into the next place from work at both. `overlapped` has the
+// session of each place that a timesheet overlaps, and `listed` is what was sent with it.
+pub fn says_which_sessions(overlapped: [Int], listed: List<Int>?) -> Bool {
+  claim result
+    == if listed is some(ids) {
+      every id: Int { ids.has(id) == overlapped.has(id) }
+    } else {
+      overlapped.size < 2
+    }
+
+  // It never passes for two sessions without naming both.
+  claim every a in overlapped {
+    every b in overlapped {
+      if result and a != b { listed is some(ids) and ids.has(a) and ids.has(b) }
+    }
+  }
+
+  if listed is some(ids) { Set.of(ids) == Set.of(overlapped) } else { overlapped.size < 2 }
+}
+
 // An interpreter's place on a session, with those of their timesheets that overlap it.
 pub data Place {
   session_id: Int,
