@@ -1,3 +1,4 @@
+import json
 import keys
 import tasks
 import time
@@ -363,6 +364,86 @@ test "a single interpreter who finishes a minute early is still billed the fee" 
     let_pass(24h)
     _ = ann.report("02 10:00-10:29")
     expect issued_cents(clinic) == 8850 and issued_cents(ann) == 5900
+  })
+}
+
+// ## An overrun after a partner was dropped
+
+// Books Ann and Bo from 10:00 to 12:00, and cuts that to an hour with ten hours' notice, which
+// drops Bo. Then it waits until this long after 10:00.
+fn drop_bo(until: Duration) -> Team {
+  team = book_team("02 10:00-12:00")
+  let_pass(15h)
+  team.cut("02 10:00-11:00")
+  expect team.clinic.lines() == "cancellation_fee 60 9000, cancellation_fee 120 18000"
+  let_pass(10h + until)
+  team
+}
+
+// All of someone's lines, whether or not they're issued.
+fn total_cents(of: Person) -> Int {
+  lines = json.parse(of.http.get("/lines").body)
+  lines.at("items").items().map(line => line.at("cents").int()).sum()
+}
+
+test "recording an overrun leaves a dropped partner's fee on the bill" {
+  with_server(() => {
+    team = drop_bo(until: 2h)
+    _ = team.ann.report("02 10:00-11:05")
+    expect issued_cents(team.clinic) == 36000
+    issued = team.clinic.lines()
+
+    team.move(["02 10:00-11:05"])
+    expect team.clinic.lines() == "{issued}, work 65 9750, offset 5 -750, work -60 -9000"
+    expect total_cents(team.clinic) == 36000
+    expect total_cents(team.ann) == 15250 and total_cents(team.bo) == 12000
+
+    // Ann's fee loses the five minutes that she didn't work.
+    team.move(["02 10:00-11:10"])
+    expect total_cents(team.clinic) == 9750 + 7500 + 18000 and total_cents(team.bo) == 12000
+  })
+}
+
+test "an extension asks for two again only if it's made before the start" {
+  is_ahead = each(false, true)
+  with_server(() => {
+    team = drop_bo(until: if is_ahead { -1m } else { 0m })
+    if is_ahead { team.cut("02 10:00-11:05") } else { team.move(["02 10:00-11:05"]) }
+    expect total_cents(team.clinic) == if is_ahead { 9000 } else { 27000 }
+    expect total_cents(team.bo) == 12000
+  })
+}
+
+type Return = late | absent | withdrawn
+
+test "a dropped partner who's put back on the team has to be there" {
+  how = each(Return.all)
+  with_server(() => {
+    team = drop_bo(until: 5m)
+    team.move(["02 10:00-12:00"])
+    again = Team { ..copy team, bos_place: assign(team.session, team.bo) }
+    let_pass(2h)
+    _ = team.ann.report("02 10:00-12:00")
+    match how {
+      :late => _ = team.bo.report("02 10:30-12:00")
+      :absent => {}
+      :withdrawn => again.take_bo_off("withdraw")
+    }
+
+    expect total_cents(team.clinic) == if how == :late { 31500 } else { 18000 }
+    expect total_cents(team.bo) == 12000
+  })
+}
+
+test "a session that's extended and then moved ahead asks for two again" {
+  with_server(() => {
+    team = drop_bo(until: 0m)
+    team.move(["02 10:00-11:05"])
+    let_pass(10m)
+    team.move(["02 12:00-14:00"])
+    expect total_cents(team.clinic) == 18000
+    _ = assign(team.session, add_interpreter("cy"))
+    expect total_cents(team.clinic) == 36000 and total_cents(team.bo) == 12000
   })
 }
 
