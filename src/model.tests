@@ -48,6 +48,8 @@ data Job {
   time: Time,
   team: Int,
   is_canceled: Bool = false,
+  // If it gained its second place once it had begun, this has everyone who's been on it since.
+  team_since_overrun: List<Int>? = none,
 }
 
 // `job` is an index into the model's `jobs`.
@@ -166,7 +168,15 @@ fn Model.objections(self, job: Int, to: Time?) -> List<Text> {
 // Moves the job, or cancels it if `to` is none.
 fn Model.apply(edit self, job: Int, to: Time?) {
   if to == @jobs[job].time { return }
-  if to is some(time) { @jobs[job].team = @team_at(job, time) }
+  if to is some(time) {
+    if time.from > @now {
+      @jobs[job].team_since_overrun = none
+    } else if @jobs[job].team == 1 and @team_at(job, time) == 2 {
+      @jobs[job].team_since_overrun = @seats.filter(seat => seat.job == job).map(seat => seat.who)
+    }
+
+    @jobs[job].team = @team_at(job, time)
+  }
 
   var staying = 0
   for seat in @seats.filter(seat => seat.job == job) {
@@ -261,11 +271,13 @@ fn Model.supplied(self, promise: Promise, minutes: [Int]) -> List<Int> {
   (job, team) = (@jobs[promise.job], @seats.filter(seat => seat.job == promise.job))
   is_apart = job.is_canceled or not promise.time.meets(@stretch(promise.job, promise.who))
   has_begun = promise.made_at >= job.time.from or team.any(seat => not @worked(seat).is_empty())
+  needs_one =
+    job.team == 1 or (job.team_since_overrun is some(since) and not since.has(promise.who))
   minutes.filter(minute => {
     came = team.filter(seat => not has_begun or @was_there(seat, minute)).map(seat => seat.who)
     is_apart
       or came.has(promise.who)
-      or (team.all(seat => seat.who != promise.who) and (job.team == 1 or came.size == 2))
+      or (team.all(seat => seat.who != promise.who) and (needs_one or came.size == 2))
   })
 }
 
@@ -425,6 +437,7 @@ fn Model.assign(edit self, job: Int, interpreter: Person, agreed: Int?) {
   expect reply.status() == if has_room and not @is_busy(who, wanted.time) { 201 } else { 409 }
   if reply.status() == 201 {
     @seats.push(Seat { id: reply.int_at("id"), job, who, rate: agreed else @rates[who] })
+    if edit @jobs[job].team_since_overrun is some(since) { since.push(who) }
   }
 }
 
@@ -533,6 +546,11 @@ fn Model.issue(edit self, to: Person) {
   @issued[to.id] = due
 }
 
+fn Model.pass_until(edit self, now: Int) {
+  helpers.let_pass(1m * (now - @now))
+  @now = now
+}
+
 fn Model.set_terms(edit self, take terms: Terms) {
   expect scheduler().put("/terms", json.encode(terms)).status() == 200
   @terms = terms
@@ -606,8 +624,7 @@ test "the server's money agrees with a plain model" {
 
     // First the notice is about 24 hours, then the sessions are under way, and then they're over.
     for now in [61 - 24 * 60, 61, 300] {
-      helpers.let_pass(1m * (now - model.now))
-      model.now = now
+      model.pass_until(now)
       for _ in 0..50 {
         check_settles_once(() => model.step(edit rng, clients, interpreters))
         model.check_lines()
@@ -643,8 +660,7 @@ test "a session that's cut at both ends agrees with the model, whoever is late o
     if history is :partner_dropped | :partner_replaced { model.change(0, hour) }
     if history is :cut_ahead | :partner_replaced { model.change(0, longer) }
     if history is :partner_replaced { model.assign(0, cy, none) }
-    helpers.let_pass(1m * (300 - model.now))
-    model.now = 300
+    model.pass_until(300)
     if history is :cut_after {
       for person in [ann, bo] { model.report(person, longer) }
       model.change(0, longer)
@@ -680,14 +696,90 @@ test "changes to a worked session between other jobs agree with the model" {
     model.book(clinic, [Time { from: 0, to: 29 }, booked, Time { from: 120, to: 150 }])
     for person in team { model.assign(1, person, none) }
     for job in [0, 2] { model.assign(job, one_of(edit rng, team), none) }
-    helpers.let_pass(1m * (300 - model.now))
-    model.now = 300
+    model.pass_until(300)
 
     for _ in 0..25 {
       person = one_of(edit rng, team)
       while model.sheets.find_where(it => it.who == person.id) is some(at) { model.take_back(at) }
       if rng.below(6) > 0 { model.report(person, roughly(edit rng, booked)) }
       model.change(1, roughly(edit rng, booked))
+      model.check_lines()
+    }
+  })
+}
+
+// What the first session's client is billed for this interpreter.
+fn billed_for(interpreter: Person) -> Int {
+  number(
+    test_db.rows("""
+      select coalesce(sum(cents), 0) from line
+      where session_id = 1 and interpreter_id = {interpreter.id} and account_id <> interpreter_id
+      """)[0][0]
+  )
+}
+
+// Ann and Bo were booked from 0 to 150, and a late cut to an hour from 40 has dropped Bo.
+fn with_bo_dropped(scene: fn(edit Model, Person, [Person])) {
+  with_server(() => {
+    clinic = add_client("clinic")
+    people = [add_interpreter("ann"), add_interpreter("bo"), add_interpreter("cy")]
+    var model = Model { rates: Map() }
+    for person in [clinic][..] + people { model.set_rate(person.id, 6000) }
+    model.book(clinic, [Time { from: 0, to: 150 }])
+    for person in people[..2] { model.assign(0, person, none) }
+    model.pass_until(-600)
+    model.change(0, Time { from: 40, to: 100 })
+    scene(edit model, clinic, people)
+  })
+}
+
+test "whatever is recorded about how a session ran, a dropped partner's fee stays on the bill" {
+  set_time_limit(2m)
+  var rng = random.new(each(0..4))
+  with_bo_dropped((edit model, _, people) => {
+    (ann, bo, cy) = (people[0], people[1], people[2])
+    model.pass_until(300)
+    for _ in 0..25 {
+      while not model.sheets.is_empty() { model.take_back(0) }
+      ran = roughly(edit rng, Time { from: 35, to: one_of(edit rng, [105, 160]) })
+      for person in [ann, cy] {
+        if rng.below(2) == 0 { model.assign(0, person, none) }
+        if rng.below(4) > 0 { model.report(person, ran) }
+      }
+
+      model.change(0, ran)
+      if rng.choice(copy model.seats) is some(seat) and rng.below(4) == 0 {
+        model.remove(seat, rng.below(2) == 0)
+      }
+
+      expect billed_for(bo) == 15000
+      model.check_lines()
+    }
+  })
+}
+
+test "a session that gains its second place agrees with the model, whoever joins or leaves it" {
+  set_time_limit(3m)
+  (now, seed) = (each(39, 40, 110), each(0..6))
+  var rng = random.new(now + 1000 * seed)
+  with_bo_dropped((edit model, clinic, people) => {
+    // One of them has another job, so a move to that time leaves them behind.
+    model.book(clinic, [Time { from: 10, to: 20 }])
+    model.assign(1, people[seed % 2], none)
+    model.pass_until(now)
+    for _ in 0..25 {
+      (person, seat) = (one_of(edit rng, people), rng.choice(model.seats.filter(it => it.job == 0)))
+      match rng.below(10) {
+        0..=4 => {
+          from = one_of(edit rng, [0, 40, 40, 40, 41, 100, 111])
+          model.change(0, Time { from, to: from + one_of(edit rng, [40, 60, 61, 100]) })
+        }
+        5..=6 => model.assign(0, person, none)
+        7 => if seat is some(it) { model.remove(it, rng.below(2) == 0) }
+        8 => model.report(person, Time { from: 30, to: one_of(edit rng, [39, 100, 105]) })
+        else => if not model.sheets.is_empty() { model.take_back(0) }
+      }
+
       model.check_lines()
     }
   })
@@ -710,8 +802,7 @@ test "whatever a timesheet overlaps and lists, it's never billed to two sessions
     for job in 0..5 { model.assign(job, bo, none) }
 
     // The last session isn't over.
-    helpers.let_pass(1m * (120 - model.now))
-    model.now = 120
+    model.pass_until(120)
     for _ in 0..60 {
       while not model.sheets.is_empty() { model.take_back(0) }
       if rng.below(4) == 0 and rng.choice(copy model.seats) is some(seat) {
@@ -767,8 +858,7 @@ test "however often a session was changed, what happened at it is settled as the
     }
 
     model.change(0, booked)
-    helpers.let_pass(1m * (400 - model.now))
-    model.now = 400
+    model.pass_until(400)
 
     // It began and ended early or late, and a scheduler records that.
     for _ in 0..10 {
