@@ -10,8 +10,8 @@ Each says what the service does today, and then the alternative. Questions 2 and
    moved late to 12:00-14:00 and Bo never comes, his fee isn't billed. If it's moved to 12:01-14:01, it
    is. The gap that makes a time separate could be hours instead of one minute.
 4. **Should a small extension take a dropped partner's fee off the bill?** A client cuts two hours to
-   one, which drops Bo with his whole fee. If the client then adds a minute, or a scheduler records a
-   minute's overrun, the session needs two again. Unless two are there, the agency pays all of Bo's fee.
+   one, which drops Bo with his whole fee. If the client then adds a minute before the start,
+   the session needs two again. Unless two are there, the agency pays all of Bo's fee.
    Likewise, if both of a team are left behind by a move to an adjoining time and only one is replaced,
    neither's fee is billed. The client could keep a fee for an interpreter whom it dropped itself.
 5. **Should one member of a team be able to have different hours?** A change applies to the whole team.
@@ -41,6 +41,8 @@ Each says what the service does today, and then the alternative. Questions 2 and
    the other's rate.
 7. A fee for time outside a session never leaves the bill just because the whole team began late or
    finished early together.
+8. Recording an overrun on a session that needed one never takes a dropped interpreter's fee off the
+   bill.
 
 ## Other rules
 - Schedulers set the terms. At first, under 24 hours' notice pays 100% and under 48 hours' pays 50%, a
@@ -71,10 +73,14 @@ Each says what the service does today, and then the alternative. Questions 2 and
   interpreter's fees on the session that adjoin it: those that overlap or touch its time, or reach it
   through others. A fee for a separate time that the session was moved from stays with the client.
 - A fee that adjoins a session's time is billed only if its interpreter is there, as README.md defines
-  it. If they're off the team and it needs two, then two have to be there. Being there takes a timesheet
-  once anyone has sent one for the session, or if the change came after its start. Until then, being
-  assigned is enough. So a fee can leave the bill and come back, and a partner's timesheet can take it
-  off by showing that the session ran longer.
+  it. If they're off the team and it needs two, then two have to be there, unless they're counted as
+  supplied. Being there takes a timesheet once anyone has sent one for the session, or if the change
+  came after its start. Until then, being assigned is enough. So a fee can leave the bill and come
+  back, and a partner's timesheet can take it off by showing that the session ran longer.
+- Someone who's put back on the team stops being counted as supplied, even if they leave it again. Nor
+  is anyone counted who's left behind by the very change that gains the second place.
+- Nobody is counted as supplied on a session that gained its second place before the service had that
+  rule, since it didn't record when.
 - Time that a timesheet covers can't be taken away, so a place that's partly worked can't be handed
   to someone else.
 - A timesheet needs no approval. It has to be over, to overlap one of the interpreter's places, and

@@ -81,6 +81,15 @@ for it, as they are if they send it a timesheet of its own. And the list is chec
 a stored timesheet counts for every place that it overlaps, even one that's later assigned or moved
 onto it.
 
+An overrun can take a session past the length that needs two, after a late cut had dropped its second
+interpreter. If it gains that place by a change made once its new time has begun, anyone who was
+already off its team is *counted as supplied*. Their fees are still judged as for a session that needs
+one, whatever is recorded later about how it ran. That ends if the session is moved to a time that
+hasn't begun, or if they're put back on the team.
+
+**An extension made before the start still asks us for two,** however small or late it is. The dropped
+interpreter's fee then leaves the bill, unless two are there.
+
 ## Who was there
 Once a session has a timesheet, a fee for canceled time that adjoins it is billed only if its
 interpreter was there. (NOTES.md covers one who's no longer on the team.) Timesheets can't say why
@@ -133,14 +142,16 @@ see what SQL does, so none covers finding those records or saving the answers.
   missed. Nor is one billed for adjoining time after it if they left over 10 minutes before it really
   ended, or for adjoining time before it if they came over 10 minutes after it really began, or for
   either if they never came. That covers an interpreter who's on the team, and one who's off it if the
-  session needed two and fewer were there.
+  session needed two and fewer were there, unless they're counted as supplied.
 - So if a session still needs two and only one ever works, the client pays nothing for anyone else,
-  however it was cut or moved, except a fee for a separate time that it was moved from.
+  however it was cut or moved, except a fee for a separate time that it was moved from, or for someone
+  who's off the team and counted as supplied.
 - A minute that the client canceled once, and that's neither waived nor replaced, is billed if the
   session is canceled, if it's a separate time, or if its interpreter worked all that was kept. So is
   one that was cut ahead of time from someone still on the team, until the first timesheet comes.
 - Such a minute before or after the session's time is billed whenever its interpreter was there by the
-  10-minute rule. If they're off the team, it's billed if the session needs only one, or two were there.
+  10-minute rule. If they're off the team, it's billed if the session needs only one, or two were there,
+  or they're counted as supplied.
 - So it's billed however late the whole team began or early it finished, if they did so together and
   the fee's interpreter is one of them or the team is full.
 - A minute that a session took from an interpreter more than once is judged on exactly one of those

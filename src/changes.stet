@@ -45,18 +45,27 @@ fn reschedule(caller: Caller, edit tx: Tx, id: Int, time: Span) -> SessionView {
   caller.check_may_schedule(time)
   if time == session.time { return sessions.view(edit tx, caller, id) }
 
-  team = places.held_on(edit tx, id)
-  is_how_it_ran = session.time.starts_at() <= Clock.now() and time.overlaps(session.time)
+  (now, team) = (Clock.now(), places.held_on(edit tx, id))
+  is_how_it_ran = session.time.starts_at() <= now and time.overlaps(session.time)
   if is_how_it_ran and not session.time.without(time).is_empty() { check_all_came(edit tx, team) }
 
   // Those who were assigned first stay, if they're free.
-  team_size = notice.team_size_after(session.terms.value, Clock.now(), session.team_size, time)
+  team_size = notice.team_size_after(session.terms.value, now, session.team_size, time)
   free = team.filter(place => {
     places.held_during(edit tx, place.interpreter_id, time).all(it => it.id == place.id)
   })
 
   // Otherwise the client would pay both a fee and a stand-in for time that it never gave up.
   if time.overlaps(session.time) and free.size < min(team.size, team_size) { fail places.busy() }
+
+  counted_as_supplied = supply.counted_after_change(
+    session.counted_as_supplied,
+    session.team_size,
+    team.map(place => place.interpreter_id),
+    cancellations_of(edit tx, id),
+    now,
+    time,
+  )
 
   for place in team {
     stays = free.first_items(team_size).has(place)
@@ -65,7 +74,8 @@ fn reschedule(caller: Caller, edit tx: Tx, id: Int, time: Span) -> SessionView {
 
   tx.must_change("""
     update {access.all_sessions()}
-    set starts_at = {time.starts_at()}, ends_at = {time.ends_at()}, team_size = {team_size}
+    set starts_at = {time.starts_at()}, ends_at = {time.ends_at()}, team_size = {team_size},
+      counted_as_supplied = {counted_as_supplied}::bigint[]
     where id = {id}
     """)
 
@@ -171,15 +181,17 @@ fn withdraw(caller: Caller, edit tx: Tx, id: Int) {
 // The agency didn't supply this interpreter after all, so it pays for what the client had cut from
 // their time.
 fn take_over_fees(edit tx: Tx, place: Place) {
-  all = tx.all<Cancellation>(
-    "select * from {access.all_cancellations()} where session_id = {place.session_id}"
-  )
+  all = cancellations_of(edit tx, place.session_id)
   ids = supply.fees_to_take_over(all, place.interpreter_id, place.time).map(it => it.id)
   if ids.is_empty() { return }
   tx.execute("update {access.all_cancellations()} set payer = 'agency' where id = any({ids})")
 }
 
 // ## Canceled time
+
+fn cancellations_of(edit tx: Tx, session_id: Int) -> List<Cancellation> {
+  tx.all<Cancellation>("select * from {access.all_cancellations()} where session_id = {session_id}")
+}
 
 fn check_not_worked(edit tx: Tx, interpreter_id: Int, time: Span) {
   if not timesheets.during(edit tx, interpreter_id, time).is_empty() {

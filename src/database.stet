@@ -179,5 +179,9 @@ pub Migrations is db.Schema {
     db_rules.on_update("a_statement_is_final", "statement", "false"),
     db_rules.on_update("an_issued_line_is_final", "line", "old.statement_id is null"),
     db_rules.on_delete("an_issued_line_is_kept", "line", "old.statement_id is null"),
+    db.step(
+      "add_counted_as_supplied",
+      "alter table session add column counted_as_supplied bigint[] not null default '\{}'",
+    ),
   ]
 }

@@ -58,6 +58,7 @@ fn due(edit tx: Tx, session_id: Int) -> List<Entry> {
     time: if booked.is_canceled { none } else { booked.time },
     hourly_cents: booked.hourly_cents,
     team_size: booked.team_size,
+    counted_as_supplied: booked.counted_as_supplied,
     solo_premium_percent: booked.terms.value.solo_premium_percent,
     team: with_timesheets(
       edit tx,

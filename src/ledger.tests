@@ -435,6 +435,38 @@ test "a dropped partner who's put back on the team has to be there" {
   })
 }
 
+test "someone who leaves the team at or after its overrun isn't counted as supplied" {
+  was_dropped = each(false, true)
+  with_server(() => {
+    team = drop_bo(until: 5h)
+    if was_dropped {
+      team.move(["02 10:00-12:00"])
+      _ = assign(team.session, team.bo)
+    }
+
+    // Both are busy at the new time, so it leaves them behind.
+    other = add_client("school").book("03 12:00-14:00")
+    _ = (
+      move_session(scheduler(), other, "02 12:00-14:00"),
+      assign(other, team.ann),
+      assign(other, team.bo),
+    )
+    team.move(["02 12:00-14:00"])
+    expect team.clinic.lines() == if was_dropped { "" } else { "cancellation_fee 120 18000" }
+  })
+}
+
+test "a session that gained its second place before the start isn't changed by an overrun" {
+  with_server(() => {
+    team = drop_bo(until: -1m)
+    team.cut("02 10:00-11:01")
+    let_pass(2h)
+    _ = team.ann.report("02 10:00-11:05")
+    team.move(["02 10:00-11:05"])
+    expect total_cents(team.clinic) == 18000
+  })
+}
+
 test "a session that's extended and then moved ahead asks for two again" {
   with_server(() => {
     team = drop_bo(until: 0m)

@@ -19,6 +19,8 @@
 //    rules/rate_proofs keeps each side's rates out of the other's amounts.
 // 7. A team that starts or stops together keeps its fees on the bill. rules/supply goes by when the
 //    session really ran, and rules/bill_proofs has the harm.
+// 8. An overrun keeps a dropped interpreter's fee on the bill. rules/supply picks who's counted as
+//    supplied, changes.stet saves that, and places.stet ends it for one who comes back.
 
 import cores
 import keys

@@ -74,6 +74,15 @@ fn fill(_: Scheduler, edit tx: Tx, id: Int, new: NewPlace) -> Created<Place> {
       {new.hourly_cents else usual_rate})
     returning *
     """))
+
+  // Someone who's back on the team has to be there, and gains nothing by leaving it again.
+  if session.counted_as_supplied.has(new.interpreter_id) {
+    others = session.counted_as_supplied.filter(who => who != new.interpreter_id)
+    tx.must_change(
+      "update {access.all_sessions()} set counted_as_supplied = {others}::bigint[] where id = {id}"
+    )
+  }
+
   ledger.update(edit tx, [id])
   Created(place)
 }

@@ -18,6 +18,7 @@ pub data Session is Row {
   id: Int,
   time: Span,
   team_size: TeamSize,
+  counted_as_supplied: List<Int>,
   is_canceled: Bool,
   client_id: Int,
   hourly_cents: HourlyCents,

@@ -19,14 +19,16 @@ spec fn Session.is_on_team(self, canceled: Cancellation) -> Bool {
 }
 
 // The fee's interpreter worked some of these minutes. If they're off the team and it needs two,
-// then two others did.
+// then two others did, unless they're counted as supplied.
 spec fn Session.had(self, canceled: Cancellation, start: Int, end: Int) -> Bool {
   if @is_on_team(canceled) {
     any place in @team {
       place.interpreter_id == canceled.interpreter_id and works_in(place, start, end)
     }
   } else {
-    @team_size == 1 or @team.count(place => works_in(place, start, end)) >= 2
+    @team_size == 1
+      or @counted_as_supplied.has(canceled.interpreter_id)
+      or @team.count(place => works_in(place, start, end)) >= 2
   }
 }
 
@@ -80,10 +82,11 @@ pub proof fn a_late_start_is_not_billed_for_one_who_had_not_come(
 }
 
 // However the session was cut or moved before, a no-show costs the client nothing, apart from a fee
-// for a separate time.
+// for a separate time. Being counted as supplied only makes an exception of one who's off the team.
 pub proof fn a_no_show_costs_nothing(session: Session, time: Span, diary: Diary, who: Int) {
   require session.time == time, session.team_size == 2, session.team.size <= 2
   require session.team.count(place => place.interpreter_id != who) == 1
+  require session.team.size == 2 or not session.counted_as_supplied.has(who)
   require every place in session.team {
     (place.worked_minutes() == 0) == (place.interpreter_id == who)
   }

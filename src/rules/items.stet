@@ -27,11 +27,12 @@ pub data Item is Json, Row {
 }
 
 // A session with its own places and cancellations. `hourly_cents` is the client's rate, and
-// `time` is none if it's canceled.
+// `time` is none if it's canceled. `supply.counted_after_change` says who's counted as supplied.
 pub data Session {
   time: Span?,
   hourly_cents: HourlyCents,
   team_size: TeamSize,
+  counted_as_supplied: List<Int>,
   solo_premium_percent: Percent,
   team: List<Place>,
   cancellations: List<Cancellation>,

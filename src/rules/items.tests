@@ -13,6 +13,7 @@ fn session(take team: List<Place>, take cancellations: List<Cancellation> = []) 
     time: if team.is_empty() { none } else { morning },
     hourly_cents: 9000,
     team_size: 2,
+    counted_as_supplied: [],
     solo_premium_percent: 50,
     team,
     cancellations,

@@ -3,6 +3,7 @@
 import ./fees { Cancellation }
 import ./items { Session }
 import ./span { Span }
+import ./terms { TeamSize }
 import ./work { Place }
 
 // Every minute between the canceled time and `time` was canceled too, so they were one stretch.
@@ -57,6 +58,25 @@ pub fn fees_to_take_over(
   })
 }
 
+// ## A second place that's gained too late to ask for two
+
+// Returns the interpreters whose fees are judged as for a session that needs one, after a change to
+// `new_time`. `counted`, `old_size`, `team` and `all` are the session's from before the change.
+pub fn counted_after_change(
+  take counted: List<Int>,
+  old_size: TeamSize,
+  team: [Int],
+  all: [Cancellation],
+  now: Moment,
+  new_time: Span,
+) -> List<Int> {
+  if new_time.starts_at() > now { return [] }
+  if old_size == 2 { return counted }
+
+  // If the session still needs one, these make no difference, and its next change picks them again.
+  Set.of(all.map(it => it.interpreter_id)).keys().filter(who => not team.has(who))
+}
+
 // ## Who was there
 
 // Until a session is known to have begun, everyone who's assigned to it is taken to be coming.
@@ -89,7 +109,8 @@ pub spec fn is_present(team: [Place], time: Span, place: Place, minute: Int) -> 
   }
 }
 
-// An interpreter who's on the team has to be there. For one who's off it, a team of two has to be.
+// An interpreter who's on the team has to be there. For one who's off it, a team of two has to be,
+// unless they're counted as supplied.
 spec fn is_there(
   session: Session,
   time: Span,
@@ -99,6 +120,7 @@ spec fn is_there(
 ) -> Bool {
   if every place in session.team { place.interpreter_id != who } {
     session.team_size == 1
+      or session.counted_as_supplied.has(who)
       or session.team.count(
         place => is_present(session.team, time, place, minute) or not needs_timesheet
       ) >= 2
@@ -160,6 +182,7 @@ fn is_staffed(session: Session, time: Span, who: Int, minute: Int, is_ahead: Boo
     })
   } else {
     session.team_size == 1
+      or session.counted_as_supplied.has(who)
       or session.team.count(place => is_ahead or attends(session.team, time, place, minute)) >= 2
   }
 }
