@@ -154,6 +154,10 @@ see what SQL does, so none covers finding those records or saving the answers.
   or they're counted as supplied.
 - So it's billed however late the whole team began or early it finished, if they did so together and
   the fee's interpreter is one of them or the team is full.
+- If a session needs one, a change to a time that has begun takes no fee off the bill for someone who
+  was already off its team and stays off it. Nor does any later such change. Nobody else is newly
+  counted as supplied, and nobody at all is after a move to a time that hasn't begun. Saving who's
+  counted, and ending that when they're put back on the team, are only tested.
 - A minute that a session took from an interpreter more than once is judged on exactly one of those
   fees: the one with the highest percent, or else the latest.
 - The fees that are picked for the agency to take over, when an interpreter leaves a place, are exactly
@@ -181,6 +185,8 @@ after a change, the limit on changes, the reports, and who may see or do what. T
 
 - compare every line with a plain model, after each step of random histories that have odd minutes,
   rates and terms, waivers and canceled series, and of timesheets on either side of the 10-minute limit
+- draw timesheets across a row of sessions with right and wrong lists, and what can happen to a session
+  after it drops a partner, and check those against the model and for the two harms of an overrun
 - compare the reports on time with that model, and the reason that's given for refusing a change
 - play three scenes with two different rates, and compare every reply to the other side. That isn't
   proved of replies, and gaps in ids are an exception that NOTES.md allows

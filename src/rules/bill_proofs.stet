@@ -167,6 +167,35 @@ pub proof fn a_team_that_starts_or_stops_together_is_billed(
   claim session.is_billed(canceled, diary, minute)
 }
 
+// The session needed one, or has overrun already, and a change to a time that has begun leaves the
+// fee's interpreter off its team. Its new size, team and timesheets can be anything, and the same
+// then holds for the next such change.
+pub proof fn an_overrun_keeps_a_dropped_interpreters_fee(
+  before: Session,
+  after: Session,
+  now: Moment,
+  time: Span,
+  diary: Diary,
+  canceled: Cancellation,
+  minute: Int,
+) {
+  require before.cancellations.has(canceled)
+  require before.team_size == 1 or before.counted_as_supplied.has(canceled.interpreter_id)
+  require not before.is_on_team(canceled), not after.is_on_team(canceled)
+  require after.time == time, time.starts_at() <= now
+  require after.counted_as_supplied == supply.counted_after_change(
+    before.counted_as_supplied,
+    before.team_size,
+    before.team.map(place => place.interpreter_id),
+    before.cancellations,
+    now,
+    time,
+  )
+  claim after.counted_as_supplied.has(canceled.interpreter_id)
+  claim after.is_billed(canceled, diary, minute) == before.is_billed(canceled, diary, minute)
+  claim if is_fair(canceled, diary, minute) { after.is_billed(canceled, diary, minute) }
+}
+
 // Nobody worked after `last`.
 pub proof fn an_early_end_is_billed_for_one_who_stayed(
   session: Session,

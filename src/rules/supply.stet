@@ -70,6 +70,13 @@ pub fn counted_after_change(
   now: Moment,
   new_time: Span,
 ) -> List<Int> {
+  // Nobody is counted for a time that the agency can still staff. Nor is anyone added who was on
+  // the team, or once the session needed two.
+  claim every who in result {
+    new_time.starts_at() <= now
+      and if old_size == 1 { not team.has(who) } else { (old counted).has(who) }
+  }
+
   if new_time.starts_at() > now { return [] }
   if old_size == 2 { return counted }
 
