@@ -1,32 +1,7 @@
 # Notes
 
 ## Open questions
-Each says what the service does today, and then the alternative. Questions 2 and 3 can break rule 3.
-
-2. **Should canceling or moving all of a session that has begun ask who came?** It doesn't, so a
-   no-show's fee is billed unless the scheduler remembers to withdraw them or waive it. The same goes
-   for a session that never gets a timesheet. The request could have to list those who came.
-3. **Should a no-show's fee for a separate time on the same day leave the bill?** If 10:00-12:00 is
-   moved late to 12:00-14:00 and Bo never comes, his fee isn't billed. If it's moved to 12:01-14:01, it
-   is. The gap that makes a time separate could be hours instead of one minute.
-4. **Should a small extension take a dropped partner's fee off the bill?** A client cuts two hours to
-   one, which drops Bo with his whole fee. If the client then adds a minute before the start,
-   the session needs two again. Unless two are there, the agency pays all of Bo's fee.
-   Likewise, if both of a team are left behind by a move to an adjoining time and only one is replaced,
-   neither's fee is billed. The client could keep a fee for an interpreter whom it dropped itself.
-5. **Should one member of a team be able to have different hours?** A change applies to the whole team.
-   So Ann's overrun can't be added if Bo is booked straight afterwards, except as a new session, and one
-   who's sent home while the other works on gets no fee. A place could be cut or extended by itself.
-6. **Is a minute enough to have been there?** By the rule in README.md, someone who works only a
-   session's last minute was there for an early end, so their whole fee is billed. It could take a
-   share of the session.
-7. **Should an interpreter who's off a session still see it?** One who was released or withdrew still
-   sees its title, and its later times and team. They could see only their own places and lines.
-8. **Should there be a limit on what a client books?** There's none, so one can add 500 sessions with
-   each request and bury the unfilled report. A limit has to fit the agency's largest client.
-9. **Should sessions that were settled under an earlier rule be settled again?** They aren't. A
-   session's lines stay as they are until something changes it, such as a timesheet that's deleted and
-   sent again. Then any fee that's now due goes on the client's next statement.
+There are none.
 
 ## Rules that must always hold
 1. An interpreter never receives less than the cancellation terms promised.
@@ -34,7 +9,8 @@ Each says what the service does today, and then the alternative. Questions 2 and
    interpreter.
 3. A client is never billed for a second interpreter whom the agency failed to supply. That includes
    one who never came, and one who wasn't there by the rule in README.md. No timesheet is accepted
-   for two sessions unless it names both.
+   for two sessions unless it names both. The owner accepts the limits that are given below and in
+   README.md, on what the service can tell about who came.
 4. Nothing is billed or paid twice, and a statement never changes once it's issued.
 5. An interpreter is never booked in two places at once, and a session never has too many.
 6. Clients and interpreters see only their own bookings and money, and neither side's money depends on
@@ -59,6 +35,8 @@ Each says what the service does today, and then the alternative. Questions 2 and
   session that canceled it first.
 - Time that's canceled and then restored is like any replacement: the interpreter's fee stands until
   it's worked.
+- A change applies to the whole team. So an overrun can't be added if a partner is booked straight
+  afterwards, except as a new session, and one who's sent home while the other works on gets no fee.
 - Interpreters move with a session if they're free. If one isn't, a move to a wholly different time
   releases them with their fee, and any other change is refused.
 - A session that's shortened to need one interpreter keeps whoever was assigned first, of those who are
@@ -66,7 +44,12 @@ Each says what the service does today, and then the alternative. Questions 2 and
   past the limit.
 - Only a scheduler can book, change or withdraw from time that has begun.
 - A session that has begun can be cut short only when everyone on it has a timesheet or is withdrawn.
-  Before canceling or moving all of one, withdraw anyone who didn't come, or else waive their fee.
+- Canceling or moving all of a session that has begun doesn't ask who came, so a no-show's fee is billed
+  unless a scheduler withdraws them first or waives it. The same goes for a session that never gets a
+  timesheet.
+- A time is separate if there's even a minute's gap, and a fee for it is billed whoever comes. If
+  10:00-12:00 is moved late to 12:00-14:00 and Bo never comes, his fee isn't billed. If it's moved to
+  12:01-14:01, it is.
 - The agency pays a fee that was promised to an interpreter who then doesn't come. They keep it, and
   it stays off the client's bill even if a substitute is found.
 - When a place is withdrawn or released by the agency, the agency takes over for good that
@@ -77,6 +60,10 @@ Each says what the service does today, and then the alternative. Questions 2 and
   supplied. Being there takes a timesheet once anyone has sent one for the session, or if the change
   came after its start. Until then, being assigned is enough. So a fee can leave the bill and come
   back, and a partner's timesheet can take it off by showing that the session ran longer.
+- One minute's work is enough to have been there. Someone who works only a session's last minute was
+  there for an early end, so their whole fee is billed.
+- If both of a team are left behind by a move to an adjoining time and only one is replaced, neither's
+  fee is billed while the session needs two.
 - Someone who's put back on the team stops being counted as supplied, even if they leave it again. Nor
   is anyone counted who's left behind by the very change that gains the second place.
 - Nobody is counted as supplied on a session that gained its second place before the service had that
@@ -92,14 +79,20 @@ Each says what the service does today, and then the alternative. Questions 2 and
 - Each line of pay is rounded up to a cent, and each charge is rounded down. An offset is whatever
   leaves the rest of the fee rounded that way.
 - A line that's on no statement yet gets a new id whenever its session is settled again.
+- A session that was settled under an earlier rule keeps its lines until something changes it, such as
+  a timesheet that's deleted and sent again. Then any fee that's now due goes on the client's next
+  statement.
 - A pay statement is negative if it mostly reverses a timesheet that was already paid.
 - A list or a report for a period has each item that overlaps it, whole. So a stretch of idle time, and
   its minutes, can reach beyond `from` and `to`.
+- An interpreter who was released or withdrew still sees the session's title, and its later times and
+  team.
 - Ids may count other people's rows, since each table has one counter. So gaps show a client how many
   lines and statements others got. If a session took the same minute from an interpreter at two rates,
   that count can hint at which promise was better, but not at an amount.
 - Sizes: a session or a timesheet is whole minutes, up to 24 hours. A booking has up to 500 sessions,
-  terms have up to 20 tiers of up to 366 days, and a rate is up to 10,000,000 cents an hour.
+  terms have up to 20 tiers of up to 366 days, and a rate is up to 10,000,000 cents an hour. There's
+  no limit on how many bookings a client makes.
 - A move is refused if it would leave a session with over 200 recorded cancellations. That counts all
   of those of the client's other sessions that owe the same interpreter a fee for time that this one
   holds or owes a fee for. It can still be canceled, and once it has begun, a scheduler can make any

@@ -76,10 +76,13 @@ To record an overrun that kept someone from their next session:
 2. They send a timesheet for the time that they worked. It needs no list, and is in the unbooked report.
 3. A scheduler extends the first session, so that the overrun is paid and billed.
 
-**We take the list on trust.** Someone who lists a session that they never reached is billed and paid
-for it, as they are if they send it a timesheet of its own. And the list is checked only when it's sent:
-a stored timesheet counts for every place that it overlaps, even one that's later assigned or moved
-onto it.
+If they did reach the next session, but late, they send a timesheet for the part of each that they
+worked. The overrun can't then be added, since they still hold the next place for that time.
+
+**We take the list on trust.** If someone lists a session that they never reached, or sends it a
+timesheet of its own, they're paid and its client is billed. And the list is checked only when it's
+sent: a stored timesheet counts for every place that it overlaps, even one that's later assigned or
+moved onto it.
 
 An overrun can take a session past the length that needs two, after a late cut had dropped its second
 interpreter. If it gains that place by a change made once its new time has begun, anyone who was
