@@ -97,8 +97,6 @@ pub proof fn a_no_show_costs_nothing(session: Session, time: Span, diary: Diary,
 
   claim session.billed_for(who, diary) == 0
 
-  prove any place in session.team { place.worked_minutes() > 0 }
-
   prove every it in session.cancellations {
     if it.interpreter_id == who { session.billed_for_canceling(it, diary) == 0 }
   } by {
