@@ -193,8 +193,8 @@ after a change, the limit on changes, the reports, and who may see or do what. T
 - compare the reports on time with that model, and the reason that's given for refusing a change
 - play three scenes with two different rates, and compare every reply to the other side. That isn't
   proved of replies, and gaps in ids are an exception that NOTES.md allows
-- retry requests through crashes, race two real servers, and send them the largest inputs. One of those
-  is in slow/, and is run by hand
+- retry requests through crashes, race two real servers, and send them the largest inputs. Two of those
+  are in slow/, and are run by hand
 
 Nothing can tell who came to a session that has no timesheets, or that a scheduler cancels or moves
 whole after it began. There, rule 3 relies on the scheduler withdrawing a no-show or waiving the fee.

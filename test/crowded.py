@@ -1,6 +1,6 @@
 #!/usr/bin/env python3
-"""Piles as many sessions on one day as the limit on changes allows."""
-from harness import DAY, account, assign, book, call, issue, send, span, timed, two_servers
+"""Shifts the longest series onto its own times, which the limit on changes has to allow."""
+from harness import DAY, account, assign, book, call, span, two_servers
 
 
 def the_limit_lets_the_longest_series_shift_onto_itself():
@@ -14,25 +14,5 @@ def the_limit_lets_the_longest_series_shift_onto_itself():
         assert call("PUT", f"/sessions/{session}/time", span(60 + DAY * (i + 1), 120))["interpreter_ids"] == team
 
 
-def most_sessions_that_gave_up_one_day():
-    client, person, day = account("client"), account("interpreter"), span(-2 * DAY, DAY)
-    booking, sessions = book(client, [span(400 * DAY + 60 * i, 60) for i in range(101)])
-    for session in sessions:
-        assign(session, person)
-
-    # Each visit records two cancellations, and the one for the far-off hour is free.
-    for i, session in enumerate(sessions[:100]):
-        for time in [day, span(400 * DAY + 60 * i, 60)]:
-            call("PUT", f"/sessions/{session}/time", time)
-    assert send("PUT", f"/sessions/{sessions[100]}/time", day)[1]["code"] == "too_many_changes"
-    assert len(timed("POST", f"/bookings/{booking}/cancel")["session_ids"]) == 101
-
-    _, [replacement] = book(account("client"), [day])
-    timed("POST", f"/sessions/{replacement}/places", {"interpreter_id": person})
-    timed("POST", "/timesheets", {"interpreter_id": person, "time": day})
-    assert issue(client)["total_cents"] == 99 * 24 * 6000
-
-
 with two_servers():
     the_limit_lets_the_longest_series_shift_onto_itself()
-    most_sessions_that_gave_up_one_day()
