@@ -105,6 +105,21 @@ pub fn short_time(time: json.Node) -> Text {
   concat([from.bytes[8..10], " ", from.bytes[11..16], "-", to.bytes[11..16]]).utf8_lossy()
 }
 
+// Writes each of a session's held places as its interpreter's name and its time.
+pub fn team_of(session_id: Int) -> Text {
+  (listed, accounts) = (json.parse(scheduler().get("/sessions").body), scheduler().get("/accounts"))
+  var found = List<Text>()
+  for session in listed.at("items").items() {
+    if session.at("id").int() != session_id { continue }
+    for member in session.at("team").items() {
+      name = accounts.text_at("items.{member.at("interpreter_id").int() - 1}.name")
+      found.push("{name} {short_time(member.at("time"))}")
+    }
+  }
+
+  found.join(", ")
+}
+
 // Writes each line's kind, minutes and cents.
 pub fn summary(lines_json: Str) -> Text {
   lines = json.parse(lines_json)

@@ -51,3 +51,18 @@ test "when schedulers race, one place goes to one interpreter" {
     expect places.int_at("items.0.interpreter_id") != places.int_at("items.1.interpreter_id")
   })
 }
+
+test "a session shows its held places in the order first assigned" {
+  with_server(() => {
+    (clinic, ann, bo) = (add_client("clinic"), add_interpreter("ann"), add_interpreter("bo"))
+    id = clinic.book("02 10:00-14:00")
+    expect clinic.http.get("/bookings/1").json_at("sessions.0.team") == "[]"
+    (bos, _) = (assign(id, bo), assign(id, ann))
+    expect helpers.team_of(id) == "bo 02 10:00-14:00, ann 02 10:00-14:00"
+
+    _ = scheduler().post("/places/{bos}/withdraw", "")
+    seen = clinic.http.get("/sessions")
+    expect seen.json_at("items.0.team")
+      == "[\{\"interpreter_id\":{ann.id},\"time\":{seen.json_at("items.0.time")}}]"
+  })
+}

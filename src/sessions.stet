@@ -9,6 +9,7 @@ import server/verbs { Verbs }
 import ./access { Caller }
 import ./rules/money { HourlyCents }
 import ./rules/span { Span }
+import ./rules/team { Member }
 import ./rules/terms { TeamSize, Terms }
 
 pub fn add_routes(edit router: http.Router<Text>) { router.query("GET /sessions", list_sessions) }
@@ -47,6 +48,7 @@ pub data SessionView is Json, Row {
   team_size: TeamSize,
   is_canceled: Bool,
   interpreter_ids: List<Int>,
+  team: json.AsText<List<Member>>,
 }
 
 fn views(caller: Caller) -> sql.Rows<SessionView> {
@@ -55,7 +57,14 @@ fn views(caller: Caller) -> sql.Rows<SessionView> {
       array(
         select place.interpreter_id from {access.all_places()}
         where place.session_id = session.id and place.status = 'held' order by place.id
-      ) as interpreter_ids
+      ) as interpreter_ids,
+      array_to_json(array(
+        select json_build_object('interpreter_id', place.interpreter_id, 'time', json_build_object(
+          'starts_at', to_char(place.starts_at at time zone 'UTC', 'YYYY-MM-DD"T"HH24:MI:SS"Z"'),
+          'ends_at', to_char(place.ends_at at time zone 'UTC', 'YYYY-MM-DD"T"HH24:MI:SS"Z"')))
+        from {access.all_places()}
+        where place.session_id = session.id and place.status = 'held' order by place.id
+      )) as team
     from {access.visible_sessions(caller)}
     """
 }
