@@ -18,6 +18,18 @@ spec fn Session.is_on_team(self, canceled: Cancellation) -> Bool {
   any place in @team { place.interpreter_id == canceled.interpreter_id }
 }
 
+// Two whose places overlap each worked some of these minutes.
+spec fn Session.had_two(self, start: Int, end: Int) -> Bool {
+  any i in 0..@team.size {
+    any j in 0..i {
+      @team[i].time.start < @team[j].time.end
+        and @team[j].time.start < @team[i].time.end
+        and works_in(@team[i], start, end)
+        and works_in(@team[j], start, end)
+    }
+  }
+}
+
 // The fee's interpreter worked some of these minutes. If they're off the team and it needs two,
 // then two others did, unless they're counted as supplied.
 spec fn Session.had(self, canceled: Cancellation, start: Int, end: Int) -> Bool {
@@ -26,9 +38,7 @@ spec fn Session.had(self, canceled: Cancellation, start: Int, end: Int) -> Bool 
       place.interpreter_id == canceled.interpreter_id and works_in(place, start, end)
     }
   } else {
-    @team_size == 1
-      or @counted_as_supplied.has(canceled.interpreter_id)
-      or @team.count(place => works_in(place, start, end)) >= 2
+    @team_size == 1 or @counted_as_supplied.has(canceled.interpreter_id) or @had_two(start, end)
   }
 }
 
@@ -82,14 +92,15 @@ pub proof fn a_late_start_is_not_billed_for_one_who_had_not_come(
 }
 
 // However the session was cut or moved before, a no-show costs the client nothing, apart from a fee
-// for a separate time. Being counted as supplied only makes an exception of one who's off the team.
+// for a separate time. For one who's off the team, that holds if nobody who worked had a partner,
+// however many took turns, unless they're counted as supplied.
 pub proof fn a_no_show_costs_nothing(session: Session, time: Span, diary: Diary, who: Int) {
-  require session.time == time, session.team_size == 2, session.team.size <= 2
-  require session.team.count(place => place.interpreter_id != who) == 1
-  require session.team.size == 2 or not session.counted_as_supplied.has(who)
-  require every place in session.team {
-    (place.worked_minutes() == 0) == (place.interpreter_id == who)
-  }
+  require session.time == time, any place in session.team { place.worked_minutes() > 0 }
+  require every place in session.team { place.interpreter_id != who or place.worked_minutes() == 0 }
+  require (any place in session.team { place.interpreter_id == who })
+    or (session.team_size == 2
+      and not session.counted_as_supplied.has(who)
+      and not session.had_two(time.start, time.end))
 
   require every it in session.cancellations {
     it.interpreter_id != who or supply.is_one_stretch(session.cancellations, it, time)
@@ -102,6 +113,34 @@ pub proof fn a_no_show_costs_nothing(session: Session, time: Span, diary: Diary,
   } by {
     prove every minute in it.time.start..it.time.end { not session.is_billed(it, diary, minute) }
   }
+}
+
+// Before anyone has worked, the agency has supplied nobody for a minute that no place covers, and
+// no second interpreter for one that a single place covers. `edge` is the session's minute nearest
+// to the fee's.
+pub proof fn a_gap_is_not_billed(
+  session: Session,
+  time: Span,
+  diary: Diary,
+  canceled: Cancellation,
+  minute: Int,
+  edge: Int,
+) {
+  require session.time == time, time.covers(edge)
+  require minute == edge
+    or (minute < edge and edge == time.start)
+    or (minute > edge and edge == time.end - 1)
+  require supply.is_one_stretch(session.cancellations, canceled, time)
+  require every place in session.team { place.worked_minutes() == 0 }
+  require every place in session.team {
+    place.interpreter_id != canceled.interpreter_id or not place.time.covers(edge)
+  }
+
+  require session.is_on_team(canceled)
+    or (session.team_size == 2
+      and not session.counted_as_supplied.has(canceled.interpreter_id)
+      and session.team.count(place => place.time.covers(edge)) < 2)
+  claim not session.is_billed(canceled, diary, minute)
 }
 
 // ## What must be billed
@@ -121,8 +160,8 @@ spec fn is_fair(canceled: Cancellation, diary: Diary, minute: Int) -> Bool {
     }
 }
 
-// The session is off, or it's a separate time, or the interpreter is still expected, or they were
-// there for all that was kept.
+// The session is off, or it's a separate time, or the interpreter is still expected in its minute
+// nearest to the fee's, or they were there for all that was kept.
 pub proof fn a_fair_fee_is_billed(
   session: Session,
   diary: Diary,
@@ -134,7 +173,10 @@ pub proof fn a_fair_fee_is_billed(
     not supply.is_one_stretch(session.cancellations, canceled, time)
       or (canceled.canceled_at < time.starts_at()
         and (every place in session.team { place.worked_minutes() == 0 })
-        and any place in session.team { place.interpreter_id == canceled.interpreter_id })
+        and any place in session.team {
+          place.interpreter_id == canceled.interpreter_id
+            and place.time.covers(min(max(minute, time.start), time.end - 1))
+        })
       or every kept in time.start..time.end { session.has_worked(canceled.interpreter_id, kept) }
   }
 

@@ -116,8 +116,20 @@ pub spec fn is_present(team: [Place], time: Span, place: Place, minute: Int) -> 
   }
 }
 
-// An interpreter who's on the team has to be there. For one who's off it, a team of two has to be,
-// unless they're counted as supplied.
+// Where being assigned is enough, the place has to cover the session's minute nearest to the fee's.
+pub spec fn is_place_there(
+  team: [Place],
+  time: Span,
+  place: Place,
+  minute: Int,
+  needs_timesheet: Bool,
+) -> Bool {
+  if needs_timesheet { return is_present(team, time, place, minute) }
+  place.time.start <= min(max(minute, time.start), time.end - 1) < place.time.end
+}
+
+// An interpreter who's on the team has to be there. For one who's off it, two whose places overlap
+// have to be, unless they're counted as supplied.
 spec fn is_there(
   session: Session,
   time: Span,
@@ -125,16 +137,18 @@ spec fn is_there(
   minute: Int,
   needs_timesheet: Bool,
 ) -> Bool {
-  if every place in session.team { place.interpreter_id != who } {
-    session.team_size == 1
-      or session.counted_as_supplied.has(who)
-      or session.team.count(
-        place => is_present(session.team, time, place, minute) or not needs_timesheet
-      ) >= 2
+  team = session.team
+  if every place in team { place.interpreter_id != who } {
+    session.team_size == 1 or session.counted_as_supplied.has(who) or any i in 0..team.size {
+      any j in 0..i {
+        team[i].time.overlaps(team[j].time)
+          and is_place_there(team, time, team[i], minute, needs_timesheet)
+          and is_place_there(team, time, team[j], minute, needs_timesheet)
+      }
+    }
   } else {
-    any place in session.team {
-      place.interpreter_id == who
-        and (is_present(session.team, time, place, minute) or not needs_timesheet)
+    any place in team {
+      place.interpreter_id == who and is_place_there(team, time, place, minute, needs_timesheet)
     }
   }
 }
@@ -167,7 +181,8 @@ pub fn supplied(session: Session, canceled: Cancellation, take minutes: List<Int
   } by {
     spec edge = if minute < time.start { time.start - 1 } else { time.end }
     prove every place in session.team {
-      is_present(session.team, time, place, minute) == is_present(session.team, time, place, edge)
+      is_place_there(session.team, time, place, minute, not is_ahead)
+        == is_place_there(session.team, time, place, edge, not is_ahead)
     }
   }
 
@@ -183,19 +198,31 @@ pub fn supplied(session: Session, canceled: Cancellation, take minutes: List<Int
 fn is_staffed(session: Session, time: Span, who: Int, minute: Int, is_ahead: Bool) -> Bool {
   claim result == is_there(session, time, who, minute, not is_ahead)
 
-  if session.team.any(place => place.interpreter_id == who) {
-    session.team.any(place => {
-      place.interpreter_id == who and (is_ahead or attends(session.team, time, place, minute))
+  team = session.team
+  if team.any(place => place.interpreter_id == who) {
+    return team.any(place => {
+      place.interpreter_id == who and attends(team, time, place, minute, is_ahead)
     })
-  } else {
-    session.team_size == 1
-      or session.counted_as_supplied.has(who)
-      or session.team.count(place => is_ahead or attends(session.team, time, place, minute)) >= 2
   }
+
+  if session.team_size == 1 or session.counted_as_supplied.has(who) { return true }
+  for i, place in team {
+    if attends(team, time, place, minute, is_ahead) and team[..i].any(partner => {
+      place.time.overlaps(partner.time) and attends(team, time, partner, minute, is_ahead)
+    }) {
+      return true
+    }
+  }
+
+  false
 }
 
-fn attends(team: [Place], time: Span, place: Place, minute: Int) -> Bool {
-  claim result == is_present(team, time, place, minute)
+fn attends(team: [Place], time: Span, place: Place, minute: Int, is_ahead: Bool) -> Bool {
+  claim result == is_place_there(team, time, place, minute, not is_ahead)
+
+  if is_ahead {
+    return place.time.covers(minute.clamp(time.start, time.end - 1))
+  }
 
   if time.covers(minute) { return place.is_worked(minute) }
   own = place.attendance(time) else return false
