@@ -16,6 +16,7 @@ import ./rules/money { HourlyCents, Percent }
 import ./rules/notice
 import ./rules/span { Span }
 import ./rules/supply
+import ./rules/team { Member }
 import ./sessions { Session, SessionView }
 import ./timesheets
 
@@ -45,31 +46,32 @@ fn reschedule(caller: Caller, edit tx: Tx, id: Int, time: Span) -> SessionView {
   caller.check_may_schedule(time)
   if time == session.time { return sessions.view(edit tx, caller, id) }
 
-  (now, team) = (Clock.now(), places.held_on(edit tx, id))
+  (now, held) = (Clock.now(), places.held_on(edit tx, id))
   is_how_it_ran = session.time.starts_at() <= now and time.overlaps(session.time)
-  if is_how_it_ran and not session.time.without(time).is_empty() { check_all_came(edit tx, team) }
+  if is_how_it_ran { check_all_came(edit tx, held, time) }
 
-  // Those who were assigned first stay, if they're free.
   team_size = notice.team_size_after(session.terms.value, now, session.team_size, time)
-  free = team.filter(place => {
-    places.held_during(edit tx, place.interpreter_id, time).all(it => it.id == place.id)
-  })
+  var elsewhere = List<Member>()
+  for place in held {
+    others = places.held_during(edit tx, place.interpreter_id, time).filter(it => it.id != place.id)
+    elsewhere.append(places.members(others))
+  }
 
-  // Otherwise the client would pay both a fee and a stand-in for time that it never gave up.
-  if time.overlaps(session.time) and free.size < min(team.size, team_size) { fail places.busy() }
+  change = team.Change { before: session.time, after: time, size: team_size, elsewhere }
+  staying = change.team_after(places.members(held)) else fail places.busy()
 
   counted_as_supplied = supply.counted_after_change(
     session.counted_as_supplied,
     session.team_size,
-    team.map(place => place.interpreter_id),
+    held.map(place => place.interpreter_id),
     cancellations_of(edit tx, id),
     now,
     time,
   )
 
-  for place in team {
-    stays = free.first_items(team_size).has(place)
-    take_time(edit tx, session, place, :client, if stays { time } else { none })
+  for place in held {
+    new_time = staying.first_where(it => it.interpreter_id == place.interpreter_id)?.time
+    take_time(edit tx, session, place, :client, new_time)
   }
 
   tx.must_change("""
@@ -105,9 +107,11 @@ fn check_change_limit(edit tx: Tx, session: Session) {
   }
 }
 
-// Otherwise an interpreter who never came would be promised a fee.
-fn check_all_came(edit tx: Tx, team: [Place]) {
-  for place in team {
+// Otherwise an interpreter who never came would be promised a fee. A place that's wholly inside the
+// new time loses nothing, and one that's wholly outside it had nothing to come to.
+fn check_all_came(edit tx: Tx, held: [Place], new_time: Span) {
+  for place in held {
+    if place.time.is_within(new_time) or not place.time.overlaps(new_time) { continue }
     if timesheets.during(edit tx, place.interpreter_id, place.time).is_empty() {
       fail error.conflict(
         "Each interpreter first needs a timesheet, or to be withdrawn.",

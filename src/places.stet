@@ -12,6 +12,7 @@ import ./accounts
 import ./ledger
 import ./rules/money { HourlyCents, Percent }
 import ./rules/span { Span }
+import ./rules/team { Member }
 import ./sessions
 
 pub fn add_routes(edit router: http.Router<Text>) {
@@ -32,6 +33,10 @@ pub data Place is Json, Row {
   hourly_cents: HourlyCents,
   status: Status,
   least_percent: Percent,
+}
+
+pub fn members(held: [Place]) -> List<Member> {
+  held.map(place => Member { interpreter_id: place.interpreter_id, time: place.time })
 }
 
 pub fn held_on(edit tx: Tx, session_id: Int) -> List<Place> {

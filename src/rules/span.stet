@@ -17,6 +17,8 @@ pub fn Span.covers(self, minute: Int) -> Bool { @start <= minute < @end }
 
 pub fn Span.overlaps(self, other: Span) -> Bool { @start < other.end and other.start < @end }
 
+pub fn Span.is_within(self, other: Span) -> Bool { other.start <= @start and @end <= other.end }
+
 pub fn Span.all(self) -> List<Int> {
   claim result == range_list(@start, @end)
 

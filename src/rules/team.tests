@@ -1,0 +1,48 @@
+fn hours(start: Int, end: Int) -> Span { Span { start: start * 60, end: end * 60 } }
+
+fn member(interpreter_id: Int, start: Int, end: Int) -> Member {
+  Member { interpreter_id, time: hours(start, end) }
+}
+
+// One has all of a session from 10 to 14, and the other two have half each.
+const handover: List<Member> = [member(1, 10, 14), member(2, 10, 12), member(3, 12, 14)]
+
+test "there's room only where every minute needs one more" {
+  expect has_room(handover[..2], 2, hours(12, 14))
+  expect not has_room(handover[..2], 2, Span { start: 12 * 60 - 1, end: 14 * 60 })
+  expect has_room(handover[1..], 2, hours(10, 14)) and not has_room(handover[1..], 1, hours(10, 11))
+}
+
+fn change_to(
+  start: Int,
+  end: Int,
+  size: TeamSize = 2,
+  take elsewhere: List<Member> = [],
+) -> Change {
+  Change { before: hours(10, 14), after: hours(start, end), size, elsewhere }
+}
+
+test "a place loses what's outside the new time, and grows only at an end that it reaches" {
+  expect change_to(11, 15).team_after(handover)
+    == some([member(1, 11, 15), member(2, 11, 12), member(3, 12, 15)])
+  expect change_to(9, 12).team_after(handover) == some([member(1, 9, 12), member(2, 9, 12)])
+  expect change_to(9, 15).team_after([member(1, 11, 13)]) == some([member(1, 11, 13)])
+}
+
+test "a move to a wholly different time carries only whole places" {
+  expect change_to(14, 18).team_after(handover) == some([member(1, 14, 18)])
+  expect change_to(14, 18, 2, [member(1, 17, 19)]).team_after(handover) == some([])
+}
+
+test "a session that drops to one keeps the first places that don't overlap" {
+  expect change_to(11, 13, 1).team_after(handover) == some([member(1, 11, 13)])
+  expect change_to(11, 13, 1).team_after([handover[1], handover[0], handover[2]])
+    == some([member(2, 11, 12), member(3, 12, 13)])
+}
+
+test "someone who isn't free stops a change, unless a free place leaves no room for theirs" {
+  expect change_to(10, 15, 2, [member(3, 14, 15)]).team_after(handover) is none
+  expect change_to(10, 15, 2, [member(2, 12, 15)]).team_after(handover) is not none
+  expect change_to(13, 15, 1, [member(1, 14, 15)]).team_after(handover) == some([member(3, 13, 15)])
+  expect change_to(11, 15, 1, [member(3, 14, 15)]).team_after(handover[1..]) is none
+}
