@@ -120,6 +120,22 @@ pub fn team_of(session_id: Int) -> Text {
   found.join(", ")
 }
 
+// Writes each gap of an item in the unfilled report as its time, its open places and who's idle.
+pub fn gaps_in(item: json.Node) -> Text {
+  gaps = item.at("gaps").items().map(gap => {
+    idle = gap.at("idle_interpreter_ids").json()
+    "{short_time(gap.at("time"))} {gap.at("open_places").int()} {idle}"
+  })
+
+  gaps.join(", ")
+}
+
+// Writes each session that's unfilled as its open places and its gaps, even if it's past.
+pub fn unfilled() -> List<Text> {
+  listed = json.parse(scheduler().get("/reports/unfilled?from=2027-03-01T00:00:00Z").body)
+  listed.at("items").items().map(it => "{it.at("open_places").int()} open: {gaps_in(it)}")
+}
+
 // Writes each line's kind, minutes and cents.
 pub fn summary(lines_json: Str) -> Text {
   lines = json.parse(lines_json)

@@ -7,6 +7,8 @@ import server/owned
 import server/verbs { Verbs }
 import ./access { Role, Scheduler }
 import ./rules/span { Span }
+import ./rules/team { Gap, Member }
+import ./rules/terms { TeamSize }
 import ./sessions { Period }
 import ./timesheets { Matched }
 
@@ -20,43 +22,91 @@ pub fn add_routes(edit router: http.Router<Text>) {
 
 type Paging = owned.Wanted<500>
 
-// `idle_interpreter_ids` are free for the whole session and already paid for some of it, so booking
-// one of them reduces a fee.
-data Unfilled is Json, Row {
+// `open_places` is the most in any minute. `idle_interpreter_ids` are free for all of `time` and
+// already paid for some of it, so booking one of them reduces a fee.
+data Unfilled is Json {
   session_id: Int,
   booking_id: Int,
   title: Text,
   time: Span,
   open_places: Int,
   idle_interpreter_ids: List<Int>,
+  gaps: List<GapView>,
 }
 
+data GapView is Json { time: Span, open_places: Int, idle_interpreter_ids: List<Int> }
+
+data ShortStaffed is Row {
+  session_id: Int,
+  booking_id: Int,
+  title: Text,
+  time: Span,
+  team_size: TeamSize,
+  team: json.AsText<List<Member>>,
+}
+
+fn ShortStaffed.gaps(self) -> List<Gap> { team.gaps(@team.value, @team_size, @time) }
+
 fn unfilled(_: Scheduler, edit tx: Tx, period: Period, paging: Paging) -> Page<Unfilled> {
-  var rows: sql.Rows<Unfilled> = """
+  // No minute has too many, so one has too few just when the places' lengths fall short.
+  var rows: sql.Rows<ShortStaffed> = """
     select session.id as session_id, session.booking_id, booking.title, session.starts_at,
-      session.ends_at,
-      session.team_size - (
-        select count(*) from {access.all_places()}
-        where place.session_id = session.id and place.status = 'held'
-      ) as open_places,
+      session.ends_at, session.team_size, session.team
+    from {sessions.views(access.all_sessions().read_only())} as session
+    join {access.all_bookings()} on booking.id = session.booking_id
+    where not session.is_canceled and (session.ends_at - session.starts_at) * session.team_size > (
+      select coalesce(sum(place.ends_at - place.starts_at), '0') from {access.all_places()}
+      where place.session_id = session.id and place.status = 'held')
+    """
+  from = period.from else Clock.now()
+  rows = rows.where("ends_at > {from} and starts_at > {from - 24h}")
+  if period.to is some(to) { rows = rows.where("starts_at < {to}") }
+  page = tx.page<ShortStaffed>(rows, "starts_at, session_id", paging.page())
+
+  found = page.items.map(it => it.gaps())
+  times = page.items.map(it => it.time) + found.flat_map(gaps => gaps.map(gap => gap.time))
+  idle_ids = idle_during(edit tx, Set.of(times).keys())
+  var items = List<Unfilled>()
+  for i, session in page.items {
+    items.push(Unfilled {
+      session_id: session.session_id,
+      booking_id: session.booking_id,
+      title: session.title,
+      time: session.time,
+      open_places: found[i].map(gap => gap.open_places).max() else panic("it's short of someone"),
+      idle_interpreter_ids: idle_ids[session.time],
+      gaps: found[i].map(gap => GapView {
+        time: gap.time,
+        open_places: gap.open_places,
+        idle_interpreter_ids: idle_ids[gap.time],
+      }),
+    })
+  }
+
+  Page { items, next: page.next }
+}
+
+data IdleDuring is Row { time: Span, interpreter_ids: List<Int> }
+
+// Returns, for each of these times, who's free for all of it and already paid for some of it.
+fn idle_during(edit tx: Tx, times: [Span]) -> Map<Span, List<Int>> {
+  (starts, ends) = (times.map(it => it.starts_at()), times.map(it => it.ends_at()))
+  found = tx.all<IdleDuring>("""
+    select wanted.starts_at, wanted.ends_at,
       array(
         select distinct paid.interpreter_id from {access.all_cancellations()} paid
-        where paid.percent > 0 and paid.starts_at > session.starts_at - interval '24 hours'
-          and paid.starts_at < session.ends_at and paid.ends_at > session.starts_at
+        where paid.percent > 0 and paid.starts_at > wanted.starts_at - interval '24 hours'
+          and paid.starts_at < wanted.ends_at and paid.ends_at > wanted.starts_at
           and not exists (
             select 1 from {access.all_places()}
             where place.interpreter_id = paid.interpreter_id and place.status = 'held'
-              and place.starts_at > session.starts_at - interval '24 hours'
-              and place.starts_at < session.ends_at and place.ends_at > session.starts_at)
+              and place.starts_at > wanted.starts_at - interval '24 hours'
+              and place.starts_at < wanted.ends_at and place.ends_at > wanted.starts_at)
         order by paid.interpreter_id
-      ) as idle_interpreter_ids
-    from {access.all_sessions()} join {access.all_bookings()} on booking.id = session.booking_id
-    where not session.is_canceled
-    """
-  from = period.from else Clock.now()
-  rows = rows.where("open_places > 0 and ends_at > {from} and starts_at > {from - 24h}")
-  if period.to is some(to) { rows = rows.where("starts_at < {to}") }
-  tx.page<Unfilled>(rows, "starts_at, session_id", paging.page())
+      ) as interpreter_ids
+    from unnest({starts}::timestamptz[], {ends}::timestamptz[]) as wanted (starts_at, ends_at)
+    """)
+  Map.of(found, it => (it.time, it.interpreter_ids))
 }
 
 // A stretch that an interpreter is owed a fee for and isn't booked in. It may be longer than a

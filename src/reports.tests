@@ -29,6 +29,8 @@ test "unfilled places are listed with the idle interpreters who could take them"
     _ = assign(clinic.book("01 14:30-15:30"), bo)
     expect scheduler().get("/reports/unfilled").json_at("items.0.idle_interpreter_ids")
       == "[{ann.id}]"
+    expect helpers.unfilled()
+      == ["2 open: 01 13:00-15:00 2 [{ann.id}]", "1 open: 02 10:00-11:00 1 []"]
     _ = assign(open, ann)
     expect report("unfilled?to=2027-03-02T10:00:00Z", "open_places") == "01 13:00-15:00 1"
 

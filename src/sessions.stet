@@ -51,7 +51,7 @@ pub data SessionView is Json, Row {
   team: json.AsText<List<Member>>,
 }
 
-fn views(caller: Caller) -> sql.Rows<SessionView> {
+pub fn views(sessions: sql.Rows<access.Sessions>) -> sql.Rows<SessionView> {
   """
     select id, booking_id, starts_at, ends_at, team_size, is_canceled,
       array(
@@ -65,17 +65,18 @@ fn views(caller: Caller) -> sql.Rows<SessionView> {
         from {access.all_places()}
         where place.session_id = session.id and place.status = 'held' order by place.id
       )) as team
-    from {access.visible_sessions(caller)}
+    from {sessions}
     """
 }
 
 pub fn view(edit tx: Tx, caller: Caller, id: Int) -> SessionView {
-  error.found(tx.find<SessionView>(views(caller), id))
+  error.found(tx.find<SessionView>(views(access.visible_sessions(caller)), id))
 }
 
 pub fn of_booking(edit tx: Tx, caller: Caller, booking_id: Int) -> List<SessionView> {
   tx.all<SessionView>("""
-    select * from {views(caller)} as session where booking_id = {booking_id} order by starts_at, id
+    select * from {views(access.visible_sessions(caller))} as session
+    where booking_id = {booking_id} order by starts_at, id
     """)
 }
 
@@ -88,7 +89,7 @@ fn list_sessions(
   period: Period,
   paging: owned.Wanted<500>,
 ) -> Page<SessionView> {
-  var rows = views(caller)
+  var rows = views(access.visible_sessions(caller))
   if period.from is some(from) { rows = rows.where("ends_at > {from}") }
   if period.to is some(to) { rows = rows.where("starts_at < {to}") }
   tx.page<SessionView>(rows, "starts_at, id", paging.page())

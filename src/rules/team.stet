@@ -10,11 +10,30 @@ spec fn on_duty(team: [Member], minute: Int) -> Int {
   team.count(it => it.time.start <= minute < it.time.end)
 }
 
+fn count_at(team: [Member], minute: Int) -> Int { team.count(it => it.time.covers(minute)) }
+
 // Whether one more interpreter is needed in every minute of `time`.
 pub fn has_room(team: [Member], size: TeamSize, time: Span) -> Bool {
   claim result == every minute in time.start..time.end { on_duty(team, minute) < size }
 
-  time.all().all(minute => team.count(it => it.time.covers(minute)) < size)
+  time.all().all(minute => count_at(team, minute) < size)
+}
+
+pub data Gap { time: Span, open_places: Int }
+
+// Returns each longest stretch of a session's `time` that has the same number of places open, in
+// order.
+pub fn gaps(team: [Member], size: TeamSize, time: Span) -> List<Gap> {
+  var found = List<Gap>(), start = time.start
+  while start < time.end {
+    (present, first) = (count_at(team, start), start)
+    while start < time.end and count_at(team, start) == present { start += 1 }
+    if present < size {
+      found.push(Gap { time: Span { start: first, end: start }, open_places: size - present })
+    }
+  }
+
+  found
 }
 
 // ## When the session's time changes

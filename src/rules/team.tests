@@ -13,6 +13,17 @@ test "there's room only where every minute needs one more" {
   expect has_room(handover[1..], 2, hours(10, 14)) and not has_room(handover[1..], 1, hours(10, 11))
 }
 
+fn gap(start: Int, end: Int, open_places: Int) -> Gap {
+  Gap { time: hours(start, end), open_places }
+}
+
+test "a gap runs for as long as the same number are open, whoever is there" {
+  expect gaps(handover, 2, hours(10, 14)) == []
+  expect gaps([], 2, hours(10, 14)) == [gap(10, 14, 2)]
+  expect gaps(handover[1..], 2, hours(9, 15)) == [gap(9, 10, 2), gap(10, 14, 1), gap(14, 15, 2)]
+  expect gaps(handover[1..], 1, hours(9, 15)) == [gap(9, 10, 1), gap(14, 15, 1)]
+}
+
 fn change_to(
   start: Int,
   end: Int,
