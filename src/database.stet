@@ -183,5 +183,38 @@ pub Migrations is db.Schema {
       "add_counted_as_supplied",
       "alter table session add column counted_as_supplied bigint[] not null default '\{}'",
     ),
+    // An older build would stretch every place over its whole session.
+    db.step(
+      "places_have_their_own_time",
+      """
+        create unique index one_place_on_a_session on place (session_id, interpreter_id)
+          where status = 'held'
+        """,
+    ).block_rollback(),
+    // A session has the most interpreters at the start of one of its places.
+    db_rules.always(
+      "team_fits_each_minute",
+      "session",
+      """
+        not exists (
+          select 1 from place where place.session_id = session.id and place.status = 'held'
+            and (
+              select count(*) from place other
+              where other.session_id = session.id and other.status = 'held'
+                and other.starts_at <= place.starts_at and other.ends_at > place.starts_at
+            ) > case when session.is_canceled then 0 else session.team_size end)
+        """,
+    ),
+    db_rules.always(
+      "places_are_within_their_session",
+      "session",
+      """
+        not exists (
+          select 1 from place where session_id = session.id and status = 'held'
+            and (starts_at < session.starts_at or ends_at > session.ends_at))
+        """,
+    ),
+    db_rules.drop("team_fits"),
+    db_rules.drop("places_follow_their_session"),
   ]
 }

@@ -35,10 +35,12 @@ test "the database itself refuses a write that breaks a rule" {
     _ = (ann.report("01 12:00-13:00"), helpers.issue(clinic))
 
     expect refusal(place_for(ann.id, 3)) == overlap
-    expect refusal(place_for(bo.id, 2)).contains("team_fits")
-    expect refusal(place_for(bo.id, 1)).contains("team_fits")
-    expect refusal("update session set ends_at = ends_at + '1h'")
-      .contains("places_follow_their_session")
+    expect refusal(place_for(bo.id, 2)).contains("team_fits_each_minute")
+    expect refusal(place_for(bo.id, 1)).contains("team_fits_each_minute")
+    expect refusal("update session set ends_at = ends_at - interval '1m'")
+      .contains("places_are_within_their_session")
+    expect refusal("update session set starts_at = starts_at + '1m'")
+      .contains("places_are_within_their_session")
     expect refusal(
       "insert into timesheet select 9, interpreter_id, starts_at, ends_at from timesheet"
     ) == overlap
@@ -51,5 +53,16 @@ test "the database itself refuses a write that breaks a rule" {
       .contains("an_issued_line_is_kept")
     expect refusal("update line set account_id = 2, statement_id = 1 where statement_id is null")
       .contains("statement_adds_up")
+  })
+}
+
+test "the database takes a handover, but not a minute's overlap or a second place for one person" {
+  with_server(() => {
+    (id, ann, bo) =
+      (add_client("clinic").book("02 10:00-11:00"), add_interpreter("ann"), add_interpreter("bo"))
+    _ = (assign(id, ann, when: "02 10:00-10:30"), assign(id, bo, when: "02 10:30-11:00"))
+    expect refusal("update place set ends_at = ends_at + '1m' where id = 1")
+      .contains("team_fits_each_minute")
+    expect refusal("update place set interpreter_id = {ann.id}") == overlap
   })
 }

@@ -60,15 +60,26 @@ pub fn Person.book_series(self, times: [Str]) -> Reply {
 // Books one session, and returns its id.
 pub fn Person.book(self, when: Str) -> Int { @book_series([when]).int_at("sessions.0.id") }
 
-pub fn try_assign(session_id: Int, interpreter: Person, hourly_cents: Int? = none) -> Reply {
-  var body = json.object().put("interpreter_id", interpreter.id)
-  if hourly_cents is some(rate) { body = body.put("hourly_cents", rate) }
-  scheduler().post("/sessions/{session_id}/places", body.finish())
+pub fn try_assign(
+  session_id: Int,
+  interpreter: Person,
+  hourly_cents: Int? = none,
+  when: Str? = none,
+) -> Reply {
+  var fields = "\"interpreter_id\":{interpreter.id}"
+  if hourly_cents is some(rate) { fields.add(",\"hourly_cents\":{rate}") }
+  if when is some(time) { fields.add(",\"time\":{span_json(time)}") }
+  scheduler().post("/sessions/{session_id}/places", "\{{fields}}")
 }
 
 // Returns the place's id.
-pub fn assign(session_id: Int, interpreter: Person, hourly_cents: Int? = none) -> Int {
-  try_assign(session_id, interpreter, hourly_cents).int_at("id")
+pub fn assign(
+  session_id: Int,
+  interpreter: Person,
+  hourly_cents: Int? = none,
+  when: Str? = none,
+) -> Int {
+  try_assign(session_id, interpreter, hourly_cents, when).int_at("id")
 }
 
 pub fn Person.report(self, when: Str, session_ids: List<Int>? = none) -> Reply {
@@ -148,6 +159,12 @@ pub fn summary(lines_json: Str) -> Text {
 }
 
 pub fn Person.lines(self) -> Text { summary(@http.get("/lines").json_at("items")) }
+
+// All of someone's lines, whether or not they're issued.
+pub fn total_cents(of: Person) -> Int {
+  lines = json.parse(of.http.get("/lines").body)
+  lines.at("items").items().map(line => line.at("cents").int()).sum()
+}
 
 pub fn issue(to: Person) -> Reply {
   scheduler().post("/statements", json.object().put("account_id", to.id).finish())

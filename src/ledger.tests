@@ -1,11 +1,10 @@
-import json
 import keys
 import tasks
 import time
 import server/scenarios
 import ./helpers {
   Person, add_client, add_interpreter, assign, cancel, issued_cents, let_pass, lines_written,
-  move_session, scheduler, with_server,
+  move_session, scheduler, total_cents, with_server,
 }
 
 with scenarios
@@ -378,12 +377,6 @@ fn drop_bo(until: Duration) -> Team {
   expect team.clinic.lines() == "cancellation_fee 60 9000, cancellation_fee 120 18000"
   let_pass(10h + until)
   team
-}
-
-// All of someone's lines, whether or not they're issued.
-fn total_cents(of: Person) -> Int {
-  lines = json.parse(of.http.get("/lines").body)
-  lines.at("items").items().map(line => line.at("cents").int()).sum()
 }
 
 test "recording an overrun leaves a dropped partner's fee on the bill" {

@@ -1,4 +1,5 @@
-// A place is one interpreter's part in a session. Schedulers fill them.
+// A place is one interpreter's part in a session, for some or all of its time. Schedulers fill
+// them.
 import error
 import json { Json }
 import sql { Row }
@@ -60,25 +61,48 @@ pub fn busy() -> error.Error {
   error.conflict("The interpreter is already booked then.", code: "interpreter_busy")
 }
 
-// The rate is the interpreter's usual one, unless another is agreed for this place.
-data NewPlace is Json { interpreter_id: Int, hourly_cents: HourlyCents? }
+pub fn check_within(time: Span, whole: Span, name: Literal) {
+  if not time.is_within(whole) {
+    fail error.conflict("That time isn't inside the {name}'s.", code: "not_within")
+  }
+}
+
+const max_places = 10
+
+// The time is the whole session's by default. The rate is the interpreter's usual one, unless
+// another is agreed for this place.
+data NewPlace is Json { interpreter_id: Int, time: Span?, hourly_cents: HourlyCents? }
 
 fn fill(_: Scheduler, edit tx: Tx, id: Int, new: NewPlace) -> Created<Place> {
   session = sessions.find(edit tx, id)
   usual_rate = accounts.rate_of(edit tx, :interpreter, new.interpreter_id)
   session.check_not_canceled()
-  if held_on(edit tx, id).size >= session.team_size {
+  time = new.time else session.time
+  check_within(time, session.time, "session")
+
+  held = held_on(edit tx, id)
+  own = held.first_where(it => it.interpreter_id == new.interpreter_id)
+  lengthened = if new.hourly_cents is none { own?.time.joined(time) } else { none }
+  if not team.has_room(members(held), session.team_size, time)
+      or (lengthened is none and held.size >= max_places) {
     fail error.conflict("The session has its whole team.", code: "team_full")
   }
 
-  if not held_during(edit tx, new.interpreter_id, session.time).is_empty() { fail busy() }
+  if not held_during(edit tx, new.interpreter_id, time).is_empty() { fail busy() }
 
-  place = row.required(tx.execute_one<Place>("""
-    insert into {access.all_places()} (session_id, interpreter_id, starts_at, ends_at, hourly_cents)
-    values ({id}, {new.interpreter_id}, {session.time.starts_at()}, {session.time.ends_at()},
-      {new.hourly_cents else usual_rate})
-    returning *
-    """))
+  // Nobody holds two places on one session.
+  place = if own is some(before) {
+    after = Place { ..before, time: lengthened else fail busy() }
+    tx.save(access.all_places(), before, after)
+    after
+  } else {
+    row.required(tx.execute_one<Place>("""
+      insert into {access.all_places()} (session_id, interpreter_id, starts_at, ends_at, hourly_cents)
+      values ({id}, {new.interpreter_id}, {time.starts_at()}, {time.ends_at()},
+        {new.hourly_cents else usual_rate})
+      returning *
+      """))
+  }
 
   // Someone who's back on the team has to be there, and gains nothing by leaving it again.
   if session.counted_as_supplied.has(new.interpreter_id) {

@@ -66,3 +66,52 @@ test "a session shows its held places in the order first assigned" {
       == "[\{\"interpreter_id\":{ann.id},\"time\":{seen.json_at("items.0.time")}}]"
   })
 }
+
+// ## Part of a session
+
+test "a place may have part of a session, and is refused for the first reason that applies" {
+  with_server(() => {
+    (clinic, ann, bo) = (add_client("clinic"), add_interpreter("ann"), add_interpreter("bo"))
+    (id, other) = (clinic.book("02 10:00-11:00"), clinic.book("02 10:20-10:40"))
+    _ = (assign(id, ann, when: "02 10:00-10:30"), assign(other, bo))
+    for (when, code) in [
+      ("02 09:59-10:30", "not_within"),
+      ("02 10:29-11:01", "not_within"),
+      ("02 10:29-11:00", "team_full"),
+      ("02 10:39-11:00", "interpreter_busy"),
+    ] {
+      expect try_assign(id, bo, when: when).text_at("code") == code
+    }
+
+    _ = assign(id, bo, when: "02 10:40-11:00")
+    expect helpers.team_of(id) == "ann 02 10:00-10:30, bo 02 10:40-11:00"
+    _ = helpers.cancel(clinic.http, id)
+    expect try_assign(id, bo, when: "02 09:59-10:30").text_at("code") == "canceled"
+  })
+}
+
+test "a session takes ten places, and any of them can still be lengthened at its own rate" {
+  with_server(() => {
+    id = add_client("clinic").book("02 10:00-11:00")
+    people = List.filled_by(11, i => add_interpreter("number {i}"))
+    for i in 0..10 { _ = assign(id, people[i], 7000, "02 10:1{i}-10:{11 + i}") }
+    expect try_assign(id, people[10], when: "02 10:20-11:00").text_at("code") == "team_full"
+
+    longer = try_assign(id, people[9], when: "02 10:20-11:00")
+    expect longer.status() == 201 and longer.int_at("id") == 10
+    expect longer.int_at("hourly_cents") == 7000
+    expect try_assign(id, people[0], when: "02 10:00-10:10").int_at("id") == 1
+    expect helpers.unfilled() == []
+  })
+}
+
+test "when schedulers race for parts of a session, each minute goes to one interpreter" {
+  with_server(() => {
+    id = add_client("clinic").book("02 10:00-11:00")
+    people = List.filled_by(4, i => add_interpreter("number {i}"))
+    times = ["02 10:00-10:30", "02 10:00-10:30", "02 10:30-11:00", "02 10:30-11:00"]
+    statuses = tasks.map_index(4, i => try_assign(id, people[i], when: times[i]).status())
+    expect statuses[0] + statuses[1] == 201 + 409 and statuses[2] + statuses[3] == 201 + 409
+    expect helpers.unfilled() == []
+  })
+}

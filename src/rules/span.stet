@@ -55,6 +55,14 @@ pub fn Span.without(self, other: Span) -> List<Span> {
   parts
 }
 
+// Returns the two spans as one, if one ends just as the other starts.
+pub fn Span.joined(self, other: Span) -> Span? {
+  require max(@end, other.end) - min(@start, other.start) <= max_minutes
+
+  if @end != other.start and other.end != @start { return none }
+  Span { start: min(@start, other.start), end: max(@end, other.end) }
+}
+
 pub fn Span.starts_at(self) -> Moment { Moment.from_ms(@start * 60_000) }
 
 pub fn Span.ends_at(self) -> Moment { Moment.from_ms(@end * 60_000) }
