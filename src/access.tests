@@ -18,7 +18,9 @@ fn set_up(name: Str) -> Customer {
 
   series = client.book_series(["02 10:00-11:00", "03 10:00-11:00"])
   (first, second) = (series.int_at("sessions.0.id"), series.int_at("sessions.1.id"))
-  _ = (assign(first, interpreter), assign(second, interpreter))
+  (_, place) = (assign(first, interpreter), assign(second, interpreter))
+  _ = helpers.give_up(interpreter.http, "withdraw", place, "03 10:00-10:50")
+  _ = helpers.give_up(scheduler(), "release", place, "03 10:00-10:40")
   _ = helpers.move_session(client.http, first, "02 10:00-10:30")
   _ = (helpers.issue(client), helpers.issue(interpreter))
 
@@ -47,7 +49,7 @@ test "each route keeps customers apart" {
 test "only its interpreter and schedulers see a place, a timesheet or a cancellation" {
   with_server(() => {
     (own, other) = (set_up("ann"), set_up("bo"))
-    for (path, count) in [("/places", 3), ("/timesheets", 1), ("/cancellations", 1)] {
+    for (path, count) in [("/places", 3), ("/timesheets", 1), ("/cancellations", 2)] {
       expect own.people[0].get(path).int_at("items.size") == 0
       expect own.people[1].get(path).int_at("items.size") == count
       expect own.people[1].get("{path}?interpreter_id=3").int_at("items.size") == count

@@ -152,41 +152,60 @@ fn cancel_series(caller: Caller, edit tx: Tx, id: Int) -> Canceled {
   Canceled { session_ids }
 }
 
-// ## Taking an interpreter off a session that goes ahead
+// ## Taking an interpreter off some or all of a session that goes ahead
 
-fn check_held(place: Place) {
+data Leaving is Json { keep: Span? }
+
+// Returns the time that the place stays held for, if any. The body may be left out.
+fn time_to_keep(place: Place, body: http.Body, leaving: http.Later<Leaving>) -> Span? {
+  is_left_out = body.bytes.trim().is_empty() or body.bytes.trim() == "null".bytes
+  keep = if is_left_out { none } else { leaving.read().keep }
   if place.status != :held {
     fail error.conflict("The place is {place.status}.", code: "not_held")
   }
+
+  if keep is some(time) { places.check_within(time, place.time, "place") }
+  keep
 }
 
 // The agency chose this, so it pays the fee.
-fn release(_: Scheduler, edit tx: Tx, id: Int) {
+fn release(_: Scheduler, edit tx: Tx, id: Int, body: http.Body, leaving: http.Later<Leaving>) {
   claim before take_time(_, _, _, payer, _) { payer == :agency }
 
   place = error.found(tx.find<Place>(access.all_places(), id))
-  check_held(place)
-  take_time(edit tx, sessions.find(edit tx, place.session_id), place, :agency, none)
-  take_over_fees(edit tx, place)
+  keep = time_to_keep(place, body, leaving)
+  if keep == place.time { return }
+  take_time(edit tx, sessions.find(edit tx, place.session_id), place, :agency, keep)
+  take_over_fees(edit tx, place, place.time.without(keep))
   ledger.update(edit tx, [place.session_id])
 }
 
 // The interpreter chose this, or didn't come, so there's no fee.
-fn withdraw(caller: Caller, edit tx: Tx, id: Int) {
+fn withdraw(caller: Caller, edit tx: Tx, id: Int, body: http.Body, leaving: http.Later<Leaving>) {
   place = error.found(tx.find<Place>(access.visible_places(caller), id))
-  check_held(place)
-  caller.check_may_schedule(place.time)
-  check_not_worked(edit tx, place.interpreter_id, place.time)
-  tx.must_change("update {access.all_places()} set status = 'withdrawn' where id = {id}")
-  take_over_fees(edit tx, place)
+  keep = time_to_keep(place, body, leaving)
+  if keep == place.time { return }
+  given_up = place.time.without(keep)
+  for part in given_up { caller.check_may_schedule(part) }
+  for part in given_up { check_not_worked(edit tx, place.interpreter_id, part) }
+  left = if keep is some(time) {
+    Place { ..place, time }
+  } else {
+    Place { ..place, status: :withdrawn }
+  }
+
+  tx.save(access.all_places(), place, left)
+  take_over_fees(edit tx, place, given_up)
   ledger.update(edit tx, [place.session_id])
 }
 
 // The agency didn't supply this interpreter after all, so it pays for what the client had cut from
-// their time.
-fn take_over_fees(edit tx: Tx, place: Place) {
+// next to the time that's given up.
+fn take_over_fees(edit tx: Tx, place: Place, given_up: [Span]) {
   all = cancellations_of(edit tx, place.session_id)
-  ids = supply.fees_to_take_over(all, place.interpreter_id, place.time).map(it => it.id)
+  ids = given_up.flat_map(
+    part => supply.fees_to_take_over(all, place.interpreter_id, part).map(it => it.id)
+  )
   if ids.is_empty() { return }
   tx.execute("update {access.all_cancellations()} set payer = 'agency' where id = any({ids})")
 }

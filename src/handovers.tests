@@ -1,9 +1,11 @@
 // Scenes in which interpreters share out a session's hours, from assigning them to the money.
+import json
 import keys
+import tasks
 import server/scenarios
 import ./helpers {
-  Person, add_client, add_interpreter, assign, let_pass, move_session, scheduler, team_of,
-  total_cents, with_server,
+  Person, add_client, add_interpreter, assign, give_up, let_pass, move_session, scheduler, team_of,
+  total_cents, try_assign, with_server,
 }
 
 with scenarios
@@ -85,5 +87,182 @@ test "an early end needs no timesheet for a place that it leaves whole" {
     _ = (job.ann.report("03 10:00-13:00"), job.cy.report("03 12:00-13:00"))
     expect move_session(scheduler(), job.id, "03 10:00-13:00").status() == 200
     expect job.totals() == (54000, 24000, 0, 12000)
+  })
+}
+
+// ## Giving up part of a place
+
+const bos_place = 2
+
+fn book_pair(when: Str = "03 10:00-14:00") -> Job {
+  job = book_ann(when)
+  expect assign(job.id, job.bo) == bos_place
+  job
+}
+
+// Bo falls ill, and Cy takes over half an hour after he leaves. Returns Cy's place.
+fn Job.hand_over(self) -> Int {
+  let_pass(49h + 45m)
+  expect give_up(@bo.http, "withdraw", bos_place, "03 10:00-10:30").text_at("code") == "started"
+  expect give_up(@bo.http, "withdraw", bos_place, "03 09:00-11:00").text_at("code") == "not_within"
+  expect give_up(@bo.http, "withdraw", bos_place, "03 10:00-11:00").status() == 204
+
+  expect try_assign(@id, @cy).text_at("code") == "team_full"
+  expect try_assign(@id, @cy, when: "03 10:59-14:00").text_at("code") == "team_full"
+  expect try_assign(@id, @cy, when: "03 11:30-14:01").text_at("code") == "not_within"
+  place = assign(@id, @cy, when: "03 11:30-14:00")
+  expect team_of(@id) == "ann 03 10:00-14:00, bo 03 10:00-11:00, cy 03 11:30-14:00"
+  expect helpers.unfilled() == ["1 open: 03 11:00-11:30 1 []"]
+
+  let_pass(4h)
+  _ = (@ann.report("03 10:00-14:00"), @bo.report("03 10:00-11:00"))
+  expect @totals() == (45000, 24000, 6000, 0)
+  _ = @cy.report("03 11:30-14:00")
+  place
+}
+
+test "a substitute is paid for his hours, and the premium is only for the gap before them" {
+  with_server(() => {
+    job = book_pair()
+    _ = job.hand_over()
+    expect job.totals() == (67500, 25500, 6000, 15000)
+    expect scheduler().get("/reports/unworked").int_at("items.size") == 0
+  })
+}
+
+test "a substitute who came early has his place lengthened" {
+  with_server(() => {
+    job = book_pair()
+    cys_place = job.hand_over()
+    expect give_up(scheduler(), "withdraw", bos_place, "03 10:00-10:30").text_at("code") == "worked"
+    expect try_assign(job.id, job.cy, when: "03 11:10-11:20").text_at("code") == "interpreter_busy"
+    expect try_assign(job.id, job.cy, 6000, "03 11:20-11:30").text_at("code") == "interpreter_busy"
+
+    longer = try_assign(job.id, job.cy, when: "03 11:20-11:30")
+    expect longer.int_at("id") == cys_place
+    expect helpers.short_time(json.parse(longer.body).at("time")) == "03 11:20-14:00"
+    _ = job.cy.report("03 11:20-11:30")
+    expect job.totals() == (69000, 25000, 6000, 16000)
+    expect helpers.unfilled() == ["1 open: 03 11:00-11:20 1 []"]
+  })
+}
+
+test "the agency pays for the part that it releases, and other work in that part offsets it" {
+  with_server(() => {
+    (job, school) = (book_pair(), add_client("school"))
+    let_pass(39h)
+    expect give_up(scheduler(), "release", bos_place, "03 10:00-12:00").status() == 204
+    expect total_cents(job.bo) == 12000 and job.clinic.lines() == ""
+    idle = json.parse(scheduler().get("/reports/idle").body)
+    expect idle.at("items").items().map(it => helpers.short_time(it.at("time")))
+      == ["03 12:00-14:00"]
+    expect helpers.unfilled() == ["1 open: 03 12:00-14:00 1 [{job.bo.id}]"]
+    expect scheduler().get("/reports/unfilled").json_at("items.0.idle_interpreter_ids") == "[]"
+
+    _ = assign(school.book("03 12:30-13:30"), job.bo)
+    let_pass(24h)
+    _ = (
+      job.ann.report("03 10:00-14:00"),
+      job.bo.report("03 10:00-12:00"),
+      job.bo.report("03 12:30-13:30"),
+    )
+    expect job.totals() == (54000, 30000, 24000, 0) and total_cents(school) == 9000
+    expect job.bo.lines().contains("offset 60 -6000")
+  })
+}
+
+test "the agency takes over only the fees that adjoin the time given up" {
+  with_server(() => {
+    job = book_pair("03 09:00-15:00")
+    let_pass(39h)
+    _ = move_session(job.clinic.http, job.id, "03 10:00-14:00")
+    _ = give_up(scheduler(), "withdraw", bos_place, "03 10:00-11:00")
+    _ = assign(job.id, job.cy, when: "03 11:00-14:00")
+    let_pass(24h)
+    _ = (
+      job.ann.report("03 10:00-14:00"),
+      job.bo.report("03 10:00-11:00"),
+      job.cy.report("03 11:00-14:00"),
+    )
+
+    fees = job.bo.http.get("/cancellations")
+    expect fees.text_at("items.0.payer") == "client" and fees.text_at("items.1.payer") == "agency"
+    expect job.totals() == (99000, 36000, 18000, 18000)
+  })
+}
+
+test "two who take turns aren't the team that a dropped partner's fee needs" {
+  with_server(() => {
+    job = book_pair()
+    let_pass(39h)
+    for when in ["03 10:00-11:00", "03 10:00-12:00"] {
+      _ = move_session(job.clinic.http, job.id, when)
+    }
+
+    _ = give_up(scheduler(), "withdraw", 1, "03 10:00-11:55")
+    _ = assign(job.id, job.cy, when: "03 11:55-12:00")
+    expect total_cents(job.clinic) == 0
+
+    let_pass(24h)
+    _ = (job.ann.report("03 10:00-11:55"), job.cy.report("03 11:55-12:00"))
+    expect job.totals() == (18000, 29750, 24000, 750)
+  })
+}
+
+test "keeping everything changes nothing, even once it's worked" {
+  how = each("withdraw", "release")
+  with_server(() => {
+    job = book_pair()
+    let_pass(39h)
+    _ = move_session(job.clinic.http, job.id, "03 10:00-12:00")
+    let_pass(24h)
+    _ = job.bo.report("03 10:00-12:00")
+    paths = ["/places", "/cancellations", "/lines"]
+    before = paths.map(path => scheduler().get(path).json_at("items"))
+    by = if how == "withdraw" { job.bo.http } else { scheduler() }
+    expect give_up(by, how, bos_place, "03 10:00-12:00").status() == 204
+    expect paths.map(path => scheduler().get(path).json_at("items")) == before
+  })
+}
+
+test "a body that can't be read gives up nothing, and one with nothing to keep gives up all" {
+  (how, whole) = (each("withdraw", "release"), each("\{}", "null", `{"keep":null}`))
+  with_server(() => {
+    (job, half) = (book_pair(), helpers.span_json("03 10:00-12:00"))
+    for body in [half, "\{\"time\":{half}}", "\{\"keep\":{half}", `{"keep":{}}`] {
+      expect scheduler().post("/places/{bos_place}/{how}", body).status() == 400
+    }
+
+    expect scheduler().post("/places/{bos_place}/{how}", whole).status() == 204
+    expect team_of(job.id) == "ann 03 10:00-14:00"
+  })
+}
+
+test "releasing a place's first hours doesn't buy longer notice for the rest" {
+  with_server(() => {
+    job = book_pair()
+    let_pass(26h)
+    _ = give_up(scheduler(), "release", bos_place, "03 12:00-14:00")
+    _ = helpers.cancel(job.clinic.http, job.id)
+    expect job.totals() == (54000, 24000, 24000, 0)
+  })
+}
+
+test "when a handover races a client's extension, no minute has too many" {
+  with_server(() => {
+    job = book_pair()
+    statuses = simulate(only: [], () => tasks.map_index(3, i => match i {
+      0 => give_up(job.bo.http, "withdraw", bos_place, "03 10:00-11:00").status()
+      1 => try_assign(job.id, job.cy, when: "03 11:00-14:00").status()
+      else => move_session(job.clinic.http, job.id, "03 10:00-15:00").status()
+    }))
+
+    expect statuses[0] == 204 and statuses[1] is 201 | 409 and statuses[2] == 200
+    others = "ann 03 10:00-15:00, bo 03 10:00-11:00"
+    if statuses[1] == 409 {
+      expect team_of(job.id) == others
+    } else {
+      expect ["14:00", "15:00"].any(end => team_of(job.id) == "{others}, cy 03 11:00-{end}")
+    }
   })
 }

@@ -82,6 +82,11 @@ pub fn assign(
   try_assign(session_id, interpreter, hourly_cents, when).int_at("id")
 }
 
+// `how` is "withdraw" or "release".
+pub fn give_up(by: TestClient, how: Str, place_id: Int, keep: Str) -> Reply {
+  by.post("/places/{place_id}/{how}", "\{\"keep\":{span_json(keep)}}")
+}
+
 pub fn Person.report(self, when: Str, session_ids: List<Int>? = none) -> Reply {
   @http.post("/timesheets", "\{{timesheet_fields(when, session_ids)}}")
 }

@@ -23,7 +23,7 @@ pub fn Hold.loss(self, terms: Terms, now: Moment, new_time: Span?) -> Loss {
     or result.percent == @least_percent
 
   Loss {
-    parts: if new_time is some(kept) { @time.without(kept) } else { [@time] },
+    parts: @time.without(new_time),
     percent: max(@least_percent, terms.fee_percent(@time.starts_at() - now)),
   }
 }

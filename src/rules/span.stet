@@ -37,12 +37,14 @@ pub fn Span.count(self, passes: fn(Int) -> Bool) -> Minutes {
   count
 }
 
-// Returns the parts of this span that `other` doesn't cover.
-pub fn Span.without(self, other: Span) -> List<Span> {
+// Returns the parts of this span that aren't in `kept`.
+pub fn Span.without(self, kept: Span?) -> List<Span> {
   claim every minute: Int {
-    result.count(part => part.covers(minute)) == Int(@covers(minute) and not other.covers(minute))
+    result.count(part => part.covers(minute))
+      == Int(@covers(minute) and not (kept is some(it) and it.covers(minute)))
   }
 
+  other = kept else return [self]
   var parts = List<Span>()
   if @start < other.start {
     parts.push(Span { start: @start, end: min(@end, other.start) })

@@ -39,8 +39,8 @@ pub fn adjoins(all: [Cancellation], canceled: Cancellation, time: Span) -> Bool 
   true
 }
 
-// Returns the fees that become the agency's when an interpreter leaves a place at `time`, unless
-// it's the client who takes them off.
+// Returns the fees that become the agency's when an interpreter gives up `time` from a place,
+// unless it's the client who takes it.
 pub fn fees_to_take_over(
   all: [Cancellation],
   interpreter_id: Int,
