@@ -22,6 +22,7 @@ fn set_up(name: Str) -> Customer {
   _ = helpers.give_up(interpreter.http, "withdraw", place, "03 10:00-10:50")
   _ = helpers.give_up(scheduler(), "release", place, "03 10:00-10:40")
   _ = helpers.move_session(client.http, first, "02 10:00-10:30")
+  _ = helpers.move_leaving_open(scheduler(), first, "02 10:00-10:31")
   _ = (helpers.issue(client), helpers.issue(interpreter))
 
   Customer {

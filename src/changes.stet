@@ -1,6 +1,7 @@
 // Shortening, moving and canceling sessions, and taking interpreters off them. All time that's
 // taken from an interpreter goes through `take_time`, which records what they were promised.
 import error
+import format { Flat }
 import json { Json }
 import sql { Row }
 import server/db { Page, Tx }
@@ -41,8 +42,29 @@ fn changeable_session(edit tx: Tx, caller: Caller, id: Int) -> Session {
   session
 }
 
-fn reschedule(caller: Caller, edit tx: Tx, id: Int, time: Span) -> SessionView {
-  session = changeable_session(edit tx, caller, id)
+data NewTime { time: Span, leave_open: Bool }
+
+// `leave_open` is sent beside a span's own fields.
+data SentTime is Json { times: Flat<span.Times>, leave_open: Bool = false }
+
+NewTime is StandIn {
+  As = SentTime
+  rejection = Span.rejection
+
+  fn stand_in(self) -> SentTime {
+    SentTime { times: Flat(@time.stand_in()), leave_open: @leave_open }
+  }
+
+  fn from_stand_in(take sent: SentTime) -> NewTime? {
+    NewTime { time: try Span.from_stand_in(sent.times.value), leave_open: sent.leave_open }
+  }
+}
+
+NewTime is Json
+
+fn reschedule(caller: Caller, edit tx: Tx, id: Int, new: NewTime) -> SessionView {
+  if new.leave_open and caller.role != :scheduler { fail error.forbidden() }
+  (session, time) = (changeable_session(edit tx, caller, id), new.time)
   caller.check_may_schedule(time)
   if time == session.time { return sessions.view(edit tx, caller, id) }
 
@@ -57,7 +79,14 @@ fn reschedule(caller: Caller, edit tx: Tx, id: Int, time: Span) -> SessionView {
     elsewhere.append(places.members(others))
   }
 
-  change = team.Change { before: session.time, after: time, size: team_size, elsewhere }
+  change = team.Change {
+    before: session.time,
+    after: time,
+    size: team_size,
+    elsewhere,
+    leaves_open: new.leave_open,
+  }
+
   staying = change.team_after(places.members(held)) else fail places.busy()
 
   counted_as_supplied = supply.counted_after_change(

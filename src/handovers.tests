@@ -266,3 +266,47 @@ test "when a handover races a client's extension, no minute has too many" {
     }
   })
 }
+
+// ## Leaving time open
+
+test "an overrun is recorded for one of a team while her partner goes on to his next job" {
+  with_server(() => {
+    job = book_pair("03 10:00-12:00")
+    _ = assign(add_client("school").book("03 12:00-13:00"), job.bo)
+    let_pass(52h)
+    _ = (job.ann.report("03 10:00-12:20"), job.bo.report("03 10:00-12:00"))
+    expect move_session(scheduler(), job.id, "03 10:00-12:20").text_at("code") == "interpreter_busy"
+
+    expect helpers.move_leaving_open(scheduler(), job.id, "03 10:00-12:20").status() == 200
+    expect team_of(job.id) == "ann 03 10:00-12:20, bo 03 10:00-12:00"
+    expect helpers.unfilled() == ["1 open: 03 12:00-12:20 1 []"]
+    expect job.totals() == (39000, 15000, 12000, 0)
+  })
+}
+
+test "only a scheduler may leave time open" {
+  with_server(() => {
+    job = book_pair()
+    for by in [job.clinic.http, job.ann.http] {
+      expect helpers.move_leaving_open(by, job.id, "03 10:00-15:00").status() == 403
+    }
+
+    expect team_of(job.id) == "ann 03 10:00-14:00, bo 03 10:00-14:00"
+    expect helpers.move_leaving_open(job.clinic.http, job.id, "03 10:00-15:00", false).status()
+      == 200
+  })
+}
+
+// These are README.md's steps.
+test "an overrun that made someone late for their next job is paid on the first" {
+  with_server(() => {
+    (job, school) = (book_pair("03 10:00-12:00"), add_client("school"))
+    class = school.book("03 09:30-10:00")
+    _ = assign(class, job.bo)
+    let_pass(52h)
+    expect give_up(scheduler(), "withdraw", bos_place, "03 10:20-12:00").status() == 204
+    expect move_session(scheduler(), class, "03 09:30-10:20").status() == 200
+    _ = (job.ann.report("03 10:00-12:00"), job.bo.report("03 09:30-12:00", some([class, job.id])))
+    expect job.totals() == (33000, 13000, 15000, 0) and total_cents(school) == 7500
+  })
+}

@@ -113,6 +113,10 @@ pub fn move_session(by: TestClient, id: Int, when: Str) -> Reply {
   by.put("/sessions/{id}/time", span_json(when))
 }
 
+pub fn move_leaving_open(by: TestClient, id: Int, when: Str, leave_open: Bool = true) -> Reply {
+  by.put("/sessions/{id}/time", span_json(when).replace("}", ",\"leave_open\":{leave_open}}"))
+}
+
 pub fn cancel(by: TestClient, id: Int) -> Reply { by.post("/sessions/{id}/cancel", "") }
 
 // Writes a span's JSON in the form that `span_json` takes.

@@ -57,6 +57,11 @@ pub fn Span.without(self, kept: Span?) -> List<Span> {
   parts
 }
 
+pub fn Span.shared_with(self, other: Span) -> Span? {
+  if not @overlaps(other) { return none }
+  Span { start: max(@start, other.start), end: min(@end, other.end) }
+}
+
 // Returns the two spans as one, if one ends just as the other starts.
 pub fn Span.joined(self, other: Span) -> Span? {
   require max(@end, other.end) - min(@start, other.start) <= max_minutes

@@ -39,8 +39,15 @@ pub fn gaps(team: [Member], size: TeamSize, time: Span) -> List<Gap> {
 // ## When the session's time changes
 
 // `size` is how many the session needs afterwards. `elsewhere` has its team's places on other
-// sessions, or at least those that overlap the new time.
-pub data Change { before: Span, after: Span, size: TeamSize, elsewhere: List<Member> }
+// sessions, or at least those that overlap the new time. With `leaves_open`, a change that keeps
+// some of the session's time gives nothing more to someone who isn't free for all that they'd gain.
+pub data Change {
+  before: Span,
+  after: Span,
+  size: TeamSize,
+  elsewhere: List<Member>,
+  leaves_open: Bool,
+}
 
 // Returns the time that a place comes to, if its interpreter is free and still needed.
 fn Change.follow(self, place: Span) -> Span? {
@@ -66,7 +73,12 @@ fn Change.follow(self, place: Span) -> Span? {
 }
 
 fn Change.offer(self, member: Member) -> Member? {
-  Member { ..member, time: try @follow(member.time) }
+  followed = Member { ..member, time: try @follow(member.time) }
+  if @leaves_open and @before.overlaps(@after) and not @is_free(followed) {
+    return Member { ..member, time: try member.time.shared_with(@after) }
+  }
+
+  followed
 }
 
 fn Change.is_free(self, member: Member) -> Bool {

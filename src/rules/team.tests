@@ -30,7 +30,7 @@ fn change_to(
   size: TeamSize = 2,
   take elsewhere: List<Member> = [],
 ) -> Change {
-  Change { before: hours(10, 14), after: hours(start, end), size, elsewhere }
+  Change { before: hours(10, 14), after: hours(start, end), size, elsewhere, leaves_open: false }
 }
 
 test "a place loses what's outside the new time, and grows only at an end that it reaches" {
@@ -56,4 +56,15 @@ test "someone who isn't free stops a change, unless a free place leaves no room 
   expect change_to(10, 15, 2, [member(2, 12, 15)]).team_after(handover) is not none
   expect change_to(13, 15, 1, [member(1, 14, 15)]).team_after(handover) == some([member(3, 13, 15)])
   expect change_to(11, 15, 1, [member(3, 14, 15)]).team_after(handover[1..]) is none
+}
+
+fn leaving_open(start: Int, end: Int, size: TeamSize, busy: Member) -> List<Member>? {
+  Change { ..change_to(start, end, size, [busy]), leaves_open: true }.team_after(handover)
+}
+
+test "if time is left open, someone who isn't free gains nothing at either end, and keeps their turn" {
+  expect leaving_open(9, 15, 2, member(1, 14, 15))
+    == some([member(1, 10, 14), member(2, 9, 12), member(3, 12, 15)])
+  expect leaving_open(13, 15, 1, member(1, 14, 15)) == some([member(1, 13, 14)])
+  expect leaving_open(14, 18, 2, member(1, 14, 15)) == some([])
 }
