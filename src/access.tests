@@ -18,11 +18,10 @@ fn set_up(name: Str) -> Customer {
 
   series = client.book_series(["02 10:00-11:00", "03 10:00-11:00"])
   (first, second) = (series.int_at("sessions.0.id"), series.int_at("sessions.1.id"))
-  (_, place) = (assign(first, interpreter), assign(second, interpreter))
+  (_, place) = (assign(first, interpreter), assign(second, interpreter, when: "03 10:00-10:55"))
   _ = helpers.give_up(interpreter.http, "withdraw", place, "03 10:00-10:50")
   _ = helpers.give_up(scheduler(), "release", place, "03 10:00-10:40")
-  _ = helpers.move_session(client.http, first, "02 10:00-10:30")
-  _ = helpers.move_leaving_open(scheduler(), first, "02 10:00-10:31")
+  _ = helpers.move_leaving_open(client.http, first, "02 10:00-10:30", leave_open: false)
   _ = (helpers.issue(client), helpers.issue(interpreter))
 
   Customer {
