@@ -19,6 +19,10 @@ fn Time.has(self, minute: Int) -> Bool { @from <= minute < @to }
 
 fn Time.meets(self, other: Time) -> Bool { @all().any(minute => other.has(minute)) }
 
+fn Time.holds(self, part: Time) -> Bool { part.all().all(minute => @has(minute)) }
+
+fn Time.nearest(self, minute: Int) -> Int { min(max(minute, @from), @to - 1) }
+
 // Joins minutes that follow each other.
 fn runs(minutes: [Int]) -> List<Time> {
   minutes.filter(minute => not minutes.has(minute - 1)).map(from => {
@@ -53,7 +57,7 @@ data Job {
 }
 
 // `job` is an index into the model's `jobs`.
-data Seat { id: Int, job: Int, who: Int, rate: Int, least_percent: Int = 0 }
+data Seat { id: Int, job: Int, who: Int, time: Time, rate: Int, least_percent: Int = 0 }
 
 data Promise {
   job: Int,
@@ -90,18 +94,20 @@ fn Model.has_reported(self, who: Int, minute: Int) -> Bool {
 }
 
 fn Model.worked(self, seat: Seat) -> List<Int> {
-  @jobs[seat.job].time.all().filter(minute => @has_reported(seat.who, minute))
+  seat.time.all().filter(minute => @has_reported(seat.who, minute))
 }
 
 fn Model.is_busy(self, who: Int, time: Time, except_job: Int = -1) -> Bool {
-  @seats.any(
-    seat => seat.who == who and seat.job != except_job and @jobs[seat.job].time.meets(time)
-  )
+  @seats.any(seat => seat.who == who and seat.job != except_job and seat.time.meets(time))
 }
 
-// The job's time, with the interpreter's paid time that it has canceled on either side.
-fn Model.stretch(self, job: Int, who: Int) -> Time {
-  var time = @jobs[job].time
+fn Model.open_at(self, job: Int, minute: Int) -> Int {
+  @jobs[job].team - @seats.count(seat => seat.job == job and seat.time.has(minute))
+}
+
+// The time, with the interpreter's paid time that the job has canceled on either side.
+fn Model.stretch(self, job: Int, who: Int, around: Time) -> Time {
+  var time = around
   while @promised(who, time.from - 1).any(i => @promises[i].job == job) { time.from -= 1 }
   while @promised(who, time.to).any(i => @promises[i].job == job) { time.to += 1 }
   time
@@ -109,7 +115,7 @@ fn Model.stretch(self, job: Int, who: Int) -> Time {
 
 // Leaves the seat with only `kept`.
 fn Model.take_from(edit self, seat: Seat, kept: Time?, is_billed: Bool) {
-  time = @jobs[seat.job].time
+  time = seat.time
   var percent = seat.least_percent
   for tier in @jobs[seat.job].terms.cancellation {
     if time.from - @now <= 60 * tier.under_hours { percent = max(percent, tier.percent) }
@@ -130,6 +136,7 @@ fn Model.take_from(edit self, seat: Seat, kept: Time?, is_billed: Bool) {
 
   at = @seats.find(seat) else panic("the seat is held")
   if kept is some(it) {
+    @seats[at].time = it
     if not it.meets(time) {
       @seats[at].least_percent = 0
     } else if not lost.is_empty() {
@@ -145,29 +152,68 @@ fn Model.team_at(self, job: Int, time: Time) -> Int {
   if time.from <= @now { max(needed, @jobs[job].team) } else { needed }
 }
 
+// The time that a seat would have after a move, if any. It gets each new minute whose nearest old
+// one it had.
+fn Model.offered(self, seat: Seat, to: Time, leaves_open: Bool) -> Time? {
+  before = @jobs[seat.job].time
+  if not to.meets(before) {
+    return if seat.time == before { to } else { none }
+  }
+
+  grown = try runs(to.all().filter(minute => seat.time.has(before.nearest(minute)))).first()
+  if not leaves_open or not @is_busy(seat.who, grown, seat.job) { return grown }
+  runs(to.all().filter(minute => seat.time.has(minute))).first()
+}
+
+// Only a job that comes to need one can run out of room.
+fn Model.has_room(self, job: Int, to: Time, staying: Map<Int, Time>, time: Time) -> Bool {
+  @team_at(job, to) == 2 or not staying.any((_, other) => other.meets(time))
+}
+
+// The new time of each seat that stays, by its id.
+fn Model.staying(self, job: Int, moved_to: Time?, leaves_open: Bool) -> Map<Int, Time> {
+  var staying = Map<Int, Time>()
+  to = moved_to else return staying
+  for seat in @seats.filter(seat => seat.job == job) {
+    time = @offered(seat, to, leaves_open) else continue
+    if not @is_busy(seat.who, time, job) and @has_room(job, to, staying, time) {
+      staying[seat.id] = time
+    }
+  }
+
+  staying
+}
+
 // The code for each reason that there is to refuse a move, or a cancellation if `to` is none.
-fn Model.objections(self, job: Int, to: Time?) -> List<Text> {
-  (before, team) = (@jobs[job].time, @seats.filter(seat => seat.job == job))
-  lost = before.all().filter(minute => not (to is some(it) and it.has(minute)))
+fn Model.objections(self, job: Int, to: Time?, leaves_open: Bool) -> List<Text> {
+  (before, staying) = (@jobs[job].time, @staying(job, to, leaves_open))
   var codes = List<Text>()
   if @jobs[job].is_canceled { codes.push("canceled") }
-  if team.any(seat => lost.any(minute => @has_reported(seat.who, minute))) { codes.push("worked") }
-
-  if to is some(time) and time.meets(before) {
-    if before.from <= @now and not lost.is_empty() and team.any(seat => @worked(seat).is_empty()) {
-      codes.push("timesheet_missing")
+  for seat in @seats.filter(seat => seat.job == job) {
+    if @worked(seat).any(minute => not (staying.get(seat.id) is some(it) and it.has(minute))) {
+      codes.push("worked")
     }
 
-    free = team.count(seat => not @is_busy(seat.who, time, job))
-    if free < min(team.size, @team_at(job, time)) { codes.push("interpreter_busy") }
+    if to is some(time) and time.meets(before) {
+      is_divided = time.meets(seat.time) and not time.holds(seat.time)
+      if before.from <= @now and is_divided and @worked(seat).is_empty() {
+        codes.push("timesheet_missing")
+      }
+
+      wanted = @offered(seat, time, leaves_open) else continue
+      if @is_busy(seat.who, wanted, job) and @has_room(job, time, staying, wanted) {
+        codes.push("interpreter_busy")
+      }
+    }
   }
 
   codes
 }
 
 // Moves the job, or cancels it if `to` is none.
-fn Model.apply(edit self, job: Int, to: Time?) {
+fn Model.apply(edit self, job: Int, to: Time?, leaves_open: Bool = false) {
   if to == @jobs[job].time { return }
+  staying = @staying(job, to, leaves_open)
   if to is some(time) {
     if time.from > @now {
       @jobs[job].team_since_overrun = none
@@ -178,11 +224,8 @@ fn Model.apply(edit self, job: Int, to: Time?) {
     @jobs[job].team = @team_at(job, time)
   }
 
-  var staying = 0
   for seat in @seats.filter(seat => seat.job == job) {
-    stays = to is some(time) and staying < @jobs[job].team and not @is_busy(seat.who, time, job)
-    if stays { staying += 1 }
-    @take_from(seat, if stays { to } else { none }, true)
+    @take_from(seat, staying.get(seat.id), true)
   }
 
   if to is some(time) { @jobs[job].time = time } else { @jobs[job].is_canceled = true }
@@ -207,7 +250,7 @@ fn Model.work_lines(self, seat: Seat) -> List<Line> {
     job.team == 2 and partners.all(theirs => not theirs.is_empty() and not theirs.has(minute))
   })
 
-  (about, premium) = ("{job.id} {seat.who} {job.time.when()}", job.terms.solo_premium_percent)
+  (about, premium) = ("{job.id} {seat.who} {seat.time.when()}", job.terms.solo_premium_percent)
   [
     Line {
       account: job.client,
@@ -251,7 +294,7 @@ fn Model.replacement(self, at: Int, minute: Int) -> Int {
   who = @promises[at].who
   first = @promises[@promised(who, minute)[0]]
   if first.job != @promises[at].job or not @has_reported(who, minute) { return 0 }
-  @seats.first_where(seat => seat.who == who and @jobs[seat.job].time.has(minute))?.rate else 0
+  @seats.first_where(seat => seat.who == who and seat.time.has(minute))?.rate else 0
 }
 
 // Whether the timesheets show that the interpreter was there for this canceled minute.
@@ -269,15 +312,21 @@ fn Model.was_there(self, seat: Seat, minute: Int) -> Bool {
 // Leaves out the minutes for which the agency didn't supply the interpreter.
 fn Model.supplied(self, promise: Promise, minutes: [Int]) -> List<Int> {
   (job, team) = (@jobs[promise.job], @seats.filter(seat => seat.job == promise.job))
-  is_apart = job.is_canceled or not promise.time.meets(@stretch(promise.job, promise.who))
+  is_apart = job.is_canceled or not promise.time.meets(@stretch(promise.job, promise.who, job.time))
   has_begun = promise.made_at >= job.time.from or team.any(seat => not @worked(seat).is_empty())
   needs_one =
     job.team == 1 or (job.team_since_overrun is some(since) and not since.has(promise.who))
   minutes.filter(minute => {
-    came = team.filter(seat => not has_begun or @was_there(seat, minute)).map(seat => seat.who)
+    came = team.filter(seat => if has_begun {
+      @was_there(seat, minute)
+    } else {
+      seat.time.has(job.time.nearest(minute))
+    })
+
+    are_two = came.any(a => came.any(b => a.who != b.who and a.time.meets(b.time)))
     is_apart
-      or came.has(promise.who)
-      or (team.all(seat => seat.who != promise.who) and (needs_one or came.size == 2))
+      or came.any(seat => seat.who == promise.who)
+      or (team.all(seat => seat.who != promise.who) and (needs_one or are_two))
   })
 }
 
@@ -364,12 +413,41 @@ fn Model.idle(self, who: Int) -> List<Reported> {
 
 fn Model.unfilled(self, at: Int) -> Reported {
   job = @jobs[at]
-  open = if job.is_canceled { 0 } else { job.team - @seats.count(seat => seat.job == at) }
-  Reported { time: job.time, id: job.id, count: open }
+  most = job.time.all().map(minute => @open_at(at, minute)).max() else panic("it has a minute")
+  Reported { time: job.time, id: job.id, count: if job.is_canceled { 0 } else { most } }
+}
+
+fn Model.idle_ids(self, time: Time) -> Text {
+  json.encode(@rates.keys().sorted().filter(who => {
+    not @is_busy(who, time) and time.all().any(minute => not @promised(who, minute).is_empty())
+  }))
+}
+
+// Writes them as `helpers.gaps_in` does.
+fn Model.gaps(self, job: Int) -> Text {
+  [1, 2]
+    .flat_map(open => runs(@jobs[job].time.all().filter(minute => @open_at(job, minute) == open)))
+    .sorted_by(gap => gap.from)
+    .map(gap => "{gap.when()} {@open_at(job, gap.from)} {@idle_ids(gap)}")
+    .join(", ")
+}
+
+fn Model.check_gaps(self) {
+  listed = json.parse(scheduler().get("/reports/unfilled?from=2027-03-01T00:00:00Z").body)
+  found = listed.at("items").items().map(it => {
+    "{it.at("session_id").int()} {it.at("idle_interpreter_ids").json()} {helpers.gaps_in(it)}"
+  })
+
+  expect found
+    == List
+      .filled_by(@jobs.size, i => i)
+      .filter(i => @unfilled(i).count > 0)
+      .sorted_by(i => (@jobs[i].time.from, @jobs[i].id))
+      .map(i => "{@jobs[i].id} {@idle_ids(@jobs[i].time)} {@gaps(i)}")
 }
 
 fn Model.unworked(self, seat: Seat) -> Reported {
-  time = @jobs[seat.job].time
+  time = seat.time
   missed = if time.to <= @now { time.all().size - @worked(seat).size } else { 0 }
   Reported { time, id: seat.id, count: missed }
 }
@@ -407,6 +485,7 @@ fn Model.check_reports(self) {
     "open_places",
     List.filled_by(@jobs.size, i => @unfilled(i)),
   )
+  @check_gaps()
   check_report("unworked", "place_id", "unworked_minutes", @seats.map(seat => @unworked(seat)))
   check_report("unbooked", "id", "unbooked_minutes", @sheets.map(sheet => @unbooked(sheet)))
 }
@@ -430,28 +509,60 @@ fn Model.book(edit self, client: Person, times: [Time]) {
   }
 }
 
-fn Model.assign(edit self, job: Int, interpreter: Person, agreed: Int?) {
-  (wanted, who) = (@jobs[job], interpreter.id)
-  has_room = not wanted.is_canceled and @seats.count(seat => seat.job == job) < wanted.team
-  reply = helpers.try_assign(wanted.id, interpreter, agreed)
-  expect reply.status() == if has_room and not @is_busy(who, wanted.time) { 201 } else { 409 }
-  if reply.status() == 201 {
-    @seats.push(Seat { id: reply.int_at("id"), job, who, rate: agreed else @rates[who] })
+fn Model.assign(edit self, job: Int, interpreter: Person, agreed: Int?, part: Time? = none) {
+  (wanted, who, time) = (@jobs[job], interpreter.id, part else @jobs[job].time)
+  own = @seats.find_where(seat => seat.job == job and seat.who == who)
+  joined = runs(time.all() + if own is some(at) { @seats[at].time.all() } else { [] })
+  is_second = own is not none and (agreed is not none or joined.size > 1)
+  places = @seats.count(seat => seat.job == job) + Int(own is none or is_second)
+  code: Text? = if wanted.is_canceled {
+    "canceled"
+  } else if not wanted.time.holds(time) {
+    "not_within"
+  } else if places > 10 or time.all().any(minute => @open_at(job, minute) == 0) {
+    "team_full"
+  } else if is_second or @is_busy(who, time) {
+    "interpreter_busy"
+  } else {
+    none
+  }
+
+  reply = if part is none {
+    helpers.try_assign(wanted.id, interpreter, agreed)
+  } else {
+    helpers.try_assign(wanted.id, interpreter, agreed, time.when())
+  }
+
+  if is_refused(reply, code, 201) { return }
+  if own is some(at) {
+    expect reply.int_at("id") == @seats[at].id
+    @seats[at].time = joined[0]
+  } else {
+    @seats.push(Seat { id: reply.int_at("id"), job, who, time, rate: agreed else @rates[who] })
     if edit @jobs[job].team_since_overrun is some(since) { since.push(who) }
   }
 }
 
-fn Model.change(edit self, job: Int, to: Time?) {
+// Checks that the reply is a conflict with this code, or has the usual status if there's none.
+fn is_refused(reply: scenarios.Reply, code: Text?, usual_status: Int) -> Bool {
+  expect reply.status() == if code is none { usual_status } else { 409 }
+  if code is some(expected) { expect reply.text_at("code") == expected }
+  code is not none
+}
+
+fn Model.change(edit self, job: Int, to: Time?, leaves_open: Bool = false) {
   id = @jobs[job].id
-  reply = if to is some(time) {
+  reply = if to is some(time) and leaves_open {
+    helpers.move_leaving_open(scheduler(), id, time.when())
+  } else if to is some(time) {
     helpers.move_session(scheduler(), id, time.when())
   } else {
     helpers.cancel(scheduler(), id)
   }
 
-  objections = @objections(job, to)
+  objections = @objections(job, to, leaves_open)
   expect reply.status() == if objections.is_empty() { 200 } else { 409 }
-  if objections.is_empty() { return @apply(job, to) }
+  if objections.is_empty() { return @apply(job, to, leaves_open) }
   expect objections.has(reply.text_at("code"))
 }
 
@@ -466,26 +577,43 @@ fn Model.cancel_series(edit self, booking: Int) {
   for job in ahead { @apply(job, none) }
 }
 
-fn Model.remove(edit self, seat: Seat, is_release: Bool) {
-  reply =
-    scheduler().post("/places/{seat.id}/{if is_release { "release" } else { "withdraw" }}", "")
-  expect reply.status() == if @worked(seat).is_empty() { 204 } else { 409 }
-  if reply.status() == 409 { return }
-  stretch = @stretch(seat.job, seat.who)
-  for edit promise in @promises {
-    if promise.job == seat.job and promise.who == seat.who and promise.time.meets(stretch) {
-      promise.is_billed = false
+// A scheduler does it, unless it's `by` the interpreter.
+fn Model.remove(edit self, seat: Seat, is_release: Bool, keep: Time? = none, by: Person? = none) {
+  (how, caller) = (if is_release { "release" } else { "withdraw" }, by?.http else scheduler())
+  reply = if keep is some(time) {
+    helpers.give_up(caller, how, seat.id, time.when())
+  } else {
+    caller.post("/places/{seat.id}/{how}", "")
+  }
+
+  lost = seat.time.all().filter(minute => not (keep is some(it) and it.has(minute)))
+  code: Text? = if keep is some(time) and not seat.time.holds(time) {
+    "not_within"
+  } else if by is not none and lost.any(minute => minute <= @now) {
+    "started"
+  } else if lost.any(minute => @has_reported(seat.who, minute)) {
+    "worked"
+  } else {
+    none
+  }
+
+  if is_refused(reply, code, 204) { return }
+  for stretch in runs(lost).map(run => @stretch(seat.job, seat.who, run)) {
+    for edit promise in @promises {
+      if promise.job == seat.job and promise.who == seat.who and promise.time.meets(stretch) {
+        promise.is_billed = false
+      }
     }
   }
 
-  if is_release { @take_from(seat, none, false) } else { @seats.retain(it => it != seat) }
+  if is_release { return @take_from(seat, keep, false) }
+  at = @seats.find(seat) else panic("the seat is held")
+  if keep is some(time) { @seats[at].time = time } else { _ = @seats.remove(at) }
 }
 
 // The sessions in which the interpreter has a seat for some of this time.
 fn Model.sessions_during(self, who: Int, time: Time) -> List<Int> {
-  @seats
-    .filter(seat => seat.who == who and @jobs[seat.job].time.meets(time))
-    .map(seat => @jobs[seat.job].id)
+  @seats.filter(seat => seat.who == who and seat.time.meets(time)).map(seat => @jobs[seat.job].id)
 }
 
 // The code that a timesheet is refused with, if any.
@@ -601,7 +729,7 @@ fn Model.step(edit self, edit rng: random.Rng, clients: [Person], interpreters: 
     21 => @cancel_series(@jobs[job].booking)
     22..=24 => if own_seat is some(seat) { @remove(seat, rng.below(2) == 0) }
     25..=29 => @report(interpreter, time)
-    30..=31 => if own_seat is some(seat) { @report(interpreter, @jobs[seat.job].time) }
+    30..=31 => if own_seat is some(seat) { @report(interpreter, seat.time) }
     32..=33 => if not @sheets.is_empty() { @take_back(rng.below(@sheets.size)) }
     34 => if not @promises.is_empty() { @waive(rng.below(@promises.size)) }
     35 => @set_terms(any_terms(edit rng))
@@ -868,5 +996,115 @@ test "however often a session was changed, what happened at it is settled as the
       model.change(0, ran)
       model.check_lines()
     }
+  })
+}
+
+// ## Handovers
+
+// Compares each session's team. Beside that, whatever the model says, no minute has too many, and
+// no more work is billed than the session has room for.
+fn Model.check_teams(self) {
+  listed = json.parse(scheduler().get("/sessions").body)
+  work = test_db.rows("""
+    select session_id, sum(minutes) from line
+    where kind = 'work' and account_id <> interpreter_id group by 1 order by 1
+    """)
+  for session in listed.at("items").items() {
+    job = @jobs.find_where(it => it.id == session.at("id").int()) else panic("it was booked")
+    team = session.at("team")
+      .items()
+      .map(it => (it.at("interpreter_id").int(), helpers.short_time(it.at("time"))))
+    seats = @seats.filter(seat => seat.job == job)
+    expect team == seats.map(seat => (seat.who, seat.time.when()))
+
+    (size, minutes) = (session.at("team_size").int(), @jobs[job].time.all())
+    expect minutes.all(minute => seats.count(seat => seat.time.has(minute)) <= size)
+    expect work.all(row => number(row[0]) != @jobs[job].id or number(row[1]) <= size * minutes.size)
+  }
+}
+
+// Moves either end of a time, or neither, and mostly inward.
+fn part_of(edit rng: random.Rng, time: Time) -> Time {
+  slips = [-1, 0, 0, 0, 0, 0, 0, 5, 11, 20, 20, 40, 40]
+  from = max(0, time.from + one_of(edit rng, slips))
+  Time { from, to: max(from + 1, time.to - one_of(edit rng, slips)) }
+}
+
+// The first two jobs get most steps. The third is mostly there to keep someone busy.
+fn Model.handover_step(edit self, edit rng: random.Rng, people: [Person]) {
+  (job, person) = (one_of(edit rng, [0, 0, 0, 1, 2]), one_of(edit rng, people))
+  time = @jobs[job].time
+  gap = rng.choice(runs(time.all().filter(minute => @open_at(job, minute) > 0))) else time
+  seat = rng.choice(@seats.filter(it => it.job == job)) else return @assign(job, person, none)
+  holder = people.first_where(it => it.id == seat.who) else panic("they're assigned")
+  match rng.below(24) {
+    0..=5 => {
+      agreed = if rng.below(4) == 0 { some(any_rate(edit rng)) } else { none }
+      @assign(job, person, agreed, part_of(edit rng, gap))
+    }
+    6 => @assign(job, holder, none, gap)
+    7..=10 => @remove(seat, rng.below(2) == 0, part_of(edit rng, seat.time))
+    11 => @remove(seat, false, part_of(edit rng, seat.time), holder)
+    12 => @remove(seat, rng.below(2) == 0)
+    13..=17 => {
+      slips = [-30, -11, 0, 0, 11, 30]
+      from = (time.from + one_of(edit rng, slips)).clamp(0, 200)
+      to = (time.to + one_of(edit rng, slips)).clamp(from + 1, 290)
+      @change(job, Time { from, to }, rng.below(2) == 0)
+    }
+    18 => @change(job, any_time(edit rng), rng.below(2) == 0)
+    19..=22 =>
+      @report(holder, if rng.below(2) == 0 { seat.time } else { part_of(edit rng, seat.time) })
+    else => if not @sheets.is_empty() { @take_back(rng.below(@sheets.size)) }
+  }
+}
+
+test "sessions whose places have their own hours agree with the model" {
+  set_time_limit(5m)
+  seed = each(0..24)
+  var rng = random.new(seed)
+  with_server(() => {
+    clients = [add_client("clinic"), add_client("school")]
+    people = ["ann", "bo", "cy", "di"].map(name => add_interpreter(name))
+    var model = Model { rates: Map() }
+    for person in clients[..] + people { model.set_rate(person.id, any_rate(edit rng)) }
+    if seed % 2 == 1 {
+      model.set_terms(Terms { ..model.terms, team_over_minutes: 90 })
+    }
+
+    model.book(clients[0], [Time { from: 30, to: 140 }])
+    model.book(clients[1], [Time { from: 0, to: 30 }, Time { from: 140, to: 210 }])
+    for person in people[..2] { model.assign(0, person, none) }
+
+    // First the places are on either side of 24 hours' notice, then some have begun, and then
+    // they're over.
+    for now in [61 - 24 * 60, 70, 300] {
+      model.pass_until(now)
+      for _ in 0..35 {
+        check_settles_once(() => model.handover_step(edit rng, people))
+        model.check_teams()
+        model.check_lines()
+        model.check_gaps()
+      }
+
+      model.check_reports()
+    }
+  })
+}
+
+test "a dropped partner's fee is billed only if the two who came ever had the same minute" {
+  (overlap, handover) = (each(-1, 0, 1), each(45, 80, 115))
+  with_bo_dropped((edit model, _, people) => {
+    (ann, bo, cy) = (people[0], people[1], people[2])
+    (anns, cys) = (Time { from: 40, to: handover + overlap }, Time { from: handover, to: 120 })
+    model.change(0, Time { from: 40, to: 120 })
+    model.remove(copy model.seats[0], false, anns)
+    model.assign(0, cy, none, cys)
+    model.check_lines()
+
+    model.pass_until(300)
+    for (person, time) in [(ann, anns), (cy, cys)] { model.report(person, time) }
+    model.check_lines()
+    expect (billed_for(bo) > 0) == (overlap > 0)
   })
 }
