@@ -143,6 +143,51 @@ pub proof fn a_gap_is_not_billed(
   claim not session.is_billed(canceled, diary, minute)
 }
 
+spec fn booked_at(team: [Place], minute: Int) -> Int {
+  team.count(place => place.time.start <= minute < place.time.end)
+}
+
+// However many take turns, no more minutes count as work than the session has room for. The
+// database checks that no minute has too many.
+pub proof fn a_handover_bills_no_work_twice(session: Session, time: Span) {
+  require every place in session.team {
+    time.start <= place.time.start and place.time.end <= time.end
+  }
+
+  require every minute: Int { booked_at(session.team, minute) <= session.team_size }
+
+  claim session.team.sum(place => place.worked_minutes())
+    <= session.team_size * (time.end - time.start)
+
+  work_fits(session.team, session.team_size, time.start, time.end)
+  prove every place in session.team {
+    place.worked_minutes() == minutes_worked(place, time.start, time.end)
+  }
+}
+
+spec fn minutes_worked(place: Place, start: Int, end: Int) -> Int {
+  range_list(start, end).count(minute => place.is_worked(minute))
+}
+
+proof fn work_fits(team: [Place], size: TeamSize, start: Int, end: Int) {
+  require start <= end
+  require every minute: Int { booked_at(team, minute) <= size }
+  claim team.sum(place => minutes_worked(place, start, end)) <= size * (end - start)
+  decreases end - start
+
+  if start < end {
+    work_fits(team, size, start, end - 1)
+    prove booked_at(team, end - 1) <= size
+    prove every place in team {
+      minutes_worked(place, start, end)
+        <= minutes_worked(place, start, end - 1) + Int(place.time.start <= end - 1 < place.time.end)
+    }
+
+    prove team.sum(place => minutes_worked(place, start, end))
+      <= team.sum(place => minutes_worked(place, start, end - 1)) + booked_at(team, end - 1)
+  }
+}
+
 // ## What must be billed
 // A bill that left out every fee would pass the claims above.
 

@@ -16,20 +16,61 @@ fn count_at(team: [Member], minute: Int) -> Int { team.count(it => it.time.cover
 pub fn has_room(team: [Member], size: TeamSize, time: Span) -> Bool {
   claim result == every minute in time.start..time.end { on_duty(team, minute) < size }
 
-  time.all().all(minute => count_at(team, minute) < size)
+  for minute in time.start..time.end {
+    if count_at(team, minute) >= size { return false }
+  }
+
+  true
 }
 
 pub data Gap { time: Span, open_places: Int }
 
+// Within the session's `time`, that many are open in each of its minutes, and not in the next one
+// on either side.
+spec fn is_gap(team: [Member], size: TeamSize, time: Span, gap: Gap) -> Bool {
+  (start, end, present) = (gap.time.start, gap.time.end, size - gap.open_places)
+  time.start <= start
+    and end <= time.end
+    and gap.open_places > 0
+    and (every minute in start..end { on_duty(team, minute) == present })
+    and (start == time.start or on_duty(team, start - 1) != present)
+    and (end == time.end or on_duty(team, end) != present)
+}
+
 // Returns each longest stretch of a session's `time` that has the same number of places open, in
 // order.
 pub fn gaps(team: [Member], size: TeamSize, time: Span) -> List<Gap> {
-  var found = List<Gap>(), start = time.start
-  while start < time.end {
-    (present, first) = (count_at(team, start), start)
-    while start < time.end and count_at(team, start) == present { start += 1 }
+  claim every gap in result { is_gap(team, size, time, gap) }
+  claim every minute in time.start..time.end {
+    if on_duty(team, minute) < size {
+      any gap in result { gap.time.covers(minute) }
+    }
+  }
+
+  claim every i in 1..result.size { result[i - 1].time.end <= result[i].time.start }
+
+  var found = List<Gap>(), at = time.start
+  while at < time.end {
+    invariant time.start <= at <= time.end
+    invariant at == time.start or at == time.end or on_duty(team, at - 1) != on_duty(team, at)
+    invariant every gap in found { is_gap(team, size, time, gap) and gap.time.end <= at }
+    invariant every minute in time.start..at {
+      if on_duty(team, minute) < size {
+        any gap in found { gap.time.covers(minute) }
+      }
+    }
+
+    invariant every i in 1..found.size { found[i - 1].time.end <= found[i].time.start }
+
+    (present, start) = (count_at(team, at), at)
+    while at < time.end and count_at(team, at) == present {
+      invariant every minute in start..at { on_duty(team, minute) == present }
+
+      at += 1
+    }
+
     if present < size {
-      found.push(Gap { time: Span { start: first, end: start }, open_places: size - present })
+      found.push(Gap { time: Span { start, end: at }, open_places: size - present })
     }
   }
 
@@ -87,16 +128,117 @@ fn Change.is_free(self, member: Member) -> Bool {
   )
 }
 
+spec fn Change.holds(self, team: [Member]) -> Bool {
+  every it in team {
+    @before.start <= it.time.start and it.time.end <= @before.end
+  }
+}
+
+spec fn Change.nearest_before(self, minute: Int) -> Int {
+  min(max(minute, @before.start), @before.end - 1)
+}
+
+// They're booked elsewhere in the new time. If time may be left open, they're double-booked
+// already.
+spec fn Change.may_be_stopped_by(self, member: Member) -> Bool {
+  any other in @elsewhere {
+    other.interpreter_id == member.interpreter_id
+      and other.time.overlaps(@after)
+      and (not @leaves_open or other.time.overlaps(member.time))
+  }
+}
+
 // Returns those of `team` who stay, with their new times, or none if the change has to be refused.
 // Those who were assigned first stay, if they're free.
 pub fn Change.team_after(self, team: [Member]) -> List<Member>? {
-  offers = team.filter_map(member => @offer(member))
-  var staying = List<Member>()
-  for offer in offers {
-    if @is_free(offer) and has_room(staying, @size, offer.time) { staying.push(offer) }
+  // No minute has too many, whatever the team was before.
+  claim if result is some(after) {
+    every minute: Int { on_duty(after, minute) <= @size }
+  }
+
+  // Nobody is double-booked, or given a minute that's outside the new time.
+  claim if result is some(after) {
+    every it in after {
+      @after.start <= it.time.start and it.time.end <= @after.end and every other in @elsewhere {
+        other.interpreter_id != it.interpreter_id
+          or other.time.end <= it.time.start
+          or it.time.end <= other.time.start
+      }
+    }
+  }
+
+  // If some of the time is kept, whoever stays has just what they had of it. So a change never
+  // undoes a handover.
+  claim if result is some(after) and @before.overlaps(@after) and @holds(team) {
+    every it in after {
+      any was in team {
+        was.interpreter_id == it.interpreter_id and every minute in @before.start..@before.end {
+          it.time.covers(minute) == (was.time.covers(minute) and @after.covers(minute))
+        }
+      }
+    }
+  }
+
+  // Only someone who isn't free can stop a change, and not even they if time may be left open.
+  claim if result is none {
+    @before.overlaps(@after) and any it in team { @may_be_stopped_by(it) }
+  }
+
+  // Unless the session comes to need fewer than it has, nobody loses a minute that it keeps.
+  claim if result is some(after)
+      and @holds(team)
+      and every minute: Int { on_duty(team, minute) <= @size } {
+    every was in team {
+      if was.time.overlaps(@after) {
+        any it in after { it.interpreter_id == was.interpreter_id }
+      }
+    }
+  }
+
+  spec has_room_for_all = @before.overlaps(@after)
+    and @holds(team)
+    and every minute: Int { on_duty(team, minute) <= @size }
+  var staying = List<Member>(), busy = List<Member>()
+  for done, member in team {
+    // Each minute goes only to those who had the old time's nearest one.
+    invariant if has_room_for_all {
+      every minute in @after.start..@after.end {
+        on_duty(staying, minute) + on_duty(busy, minute)
+          <= on_duty(team[..done], @nearest_before(minute))
+      }
+    }
+
+    invariant if has_room_for_all and busy.is_empty() {
+      every was in team[..done] {
+        if was.time.overlaps(@after) {
+          any it in staying { it.interpreter_id == was.interpreter_id }
+        }
+      }
+    }
+
+    invariant if @before.overlaps(@after) and not busy.is_empty() {
+      any it in team { @may_be_stopped_by(it) }
+    }
+
+    offer = @offer(member) else continue
+    if not @is_free(offer) {
+      busy.push(offer)
+    } else if has_room(staying, @size, offer.time) {
+      staying.push(offer)
+    }
+  }
+
+  prove if has_room_for_all and not busy.is_empty() { has_room(staying, @size, busy[0].time) } by {
+    prove every minute in busy[0].time.start..busy[0].time.end {
+      on_duty(staying, minute) < @size
+    } by {
+      prove @after.covers(minute)
+      prove on_duty(busy, minute) >= 1
+      prove on_duty(team, @nearest_before(minute)) <= @size
+    }
   }
 
   // Otherwise the client would pay both a fee and a stand-in for time that it never gave up.
-  is_short = offers.any(offer => not @is_free(offer) and has_room(staying, @size, offer.time))
-  if is_short and @before.overlaps(@after) { none } else { staying }
+  if @before.overlaps(@after) and busy.any(it => has_room(staying, @size, it.time)) { return none }
+  staying
 }
