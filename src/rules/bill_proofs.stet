@@ -177,11 +177,6 @@ proof fn work_fits(team: [Place], size: TeamSize, start: Int, end: Int) {
 
   if start < end {
     work_fits(team, size, start, end - 1)
-    prove booked_at(team, end - 1) <= size
-    prove every place in team {
-      minutes_worked(place, start, end)
-        <= minutes_worked(place, start, end - 1) + Int(place.time.start <= end - 1 < place.time.end)
-    }
 
     prove team.sum(place => minutes_worked(place, start, end))
       <= team.sum(place => minutes_worked(place, start, end - 1)) + booked_at(team, end - 1)

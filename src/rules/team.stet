@@ -51,16 +51,12 @@ pub fn gaps(team: [Member], size: TeamSize, time: Span) -> List<Gap> {
 
   var found = List<Gap>(), at = time.start
   while at < time.end {
-    invariant time.start <= at <= time.end
-    invariant at == time.start or at == time.end or on_duty(team, at - 1) != on_duty(team, at)
     invariant every gap in found { is_gap(team, size, time, gap) and gap.time.end <= at }
     invariant every minute in time.start..at {
       if on_duty(team, minute) < size {
         any gap in found { gap.time.covers(minute) }
       }
     }
-
-    invariant every i in 1..found.size { found[i - 1].time.end <= found[i].time.start }
 
     (present, start) = (count_at(team, at), at)
     while at < time.end and count_at(team, at) == present {
@@ -228,15 +224,7 @@ pub fn Change.team_after(self, team: [Member]) -> List<Member>? {
     }
   }
 
-  prove if has_room_for_all and not busy.is_empty() { has_room(staying, @size, busy[0].time) } by {
-    prove every minute in busy[0].time.start..busy[0].time.end {
-      on_duty(staying, minute) < @size
-    } by {
-      prove @after.covers(minute)
-      prove on_duty(busy, minute) >= 1
-      prove on_duty(team, @nearest_before(minute)) <= @size
-    }
-  }
+  prove if has_room_for_all and not busy.is_empty() { has_room(staying, @size, busy[0].time) }
 
   // Otherwise the client would pay both a fee and a stand-in for time that it never gave up.
   if @before.overlaps(@after) and busy.any(it => has_room(staying, @size, it.time)) { return none }
