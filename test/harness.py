@@ -58,8 +58,9 @@ def book(client, spans):
     return booking["id"], [session["id"] for session in booking["sessions"]]
 
 
-def assign(session, interpreter):
-    call("POST", f"/sessions/{session}/places", {"interpreter_id": interpreter})
+def assign(session, interpreter, time=None):
+    part = {"time": time} if time else {}
+    return call("POST", f"/sessions/{session}/places", {"interpreter_id": interpreter, **part})["id"]
 
 
 def issue(account_id):
