@@ -46,13 +46,13 @@ A list has `items`, and a `next` to pass as `?after=`. A write that's retried wi
 | `PUT /accounts/:id/rate` | | `hourly_cents`, for later bookings or places |
 | `PUT /terms` | | `cancellation: [{under_hours, percent}]`, `team_over_minutes`, `solo_premium_percent`, for later bookings |
 | `GET /accounts`, `/terms`, `/bookings`, `/bookings/:id` | Everyone | |
-| `GET /sessions` | Everyone | `?from=&to=` |
+| `GET /sessions` | Everyone | `?from=&to=`. A session's `team` has each held place's `interpreter_id` and `time` |
 | `POST /bookings` | Clients | `title`, `sessions: [time]` |
-| `PUT /sessions/:id/time` | Clients | A time. Shortens, extends or moves the session |
+| `PUT /sessions/:id/time` | Clients | A time, and from a scheduler optionally `leave_open`. Shortens, extends or moves the session |
 | `POST /sessions/:id/cancel`, `/bookings/:id/cancel` | Clients | Cancels one session, or all that haven't begun |
-| `POST /sessions/:id/places` | | `interpreter_id`, and optionally their `hourly_cents` for this place |
-| `POST /places/:id/release` | | Takes an interpreter off, and the agency pays any fee |
-| `POST /places/:id/withdraw` | Interpreters | They gave it up or didn't come, so there's no fee |
+| `POST /sessions/:id/places` | | `interpreter_id`, and optionally the place's `time` and their `hourly_cents` for it. With no rate, a time that touches their place lengthens it |
+| `POST /places/:id/release` | | Takes an interpreter off, and the agency pays any fee. Optionally a time to `keep` |
+| `POST /places/:id/withdraw` | Interpreters | They gave it up or didn't come, so there's no fee. Optionally a time to `keep` |
 | `GET /places`, `/cancellations` | Interpreters | `?session_id=&interpreter_id=` |
 | `POST /cancellations/:id/waive` | | The agency takes over the client's fee |
 | `POST /timesheets` | Interpreters | `time`, and `session_ids` if it overlaps several of their places. Returns the sessions that it matched, and its `unbooked_minutes` |
@@ -60,9 +60,35 @@ A list has `items`, and a `next` to pass as `?after=`. A write that's retried wi
 | `GET /lines` | Everyone | `?account_id=&session_id=`. Lines of `work`, `solo_premium`, `cancellation_fee` and `offset`. Negative minutes reverse an issued line |
 | `POST /statements` | | `account_id`. Issues its new lines as a `bill`, a `credit` or `pay` |
 | `GET /statements`, `/statements/:id` | Everyone | The second has a page of its `lines` |
-| `GET /reports/unfilled`, `/reports/idle` | | Open places, and paid time that isn't booked again. `?from=&to=`, from now by default |
+| `GET /reports/unfilled`, `/reports/idle` | | Sessions with open places and their `gaps`, and paid time that isn't booked again. `?from=&to=`, from now by default |
 | `GET /reports/unworked`, `/reports/unbooked` | | Past places that timesheets don't cover, and the reverse. `?from=&to=` |
 | `GET /reports/unissued` | | Accounts that have new lines |
+
+## Handing over part of a session
+Each place has its own time, which is the whole session's by default. A session may have up to 10
+places, but in no minute more interpreters than it needs.
+
+To go on from above, Bo falls ill an hour into four, and Cy takes over half an hour later:
+
+    at() { echo '{"starts_at": "2026-12-02T'$1':00Z", "ends_at": "2026-12-02T'$2':00Z"}'; }
+    api /accounts '{"name": "Bo", "role": "interpreter", "hourly_cents": 6000}'
+    api /accounts '{"name": "Cy", "role": "interpreter", "hourly_cents": 6000}'
+    api /bookings '{"client_id": 2, "title": "Surgery", "sessions": ['"$(at 10:00 14:00)"']}'
+    api /sessions/3/places '{"interpreter_id": 4}'
+    api /sessions/3/places '{"interpreter_id": 5}'
+    api /places/4/withdraw '{"keep": '"$(at 10:00 11:00)"'}'
+    api /sessions/3/places '{"interpreter_id": 6, "time": '"$(at 11:30 14:00)"'}'
+    api '/reports/unfilled?from=2026-12-02T00:00:00Z'    # one gap, from 11:00 to 11:30
+    api /timesheets '{"interpreter_id": 4, "time": '"$(at 10:00 14:00)"'}'
+    api /timesheets '{"interpreter_id": 5, "time": '"$(at 10:00 11:00)"'}'
+    api /timesheets '{"interpreter_id": 6, "time": '"$(at 11:30 14:00)"'}'
+    api '/lines?session_id=3'    # the clinic owes 67500, and Ann's premium is for the gap alone
+
+If Cy really came at 11:20, assign him again for 11:20 to 11:30, with no rate, and his place is
+lengthened. If it's the agency that sends Bo home, release the rest of his place, so that he gets a fee.
+
+A gap has its `time`, its `open_places`, and the `idle_interpreter_ids` of those who are free for all of
+it and already paid for some of it. The session's own `open_places` is the most in any minute.
 
 ## When a job runs over
 Times alone can't say whether an interpreter reached their next session. So a timesheet that overlaps
@@ -76,8 +102,16 @@ To record an overrun that kept someone from their next session:
 2. They send a timesheet for the time that they worked. It needs no list, and is in the unbooked report.
 3. A scheduler extends the first session, so that the overrun is paid and billed.
 
-If they did reach the next session, but late, they send a timesheet for the part of each that they
-worked. The overrun can't then be added, since they still hold the next place for that time.
+To record one that only made them late for it:
+1. A scheduler withdraws them from the next session, with the time from when they arrived as `keep`. If a
+   timesheet already covers the minutes before that, delete it first.
+2. A scheduler extends the first session.
+3. They send a timesheet for each, or one that lists both. Their partner at the next session gets the
+   premium for the minutes that they missed.
+
+If a partner at the first session left on time for another job, extending it gets `interpreter_busy`.
+A scheduler then sends `"leave_open": true` beside the new time. That partner's place stays as it is,
+and the overrun is a gap.
 
 **We take the list on trust.** If someone lists a session that they never reached, or sends it a
 timesheet of its own, they're paid and its client is billed. And the list is checked only when it's
@@ -104,6 +138,9 @@ someone stopped, so there's one rule, whenever the cut was made, and its limit i
 - For canceled minutes before its time, they were there if they worked some of it, and began no more
   than 10 minutes after it really began.
 - For a canceled minute inside its time, they were there only if they worked that minute.
+- Two count as a team only if their places overlap, so two who take turns don't.
+- Where being assigned is enough, as it is before any timesheet for a cut made ahead of time, the place
+  has to cover the session's minute that's nearest to the canceled one.
 
 So for an early end, a team that stops together was there however early it stopped, and someone who
 left 11 minutes before their partner wasn't, whatever the reason. They're paid the fee either way.
@@ -116,6 +153,21 @@ see what SQL does, so none covers finding those records or saving the answers.
 - A timesheet passes the check on its sessions just when it lists exactly those that it overlaps, or
   has no list and overlaps fewer than two. So it never passes for two without naming both. Finding
   those sessions, and refusing one that doesn't pass, are only tested.
+
+**Teams**
+- The check for room passes just when every minute of the time needs one more interpreter. The other
+  checks on assigning, and on a time to keep, are only tested.
+- After a change of time, no minute has too many, and nobody has a minute that's outside the session or
+  booked elsewhere. Of the time that the session keeps, whoever stays has just what they had.
+- Unless a session comes to need fewer than it has in some minute, a change takes nobody off it who had
+  some of the time that's kept. Who stays when it does, and what a move to a wholly different time
+  carries, are only tested.
+- A change is refused as busy only if it keeps some of the time, and someone on the team is booked
+  elsewhere in the new time. With `leave_open` it never is, provided that nobody is double-booked.
+- A session's gaps are exactly its longest stretches with the same number of open places, in order.
+  Finding the unfilled sessions, and who's idle in a gap, are only tested.
+- If no minute has too many, the minutes that count as work come to no more than the session's length
+  times the number that it needs, however many take turns.
 
 **Promises and pay**
 - A change cancels exactly the minutes that it takes from an interpreter, at no less than the percent
@@ -145,27 +197,33 @@ see what SQL does, so none covers finding those records or saving the answers.
   missed. Nor is one billed for adjoining time after it if they left over 10 minutes before it really
   ended, or for adjoining time before it if they came over 10 minutes after it really began, or for
   either if they never came. That covers an interpreter who's on the team, and one who's off it if the
-  session needed two and fewer were there, unless they're counted as supplied.
-- So if a session still needs two and only one ever works, the client pays nothing for anyone else,
-  however it was cut or moved, except a fee for a separate time that it was moved from, or for someone
-  who's off the team and counted as supplied.
+  session needed two and no two with overlapping places were there, unless they're counted as supplied.
+- So once anyone has worked a session, the client pays nothing for someone on its team who hasn't. If it
+  still needs two and no two who worked had overlapping places, it pays nothing for anyone who's off the
+  team either, unless they're counted as supplied. That holds however it was cut or moved, for anyone who
+  has no fee for a separate time.
+- Before anyone has worked, no adjoining fee is billed for someone on the team whose place doesn't cover
+  the session's nearest minute. Nor is one for someone who's off it and not counted as supplied, if the
+  session needs two and has fewer in that minute.
 - A minute that the client canceled once, and that's neither waived nor replaced, is billed if the
   session is canceled, if it's a separate time, or if its interpreter worked all that was kept. So is
-  one that was cut ahead of time from someone still on the team, until the first timesheet comes.
+  one that was cut ahead of time from someone whose place covers the session's nearest minute, until
+  the first timesheet comes.
 - Such a minute before or after the session's time is billed whenever its interpreter was there by the
-  10-minute rule. If they're off the team, it's billed if the session needs only one, or two were there,
-  or they're counted as supplied.
-- So it's billed however late the whole team began or early it finished, if they did so together and
-  the fee's interpreter is one of them or the team is full.
+  10-minute rule. If they're off the team, it's billed if the session needs only one, or two with
+  overlapping places were there, or they're counted as supplied.
+- So it's billed however late the whole team began or early it finished, if everyone who holds a place
+  did so together, and the fee's interpreter is one of them or the team is full.
 - If a session needs one, a change to a time that has begun takes no fee off the bill for someone who
   was already off its team and stays off it. Nor does any later such change. Nobody else is newly
   counted as supplied, and nobody at all is after a move to a time that hasn't begun. Saving who's
   counted, and ending that when they're put back on the team, are only tested.
 - A minute that a session took from an interpreter more than once is judged on exactly one of those
   fees: the one with the highest percent, or else the latest.
-- The fees that are picked for the agency to take over, when an interpreter leaves a place, are exactly
-  those of theirs that adjoin it. That a withdrawal and a release do take them over is only tested, and
-  it's what protects the client if a substitute works, or the session is later moved or canceled.
+- The fees that are picked for the agency to take over, when an interpreter gives up some time, are
+  exactly those of theirs that adjoin it. That a withdrawal and a release do take them over, for just
+  the time that isn't kept, is only tested, and it's what protects the client if a substitute works, or
+  the session is later moved or canceled.
 - The amount billed for each interpreter doesn't depend on any interpreter's rate, and the amount paid
   to each doesn't depend on the client's. The rate on a client's line is its own, and so is the rate on
   an interpreter's.
@@ -179,22 +237,26 @@ pays only after the caller has been let in as a client or a scheduler, and never
 
 ## What's checked or only tested
 The database checks on every write that nobody is booked or reports twice for one minute, that no
-session has too many interpreters, that a statement's total and the lines that are on it don't change,
-that a promise doesn't either except to become the agency's, and that each statement adds up.
+session has too many interpreters in any minute, that each place is inside its session and nobody holds
+two on one, that a statement's total and the lines that are on it don't change, that a promise doesn't
+either except to become the agency's, and that each statement adds up.
 
 The rest is only tested: finding the records for those calculations and saving their answers, the
 minutes and percent that a fee's line shows, that no line is added to an old statement, team sizes
-after a change, the limit on changes, the reports, and who may see or do what. The tests:
+after a change, the limits on changes and places, the reports, and who may see or do what. The tests:
 
 - compare every line with a plain model, after each step of random histories that have odd minutes,
   rates and terms, waivers and canceled series, and of timesheets on either side of the 10-minute limit
 - draw timesheets across a row of sessions with right and wrong lists, and what can happen to a session
   after it drops a partner, and check those against the model and for the two harms of an overrun
+- draw handovers, parts that are given up or lengthened, and changes around them, and compare teams,
+  gaps, refusals and lines with the model
 - compare the reports on time with that model, and the reason that's given for refusing a change
 - play three scenes with two different rates, and compare every reply to the other side. That isn't
   proved of replies, and gaps in ids are an exception that NOTES.md allows
-- retry requests through crashes, race two real servers, and send them the largest inputs. Two of those
+- retry requests through crashes, race two real servers, and send them the largest inputs. Three of those
   are in slow/, and are run by hand
 
 Nothing can tell who came to a session that has no timesheets, or that a scheduler cancels or moves
-whole after it began. There, rule 3 relies on the scheduler withdrawing a no-show or waiving the fee.
+whole after it began, or to a place that a cut leaves wholly outside the session. There, rule 3 relies
+on the scheduler withdrawing a no-show or waiving the fee.

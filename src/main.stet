@@ -9,12 +9,13 @@
 //    a change could affect.
 // 3. A missing interpreter isn't billed. rules/items bills only timesheets and cancellations, and
 //    an empty place has neither. rules/supply leaves out a fee whose interpreter wasn't there, and
-//    changes.stet gives the agency the fees of one who leaves. rules/bill_proofs has the harms.
-//    rules/work says when a timesheet has to name its sessions, and timesheets.stet refuses it if
-//    not.
+//    changes.stet gives the agency the fees beside time that's given up. rules/bill_proofs has the
+//    harms. rules/work says when a timesheet has to name its sessions, and timesheets.stet refuses
+//    it if not.
 // 4. Nothing is issued twice. rules/corrections issues only the difference, and the database
 //    refuses to change an issued line.
-// 5. Nobody is double-booked. The database refuses that, whichever route or copy tries.
+// 5. Nobody is double-booked, and no minute has too many. rules/team decides who there's room for,
+//    and the database refuses anything else, whichever route or copy tries.
 // 6. People see only their own. A statement can only name a table through access.stet, and
 //    rules/rate_proofs keeps each side's rates out of the other's amounts.
 // 7. A team that starts or stops together keeps its fees on the bill. rules/supply goes by when the
