@@ -258,12 +258,29 @@ test "when a handover races a client's extension, no minute has too many" {
     }))
 
     expect statuses[0] == 204 and statuses[1] is 201 | 409 and statuses[2] == 200
-    others = "ann 03 10:00-15:00, bo 03 10:00-11:00"
-    if statuses[1] == 409 {
-      expect team_of(job.id) == others
+    cys: List<Text> = if statuses[1] == 409 {
+      [""]
     } else {
-      expect ["14:00", "15:00"].any(end => team_of(job.id) == "{others}, cy 03 11:00-{end}")
+      [", cy 03 11:00-14:00", ", cy 03 11:00-15:00"]
     }
+
+    expect cys.any(cy => team_of(job.id) == "ann 03 10:00-15:00, bo 03 10:00-11:00{cy}")
+  })
+}
+
+test "when a substitute races a cut that needs one, he's either refused or released with his fee" {
+  with_server(() => {
+    job = book_pair()
+    _ = give_up(job.bo.http, "withdraw", bos_place, "03 10:00-11:00")
+    let_pass(39h)
+    statuses = simulate(only: [], () => tasks.map_index(2, i => if i == 0 {
+      try_assign(job.id, job.cy, when: "03 11:00-12:00").status()
+    } else {
+      move_session(job.clinic.http, job.id, "03 11:00-12:00").status()
+    }))
+
+    expect team_of(job.id) == "ann 03 11:00-12:00" and statuses[1] == 200
+    expect [(201, 6000), (409, 0)].has((statuses[0], total_cents(job.cy)))
   })
 }
 
