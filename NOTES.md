@@ -1,18 +1,15 @@
 # Notes
 
 ## Open questions
-1. A session drops to needing one, and someone isn't free for time that they'd gain. We release them
-   if they'd overlap a free place that stays, even one that covers only part of their time, and
-   otherwise refuse the change. Should it be refused unless the others cover all of their time?
-2. A job ends before a substitute's place begins, and the client had cut time from the end of that
-   place. The substitute never came, so by rule 3 that fee isn't billed until a scheduler cuts the
-   session, although the others finished together. Should rule 7 cover this?
-3. Withdrawing and releasing used to ignore their body. One that isn't JSON, or has a field other than
-   `keep`, now gets 400, so that a misspelled `keep` can't give up a whole place. Does any caller send
-   such a body?
+1. A place's rate is corrected downward after some of its time was canceled. The ticket would work the
+   fee out again at the lower rate, but rule 1 forbids paying less than was promised. So that fee keeps
+   the rate that it was promised at, even a mistyped one. Should rule 1 have an exception for this?
+2. Someone was taken off a session and assigned to it again. Correcting the new place leaves the fees
+   from the old one alone, since other places stay as they are. Should it reach those too?
 
 ## Rules that must always hold
-1. An interpreter never receives less than the cancellation terms promised.
+1. An interpreter never receives less than the cancellation terms promised. That holds even if their
+   rate is corrected afterwards.
 2. A replacement minute offsets only one canceled minute, at the same time and for the same
    interpreter.
 3. A client is never billed for a second interpreter whom the agency failed to supply. That includes
@@ -24,7 +21,7 @@
    minute does a session have more interpreters than it needs, so a handover never bills the same work
    twice.
 6. Clients and interpreters see only their own bookings and money, and neither side's money depends on
-   the other's rate.
+   the other's rate. Correcting an interpreter's rate never changes what any client is billed.
 7. A fee for time outside a session never leaves the bill just because the whole team began late or
    finished early together.
 8. Recording an overrun on a session that needed one never takes a dropped interpreter's fee off the
@@ -42,6 +39,15 @@
   201, as for a new one.
 - Giving up part of a place is refused with the first of `not_held`, `not_within`, `started` and
   `worked` that applies. The last two look only at the time that's given up.
+- Withdrawing or releasing gets 400 for a body that isn't JSON, or has a field other than `keep`.
+- A scheduler can correct a held place's rate at any time. Its work, its premium and what its work
+  offsets then go by the new rate, and any difference from issued pay goes on the next statement.
+- A fee is paid at the higher of two rates: the one that its place had when the time was taken, and the
+  one that the place has now. So a correction that raised a fee can be undone. `GET /cancellations` shows
+  the rate that's paid.
+- Fees from before rates could be corrected didn't record their place. Each counts as from the place
+  that its interpreter then held on the session, unless it has another rate, or came no later than the
+  release of an earlier place of theirs.
 - Notice runs from when the service gets a change to the start of the interpreter's own place, whichever
   part of it is taken. It can't be backdated.
 - Once a late change has taken part of an interpreter's place, canceling the rest pays them at least
@@ -62,8 +68,10 @@
 - A move to a wholly different time carries only the places that cover the whole session, and releases
   the others with their fees.
 - If someone isn't free for time that they'd gain, a move to a wholly different time releases them with
-  their fee, and any other change is refused. If a scheduler sends `leave_open` with such another
-  change, they count as free and gain nothing, at either end. A client who sends it as true gets 403.
+  their fee. So does a change that drops the session to needing one, if those who stay cover all of the
+  time that they'd have had. Any other change gets `interpreter_busy`.
+- If a scheduler sends `leave_open` with a change that keeps some of the time, someone who isn't free
+  counts as free and gains nothing, at either end. A client who sends it as true gets 403.
 - If a session drops to needing one, places stay in the order first assigned, of those who are free, and
   any that would overlap one that stays is released with its fee. It doesn't lose its second place if
   its new time has begun, and it gains one if it's extended past the limit.
@@ -90,6 +98,8 @@
   or if the change came after its start. Until then, it's enough to hold a place that covers the
   session's minute nearest to the fee's. So a fee can leave the bill and come back, and a partner's
   timesheet can take it off by showing that the session ran longer.
+- If a job ends before a substitute's place begins, his fee for time that the client had cut from the end
+  of it isn't billed until a scheduler cuts the session. Rule 7 doesn't cover that.
 - One minute's work is enough to have been there. Someone who works only a session's last minute was
   there for an early end, so their whole fee is billed.
 - If both of a team are left behind by a move to an adjoining time and only one is replaced, neither's
@@ -111,8 +121,8 @@
 - A line that's on no statement yet gets a new id whenever its session is settled again.
 - A session that was settled under an earlier rule keeps its lines until something changes it, such as
   a timesheet that's deleted and sent again. Then any fee that's now due goes on the client's next
-  statement.
-- A pay statement is negative if it mostly reverses a timesheet that was already paid.
+  statement. Correcting a rate brings only that interpreter's lines up to date.
+- A pay statement is negative if it mostly reverses a timesheet or a rate that was already paid.
 - A list or a report for a period has each item that overlaps it, whole. So a stretch of idle time, and
   its minutes, can reach beyond `from` and `to`. An unfilled session is listed by its own time, with
   all of its gaps.
