@@ -80,6 +80,20 @@ test "an early end needs no timesheet from a substitute whose place hadn't begun
   })
 }
 
+test "the fee of a substitute whose place hadn't begun waits until a scheduler cuts the session" {
+  with_server(() => {
+    job = book_halves()
+    let_pass(39h)
+    _ = move_session(job.clinic.http, job.id, "03 10:00-13:00")
+    let_pass(24h)
+    _ = (job.ann.report("03 10:00-11:30"), job.bo.report("03 10:00-11:30"))
+    expect job.totals() == (36000, 15000, 9000, 6000)
+
+    expect move_session(scheduler(), job.id, "03 10:00-11:30").status() == 200
+    expect job.totals() == (72000, 24000, 12000, 12000)
+  })
+}
+
 test "an early end needs no timesheet for a place that it leaves whole" {
   with_server(() => {
     job = book_halves()
@@ -298,6 +312,41 @@ test "an overrun is recorded for one of a team while her partner goes on to his 
     expect team_of(job.id) == "ann 03 10:00-12:20, bo 03 10:00-12:00"
     expect helpers.unfilled() == ["1 open: 03 12:00-12:20 1 []"]
     expect job.totals() == (39000, 15000, 12000, 0)
+  })
+}
+
+// Ann has 10:00 to 12:00 and then a school, and there are ten hours to go.
+fn book_before_school(bos_time: Str) -> Job {
+  job = book_ann("03 10:00-12:00")
+  _ = assign(job.id, job.bo, when: bos_time)
+  _ = assign(add_client("school").book("03 12:00-13:00"), job.ann)
+  let_pass(39h)
+  job
+}
+
+test "a drop to one is refused if nobody covers some of the time of someone who isn't free" {
+  with_server(() => {
+    job = book_before_school("03 10:00-11:20")
+    paths = ["/sessions", "/places", "/cancellations", "/lines"]
+    before = paths.map(path => scheduler().get(path).json_at("items"))
+    expect move_session(scheduler(), job.id, "03 11:15-12:15").text_at("code") == "interpreter_busy"
+    expect paths.map(path => scheduler().get(path).json_at("items")) == before
+
+    expect helpers.move_leaving_open(scheduler(), job.id, "03 11:15-12:15").status() == 200
+    expect team_of(job.id) == "ann 03 11:15-12:00"
+    expect job.bo.http.get("/places").text_at("items.0.status") == "released"
+    expect helpers.unfilled() == ["1 open: 03 12:00-12:15 1 []"]
+    expect total_cents(job.clinic) == 23250
+  })
+}
+
+test "a drop to one releases someone who isn't free if her partner covers all of her time" {
+  with_server(() => {
+    job = book_before_school("03 10:00-12:00")
+    expect move_session(scheduler(), job.id, "03 11:15-12:15").status() == 200
+    expect team_of(job.id) == "bo 03 11:15-12:15"
+    expect job.ann.http.get("/places").text_at("items.0.status") == "released"
+    expect total_cents(job.clinic) == 29250
   })
 }
 

@@ -201,9 +201,9 @@ fn Model.objections(self, job: Int, to: Time?, leaves_open: Bool) -> List<Text> 
       }
 
       wanted = @offered(seat, time, leaves_open) else continue
-      if @is_busy(seat.who, wanted, job) and @has_room(job, time, staying, wanted) {
-        codes.push("interpreter_busy")
-      }
+      is_covered = @team_at(job, time) < @jobs[job].team
+        and wanted.all().all(minute => staying.any((_, other) => other.has(minute)))
+      if @is_busy(seat.who, wanted, job) and not is_covered { codes.push("interpreter_busy") }
     }
   }
 

@@ -23,6 +23,17 @@ pub fn has_room(team: [Member], size: TeamSize, time: Span) -> Bool {
   true
 }
 
+// Whether nobody more is needed in any minute of `time`.
+fn is_full(team: [Member], size: TeamSize, time: Span) -> Bool {
+  claim result == every minute in time.start..time.end { on_duty(team, minute) >= size }
+
+  for minute in time.start..time.end {
+    if count_at(team, minute) < size { return false }
+  }
+
+  true
+}
+
 pub data Gap { time: Span, open_places: Int }
 
 // Within the session's `time`, that many are open in each of its minutes, and not in the next one
@@ -224,9 +235,12 @@ pub fn Change.team_after(self, team: [Member]) -> List<Member>? {
     }
   }
 
-  prove if has_room_for_all and not busy.is_empty() { has_room(staying, @size, busy[0].time) }
+  prove if has_room_for_all and not busy.is_empty() { on_duty(staying, busy[0].time.start) < @size }
 
   // Otherwise the client would pay both a fee and a stand-in for time that it never gave up.
-  if @before.overlaps(@after) and busy.any(it => has_room(staying, @size, it.time)) { return none }
+  if @before.overlaps(@after) and busy.any(it => not is_full(staying, @size, it.time)) {
+    return none
+  }
+
   staying
 }

@@ -51,11 +51,20 @@ test "a session that drops to one keeps the first places that don't overlap" {
     == some([member(2, 11, 12), member(3, 12, 13)])
 }
 
-test "someone who isn't free stops a change, unless a free place leaves no room for theirs" {
+test "someone who isn't free stops a change, unless those who stay cover all of their time" {
   expect change_to(10, 15, 2, [member(3, 14, 15)]).team_after(handover) is none
   expect change_to(10, 15, 2, [member(2, 12, 15)]).team_after(handover) is not none
   expect change_to(13, 15, 1, [member(1, 14, 15)]).team_after(handover) == some([member(3, 13, 15)])
   expect change_to(11, 15, 1, [member(3, 14, 15)]).team_after(handover[1..]) is none
+}
+
+test "two who take turns can cover for someone who isn't free, but not with a minute between them" {
+  change = change_to(11, 15, 1, [member(1, 14, 15)])
+  expect change.team_after(handover) == some([member(2, 11, 12), member(3, 12, 15)])
+
+  late = Member { interpreter_id: 3, time: Span { start: 12 * 60 + 1, end: 14 * 60 } }
+  expect change.team_after([handover[0], handover[1], late]) is none
+  expect change.team_after([handover[1], late, handover[0]]) is none
 }
 
 fn leaving_open(start: Int, end: Int, size: TeamSize, busy: Member) -> List<Member>? {
