@@ -154,7 +154,7 @@ pub type Places {}
 
 Places is tables.Shared {
   name = "place"
-  fixed = ["session_id", "interpreter_id", "hourly_cents"]
+  fixed = ["session_id", "interpreter_id"]
 }
 
 pub fn all_places() -> Table<Places> { Places.rows() }

@@ -19,6 +19,7 @@ fn set_up(name: Str) -> Customer {
   series = client.book_series(["02 10:00-11:00", "03 10:00-11:00"])
   (first, second) = (series.int_at("sessions.0.id"), series.int_at("sessions.1.id"))
   (_, place) = (assign(first, interpreter), assign(second, interpreter, when: "03 10:00-10:55"))
+  _ = helpers.correct_rate(scheduler(), place, 6500)
   _ = helpers.give_up(interpreter.http, "withdraw", place, "03 10:00-10:50")
   _ = helpers.give_up(scheduler(), "release", place, "03 10:00-10:40")
   _ = helpers.move_leaving_open(client.http, first, "02 10:00-10:30", leave_open: false)
@@ -31,6 +32,7 @@ fn set_up(name: Str) -> Customer {
       "POST PUT /accounts/*",
       "PUT /terms",
       "/sessions/:id/places",
+      "/places/:id/rate",
       "/places/:id/release",
       "/cancellations/:id/waive",
       "POST /statements",

@@ -48,7 +48,7 @@ fn add_account(_: Scheduler, edit tx: Tx, new: NewAccount) -> Created<Account> {
     """)))
 }
 
-data NewRate is Json { hourly_cents: HourlyCents }
+pub data NewRate is Json { hourly_cents: HourlyCents }
 
 fn set_rate(_: Scheduler, edit tx: Tx, id: Int, new: NewRate) -> Account {
   error.found(tx.execute_one<Account>("""

@@ -189,10 +189,7 @@ data Leaving is Json { keep: Span? }
 fn time_to_keep(place: Place, body: http.Body, leaving: http.Later<Leaving>) -> Span? {
   is_left_out = body.bytes.trim().is_empty() or body.bytes.trim() == "null".bytes
   keep = if is_left_out { none } else { leaving.read().keep }
-  if place.status != :held {
-    fail error.conflict("The place is {place.status}.", code: "not_held")
-  }
-
+  place.check_held()
   if keep is some(time) { places.check_within(time, place.time, "place") }
   keep
 }

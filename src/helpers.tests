@@ -82,6 +82,10 @@ pub fn assign(
   try_assign(session_id, interpreter, hourly_cents, when).int_at("id")
 }
 
+pub fn correct_rate(by: TestClient, place_id: Int, hourly_cents: Int) -> Reply {
+  by.put("/places/{place_id}/rate", "\{\"hourly_cents\":{hourly_cents}}")
+}
+
 // `how` is "withdraw" or "release".
 pub fn give_up(by: TestClient, how: Str, place_id: Int, keep: Str) -> Reply {
   by.post("/places/{place_id}/{how}", "\{\"keep\":{span_json(keep)}}")

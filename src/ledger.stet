@@ -12,9 +12,10 @@ import ./rules/work
 import ./sessions
 import ./timesheets
 
-// Call this once in a transaction that changes sessions, their places or their timesheets.
-pub fn update(edit tx: Tx, session_ids: [Int]) {
-  for id in session_ids + affected_by(edit tx, session_ids) { settle(edit tx, id) }
+// Call this once in a transaction that changes sessions, their places or their timesheets. With
+// `only_account`, everyone else's lines stay as they are.
+pub fn update(edit tx: Tx, session_ids: [Int], only_account: Int? = none) {
+  for id in session_ids + affected_by(edit tx, session_ids) { settle(edit tx, id, only_account) }
 }
 
 // Returns the other sessions whose offsets these can change, since they were canceled at the same
@@ -39,15 +40,17 @@ pub fn affected_by(edit tx: Tx, session_ids: [Int]) -> List<Int> {
 
 data NewLine is Row { session_id: Int, entry: Entry }
 
-fn settle(edit tx: Tx, session_id: Int) {
-  issued = tx.all<Entry>("""
-    select * from {access.all_lines()} where session_id = {session_id} and statement_id is not null
-    order by id
-    """)
-  pending = corrections.still_to_issue(issued, due(edit tx, session_id))
-  tx.execute(
-    "delete from {access.all_lines()} where session_id = {session_id} and statement_id is null"
-  )
+fn settle(edit tx: Tx, session_id: Int, only_account: Int?) {
+  var lines = access.all_lines().where("session_id = {session_id}")
+  var entries = due(edit tx, session_id)
+  if only_account is some(id) {
+    lines = lines.where("account_id = {id}")
+    entries.retain(entry => entry.account_id == id)
+  }
+
+  issued = tx.all<Entry>("select * from {lines} where statement_id is not null order by id")
+  pending = corrections.still_to_issue(issued, entries)
+  tx.execute("delete from {lines} where statement_id is null")
   _ = tx.insert_all(access.all_lines(), pending.map(entry => NewLine { session_id, entry }))
 }
 

@@ -18,6 +18,7 @@ import ./sessions
 
 pub fn add_routes(edit router: http.Router<Text>) {
   router.change("POST /sessions/:id/places", fill)
+  router.change("PUT /places/:id/rate", correct_rate)
   router.query("GET /places", list_places)
 }
 
@@ -34,6 +35,12 @@ pub data Place is Json, Row {
   hourly_cents: HourlyCents,
   status: Status,
   least_percent: Percent,
+}
+
+pub fn Place.check_held(self) {
+  if @status != :held {
+    fail error.conflict("The place is {@status}.", code: "not_held")
+  }
 }
 
 pub fn members(held: [Place]) -> List<Member> {
@@ -114,6 +121,19 @@ fn fill(_: Scheduler, edit tx: Tx, id: Int, new: NewPlace) -> Created<Place> {
 
   ledger.update(edit tx, [id])
   Created(place)
+}
+
+fn correct_rate(_: Scheduler, edit tx: Tx, id: Int, new: accounts.NewRate) -> Place {
+  place = error.found(tx.find<Place>(access.all_places(), id))
+  place.check_held()
+  if new.hourly_cents == place.hourly_cents { return place }
+
+  corrected = Place { ..place, hourly_cents: new.hourly_cents }
+  tx.save(access.all_places(), place, corrected)
+
+  // Settling the client's lines too could change a bill that was made under an earlier rule.
+  ledger.update(edit tx, [place.session_id], only_account: place.interpreter_id)
+  corrected
 }
 
 pub data Filter is http.Query { session_id: Int?, interpreter_id: Int? }
