@@ -256,8 +256,9 @@ fn take_time(edit tx: Tx, session: Session, place: Place, payer: Payer, new_time
     check_not_worked(edit tx, place.interpreter_id, part)
     tx.execute("""
       insert into {access.all_cancellations()}
-        (session_id, interpreter_id, starts_at, ends_at, hourly_cents, percent, payer, canceled_at)
-      values ({session.id}, {place.interpreter_id}, {part.starts_at()}, {part.ends_at()},
+        (session_id, place_id, interpreter_id, starts_at, ends_at, hourly_cents, percent, payer,
+          canceled_at)
+      values ({session.id}, {place.id}, {place.interpreter_id}, {part.starts_at()}, {part.ends_at()},
         {place.hourly_cents}, {loss.percent}, {payer}, {now})
       """)
   }
@@ -290,17 +291,15 @@ fn list_cancellations(
   var rows = access.visible_cancellations(caller)
   if filter.session_id is some(id) { rows = rows.where("session_id = {id}") }
   if filter.interpreter_id is some(id) { rows = rows.where("interpreter_id = {id}") }
-  tx.page<CancellationView>(rows, "id", paging.page())
+  tx.page<CancellationView>(ledger.at_paid_rates(rows), "id", paging.page())
 }
 
 // The agency takes over the client's fee, as when it turns out to have been at fault. The
 // interpreter is paid the same.
 fn waive(_: Scheduler, edit tx: Tx, id: Int) -> CancellationView {
-  waived = error.found(
-    tx.execute_one<CancellationView>(
-      "update {access.all_cancellations()} set payer = 'agency' where id = {id} returning *"
-    )
-  )
+  all = access.all_cancellations()
+  tx.must_change("update {all} set payer = 'agency' where id = {id}")
+  waived = error.found(tx.find<CancellationView>(ledger.at_paid_rates(all.read_only()), id))
   ledger.update(edit tx, [waived.session_id])
   waived
 }

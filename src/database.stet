@@ -216,5 +216,45 @@ pub Migrations is db.Schema {
     ),
     db_rules.drop("team_fits"),
     db_rules.drop("places_follow_their_session"),
+    // An older build would take back what a corrected rate had added to a fee.
+    db.step(
+      "add_cancellation_place",
+      "alter table cancellation add column place_id bigint references place",
+    ).block_rollback(),
+    db_rules.drop("a_promise_is_final"),
+    // Only a held place can be corrected, so the others' fees are left without one. Until now, a
+    // fee always had its place's rate, and a released place's last fee had exactly its time.
+    db.step(
+      "fill_cancellation_place",
+      """
+        update cancellation fee set place_id = held.id from place held
+        where held.status = 'held' and held.session_id = fee.session_id
+          and held.interpreter_id = fee.interpreter_id
+          and not exists (
+            select 1 from cancellation later
+            where later.session_id = fee.session_id and later.interpreter_id = fee.interpreter_id
+              and later.id >= fee.id and later.hourly_cents <> held.hourly_cents)
+          and not exists (
+            select 1 from place gone
+            where gone.status = 'released' and gone.session_id = fee.session_id
+              and gone.interpreter_id = fee.interpreter_id
+            group by gone.starts_at, gone.ends_at, gone.hourly_cents
+            having count(*) > (
+              select count(*) from cancellation earlier
+              where earlier.session_id = fee.session_id and earlier.interpreter_id = fee.interpreter_id
+                and earlier.id < fee.id and earlier.hourly_cents = gone.hourly_cents
+                and earlier.starts_at = gone.starts_at and earlier.ends_at = gone.ends_at))
+        """,
+    ),
+    db_rules.on_update(
+      "a_promise_is_final_with_its_place",
+      "cancellation",
+      """
+        new.payer = 'agency' and new.id = old.id and new.session_id = old.session_id
+          and new.interpreter_id = old.interpreter_id and new.starts_at = old.starts_at
+          and new.ends_at = old.ends_at and new.hourly_cents = old.hourly_cents
+          and new.percent = old.percent and new.place_id is not distinct from old.place_id
+        """,
+    ),
   ]
 }

@@ -46,6 +46,10 @@ test "the database itself refuses a write that breaks a rule" {
     ) == overlap
     expect refusal("update cancellation set percent = 0, payer = 'agency'")
       .contains("a_promise_is_final")
+    expect refusal("update cancellation set hourly_cents = 1, payer = 'agency'")
+      .contains("a_promise_is_final")
+    expect refusal("update cancellation set place_id = null, payer = 'agency'")
+      .contains("a_promise_is_final")
     expect refusal("delete from cancellation").contains("a_promise_is_kept")
     expect refusal("update statement set kind = 'credit'").contains("a_statement_is_final")
     expect refusal("update line set minutes = 1").contains("an_issued_line_is_final")

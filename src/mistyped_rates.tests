@@ -1,13 +1,17 @@
 // Scenes in which a scheduler corrects the rate of a place.
+import json
 import keys
+import sql
 import tasks
 import server/db
 import server/scenarios
 import server/test_db
+import ./database
 import ./helpers {
   Person, add_client, add_interpreter, assign, cancel, correct_rate, issue, issued_cents, let_pass,
-  scheduler, total_cents, with_server,
+  move_session, scheduler, total_cents, with_server,
 }
+import ./main
 
 with scenarios
 with keys.Keys, keys.KeyChecks = helpers.test_keys()
@@ -169,5 +173,146 @@ test "when two corrections race a statement, she's paid once, at the rate that's
     rate = job.ann.http.get("/places").int_at("items.0.hourly_cents")
     expect rate is 6000 | 6002 and total_cents(job.clinic) == 9000
     expect test_db.rows("select sum(total_cents) from statement") == [["{rate}"]]
+  })
+}
+
+// ## Fees
+
+// Ann stopped a quarter of an hour early, and the session is cut to that.
+fn cut_short(hourly_cents: Int) -> Job {
+  job = book_ann(hourly_cents)
+  let_pass(51h)
+  _ = (job.ann.report("03 10:00-10:45"), move_session(scheduler(), job.id, "03 10:00-10:45"))
+  expect job.totals() == (9000, hourly_cents)
+  job
+}
+
+fn fee_rates() -> List<Int> {
+  listed = json.parse(scheduler().get("/cancellations").body)
+  listed.at("items").items().map(it => it.at("hourly_cents").int())
+}
+
+test "a higher rate raises the fee for time that was cut from the place" {
+  with_server(() => {
+    job = cut_short(600)
+    job.correct(6000)
+    expect job.ann.lines() == "work 45 4500, cancellation_fee 15 1500"
+    expect job.totals() == (9000, 6000) and fee_rates() == [6000]
+    expect scheduler().post("/cancellations/1/waive", "").int_at("hourly_cents") == 6000
+    expect scheduler().post("/cancellations/2/waive", "").status() == 404
+  })
+}
+
+test "a lower rate never takes a fee below what was promised" {
+  with_server(() => {
+    job = cut_short(60000)
+    job.correct(6000)
+    expect job.ann.lines() == "work 45 4500, cancellation_fee 15 15000"
+    expect total_cents(job.clinic) == 9000 and fee_rates() == [60000]
+  })
+}
+
+test "a correction that was itself mistyped can be undone, as far as the promise" {
+  with_server(() => {
+    job = cut_short(600)
+    for (rate, pay) in [(60000, 60000), (6000, 6000), (600, 600), (60, 45 + 150)] {
+      job.correct(rate)
+      expect job.totals() == (9000, pay)
+      _ = issue(job.ann)
+    }
+
+    expect test_db.rows("select sum(total_cents) from statement") == [["195"]]
+  })
+}
+
+test "a fee follows its own place, even once that's given up, and not a later one" {
+  how = each("withdraw", "release")
+  with_server(() => {
+    job = book_ann(600)
+    let_pass(39h)
+    _ = move_session(job.clinic.http, job.id, "03 10:00-10:45")
+    job.correct(1200)
+    _ = scheduler().post("/places/{job.place}/{how}", "")
+    (first_fees, first_pay) = (fee_rates(), if how == "release" { 1200 } else { 300 })
+    expect first_fees.all(rate => rate == 1200) and total_cents(job.ann) == first_pay
+
+    again = assign(job.id, job.ann, 1200)
+    _ = move_session(job.clinic.http, job.id, "03 10:00-11:15")
+    _ = move_session(job.clinic.http, job.id, "03 10:00-11:00")
+    _ = correct_rate(scheduler(), again, 6000)
+    expect fee_rates() == first_fees + [6000] and total_cents(job.ann) == first_pay + 1500
+  })
+}
+
+test "when a lower rate races a cut, the fee is paid at the rate that it was promised at" {
+  with_server(() => {
+    job = book_ann(60000)
+    let_pass(39h)
+    statuses = simulate(only: [], () => tasks.map_index(2, i => if i == 0 {
+      correct_rate(scheduler(), job.place, 6000).status()
+    } else {
+      move_session(job.clinic.http, job.id, "03 10:00-10:45").status()
+    }))
+
+    promised = helpers.number(test_db.rows("select hourly_cents from cancellation")[0][0])
+    expect statuses == [200, 200] and promised is 6000 | 60000
+    expect job.totals() == (2250, promised / 4)
+  })
+}
+
+// Each session is from 10:00 to 10:30 on its own day, and Ann now holds it at 600. Before that:
+// 1. It was cut.
+// 2. It was cut, she withdrew from a place at 700, and it was cut again.
+// 3. It was cut, she was released twice from the same time, and it was cut again.
+// 4. It was cut, and she withdrew. It's Bo who holds it now.
+const old_rows: List<Sql> = [
+  """
+    insert into account (name, role, hourly_cents)
+    values ('clinic', 'client', 9000), ('ann', 'interpreter', 6000), ('bo', 'interpreter', 6000)
+    """,
+  "insert into booking (client_id, title, hourly_cents, terms) select 2, 'Class', 9000, terms from agency",
+  """
+    insert into session (booking_id, starts_at, ends_at, team_size)
+    select 1, day, day + '30m', 1
+    from generate_series('2027-03-01 10:00Z'::timestamptz, '2027-03-04 10:00Z', '24h') day
+    """,
+  """
+    insert into place (session_id, interpreter_id, starts_at, ends_at, hourly_cents, status)
+    select session.id, who, starts_at, starts_at + minutes * interval '1m', rate, status
+    from (values
+      (1, 1, 3, 30, 600, 'held'),
+      (2, 2, 3, 45, 700, 'withdrawn'), (3, 2, 3, 30, 600, 'held'),
+      (4, 3, 3, 45, 600, 'released'), (5, 3, 3, 45, 600, 'released'), (6, 3, 3, 30, 600, 'held'),
+      (7, 4, 3, 30, 600, 'withdrawn'), (8, 4, 4, 30, 600, 'held')
+    ) old (turn, session_id, who, minutes, rate, status)
+    join session on session.id = session_id order by turn
+    """,
+  """
+    insert into cancellation
+      (session_id, interpreter_id, starts_at, ends_at, hourly_cents, percent, payer, canceled_at)
+    select session.id, 3, starts_at + first * interval '1m', starts_at + last * interval '1m', rate,
+      100, payer, now()
+    from (values
+      (1, 1, 30, 60, 600, 'client'),
+      (2, 2, 45, 60, 700, 'agency'), (3, 2, 30, 45, 600, 'client'),
+      (4, 3, 45, 60, 600, 'agency'), (5, 3, 0, 45, 600, 'agency'), (6, 3, 0, 45, 600, 'agency'),
+      (7, 3, 30, 45, 600, 'client'),
+      (8, 4, 30, 60, 600, 'agency')
+    ) old (turn, session_id, first, last, rate, payer)
+    join session on session.id = session_id order by turn
+    """,
+]
+
+test "a fee from before rates could be corrected follows the place that it came from" {
+  // The server runs the rest as it starts, from add_cancellation_place on.
+  test_db.run(main.main, database.Migrations.steps[..24], inserts: old_rows, () => {
+    expect fee_rates() == [600, 700, 600, 600, 600, 600, 600, 600]
+    for place in [1, 3, 6, 8] {
+      expect correct_rate(scheduler(), place, 6000).status() == 200
+    }
+
+    expect fee_rates() == [6000, 700, 6000, 600, 600, 600, 6000, 600]
+    expect helpers.summary(scheduler().get("/lines?session_id=1&account_id=3").json_at("items"))
+      == "cancellation_fee 30 3000"
   })
 }

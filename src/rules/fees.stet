@@ -12,8 +12,8 @@ pub type Payer = client | agency
 pub Payer is Json
 pub Payer is Row
 
-// Time that was taken from an interpreter, and what they were promised for it. Later ones have
-// higher ids.
+// Time that was taken from an interpreter, and what they were promised for it. A correction to its
+// place may have raised the rate since. Later ones have higher ids.
 pub data Cancellation is Row {
   id: Int,
   session_id: Int,
