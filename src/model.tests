@@ -59,11 +59,14 @@ data Job {
 // `job` is an index into the model's `jobs`.
 data Seat { id: Int, job: Int, who: Int, time: Time, rate: Int, least_percent: Int = 0 }
 
+// `rate` is what it's paid at, which a correction to its seat can raise above `promised_rate`.
 data Promise {
   job: Int,
+  seat_id: Int,
   who: Int,
   time: Time,
   rate: Int,
+  promised_rate: Int,
   percent: Int,
   is_billed: Bool,
   made_at: Int,
@@ -125,9 +128,11 @@ fn Model.take_from(edit self, seat: Seat, kept: Time?, is_billed: Bool) {
   for run in runs(lost) {
     @promises.push(Promise {
       job: seat.job,
+      seat_id: seat.id,
       who: seat.who,
       time: run,
       rate: seat.rate,
+      promised_rate: seat.rate,
       percent,
       is_billed,
       made_at: @now,
@@ -689,6 +694,15 @@ fn Model.set_rate(edit self, id: Int, rate: Int) {
   @rates[id] = rate
 }
 
+// It's as if they'd been assigned at this rate, except that no promise is broken.
+fn Model.correct_rate(edit self, at: Int, rate: Int) {
+  expect helpers.correct_rate(scheduler(), @seats[at].id, rate).int_at("hourly_cents") == rate
+  @seats[at].rate = rate
+  for edit promise in @promises {
+    if promise.seat_id == @seats[at].id { promise.rate = max(rate, promise.promised_rate) }
+  }
+}
+
 // ## Random histories
 
 fn one_of<T: Copy>(edit rng: random.Rng, choices: [T]) -> T { choices[rng.below(choices.size)] }
@@ -1106,5 +1120,58 @@ test "a dropped partner's fee is billed only if the two who came ever had the sa
     for (person, time) in [(ann, anns), (cy, cys)] { model.report(person, time) }
     model.check_lines()
     expect (billed_for(bo) > 0) == (overlap > 0)
+  })
+}
+
+// ## Corrected rates
+
+// Every line but this interpreter's new ones.
+fn lines_apart_from(who: Int) -> List<List<Text?>> {
+  test_db.rows(
+    "select * from line where (account_id <> {who} or statement_id is not null) order by id"
+  )
+}
+
+// Whatever the model's lines say, they're paid at least the best promise for each canceled minute.
+fn Model.check_promises_kept(self, who: Int) {
+  promised = Time { from: 0, to: 300 }.all().sum(minute => {
+    @promised(who, minute).map(i => @promises[i].promised_rate * @promises[i].percent).max() else 0
+  })
+
+  pay = test_db.rows("select coalesce(sum(cents), 0) from line where account_id = {who}")
+  expect 6000 * number(pay[0][0]) >= promised
+}
+
+test "a corrected rate agrees with the model, changes nobody else's lines and breaks no promise" {
+  set_time_limit(5m)
+  seed = each(0..16)
+  var rng = random.new(seed)
+  with_server(() => {
+    clients = [add_client("clinic"), add_client("school")]
+    people = ["ann", "bo", "cy"].map(name => add_interpreter(name))
+    var model = Model { rates: Map() }
+    for person in clients[..] + people { model.set_rate(person.id, any_rate(edit rng)) }
+    if seed % 4 == 3 { model.set_terms(any_terms(edit rng)) }
+    for i in 0..4 { model.book(clients[i % 2], [any_time(edit rng)]) }
+
+    for now in [61 - 24 * 60, 70, 300] {
+      model.pass_until(now)
+      for _ in 0..12 {
+        for _ in 0..2 { model.step(edit rng, clients, people) }
+        model.handover_step(edit rng, people)
+        if model.seats.is_empty() { continue }
+
+        at = rng.below(model.seats.size)
+        who = model.seats[at].who
+        others = lines_apart_from(who)
+        check_settles_once(() => model.correct_rate(at, any_rate(edit rng)))
+        expect lines_apart_from(who) == others
+        model.check_promises_kept(who)
+        model.check_lines()
+        model.issue(one_of(edit rng, clients[..] + people))
+      }
+
+      model.check_teams()
+    }
   })
 }
