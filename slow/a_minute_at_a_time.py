@@ -7,7 +7,7 @@ import sys
 from pathlib import Path
 
 sys.path.insert(0, str(Path(__file__).resolve().parent.parent / "test"))
-from harness import DAY, account, assign, book, call, issue, span, timed, two_servers
+from harness import DAY, account, assign, book, call, correct, issue, span, timed, two_servers
 
 
 def most_parts_of_one_place():
@@ -21,6 +21,8 @@ def most_parts_of_one_place():
     assert timed("POST", f"/sessions/{session}/places", rest)["id"] == place
     timed("POST", f"/places/{place}/withdraw", {"keep": span(-2 * DAY + 1, DAY - 2)})
     assert issue(person)["total_cents"] == (DAY - 1) * 100
+    correct(place, 9000)
+    assert issue(person)["total_cents"] == (DAY - 1) * 50
 
 
 with two_servers():

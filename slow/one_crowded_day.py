@@ -7,7 +7,7 @@ import sys
 from pathlib import Path
 
 sys.path.insert(0, str(Path(__file__).resolve().parent.parent / "test"))
-from harness import DAY, account, assign, book, call, issue, send, span, timed, two_servers
+from harness import DAY, account, assign, book, call, correct, issue, send, span, timed, two_servers
 
 
 def most_sessions_that_gave_up_one_day():
@@ -24,9 +24,12 @@ def most_sessions_that_gave_up_one_day():
     assert len(timed("POST", f"/bookings/{booking}/cancel")["session_ids"]) == 101
 
     _, [replacement] = book(account("client"), [day])
-    timed("POST", f"/sessions/{replacement}/places", {"interpreter_id": person})
+    place = timed("POST", f"/sessions/{replacement}/places", {"interpreter_id": person})["id"]
     timed("POST", "/timesheets", {"interpreter_id": person, "time": day})
     assert issue(client)["total_cents"] == 99 * 24 * 6000
+    assert issue(person)["total_cents"] == 24 * (99 * 6000 + 9000)
+    correct(place, 12000)
+    assert issue(person)["total_cents"] == 24 * 9000
 
 
 with two_servers():

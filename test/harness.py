@@ -63,6 +63,10 @@ def assign(session, interpreter, time=None):
     return call("POST", f"/sessions/{session}/places", {"interpreter_id": interpreter, **part})["id"]
 
 
+def correct(place, hourly_cents):
+    return timed("PUT", f"/places/{place}/rate", {"hourly_cents": hourly_cents})
+
+
 def issue(account_id):
     return timed("POST", "/statements", {"account_id": account_id})
 

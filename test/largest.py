@@ -2,7 +2,7 @@
 """Runs two copies of the built server on one database. It races them, and sends the largest inputs."""
 from concurrent.futures import ThreadPoolExecutor
 
-from harness import DAY, account, assign, book, call, issue, send, span, timed, two_servers
+from harness import DAY, account, assign, book, call, correct, issue, send, span, timed, two_servers
 
 
 def race(requests):
@@ -74,6 +74,8 @@ def most_fees_in_one_stretch():
 
     [timesheet] = call("GET", f"/timesheets?interpreter_id={team[1]}")["items"]
     [place] = call("GET", f"/places?interpreter_id={team[1]}")["items"]
+    correct(place["id"], 10_000_000)
+    assert issue(team[1])["total_cents"] == 101 * 2 * 10_000_000
     call("DELETE", f"/timesheets/{timesheet['id']}")
     timed("POST", f"/places/{place['id']}/withdraw")
     assert issue(client)["total_cents"] == -101 * 2 * 6000
