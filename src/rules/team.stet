@@ -155,6 +155,18 @@ spec fn Change.may_be_stopped_by(self, member: Member) -> Bool {
   }
 }
 
+// After a change that keeps some of the time, they'd have this minute if they were free and needed.
+spec fn Change.would_give(self, member: Member, minute: Int) -> Bool {
+  @after.covers(minute) and member.time.covers(@nearest_before(minute))
+}
+
+spec fn Change.would_double_book(self, member: Member) -> Bool {
+  any other in @elsewhere {
+    other.interpreter_id == member.interpreter_id
+      and any minute in other.time.start..other.time.end { @would_give(member, minute) }
+  }
+}
+
 // Returns those of `team` who stay, with their new times, or none if the change has to be refused.
 // Those who were assigned first stay, if they're free.
 pub fn Change.team_after(self, team: [Member]) -> List<Member>? {
@@ -191,6 +203,18 @@ pub fn Change.team_after(self, team: [Member]) -> List<Member>? {
     @before.overlaps(@after) and any it in team { @may_be_stopped_by(it) }
   }
 
+  // Unless time may be left open, no minute is left short because someone wasn't free.
+  claim if result is some(after)
+      and @before.overlaps(@after)
+      and @holds(team)
+      and not @leaves_open {
+    every was in team {
+      every minute: Int {
+        if @would_double_book(was) and @would_give(was, minute) { on_duty(after, minute) == @size }
+      }
+    }
+  }
+
   // Unless the session comes to need fewer than it has, nobody loses a minute that it keeps.
   claim if result is some(after)
       and @holds(team)
@@ -225,6 +249,16 @@ pub fn Change.team_after(self, team: [Member]) -> List<Member>? {
 
     invariant if @before.overlaps(@after) and not busy.is_empty() {
       any it in team { @may_be_stopped_by(it) }
+    }
+
+    invariant if @before.overlaps(@after) and @holds(team) and not @leaves_open {
+      every was in team[..done] {
+        every minute: Int {
+          if @would_double_book(was) and @would_give(was, minute) {
+            any it in busy { it.time.covers(minute) }
+          }
+        }
+      }
     }
 
     offer = @offer(member) else continue
