@@ -46,8 +46,8 @@
   one that the place has now. So a correction that raised a fee can be undone. `GET /cancellations` shows
   the rate that's paid.
 - Fees from before rates could be corrected didn't record their place. Each counts as from the place
-  that its interpreter then held on the session, unless it or a later one of theirs there has another
-  rate, or it came no later than the release of an earlier place of theirs.
+  that its interpreter held at the upgrade, unless the stored rates or an earlier release's time show
+  otherwise. So one from an earlier place at the same rate may be raised too, but none is missed.
 - Notice runs from when the service gets a change to the start of the interpreter's own place, whichever
   part of it is taken. It can't be backdated.
 - Once a late change has taken part of an interpreter's place, canceling the rest pays them at least

@@ -51,6 +51,7 @@ A list has `items`, and a `next` to pass as `?after=`. A write that's retried wi
 | `PUT /sessions/:id/time` | Clients | A time, and from a scheduler optionally `leave_open`. Shortens, extends or moves the session |
 | `POST /sessions/:id/cancel`, `/bookings/:id/cancel` | Clients | Cancels one session, or all that haven't begun |
 | `POST /sessions/:id/places` | | `interpreter_id`, and optionally the place's `time` and their `hourly_cents` for it. With no rate, a time that touches their place lengthens it |
+| `PUT /places/:id/rate` | | `hourly_cents`. Corrects a held place's rate, and its interpreter's pay for it |
 | `POST /places/:id/release` | | Takes an interpreter off, and the agency pays any fee. Optionally a time to `keep` |
 | `POST /places/:id/withdraw` | Interpreters | They gave it up or didn't come, so there's no fee. Optionally a time to `keep` |
 | `GET /places`, `/cancellations` | Interpreters | `?session_id=&interpreter_id=` |
@@ -89,6 +90,14 @@ lengthened. If it's the agency that sends Bo home, release the rest of his place
 
 A gap has its `time`, its `open_places`, and the `idle_interpreter_ids` of those who are free for all of
 it and already paid for some of it. The session's own `open_places` is the most in any minute.
+
+## Correcting a mistyped rate
+A scheduler can correct a place's rate before, during or after its session, for as long as it's held.
+Its work, premium, fees and offsets are worked out again, and the difference from any pay that was issued
+goes on the interpreter's next statement. No client's bill changes, and nor does any other place.
+
+**A fee never goes below what was promised.** If time was canceled while the rate was too high, that fee
+keeps the high rate. NOTES.md asks the owner about this.
 
 ## When a job runs over
 Times alone can't say whether an interpreter reached their next session. So a timesheet that overlaps
@@ -164,6 +173,8 @@ see what SQL does, so none covers finding those records or saving the answers.
   carries, are only tested.
 - A change is refused as busy only if it keeps some of the time, and someone on the team is booked
   elsewhere in the new time. With `leave_open` it never is, provided that nobody is double-booked.
+- Without `leave_open`, a change that keeps some of the time goes ahead only if the team is full in every
+  minute that someone who isn't free would have had. That it then does go ahead is only tested.
 - A session's gaps are exactly its longest stretches with the same number of open places, in order.
   Finding the unfilled sessions, and who's idle in a gap, are only tested.
 - If no minute has too many, the minutes that count as work come to no more than the session's length
@@ -175,7 +186,8 @@ see what SQL does, so none covers finding those records or saving the answers.
   canceling the rest never earns a lower percent than canceling it all in the first place.
   No later cut, extension or shift that keeps some of the time wins that percent back.
 - For each canceled minute, the interpreter's remaining fees and their pay for work in that minute come
-  to at least what was promised. Rounding a session's pay takes nothing from that.
+  to at least what was promised. Rounding a session's pay takes nothing from that. That a
+  corrected rate reaches the right fees, and never lowers one below its promise, is only tested.
 - An interpreter's pay for a session is exactly their work, their premium and what's left of their
   fees, each rounded up. The premium is the terms' percent of their rate, for just the minutes that they
   worked alone in a session that needs two, once everyone on its team has reported some of it.
@@ -226,7 +238,7 @@ see what SQL does, so none covers finding those records or saving the answers.
   the session is later moved or canceled.
 - The amount billed for each interpreter doesn't depend on any interpreter's rate, and the amount paid
   to each doesn't depend on the client's. The rate on a client's line is its own, and so is the rate on
-  an interpreter's.
+  an interpreter's. That correcting a rate leaves a client's stored lines alone is only tested.
 
 **Statements**
 - What's been issued for a session plus what's still to issue equals what's due, line by line and for
@@ -238,8 +250,8 @@ pays only after the caller has been let in as a client or a scheduler, and never
 ## What's checked or only tested
 The database checks on every write that nobody is booked or reports twice for one minute, that no
 session has too many interpreters in any minute, that each place is inside its session and nobody holds
-two on one, that a statement's total and the lines that are on it don't change, that a promise doesn't
-either except to become the agency's, and that each statement adds up.
+two on one, that a statement's total and the lines that are on it don't change, that a recorded promise
+doesn't either except to become the agency's, and that each statement adds up.
 
 The rest is only tested: finding the records for those calculations and saving their answers, the
 minutes and percent that a fee's line shows, that no line is added to an old statement, team sizes
@@ -251,6 +263,8 @@ after a change, the limits on changes and places, the reports, and who may see o
   after it drops a partner, and check those against the model and for the two harms of an overrun
 - draw handovers, parts that are given up or lengthened, and changes around them, and compare teams,
   gaps, refusals and lines with the model
+- draw corrected rates among those steps, compare the lines with the model, and check that nobody else's
+  lines change and no promise is broken
 - compare the reports on time with that model, and the reason that's given for refusing a change
 - play three scenes with two different rates, and compare every reply to the other side. That isn't
   proved of replies, and gaps in ids are an exception that NOTES.md allows

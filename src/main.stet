@@ -4,7 +4,8 @@
 //
 // What keeps each rule in NOTES.md:
 // 1. Promises are kept. rules/notice sets each one, the database refuses to change it, and
-//    rules/fees and rules/items pay it.
+//    rules/fees and rules/items pay it. ledger.stet lets a corrected rate raise it, but not lower
+//    it.
 // 2. A minute offsets only one. rules/fees picks which, and ledger.stet settles every session that
 //    a change could affect.
 // 3. A missing interpreter isn't billed. rules/items bills only timesheets and cancellations, and
@@ -17,7 +18,8 @@
 // 5. Nobody is double-booked, and no minute has too many. rules/team decides who there's room for,
 //    and the database refuses anything else, whichever route or copy tries.
 // 6. People see only their own. A statement can only name a table through access.stet, and
-//    rules/rate_proofs keeps each side's rates out of the other's amounts.
+//    rules/rate_proofs keeps each side's rates out of the other's amounts. places.stet settles only
+//    the interpreter's lines when a rate is corrected.
 // 7. A team that starts or stops together keeps its fees on the bill. rules/supply goes by when the
 //    session really ran, and rules/bill_proofs has the harm.
 // 8. An overrun keeps a dropped interpreter's fee on the bill. rules/supply picks who's counted as
