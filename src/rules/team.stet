@@ -269,7 +269,7 @@ pub fn Change.team_after(self, team: [Member]) -> List<Member>? {
     }
   }
 
-  prove if has_room_for_all and not busy.is_empty() { on_duty(staying, busy[0].time.start) < @size }
+  prove if has_room_for_all and not busy.is_empty() { has_room(staying, @size, busy[0].time) }
 
   // Otherwise the client would pay both a fee and a stand-in for time that it never gave up.
   if @before.overlaps(@after) and busy.any(it => not is_full(staying, @size, it.time)) {
