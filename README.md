@@ -164,17 +164,17 @@ see what SQL does, so none covers finding those records or saving the answers.
   those sessions, and refusing one that doesn't pass, are only tested.
 
 **Teams**
-- The check for room passes just when every minute of the time needs one more interpreter. The other
-  checks on assigning, and on a time to keep, are only tested.
+- There's room for a new place just when the session is short of someone in every minute of it. The
+  other checks on assigning, and on a time to keep, are only tested.
 - After a change of time, no minute has too many, and nobody has a minute that's outside the session or
   booked elsewhere. Of the time that the session keeps, whoever stays has just what they had.
-- Unless a session comes to need fewer than it has in some minute, a change takes nobody off it who had
-  some of the time that's kept. Who stays when it does, and what a move to a wholly different time
-  carries, are only tested.
+- Someone who had some of the time that's kept stays on, unless the session drops to needing one. Who
+  stays then, what new time each place gains, and who follows a move to a wholly different time, are
+  only tested.
 - A change is refused as busy only if it keeps some of the time, and someone on the team is booked
   elsewhere in the new time. With `leave_open` it never is, provided that nobody is double-booked.
 - Without `leave_open`, a change that keeps some of the time goes ahead only if the team is full in every
-  minute that someone who isn't free would have had. That it then does go ahead is only tested.
+  minute that a busy interpreter would have had. That it then does go ahead is only tested.
 - A session's gaps are exactly its longest stretches with the same number of open places, in order.
   Finding the unfilled sessions, and who's idle in a gap, are only tested.
 - If no minute has too many, the minutes that count as work come to no more than the session's length
@@ -182,12 +182,13 @@ see what SQL does, so none covers finding those records or saving the answers.
 
 **Promises and pay**
 - A change cancels exactly the minutes that it takes from an interpreter, at no less than the percent
-  that the terms give for its notice. Less notice never pays less, and shortening a session before
-  canceling the rest never earns a lower percent than canceling it all in the first place.
-  No later cut, extension or shift that keeps some of the time wins that percent back.
+  that the terms give for its notice. Less notice never pays less.
+- Shortening a place and then canceling the rest never pays a lower percent than canceling it all at
+  once. Later changes don't lower that percent, as long as each keeps some of the place's time. That
+  lengthening the place or withdrawing from part of it doesn't either is only tested.
 - For each canceled minute, the interpreter's remaining fees and their pay for work in that minute come
-  to at least what was promised. Rounding a session's pay takes nothing from that. That a
-  corrected rate reaches the right fees, and never lowers one below its promise, is only tested.
+  to at least what was promised, even after rounding. That a corrected rate reaches the right fees, and
+  never lowers one below its promise, is only tested.
 - An interpreter's pay for a session is exactly their work, their premium and what's left of their
   fees, each rounded up. The premium is the terms' percent of their rate, for just the minutes that they
   worked alone in a session that needs two, once everyone on its team has reported some of it.
@@ -195,57 +196,68 @@ see what SQL does, so none covers finding those records or saving the answers.
   promised, plus under a cent for each amount that's rounded.
 
 **Offsets**
-- A canceled minute is offset only by the same interpreter's work in that same minute, and by exactly
-  the lesser of its fee and what that work pays. The work offsets no second cancellation, and is
-  credited to no second session. It always counts, unless another session canceled the minute first.
-- A session is billed and paid the same amounts from its own part of the diary as from the whole
-  agency's, provided that nobody is double-booked. Its part has to have each place and paid
-  cancellation of the same interpreter's that overlaps one of its cancellations.
+- Only the same interpreter's work in the same minute offsets a canceled minute. Their fee falls by what
+  that work pays before any premium, but not below nothing. The client is credited the whole minute.
+- A minute of work offsets at most one fee, and is credited to at most one session.
+- Work always offsets a fee for its minute, unless another session canceled that minute before this fee
+  was promised. That a session keeps its turn when it cancels the minute a second time is only tested.
+- Other interpreters' bookings, and bookings at other times, make no difference to a fee's offsets,
+  provided that nobody is double-booked.
 
 **Bills**
-- A client's total for a session is no more than its rate for the minutes that someone worked, plus those
-  that it canceled on an assigned interpreter. It never has a premium for working alone.
-- Once anyone has worked a session, no fee is billed for a minute of it that the fee's interpreter
-  missed. Nor is one billed for adjoining time after it if they left over 10 minutes before it really
-  ended, or for adjoining time before it if they came over 10 minutes after it really began, or for
-  either if they never came. That covers an interpreter who's on the team, and one who's off it if the
-  session needed two and no two with overlapping places were there, unless they're counted as supplied.
-- So once anyone has worked a session, the client pays nothing for someone on its team who hasn't. If it
-  still needs two and no two who worked had overlapping places, it pays nothing for anyone who's off the
-  team either, unless they're counted as supplied. That holds however it was cut or moved, for anyone who
-  has no fee for a separate time.
-- Before anyone has worked, no adjoining fee is billed for someone on the team whose place doesn't cover
-  the session's nearest minute. Nor is one for someone who's off it and not counted as supplied, if the
-  session needs two and has fewer in that minute.
-- A minute that the client canceled once, and that's neither waived nor replaced, is billed if the
-  session is canceled, if it's a separate time, or if its interpreter worked all that was kept. So is
-  one that was cut ahead of time from someone whose place covers the session's nearest minute, until
-  the first timesheet comes.
-- Such a minute before or after the session's time is billed whenever its interpreter was there by the
-  10-minute rule. If they're off the team, it's billed if the session needs only one, or two with
-  overlapping places were there, or they're counted as supplied.
-- So it's billed however late the whole team began or early it finished, if everyone who holds a place
-  did so together, and the fee's interpreter is one of them or the team is full.
-- If a session needs one, a change to a time that has begun takes no fee off the bill for someone who
-  was already off its team and stays off it. Nor does any later such change. Nobody else is newly
-  counted as supplied, and nobody at all is after a move to a time that hasn't begun. Saving who's
-  counted, and ending that when they're put back on the team, are only tested.
-- A minute that a session took from an interpreter more than once is judged on exactly one of those
-  fees: the one with the highest percent, or else the latest.
-- The fees that are picked for the agency to take over, when an interpreter gives up some time, are
-  exactly those of theirs that adjoin it. That a withdrawal and a release do take them over, for just
-  the time that isn't kept, is only tested, and it's what protects the client if a substitute works, or
-  the session is later moved or canceled.
-- The amount billed for each interpreter doesn't depend on any interpreter's rate, and the amount paid
-  to each doesn't depend on the client's. The rate on a client's line is its own, and so is the rate on
-  an interpreter's. That correcting a rate leaves a client's stored lines alone is only tested.
+- A client pays at most its own rate for each minute that an interpreter worked, and for each that it
+  canceled on an assigned interpreter. It never pays the premium for working alone.
+- What's billed for each interpreter doesn't depend on any interpreter's rate, and what each is paid
+  doesn't depend on the client's. No line shows the other side's rate. That correcting a rate leaves a
+  client's stored lines alone is only tested.
+- If a session took the same minute from an interpreter more than once, just one of those fees can be
+  billed: the one with the highest percent, or else the latest.
+
+**Fees that are never billed**
+
+A fee *adjoins* a session if it overlaps or touches the session's time, or reaches it through the same
+interpreter's other fees. Any other fee is for a *separate time*. These rules protect the client only
+from adjoining fees, on a session that isn't canceled. Nor do they cover someone who's off the team, if
+the session needs only one or they're counted as supplied.
+
+- Once anyone has worked the session, a fee isn't billed unless its interpreter was there, by the rules
+  in "Who was there". For someone who's off the team, two with overlapping places have to have been there.
+- So from then on, the client pays nothing for someone on the team who hasn't worked, except for a separate
+  time. The same goes for anyone who's off the team, unless two with overlapping places have worked.
+- Until anyone has worked, a fee isn't billed unless its interpreter's place covers the session's nearest
+  minute. For someone who's off the team, two places have to cover it.
+- When some of a place is withdrawn or released, the fees that are picked for the agency to pay are
+  exactly that interpreter's that adjoin the time given up. That it then does take them over is only
+  tested. That's what protects the client if a substitute works, or the session is later moved or canceled.
+
+**Fees that are always billed**
+
+These rules are about a minute that the client canceled late, that the session took from that
+interpreter only once, and that no work offsets. They don't cover a fee that the agency has taken over.
+It does that by a waiver, and also **when even a minute beside the fee is withdrawn or released.**
+
+- The minute is billed if the session is canceled, if it's for a separate time, or if its interpreter
+  worked all of the time that was kept.
+- If it was cut ahead of time, and its interpreter's place covers the session's nearest minute, it's
+  billed at least until the first timesheet comes.
+- If it's before or after the session's time, it's billed whenever its interpreter was there by the
+  10-minute rule. For someone who's off the team, it's billed if the session needs only one, if two with
+  overlapping places were there, or if they're counted as supplied.
+- So it's still billed if everyone who holds a place began late or finished early together, provided that
+  the fee's interpreter is one of them or the team is full. That leaves out a session where some take turns.
+- Recording an overrun on a session that needed one takes no fee off the bill for someone who was already
+  off its team and stays off it. Nor does any later change to a time that has begun.
+- Only someone who was already off the team of a session that needed one can come to be counted as
+  supplied, and nobody is counted after a move to a time that hasn't begun. Saving who's counted, and
+  ending that when they're put back on the team, are only tested.
 
 **Statements**
 - What's been issued for a session plus what's still to issue equals what's due, line by line and for
   each account. A line that's already right is neither reversed nor issued again.
 
-One thing is proved of the routes: the function that records cancellations is told that the client
-pays only after the caller has been let in as a client or a scheduler, and never for a release.
+One thing is proved of the routes: a new fee is marked as the client's only when a client or a scheduler
+asked for the change, and never for a release. That a client can change only its own sessions is only
+tested.
 
 ## What's checked or only tested
 The database checks on every write that nobody is booked or reports twice for one minute, that no
