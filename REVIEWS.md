@@ -58,3 +58,58 @@ hour for clients and 6000 for interpreters, and every change is late.
 
 12. Bo withdraws from 13:00-14:00 of a 10:00-14:00 session. It's cut to end at 13:00, and then restored. He
     has 13:00-14:00 again.
+
+## 2027-01-09, a second review, of what the first left out
+**No bug found.** These were tried on the built server, with Postgres:
+
+- Upgrading the databases of four earlier builds, each filled by 3,600 random steps. Every line, statement
+  and place read as before. All 560 fees of held places found their place, and 11 of withdrawn ones went to a
+  later place, as NOTES.md allows. Correcting every rate and putting it back changed no amount. The old
+  builds then refused to start.
+- 160 random histories of 150 steps, with changing terms and usual rates, and with clients and interpreters
+  using their own tokens. All five reports matched a separately written model, in pages as small as one
+  item. Nobody was paid less than a promise that was worked out from their booking's terms, each worked
+  minute offset just one, and each caller saw exactly their own sessions and lines.
+- Cutting the database's connection 720 times, 388 of them just after a commit, while three callers retried
+  with idempotency keys. Nothing was lost or done twice. Four replies were 500 and not 503, for a reason
+  that the log didn't give, and went through when sent again.
+- 200,000 sessions over 1,000 days, loaded by SQL into an earlier build's tables. The upgrade took 1.2 s, the
+  slowest report 0.5 s, and the largest client's bill for all of that time 1.0 s.
+- Canceling within a second on either side of the start, of 24 hours and of 48 hours, by the real clock.
+- Odd periods, limits, cursors and terms, a retry after a token is replaced, and a retried booking of 500.
+
+### For the owner to decide
+None of these is plainly against the written rules, but each could hurt someone. They use the same terms
+and rates as above, and the numbers go on from there. The changes are late, except in 18 and 20.
+
+**A client pays too much**
+
+13. Canceling a session or a series, and waiving a fee, ignore any body, though other routes refuse a field
+    that they don't know. A client that means to drop the last hour of 10:00-14:00 sends `keep` to
+    `/sessions/:id/cancel`, as a withdrawal would. It gets 200, all of it is canceled for good, and the bill
+    is 72000 in fees and not 18000. Likewise `session_ids` cancels the whole series, and `"percent": 50`
+    waives the whole fee.
+14. A client's mistyped rate can't be corrected on a booking. An hour that's booked at 90000 and worked is
+    still billed 90000 after the account is put right.
+15. A client cuts 10:00-12:00 to 10:00-11:00, which drops Bo, and restores it. The agency assigns Cy, though
+    Bo is free and already paid. If it's then canceled, the client is billed 54000, for three interpreters
+    on a session that needs two.
+
+**The agency loses money**
+
+16. A client moves Ann's 10:00-11:00 to 11:00-12:01, and she has another job at 12:00. She's paid 6000, and
+    the client is billed nothing, even with a substitute assigned. The new time needs two, so her fee counts
+    as a missing second interpreter's, though she was the only one asked for.
+17. Ann has a whole session, Bo its first part and Cy the rest. The client cuts the start ahead of time. The
+    job then begins so late that Bo's place is over, and his fee leaves the bill until a scheduler cuts the
+    session. NOTES.md excuses this from rule 7 only for an early end.
+18. A client can move a session that was booked at an old rate to any date, and lengthen it. A one-minute
+    session became eight hours over a year later, after the client's rate had risen. A booking's rate and
+    terms never change.
+
+**An interpreter is at someone else's mercy**
+
+19. Ann works 10:00-14:00, with Bo for the first hour, and both are paid. Bo deletes his timesheet himself.
+    Ann's next statement is -9000, since her premium waits again until he reports or is withdrawn.
+20. A client moves Ann's hour, which is four days off, to 24 hours that begin in three minutes. She's booked
+    for all of it without being asked, and once it begins, only a scheduler can withdraw her from all of it.
