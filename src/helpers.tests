@@ -199,3 +199,18 @@ pub fn lines_written(request: fn()) -> Int {
 pub fn last_line_id() -> Int {
   number(test_db.rows("select last_value - (not is_called)::int from line_id_seq")[0][0])
 }
+
+// Every row that a request could change, to compare before and after.
+pub fn all_rows() -> List<List<List<Text?>>> {
+  [
+    test_db.rows("select it::text from account it order by id"),
+    test_db.rows("select it::text from agency it order by id"),
+    test_db.rows("select it::text from booking it order by id"),
+    test_db.rows("select it::text from session it order by id"),
+    test_db.rows("select it::text from place it order by id"),
+    test_db.rows("select it::text from timesheet it order by id"),
+    test_db.rows("select it::text from cancellation it order by id"),
+    test_db.rows("select it::text from line it order by id"),
+    test_db.rows("select it::text from statement it order by id"),
+  ]
+}
