@@ -39,6 +39,10 @@ and acts for someone else by sending `client_id` or `interpreter_id`. Others see
 A list has `items`, and a `next` to pass as `?after=`. A write that's retried with the same
 `idempotency-key` header is done once. A conflict gets 409, with a `code` that says why.
 
+A write that's sent a field that it doesn't take gets 400, ahead of any 409, and changes nothing. The two
+cancel routes, waiving, deleting a timesheet and making a token take none, so their body has to be empty,
+`null` or `{}`. To cancel part of a session, change its time.
+
 | Route | Also for | What it takes or does |
 |-|-|-|
 | `POST /accounts` | | `name`, `role` (client, interpreter or scheduler), `hourly_cents` |

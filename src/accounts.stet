@@ -10,6 +10,7 @@ import server/row
 import server/row_ids { Id }
 import server/verbs { Verbs }
 import ./access { Accounts, Caller, Role, Scheduler }
+import ./bodies { NoFields }
 import ./rules/money { HourlyCents }
 
 pub fn add_routes(edit router: http.Router<Text>) {
@@ -58,7 +59,7 @@ fn set_rate(_: Scheduler, edit tx: Tx, id: Int, new: NewRate) -> Account {
 }
 
 // The account's last token stops working.
-fn replace_token(_: Scheduler, edit tx: Tx, id: Int) -> http.Response {
+fn replace_token(_: Scheduler, edit tx: Tx, id: Int, _body: NoFields) -> http.Response {
   token = auth.new_token()
   tx.must_change("update {access.all_accounts()} set token_hash = {token.hash} where id = {id}")
   http.json_with_token(201, "token", token)

@@ -111,3 +111,14 @@ test "no write goes ahead with a body that it doesn't understand" {
     expect accepted == []
   })
 }
+
+test "a body that isn't taken gets 400 even under a key that's been used" {
+  with_server(() => {
+    clinic = add_client("clinic")
+    (path, keyed) = (
+      "/sessions/{clinic.book("03 10:00-14:00")}/cancel",
+      clinic.http.with_header("idempotency-key", "one"),
+    )
+    expect ["[]", "", "[]", ""].map(body => keyed.post(path, body).status()) == [400, 200, 400, 200]
+  })
+}

@@ -10,6 +10,7 @@ import server/owned
 import server/row
 import server/verbs { Verbs }
 import ./access { Caller, Scheduler }
+import ./bodies { NoFields }
 import ./ledger
 import ./places { Place }
 import ./rules/fees { Cancellation, Payer }
@@ -160,7 +161,7 @@ fn cancel(edit tx: Tx, session_ids: [Int]) {
   ledger.update(edit tx, session_ids)
 }
 
-fn cancel_session(caller: Caller, edit tx: Tx, id: Int) -> SessionView {
+fn cancel_session(caller: Caller, edit tx: Tx, id: Int, _body: NoFields) -> SessionView {
   _ = changeable_session(edit tx, caller, id)
   cancel(edit tx, [id])
   sessions.view(edit tx, caller, id)
@@ -169,7 +170,7 @@ fn cancel_session(caller: Caller, edit tx: Tx, id: Int) -> SessionView {
 data Canceled is Json { session_ids: List<Int> }
 
 // Cancels each session that hasn't begun.
-fn cancel_series(caller: Caller, edit tx: Tx, id: Int) -> Canceled {
+fn cancel_series(caller: Caller, edit tx: Tx, id: Int, _body: NoFields) -> Canceled {
   client_id = tx.one<Int>("select client_id from {access.visible_bookings(caller)} where id = {id}")
   _ = caller.acts_for(:client, error.found(client_id))
   session_ids = tx.all<Int>("""
@@ -187,8 +188,7 @@ data Leaving is Json { keep: Span? }
 
 // Returns the time that the place stays held for, if any. The body may be left out.
 fn time_to_keep(place: Place, body: http.Body, leaving: http.Later<Leaving>) -> Span? {
-  is_left_out = body.bytes.trim().is_empty() or body.bytes.trim() == "null".bytes
-  keep = if is_left_out { none } else { leaving.read().keep }
+  keep = if bodies.is_left_out(body) { none } else { leaving.read().keep }
   place.check_held()
   if keep is some(time) { places.check_within(time, place.time, "place") }
   keep
@@ -296,7 +296,7 @@ fn list_cancellations(
 
 // The agency takes over the client's fee, as when it turns out to have been at fault. The
 // interpreter is paid the same.
-fn waive(_: Scheduler, edit tx: Tx, id: Int) -> CancellationView {
+fn waive(_: Scheduler, edit tx: Tx, id: Int, _body: NoFields) -> CancellationView {
   all = access.all_cancellations()
   tx.must_change("update {all} set payer = 'agency' where id = {id}")
   waived = error.found(tx.find<CancellationView>(ledger.at_paid_rates(all.read_only()), id))

@@ -10,6 +10,7 @@ import server/row
 import server/verbs { Verbs }
 import ./access { Caller }
 import ./accounts
+import ./bodies { NoFields }
 import ./ledger
 import ./places
 import ./rules/span { Span }
@@ -106,7 +107,7 @@ fn list_timesheets(
 }
 
 // To correct a timesheet, take it back and send another.
-fn take_back(caller: Caller, edit tx: Tx, id: Int) {
+fn take_back(caller: Caller, edit tx: Tx, id: Int, _body: NoFields) {
   timesheet = error.found(tx.find<Timesheet>(access.visible_timesheets(caller), id))
   tx.delete(access.all_timesheets(), timesheet)
   ledger.update(edit tx, sessions_during(edit tx, timesheet.interpreter_id, timesheet.time))
