@@ -244,6 +244,36 @@ test "a fee follows its own place, even once that's given up, and not a later on
   })
 }
 
+test "a released place is corrected, and its fee follows as far as the promise" {
+  with_server(() => {
+    job = book_ann(600)
+    let_pass(39h)
+    _ = cancel(job.clinic.http, job.id)
+    expect issued_cents(job.ann) == 600
+
+    reply = correct_rate(scheduler(), job.place, 6000)
+    expect reply.status() == 200 and reply.text_at("status") == "released"
+    expect issued_cents(job.ann) == 5400 and job.totals() == (9000, 6000)
+    job.correct(60)
+    expect job.totals() == (9000, 600)
+  })
+}
+
+test "a mistaken raise is undone after she withdraws" {
+  with_server(() => {
+    job = book_ann(6000)
+    let_pass(39h)
+    _ = move_session(job.clinic.http, job.id, "03 10:00-10:30")
+    job.correct(60000)
+    _ = job.ann.http.post("/places/{job.place}/withdraw", "")
+    expect job.totals() == (0, 30000)
+
+    reply = correct_rate(scheduler(), job.place, 6000)
+    expect reply.status() == 200 and reply.text_at("status") == "withdrawn"
+    expect job.totals() == (0, 3000)
+  })
+}
+
 test "when a lower rate races a cut, the fee is paid at the rate that it was promised at" {
   with_server(() => {
     job = book_ann(60000)
