@@ -85,6 +85,8 @@ data Model {
   rates: Map<Int, Int>,
   jobs: List<Job> = [],
   seats: List<Seat> = [],
+  // The seats that are no longer held, each with its status.
+  gone: List<(Seat, Text)> = [],
   promises: List<Promise> = [],
   sheets: List<Sheet> = [],
   issued: Map<Int, List<Line>> = Map(),
@@ -148,7 +150,7 @@ fn Model.take_from(edit self, seat: Seat, kept: Time?, is_billed: Bool) {
       @seats[at].least_percent = percent
     }
   } else {
-    _ = @seats.remove(at)
+    @gone.push((@seats.remove(at), "released"))
   }
 }
 
@@ -613,7 +615,11 @@ fn Model.remove(edit self, seat: Seat, is_release: Bool, keep: Time? = none, by:
 
   if is_release { return @take_from(seat, keep, false) }
   at = @seats.find(seat) else panic("the seat is held")
-  if keep is some(time) { @seats[at].time = time } else { _ = @seats.remove(at) }
+  if keep is some(time) {
+    @seats[at].time = time
+  } else {
+    @gone.push((@seats.remove(at), "withdrawn"))
+  }
 }
 
 // The sessions in which the interpreter has a seat for some of this time.
@@ -695,11 +701,13 @@ fn Model.set_rate(edit self, id: Int, rate: Int) {
 }
 
 // It's as if they'd been assigned at this rate, except that no promise is broken.
-fn Model.correct_rate(edit self, at: Int, rate: Int) {
-  expect helpers.correct_rate(scheduler(), @seats[at].id, rate).int_at("hourly_cents") == rate
-  @seats[at].rate = rate
+fn Model.correct_rate(edit self, seat_id: Int, status: Str, rate: Int) {
+  reply = helpers.correct_rate(scheduler(), seat_id, rate)
+  expect reply.status() == 200
+  expect reply.int_at("hourly_cents") == rate and reply.text_at("status") == status
+  if @seats.find_where(it => it.id == seat_id) is some(at) { @seats[at].rate = rate }
   for edit promise in @promises {
-    if promise.seat_id == @seats[at].id { promise.rate = max(rate, promise.promised_rate) }
+    if promise.seat_id == seat_id { promise.rate = max(rate, promise.promised_rate) }
   }
 }
 
@@ -1159,15 +1167,18 @@ test "a corrected rate agrees with the model, changes nobody else's lines and br
       for _ in 0..12 {
         for _ in 0..2 { model.step(edit rng, clients, people) }
         model.handover_step(edit rng, people)
-        if model.seats.is_empty() { continue }
 
-        at = rng.below(model.seats.size)
-        who = model.seats[at].who
-        others = lines_apart_from(who)
-        check_settles_once(() => model.correct_rate(at, any_rate(edit rng)))
-        expect lines_apart_from(who) == others
-        model.check_promises_kept(who)
-        model.check_lines()
+        // One place that's held is corrected, and one that isn't.
+        held: List<(Seat, Text)> = model.seats.map(seat => (seat, "held"))
+        for places in [held, copy model.gone] {
+          (seat, status) = rng.choice(places) else continue
+          others = lines_apart_from(seat.who)
+          check_settles_once(() => model.correct_rate(seat.id, status, any_rate(edit rng)))
+          expect lines_apart_from(seat.who) == others
+          model.check_promises_kept(seat.who)
+          model.check_lines()
+        }
+
         model.issue(one_of(edit rng, clients[..] + people))
       }
 
