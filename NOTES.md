@@ -1,15 +1,11 @@
 # Notes
 
 ## Open questions
-1. A place's rate is corrected downward after some of its time was canceled. The ticket would work the
-   fee out again at the lower rate, but rule 1 forbids paying less than was promised. So that fee keeps
-   the rate that it was promised at, even a mistyped one. Should rule 1 have an exception for this?
-2. Someone was taken off a session and assigned to it again. Correcting the new place leaves the fees
-   from the old one alone, since other places stay as they are. Should it reach those too?
+None.
 
 ## Rules that must always hold
 1. An interpreter never receives less than the cancellation terms promised. That holds even if their
-   rate is corrected afterwards.
+   rate is corrected afterwards, with no exception for one that was mistyped.
 2. A replacement minute offsets only one canceled minute, at the same time and for the same
    interpreter.
 3. A client is never billed for a second interpreter whom the agency failed to supply. That includes
@@ -40,14 +36,18 @@
 - Giving up part of a place is refused with the first of `not_held`, `not_within`, `started` and
   `worked` that applies. The last two look only at the time that's given up.
 - Withdrawing or releasing gets 400 for a body that isn't JSON, or has a field other than `keep`.
-- A scheduler can correct a held place's rate at any time. Its work, its premium and what its work
-  offsets then go by the new rate, and any difference from issued pay goes on the next statement.
+- A scheduler can correct any place's rate at any time, and it keeps its status. Its work, its premium and
+  what its work offsets then go by the new rate, and any difference from issued pay goes on the next
+  statement.
+- A correction reaches only its own place's fees, and not those of the same interpreter's earlier or later
+  place on that session.
 - A fee is paid at the higher of two rates: the one that its place had when the time was taken, and the
   one that the place has now. So a correction that raised a fee can be undone. `GET /cancellations` shows
   the rate that's paid.
 - Fees from before rates could be corrected didn't record their place. Each counts as from the place
   that its interpreter held at the upgrade, unless the stored rates or an earlier release's time show
-  otherwise. So one from an earlier place at the same rate may be raised too, but none is missed.
+  otherwise. So one from an earlier place at the same rate may follow the later place instead. The rest
+  have no place, and stay as they are.
 - Notice runs from when the service gets a change to the start of the interpreter's own place, whichever
   part of it is taken. It can't be backdated.
 - Once a late change has taken part of an interpreter's place, canceling the rest pays them at least

@@ -55,7 +55,7 @@ cancel routes, waiving, deleting a timesheet and making a token take none, so th
 | `PUT /sessions/:id/time` | Clients | A time, and from a scheduler optionally `leave_open`. Shortens, extends or moves the session |
 | `POST /sessions/:id/cancel`, `/bookings/:id/cancel` | Clients | Cancels one session, or all that haven't begun |
 | `POST /sessions/:id/places` | | `interpreter_id`, and optionally the place's `time` and their `hourly_cents` for it. With no rate, a time that touches their place lengthens it |
-| `PUT /places/:id/rate` | | `hourly_cents`. Corrects a held place's rate, and its interpreter's pay for it |
+| `PUT /places/:id/rate` | | `hourly_cents`. Corrects a place's rate, and its interpreter's pay for it |
 | `POST /places/:id/release` | | Takes an interpreter off, and the agency pays any fee. Optionally a time to `keep` |
 | `POST /places/:id/withdraw` | Interpreters | They gave it up or didn't come, so there's no fee. Optionally a time to `keep` |
 | `GET /places`, `/cancellations` | Interpreters | `?session_id=&interpreter_id=` |
@@ -96,12 +96,17 @@ A gap has its `time`, its `open_places`, and the `idle_interpreter_ids` of those
 it and already paid for some of it. The session's own `open_places` is the most in any minute.
 
 ## Correcting a mistyped rate
-A scheduler can correct a place's rate before, during or after its session, for as long as it's held.
-Its work, premium, fees and offsets are worked out again, and the difference from any pay that was issued
-goes on the interpreter's next statement. No client's bill changes, and nor does any other place.
+A scheduler can correct a place's rate before, during or after its session, even once it's released or
+withdrawn. It keeps its status. Its work, premium, fees and offsets are worked out again, and the difference
+from any pay that was issued goes on the interpreter's next statement. No client's bill changes, and nor
+does any other place.
 
 **A fee never goes below what was promised.** If time was canceled while the rate was too high, that fee
-keeps the high rate. NOTES.md asks the owner about this.
+keeps the high rate.
+
+**An old fee with no recorded place stays as it is.** Fees didn't record their place until rates could be
+corrected, and that upgrade matched them only to the places that were still held. So correcting a place that
+was gone by then gets 200, but changes none of its fees.
 
 ## When a job runs over
 Times alone can't say whether an interpreter reached their next session. So a timesheet that overlaps
@@ -279,8 +284,8 @@ after a change, the limits on changes and places, the reports, and who may see o
   after it drops a partner, and check those against the model and for the two harms of an overrun
 - draw handovers, parts that are given up or lengthened, and changes around them, and compare teams,
   gaps, refusals and lines with the model
-- draw corrected rates among those steps, compare the lines with the model, and check that nobody else's
-  lines change and no promise is broken
+- draw corrected rates among those steps, for places that are held and gone, compare the lines with the
+  model, and check that nobody else's lines change and no promise is broken
 - compare the reports on time with that model, and the reason that's given for refusing a change
 - play three scenes with two different rates, and compare every reply to the other side. That isn't
   proved of replies, and gaps in ids are an exception that NOTES.md allows

@@ -222,8 +222,8 @@ pub Migrations is db.Schema {
       "alter table cancellation add column place_id bigint references place",
     ).block_rollback(),
     db_rules.drop("a_promise_is_final"),
-    // Only a held place can be corrected, so the others' fees are left without one. Until now, a
-    // fee always had its place's rate, and a released place's last fee had exactly its time.
+    // Only held places' fees are matched, and the others are left without one. Until now, a fee
+    // always had its place's rate, and a released place's last fee had exactly its time.
     db.step(
       "fill_cancellation_place",
       """

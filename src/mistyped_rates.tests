@@ -121,7 +121,7 @@ test "correcting a replacement's rate changes what it offsets on the other sessi
   })
 }
 
-test "only a scheduler corrects a rate, within the limits and on a place that's held" {
+test "only a scheduler corrects a rate, within the limits and whatever the place's status" {
   how = each("withdraw", "release")
   with_server(() => {
     job = book_ann(600)
@@ -139,7 +139,8 @@ test "only a scheduler corrects a rate, within the limits and on a place that's 
     _ = scheduler().post("/places/{job.place}/{how}", "")
     for rate in [600, 6000] {
       reply = correct_rate(scheduler(), job.place, rate)
-      expect reply.status() == 409 and reply.text_at("code") == "not_held"
+      expect reply.status() == 200 and reply.int_at("hourly_cents") == rate
+      expect helpers.team_of(job.id) == ""
     }
   })
 }
@@ -241,6 +242,9 @@ test "a fee follows its own place, even once that's given up, and not a later on
     _ = move_session(job.clinic.http, job.id, "03 10:00-11:00")
     _ = correct_rate(scheduler(), again, 6000)
     expect fee_rates() == first_fees + [6000] and total_cents(job.ann) == first_pay + 1500
+
+    job.correct(2400)
+    expect fee_rates() == first_fees.map(_ => 2400) + [6000]
   })
 }
 
@@ -344,5 +348,16 @@ test "a fee from before rates could be corrected follows the place that it came 
     expect fee_rates() == [6000, 700, 6000, 600, 600, 600, 6000, 600]
     expect helpers.summary(scheduler().get("/lines?session_id=1&account_id=3").json_at("items"))
       == "cancellation_fee 30 3000"
+  })
+}
+
+test "an old fee with no recorded place stays as it is" {
+  test_db.run(main.main, database.Migrations.steps[..24], inserts: old_rows, () => {
+    before = fee_rates()
+    for place in [2, 4, 5, 7] {
+      expect correct_rate(scheduler(), place, 6000).status() == 200
+    }
+
+    expect fee_rates() == before
   })
 }

@@ -125,7 +125,6 @@ fn fill(_: Scheduler, edit tx: Tx, id: Int, new: NewPlace) -> Created<Place> {
 
 fn correct_rate(_: Scheduler, edit tx: Tx, id: Int, new: accounts.NewRate) -> Place {
   place = error.found(tx.find<Place>(access.all_places(), id))
-  place.check_held()
   if new.hourly_cents == place.hourly_cents { return place }
 
   corrected = Place { ..place, hourly_cents: new.hourly_cents }
