@@ -376,3 +376,51 @@ test "an overrun that made someone late for their next job is paid on the first"
     expect job.totals() == (33000, 13000, 15000, 0) and total_cents(school) == 7500
   })
 }
+
+// ## Who stays when a session drops to needing one
+
+// Assigns Ann, Bo and Cy in turn to their parts of 10:00 to 12:00, with ten hours to go.
+fn book_parts(parts: [Str]) -> Job {
+  clinic = add_client("clinic")
+  (ann, bo, cy) = (add_interpreter("ann"), add_interpreter("bo"), add_interpreter("cy"))
+  id = clinic.book("03 10:00-12:00")
+  let_pass(39h)
+  for i, when in parts { _ = assign(id, [ann, bo, cy][i], when: when) }
+  Job { id, clinic, ann, bo, cy }
+}
+
+test "a cut keeps the one who can cover it, though he was assigned second" {
+  with_server(() => {
+    job = book_parts(["03 10:00-10:15", "03 10:00-12:00"])
+    expect move_session(job.clinic.http, job.id, "03 10:00-11:00").status() == 200
+    expect team_of(job.id) == "bo 03 10:00-11:00" and helpers.unfilled() == []
+    expect job.ann.http.get("/places").text_at("items.0.status") == "released"
+    expect job.totals() == (11250, 1500, 6000, 0)
+  })
+}
+
+test "a cut that would send someone home and leave his time open needs a scheduler to say so" {
+  with_server(() => {
+    job = book_parts(["03 10:00-10:40", "03 10:20-12:00"])
+    before = helpers.all_rows()
+    for by in [job.clinic.http, scheduler()] {
+      reply = move_session(by, job.id, "03 10:00-11:00")
+      expect reply.status() == 409 and reply.text_at("code") == "would_leave_gap"
+    }
+
+    expect helpers.all_rows() == before
+    expect helpers.move_leaving_open(scheduler(), job.id, "03 10:00-11:00").status() == 200
+    expect team_of(job.id) == "ann 03 10:00-10:40"
+    expect helpers.unfilled() == ["1 open: 03 10:40-11:00 1 [{job.bo.id}]"]
+    expect job.totals() == (15000, 0, 10000, 0)
+  })
+}
+
+test "a cut goes ahead if two who take turns cover the time of the one who's sent home" {
+  with_server(() => {
+    job = book_parts(["03 10:00-10:40", "03 10:20-12:00", "03 10:40-12:00"])
+    expect move_session(job.clinic.http, job.id, "03 10:00-11:00").status() == 200
+    expect team_of(job.id) == "ann 03 10:00-10:40, cy 03 10:40-11:00"
+    expect job.totals() == (24000, 0, 10000, 6000)
+  })
+}
