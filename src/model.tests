@@ -159,6 +159,8 @@ fn Model.team_at(self, job: Int, time: Time) -> Int {
   if time.from <= @now { max(needed, @jobs[job].team) } else { needed }
 }
 
+fn Model.drops_to_one(self, job: Int, to: Time) -> Bool { @team_at(job, to) < @jobs[job].team }
+
 // The time that a seat would have after a move, if any. It gets each new minute whose nearest old
 // one it had.
 fn Model.offered(self, seat: Seat, to: Time, leaves_open: Bool) -> Time? {
@@ -181,7 +183,10 @@ fn Model.has_room(self, job: Int, to: Time, staying: Map<Int, Time>, time: Time)
 fn Model.staying(self, job: Int, moved_to: Time?, leaves_open: Bool) -> Map<Int, Time> {
   var staying = Map<Int, Time>()
   to = moved_to else return staying
-  for seat in @seats.filter(seat => seat.job == job) {
+  team = @seats.filter(seat => seat.job == job)
+  able =
+    team.filter(seat => @offered(seat, to, leaves_open) == to and not @is_busy(seat.who, to, job))
+  for seat in if @drops_to_one(job, to) and not able.is_empty() { able[..1] } else { team[..] } {
     time = @offered(seat, to, leaves_open) else continue
     if not @is_busy(seat.who, time, job) and @has_room(job, to, staying, time) {
       staying[seat.id] = time
@@ -208,13 +213,18 @@ fn Model.objections(self, job: Int, to: Time?, leaves_open: Bool) -> List<Text> 
       }
 
       wanted = @offered(seat, time, leaves_open) else continue
-      is_covered = @team_at(job, time) < @jobs[job].team
-        and wanted.all().all(minute => staying.any((_, other) => other.has(minute)))
-      if @is_busy(seat.who, wanted, job) and not is_covered { codes.push("interpreter_busy") }
+      is_covered = wanted.all().all(minute => staying.any((_, other) => other.has(minute)))
+      if @is_busy(seat.who, wanted, job) and not (@drops_to_one(job, time) and is_covered) {
+        codes.push("interpreter_busy")
+      }
+
+      if @drops_to_one(job, time) and not is_covered and not leaves_open {
+        codes.push("would_leave_gap")
+      }
     }
   }
 
-  codes
+  codes.filter(code => code != "would_leave_gap" or not codes.has("interpreter_busy"))
 }
 
 // Moves the job, or cancels it if `to` is none.
@@ -1128,6 +1138,38 @@ test "a dropped partner's fee is billed only if the two who came ever had the sa
     for (person, time) in [(ann, anns), (cy, cys)] { model.report(person, time) }
     model.check_lines()
     expect (billed_for(bo) > 0) == (overlap > 0)
+  })
+}
+
+test "a session that drops to one agrees with the model, however its hours were shared out" {
+  set_time_limit(3m)
+  var rng = random.new(each(0..8))
+  with_server(() => {
+    (clinic, people) =
+      (add_client("clinic"), ["ann", "bo", "cy", "di"].map(name => add_interpreter(name)))
+    var model = Model { rates: Map() }
+    for person in [clinic][..] + people { model.set_rate(person.id, 6000) }
+
+    // One of them has a job just before it, and one just after.
+    model.book(clinic, [Time { from: 0, to: 30 }, Time { from: 130, to: 160 }])
+    for job in 0..2 { model.assign(job, one_of(edit rng, people), none) }
+    for job in 2..14 {
+      model.book(clinic, [Time { from: 30, to: 130 }])
+      for _ in 0..6 {
+        from = one_of(edit rng, [30, 30, 50, 70, 71])
+        to = one_of(edit rng, [from + 20, 100, 130, 130])
+        model.assign(job, one_of(edit rng, people), none, Time { from, to })
+      }
+
+      while model.jobs[job].team == 2 {
+        from = one_of(edit rng, [10, 30, 40, 60, 90, 130])
+        model.change(job, Time { from, to: from + one_of(edit rng, [40, 60]) }, rng.below(4) == 0)
+        model.check_teams()
+      }
+
+      model.check_lines()
+      model.change(job, none)
+    }
   })
 }
 

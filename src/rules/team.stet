@@ -167,6 +167,17 @@ spec fn Change.would_double_book(self, member: Member) -> Bool {
   }
 }
 
+// They're free for all of the new time, and would have it if they were needed.
+spec fn Change.could_cover(self, member: Member) -> Bool {
+  (every other in @elsewhere {
+    other.interpreter_id != member.interpreter_id or not other.time.overlaps(@after)
+  }) and if @before.overlaps(@after) {
+    @would_give(member, @after.start) and @would_give(member, @after.end - 1)
+  } else {
+    member.time == @before
+  }
+}
+
 // Returns those of `team` who stay, with their new times, or none if the change has to be refused.
 // Those who were assigned first stay, if they're free.
 pub fn Change.team_after(self, team: [Member]) -> List<Member>? {
@@ -211,6 +222,24 @@ pub fn Change.team_after(self, team: [Member]) -> List<Member>? {
     every was in team {
       every minute: Int {
         if @would_double_book(was) and @would_give(was, minute) { on_duty(after, minute) == @size }
+      }
+    }
+  }
+
+  // Nor is anyone sent home from a minute that then has nobody, whatever the reason.
+  claim if result is some(after) and @before.overlaps(@after) and @holds(team) and not @leaves_open {
+    every was in team {
+      every minute: Int {
+        if @would_give(was, minute) { on_duty(after, minute) > 0 }
+      }
+    }
+  }
+
+  // If one is enough, it's the first who could cover it all.
+  claim if @size == 1 and @holds(team) {
+    every i in 0..team.size {
+      if @could_cover(team[i]) and every j in 0..i { not @could_cover(team[j]) } {
+        result == some([Member { ..team[i], time: @after }])
       }
     }
   }
