@@ -72,9 +72,14 @@ None.
   time that they'd have had. Any other change gets `interpreter_busy`.
 - If a scheduler sends `leave_open` with a change that keeps some of the time, someone who isn't free
   counts as free and gains nothing, at either end. A client who sends it as true gets 403.
-- If a session drops to needing one, places stay in the order first assigned, of those who are free, and
-  any that would overlap one that stays is released with its fee. It doesn't lose its second place if
-  its new time has begun, and it gains one if it's extended past the limit.
+- If a session drops to needing one, the first assigned who's free and would have all of the new time
+  stays, with or without `leave_open`. The others are released with their fees.
+- If there's no such person, places stay in the order first assigned, of those who are free, and any that
+  would overlap one that stays is released with its fee. If that leaves nobody in a minute that a released
+  interpreter would have had, the change gets `would_leave_gap`, unless a scheduler sends `leave_open`.
+  `interpreter_busy` comes first. A move to a wholly different time gets neither.
+- A session doesn't lose its second place if its new time has begun, and it gains one if it's extended past
+  the limit.
 - Someone who's sent home while their partner works on gets a fee only if the rest of their place is
   released, and the agency pays that.
 - Only a scheduler can book, change or withdraw from time that has begun.

@@ -92,6 +92,10 @@ To go on from above, Bo falls ill an hour into four, and Cy takes over half an h
 If Cy really came at 11:20, assign him again for 11:20 to 11:30, with no rate, and his place is
 lengthened. If it's the agency that sends Bo home, release the rest of his place, so that he gets a fee.
 
+If a change leaves a session needing one, the first assigned who can do all of it stays. If nobody can, a
+change that would release someone from time that then has nobody gets 409 `would_leave_gap`. A scheduler can
+send `"leave_open": true` beside the new time to go ahead.
+
 A gap has its `time`, its `open_places`, and the `idle_interpreter_ids` of those who are free for all of
 it and already paid for some of it. The session's own `open_places` is the most in any minute.
 
@@ -177,13 +181,17 @@ see what SQL does, so none covers finding those records or saving the answers.
   other checks on assigning, and on a time to keep, are only tested.
 - After a change of time, no minute has too many, and nobody has a minute that's outside the session or
   booked elsewhere. Of the time that the session keeps, whoever stays has just what they had.
-- Someone who had some of the time that's kept stays on, unless the session drops to needing one. Who
-  stays then, what new time each place gains, and who follows a move to a wholly different time, are
-  only tested.
+- Someone who had some of the time that's kept stays on, unless the session drops to needing one. If it
+  then has people who are free and would have all of the new time, just the first of them stays. Who stays
+  if it has none, what new time each place gains, and who else follows a move to a wholly different time,
+  are only tested.
 - A change is refused as busy only if it keeps some of the time, and someone on the team is booked
   elsewhere in the new time. With `leave_open` it never is, provided that nobody is double-booked.
 - Without `leave_open`, a change that keeps some of the time goes ahead only if the team is full in every
-  minute that a busy interpreter would have had. That it then does go ahead is only tested.
+  minute that a busy interpreter would have had, and has someone in every minute that anyone would have had.
+  That it then does go ahead, and which refusal comes first, are only tested.
+- A change is refused for leaving a gap only if it keeps some of the time, has no `leave_open`, and leaves the
+  session needing fewer than it had in some minute.
 - A session's gaps are exactly its longest stretches with the same number of open places, in order.
   Finding the unfilled sessions, and who's idle in a gap, are only tested.
 - If no minute has too many, the minutes that count as work come to no more than the session's length
@@ -282,8 +290,8 @@ after a change, the limits on changes and places, the reports, and who may see o
   rates and terms, waivers and canceled series, and of timesheets on either side of the 10-minute limit
 - draw timesheets across a row of sessions with right and wrong lists, and what can happen to a session
   after it drops a partner, and check those against the model and for the two harms of an overrun
-- draw handovers, parts that are given up or lengthened, and changes around them, and compare teams,
-  gaps, refusals and lines with the model
+- draw handovers, parts that are given up or lengthened, and changes around them, including drops to
+  needing one, and compare teams, gaps, refusals and lines with the model
 - draw corrected rates among those steps, for places that are held and gone, compare the lines with the
   model, and check that nobody else's lines change and no promise is broken
 - compare the reports on time with that model, and the reason that's given for refusing a change

@@ -88,7 +88,15 @@ fn reschedule(caller: Caller, edit tx: Tx, id: Int, new: NewTime) -> SessionView
     leaves_open: new.leave_open,
   }
 
-  staying = change.team_after(places.members(held)) else fail places.busy()
+  staying = change.team_after(places.members(held)) catch refusal {
+    fail match refusal {
+      :interpreter_busy => places.busy()
+      :would_leave_gap => error.conflict(
+        "Someone would be released from time that nobody else covers, so ask a scheduler.",
+        code: "would_leave_gap",
+      )
+    }
+  }
 
   counted_as_supplied = supply.counted_after_change(
     session.counted_as_supplied,

@@ -135,6 +135,10 @@ fn Change.is_free(self, member: Member) -> Bool {
   )
 }
 
+fn Change.can_do_all(self, member: Member) -> Bool {
+  @follow(member.time) == @after and @is_free(Member { ..member, time: @after })
+}
+
 spec fn Change.holds(self, team: [Member]) -> Bool {
   every it in team {
     @before.start <= it.time.start and it.time.end <= @before.end
@@ -171,24 +175,27 @@ spec fn Change.would_double_book(self, member: Member) -> Bool {
 spec fn Change.could_cover(self, member: Member) -> Bool {
   (every other in @elsewhere {
     other.interpreter_id != member.interpreter_id or not other.time.overlaps(@after)
-  }) and if @before.overlaps(@after) {
-    @would_give(member, @after.start) and @would_give(member, @after.end - 1)
-  } else {
-    member.time == @before
-  }
+  })
+    and if @before.overlaps(@after) {
+      @would_give(member, @after.start) and @would_give(member, @after.end - 1)
+    } else {
+      member.time == @before
+    }
 }
 
-// Returns those of `team` who stay, with their new times, or none if the change has to be refused.
-// Those who were assigned first stay, if they're free.
-pub fn Change.team_after(self, team: [Member]) -> List<Member>? {
+pub type Refusal = interpreter_busy | would_leave_gap
+
+// Returns those of `team` who stay, with their new times. Those who were assigned first stay, if
+// they're free, unless one person can do it all.
+pub fn Change.team_after(self, team: [Member]) -> List<Member> {
   // No minute has too many, whatever the team was before.
-  claim if result is some(after) {
-    every minute: Int { on_duty(after, minute) <= @size }
+  claim if succeeds {
+    every minute: Int { on_duty(result, minute) <= @size }
   }
 
   // Nobody is double-booked, or given a minute that's outside the new time.
-  claim if result is some(after) {
-    every it in after {
+  claim if succeeds {
+    every it in result {
       @after.start <= it.time.start and it.time.end <= @after.end and every other in @elsewhere {
         other.interpreter_id != it.interpreter_id
           or other.time.end <= it.time.start
@@ -199,8 +206,8 @@ pub fn Change.team_after(self, team: [Member]) -> List<Member>? {
 
   // If some of the time is kept, whoever stays has just what they had of it. So a change never
   // undoes a handover.
-  claim if result is some(after) and @before.overlaps(@after) and @holds(team) {
-    every it in after {
+  claim if succeeds and @before.overlaps(@after) and @holds(team) {
+    every it in result {
       any was in team {
         was.interpreter_id == it.interpreter_id and every minute in @before.start..@before.end {
           it.time.covers(minute) == (was.time.covers(minute) and @after.covers(minute))
@@ -209,28 +216,32 @@ pub fn Change.team_after(self, team: [Member]) -> List<Member>? {
     }
   }
 
-  // Only someone who isn't free can stop a change, and not even they if time may be left open.
-  claim if result is none {
+  // It's busy only if someone isn't free, and not even then if time may be left open.
+  claim if fails Refusal.interpreter_busy {
     @before.overlaps(@after) and any it in team { @may_be_stopped_by(it) }
   }
 
+  // Only a session that comes to need fewer than it has is refused for a gap.
+  claim if fails Refusal.would_leave_gap and @holds(team) {
+    @before.overlaps(@after)
+      and not @leaves_open
+      and any minute: Int { on_duty(team, minute) > @size }
+  }
+
   // Unless time may be left open, no minute is left short because someone wasn't free.
-  claim if result is some(after)
-      and @before.overlaps(@after)
-      and @holds(team)
-      and not @leaves_open {
+  claim if succeeds and @before.overlaps(@after) and @holds(team) and not @leaves_open {
     every was in team {
       every minute: Int {
-        if @would_double_book(was) and @would_give(was, minute) { on_duty(after, minute) == @size }
+        if @would_double_book(was) and @would_give(was, minute) { on_duty(result, minute) == @size }
       }
     }
   }
 
   // Nor is anyone sent home from a minute that then has nobody, whatever the reason.
-  claim if result is some(after) and @before.overlaps(@after) and @holds(team) and not @leaves_open {
+  claim if succeeds and @before.overlaps(@after) and @holds(team) and not @leaves_open {
     every was in team {
       every minute: Int {
-        if @would_give(was, minute) { on_duty(after, minute) > 0 }
+        if @would_give(was, minute) { on_duty(result, minute) > 0 }
       }
     }
   }
@@ -239,18 +250,16 @@ pub fn Change.team_after(self, team: [Member]) -> List<Member>? {
   claim if @size == 1 and @holds(team) {
     every i in 0..team.size {
       if @could_cover(team[i]) and every j in 0..i { not @could_cover(team[j]) } {
-        result == some([Member { ..team[i], time: @after }])
+        succeeds and result == [Member { ..team[i], time: @after }]
       }
     }
   }
 
   // Unless the session comes to need fewer than it has, nobody loses a minute that it keeps.
-  claim if result is some(after)
-      and @holds(team)
-      and every minute: Int { on_duty(team, minute) <= @size } {
+  claim if succeeds and @holds(team) and every minute: Int { on_duty(team, minute) <= @size } {
     every was in team {
       if was.time.overlaps(@after) {
-        any it in after { it.interpreter_id == was.interpreter_id }
+        any it in result { it.interpreter_id == was.interpreter_id }
       }
     }
   }
@@ -258,7 +267,20 @@ pub fn Change.team_after(self, team: [Member]) -> List<Member>? {
   spec has_room_for_all = @before.overlaps(@after)
     and @holds(team)
     and every minute: Int { on_duty(team, minute) <= @size }
-  var staying = List<Member>(), busy = List<Member>()
+  if @size == 1 and team.first_where(it => @can_do_all(it)) is some(only) {
+    // Anyone else who had a minute that's kept was a second in it.
+    prove every was in team {
+      if has_room_for_all and was.time.overlaps(@after) { was == only }
+    } by {
+      spec minute = max(was.time.start, @after.start)
+      prove on_duty(team, minute) <= 1
+      prove was.time.covers(minute) and only.time.covers(minute)
+    }
+
+    return [Member { ..only, time: @after }]
+  }
+
+  var staying = List<Member>(), busy = List<Member>(), crowded_out = List<Member>()
   for done, member in team {
     // Each minute goes only to those who had the old time's nearest one.
     invariant if has_room_for_all {
@@ -290,19 +312,38 @@ pub fn Change.team_after(self, team: [Member]) -> List<Member>? {
       }
     }
 
+    invariant if @before.overlaps(@after) and @holds(team) and not @leaves_open {
+      every was in team[..done] {
+        every minute: Int {
+          if @would_give(was, minute) {
+            on_duty(staying, minute) > 0
+              or (any it in busy { it.time.covers(minute) })
+              or any it in crowded_out { it.time.covers(minute) }
+          }
+        }
+      }
+    }
+
+    invariant if has_room_for_all { crowded_out.is_empty() }
+
     offer = @offer(member) else continue
     if not @is_free(offer) {
       busy.push(offer)
     } else if has_room(staying, @size, offer.time) {
       staying.push(offer)
+    } else {
+      crowded_out.push(offer)
     }
   }
 
   prove if has_room_for_all and not busy.is_empty() { has_room(staying, @size, busy[0].time) }
 
+  if not @before.overlaps(@after) { return staying }
+
   // Otherwise the client would pay both a fee and a stand-in for time that it never gave up.
-  if @before.overlaps(@after) and busy.any(it => not is_full(staying, @size, it.time)) {
-    return none
+  if busy.any(it => not is_full(staying, @size, it.time)) { fail Refusal.interpreter_busy }
+  if not @leaves_open and crowded_out.any(it => not is_full(staying, @size, it.time)) {
+    fail Refusal.would_leave_gap
   }
 
   staying
