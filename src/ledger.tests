@@ -82,6 +82,25 @@ test "an hour that's moved away, moved back and canceled is owed once" {
   })
 }
 
+test "work offsets its own session's fee, though another canceled that time first" {
+  with_server(() => {
+    (clinic, school, ann) = (add_client("clinic"), add_client("school"), add_interpreter("ann"))
+    (class, id) = (school.book("02 10:00-11:00"), clinic.book("02 10:00-11:00"))
+    let_pass(15h)
+    _ = (assign(class, ann), cancel(school.http, class), assign(id, ann))
+    for when in ["02 10:00-10:30", "02 10:00-11:00"] { _ = move_session(clinic.http, id, when) }
+    let_pass(24h)
+    _ = ann.report("02 10:00-11:00")
+    expect clinic.lines() == "work 60 9000, cancellation_fee 30 4500, offset 30 -4500"
+    expect school.lines() == "cancellation_fee 60 9000, offset 30 -4500"
+    expect total_cents(ann) == 9000
+
+    // It's the same if the agency pays that fee.
+    _ = scheduler().post("/cancellations/2/waive", "")
+    expect [clinic, school, ann].map(person => total_cents(person)) == [9000, 4500, 9000]
+  })
+}
+
 test "an overrun is paid once a scheduler extends the session" {
   with_server(() => {
     (clinic, ann) = (add_client("clinic"), add_interpreter("ann"))
