@@ -309,9 +309,10 @@ fn Model.minutes_that_count(self, at: Int, worth: fn(Promise) -> Int) -> List<In
 // The rate of the work that offsets this minute, or 0.
 fn Model.replacement(self, at: Int, minute: Int) -> Int {
   who = @promises[at].who
-  first = @promises[@promised(who, minute)[0]]
-  if first.job != @promises[at].job or not @has_reported(who, minute) { return 0 }
-  @seats.first_where(seat => seat.who == who and seat.time.has(minute))?.rate else 0
+  seat = @seats.first_where(seat => seat.who == who and seat.time.has(minute)) else return 0
+  owing = @promised(who, minute).map(i => @promises[i].job)
+  offset_job = if owing.has(seat.job) { seat.job } else { owing[0] }
+  if offset_job == @promises[at].job and @has_reported(who, minute) { seat.rate } else { 0 }
 }
 
 // Whether the timesheets show that the interpreter was there for this canceled minute.
@@ -983,6 +984,32 @@ test "whatever a timesheet overlaps and lists, it's never billed to two sessions
       worked = sessions_with_work()
       expect worked.all(id => if listed is some(named) { named.has(id) } else { worked == [id] })
       if rng.below(4) == 0 { model.send(bo, any_time(edit rng), none) }
+      model.check_lines()
+    }
+  })
+}
+
+test "sessions that gave up and got back the same minutes agree with the model" {
+  set_time_limit(2m)
+  var rng = random.new(each(0..8))
+  with_server(() => {
+    (clients, ann) = ([add_client("clinic"), add_client("school")], add_interpreter("ann"))
+    var model = Model { rates: Map() }
+    for person in clients[..] + [ann] { model.set_rate(person.id, any_rate(edit rng)) }
+    for i in 0..3 { model.book(clients[i % 2], [any_time(edit rng)]) }
+    model.pass_until(300)
+
+    // Each round, she works some of one session, and is then taken off it with a fee.
+    for _ in 0..15 {
+      job = rng.below(3)
+      model.change(job, any_time(edit rng))
+      model.assign(job, ann, any_rate(edit rng))
+      model.report(ann, part_of(edit rng, model.jobs[job].time))
+      model.check_lines()
+
+      while not model.sheets.is_empty() { model.take_back(0) }
+      model.change(job, Time { from: 200, to: 260 })
+      model.remove(copy model.seats[0], true)
       model.check_lines()
     }
   })

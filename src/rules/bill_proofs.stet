@@ -44,6 +44,20 @@ spec fn Session.had(self, canceled: Cancellation, start: Int, end: Int) -> Bool 
 
 // ## What must never be billed
 
+// A client that pays for a minute's work doesn't also pay a fee for it, whoever else canceled it.
+pub proof fn a_worked_minute_is_not_billed_a_fee_too(
+  session: Session,
+  diary: Diary,
+  place: Place,
+  canceled: Cancellation,
+  minute: Int,
+) {
+  require diary.places.has(place), diary.cancellations.has(canceled), diary.has_no_double_booking()
+  require place.session_id == canceled.session_id, place.interpreter_id == canceled.interpreter_id
+  require place.is_worked(minute)
+  claim not session.is_billed(canceled, diary, minute)
+}
+
 // The session went ahead, but without the fee's interpreter in this minute of it.
 pub proof fn a_missed_minute_is_not_billed(
   session: Session,
