@@ -7,7 +7,7 @@ None.
 1. An interpreter never receives less than the cancellation terms promised. That holds even if their
    rate is corrected afterwards, with no exception for one that was mistyped.
 2. A replacement minute offsets only one canceled minute, at the same time and for the same
-   interpreter.
+   interpreter. No session bills both work and a fee for one interpreter's minute.
 3. A client is never billed for a second interpreter whom the agency failed to supply. That includes
    one who never came, and one who wasn't there by the rule in README.md. No timesheet is accepted
    for two sessions unless it names both. The owner accepts the limits that are given below and in
@@ -59,8 +59,8 @@ None.
 - A fee shrinks when its time is worked, as a timesheet shows, and not when it's only booked again.
 - If a replacement pays less than the fee, the interpreter keeps the difference. The client is still
   credited for the whole minute, so the agency bears it.
-- If a replacement is canceled late too, both fees are owed. Work in that minute offsets only the
-  session that canceled it first.
+- If a replacement is canceled late too, both fees are owed. Work in that minute offsets its own session's
+  fee if there is one, whoever pays it, and otherwise that of the session that canceled it first.
 - Time that's canceled and then restored is like any replacement: the interpreter's fee stands until
   it's worked.
 - When a session's time changes, each place loses its minutes outside the new time, with a fee, and is

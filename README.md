@@ -216,8 +216,12 @@ see what SQL does, so none covers finding those records or saving the answers.
 - Only the same interpreter's work in the same minute offsets a canceled minute. Their fee falls by what
   that work pays before any premium, but not below nothing. The client is credited the whole minute.
 - A minute of work offsets at most one fee, and is credited to at most one session.
+- If the session where a minute is worked owes that interpreter a fee for it, the work offsets that fee,
+  whoever pays it. So no session bills both work and a fee for one interpreter's minute. Both hold provided
+  that nobody is double-booked.
 - Work always offsets a fee for its minute, unless another session canceled that minute before this fee
-  was promised. That a session keeps its turn when it cancels the minute a second time is only tested.
+  was promised, or owes for it and is where it was worked. That a session keeps its turn when it cancels
+  the minute a second time is only tested.
 - Other interpreters' bookings, and bookings at other times, make no difference to a fee's offsets,
   provided that nobody is double-booked.
 
@@ -292,6 +296,7 @@ after a change, the limits on changes and places, the reports, and who may see o
   after it drops a partner, and check those against the model and for the two harms of an overrun
 - draw handovers, parts that are given up or lengthened, and changes around them, including drops to
   needing one, and compare teams, gaps, refusals and lines with the model
+- draw sessions that give up and get back the same minutes, and compare their offsets with the model
 - draw corrected rates among those steps, for places that are held and gone, compare the lines with the
   model, and check that nobody else's lines change and no promise is broken
 - compare the reports on time with that model, and the reason that's given for refusing a change

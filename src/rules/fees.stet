@@ -77,8 +77,7 @@ fn Cancellation.promises(self, interpreter_id: Int, minute: Int) -> Bool {
   @interpreter_id == interpreter_id and @percent > 0 and @time.covers(minute)
 }
 
-// Where several sessions owe the interpreter for a minute, work replaces the one that canceled it
-// first. That doesn't depend on rates either.
+// Of the sessions that owe the interpreter for a minute, whether this one canceled it first.
 fn Diary.is_first(self, canceled: Cancellation, minute: Int) -> Bool {
   @cancellations.any(own => {
     own.session_id == canceled.session_id
@@ -91,6 +90,22 @@ fn Diary.is_first(self, canceled: Cancellation, minute: Int) -> Bool {
   })
 }
 
+// Where several sessions owe the interpreter for a minute, work replaces its own session's fee if
+// there is one, and otherwise the first. That doesn't depend on rates either, or on who pays.
+fn Diary.has_turn(self, canceled: Cancellation, worked_session_id: Int, minute: Int) -> Bool {
+  if @cancellations.any(it => {
+    it.session_id == worked_session_id and it.promises(canceled.interpreter_id, minute)
+  }) {
+    return canceled.session_id == worked_session_id
+  }
+
+  @is_first(canceled, minute)
+}
+
+fn Diary.place_worked(self, interpreter_id: Int, minute: Int) -> read Place? {
+  @places.first_where(place => place.interpreter_id == interpreter_id and place.is_worked(minute))
+}
+
 // Whether work replaces this minute for the cancellation's session.
 pub fn Diary.is_replaced(self, canceled: Cancellation, minute: Int) -> Bool {
   spec is_worked = any place in @places {
@@ -99,20 +114,25 @@ pub fn Diary.is_replaced(self, canceled: Cancellation, minute: Int) -> Bool {
 
   claim if result { is_worked }
 
-  // Work always replaces a paid minute, unless another session canceled it first.
+  // Work always replaces a paid minute, unless another session canceled it first, or canceled it
+  // and is where it was worked.
   claim if is_worked
       and @cancellations.has(canceled)
       and canceled.percent > 0
       and canceled.time.covers(minute) {
     result or any other in @cancellations {
       other.session_id != canceled.session_id
-        and other.id <= canceled.id
         and other.promises(canceled.interpreter_id, minute)
+        and (other.id <= canceled.id or any place in @places {
+          place.session_id == other.session_id
+            and place.interpreter_id == canceled.interpreter_id
+            and place.is_worked(minute)
+        })
     }
   }
 
-  @places.any(place => place.interpreter_id == canceled.interpreter_id and place.is_worked(minute))
-    and @is_first(canceled, minute)
+  place = @place_worked(canceled.interpreter_id, minute) else return false
+  @has_turn(canceled, place.session_id, minute)
 }
 
 // Returns the rate of the work that replaces this canceled minute, if any does.
@@ -126,11 +146,12 @@ pub fn Diary.replacement_rate(self, canceled: Cancellation, minute: Int) -> Hour
     }
   }
 
-  place = try @places.first_where(place => {
-    place.interpreter_id == canceled.interpreter_id and place.is_worked(minute)
-  })
-
-  if @owes(canceled, minute) and @is_first(canceled, minute) { place.hourly_cents } else { none }
+  place = try @place_worked(canceled.interpreter_id, minute)
+  if @owes(canceled, minute) and @has_turn(canceled, place.session_id, minute) {
+    place.hourly_cents
+  } else {
+    none
+  }
 }
 
 // A replacement that pays less than the fee only offsets as much as it pays.
@@ -221,6 +242,19 @@ pub proof fn a_minute_replaces_only_one(
   claim if diary.is_replaced(a, minute) and diary.is_replaced(b, minute) {
     a.session_id == b.session_id
   }
+}
+
+// So by the claim above, no other session's fee is offset by it.
+pub proof fn work_replaces_its_own_sessions_fee(
+  diary: Diary,
+  place: Place,
+  canceled: Cancellation,
+  minute: Int,
+) {
+  require diary.places.has(place), diary.cancellations.has(canceled), diary.has_no_double_booking()
+  require place.session_id == canceled.session_id, place.interpreter_id == canceled.interpreter_id
+  require place.is_worked(minute), canceled.percent > 0, canceled.time.covers(minute)
+  claim diary.is_replaced(canceled, minute)
 }
 
 pub proof fn a_session_owes_a_minute_once(

@@ -48,6 +48,13 @@ test "of two fees for the same minute, work offsets the first" {
     == [(60, 30, 3000), (30, 30, 0)]
 }
 
+test "work offsets its own session's fee ahead of an earlier one, unless that was free" {
+  own = Place { ..worked(0, 60), session_id: 2 }
+  expect fees([canceled(1, 0, 60), Cancellation { ..canceled(2, 40, 60), payer: :agency }], [own])
+    == [(60, 40, 2000), (20, 20, 0)]
+  expect fees([canceled(1, 0, 60), canceled(2, 40, 60, 0)], [own]) == [(60, 60, 0), (0, 0, 0)]
+}
+
 test "a free cancellation doesn't use up the offset" {
   expect fees([canceled(1, 0, 60, 0), canceled(2, 0, 60)], [worked(0, 60)])
     == [(0, 0, 0), (60, 60, 0)]
