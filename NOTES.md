@@ -127,6 +127,8 @@ None.
 - A session that was settled under an earlier rule keeps its lines until something changes it, such as
   a timesheet that's deleted and sent again. Then any fee that's now due goes on the client's next
   statement. Correcting a rate brings only that interpreter's lines up to date.
+- If an offset from before work went to its own session's fee has to move, the sessions that it moves
+  between are always brought up to date together. So a change to one can alter the other's next bill.
 - A pay statement is negative if it mostly reverses a timesheet or a rate that was already paid.
 - A list or a report for a period has each item that overlaps it, whole. So a stretch of idle time, and
   its minutes, can reach beyond `from` and `to`. An unfilled session is listed by its own time, with

@@ -299,6 +299,8 @@ after a change, the limits on changes and places, the reports, and who may see o
 - draw sessions that give up and get back the same minutes, and compare their offsets with the model
 - draw corrected rates among those steps, for places that are held and gone, compare the lines with the
   model, and check that nobody else's lines change and no promise is broken
+- start from sessions that were settled under the old order of offsets, and check that a change to any of them
+  neither doubles an offset nor loses one
 - compare the reports on time with that model, and the reason that's given for refusing a change
 - play three scenes with two different rates, and compare every reply to the other side. That isn't
   proved of replies, and gaps in ids are an exception that NOTES.md allows

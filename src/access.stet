@@ -185,6 +185,11 @@ pub fn visible_cancellations(caller: Caller) -> sql.Rows<Cancellations> {
   all_cancellations().where("interpreter_id = {caller.id}").read_only()
 }
 
+pub type OldOffsets {}
+OldOffsets is tables.Shared { name = "old_offset" }
+
+pub fn all_old_offsets() -> Table<OldOffsets> { OldOffsets.rows() }
+
 pub type Lines {}
 Lines is tables.Shared { name = "line" }
 

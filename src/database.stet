@@ -256,5 +256,34 @@ pub Migrations is db.Schema {
           and new.percent = old.percent and new.place_id is not distinct from old.place_id
         """,
     ),
+    // Work used to offset the first fee, even if its own session had one. This pairs the sessions
+    // that an offset may move between, in both orders. An older build would move it back.
+    db.step(
+      "create_old_offset",
+      """
+        create table old_offset (
+          session_id bigint not null references session,
+          other_id bigint not null references session,
+          primary key (session_id, other_id));
+        insert into old_offset
+        select distinct pair.*
+        from place
+        join cancellation own on own.session_id = place.session_id
+          and own.interpreter_id = place.interpreter_id
+        join cancellation earlier on earlier.interpreter_id = own.interpreter_id
+          and earlier.starts_at > own.starts_at - interval '24 hours'
+          and earlier.starts_at < own.ends_at and earlier.ends_at > own.starts_at
+        cross join lateral (
+          values (own.session_id, earlier.session_id), (earlier.session_id, own.session_id)) pair
+        where place.status = 'held' and own.percent > 0 and earlier.percent > 0
+          and earlier.id < own.id and earlier.session_id <> own.session_id
+          and exists (
+            select 1 from timesheet sent
+            where sent.interpreter_id = own.interpreter_id
+              and sent.starts_at > own.starts_at - interval '24 hours' and sent.starts_at < own.ends_at
+              and greatest(sent.starts_at, place.starts_at, own.starts_at, earlier.starts_at)
+                < least(sent.ends_at, place.ends_at, own.ends_at, earlier.ends_at))
+        """,
+    ).block_rollback(),
   ]
 }

@@ -15,7 +15,26 @@ import ./timesheets
 // Call this once in a transaction that changes sessions, their places or their timesheets. With
 // `only_account`, everyone else's lines stay as they are.
 pub fn update(edit tx: Tx, session_ids: [Int], only_account: Int? = none) {
-  for id in session_ids + affected_by(edit tx, session_ids) { settle(edit tx, id, only_account) }
+  ids = session_ids + affected_by(edit tx, session_ids)
+  linked = linked_by_old_offsets(edit tx, ids)
+  for id in ids + linked.filter(it => not ids.has(it)) { settle(edit tx, id, only_account) }
+  if only_account is none and not linked.is_empty() {
+    tx.execute("delete from {access.all_old_offsets()} where session_id = any({linked})")
+  }
+}
+
+// A session's lines may still have an offset that today's rule gives to another. Settling just one
+// of the two would count that minute twice or not at all, so this returns every session that's
+// linked to these by a chain of such pairs.
+fn linked_by_old_offsets(edit tx: Tx, session_ids: [Int]) -> List<Int> {
+  tx.all<Int>("""
+    with recursive linked (id) as (
+      select other_id from {access.all_old_offsets()} where session_id = any({session_ids})
+      union
+      select pair.other_id from linked join {access.all_old_offsets()} pair on pair.session_id = linked.id
+    )
+    select id from linked order by id
+    """)
 }
 
 // Returns the other sessions whose offsets these can change, since they were canceled at the same
