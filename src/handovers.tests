@@ -424,3 +424,46 @@ test "a cut goes ahead if two who take turns cover the time of the one who's sen
     expect job.totals() == (24000, 0, 10000, 6000)
   })
 }
+
+// ## Time that was withdrawn
+
+// With ten hours to go, Bo withdraws from the last hour of four, and the clinic cuts that hour.
+fn cut_withdrawn_hour() -> Job {
+  job = book_pair()
+  let_pass(39h)
+  expect give_up(job.bo.http, "withdraw", bos_place, "03 10:00-13:00").status() == 204
+  expect move_session(job.clinic.http, job.id, "03 10:00-13:00").status() == 200
+  job
+}
+
+test "a withdrawn hour isn't booked again until a scheduler assigns it" {
+  with_server(() => {
+    job = cut_withdrawn_hour()
+    reply = move_session(job.clinic.http, job.id, "03 10:00-14:00")
+    expect reply.status() == 409 and reply.text_at("code") == "interpreter_busy"
+
+    expect helpers.move_leaving_open(scheduler(), job.id, "03 10:00-14:00").status() == 200
+    expect team_of(job.id) == "ann 03 10:00-14:00, bo 03 10:00-13:00"
+    expect helpers.unfilled() == ["1 open: 03 13:00-14:00 1 []"] and total_cents(job.clinic) == 9000
+
+    expect assign(job.id, job.bo, when: "03 13:00-14:00") == bos_place
+    for when in ["03 10:00-13:00", "03 10:00-14:00"] {
+      expect move_session(job.clinic.http, job.id, when).status() == 200
+    }
+
+    expect team_of(job.id) == "ann 03 10:00-14:00, bo 03 10:00-14:00"
+    expect total_cents(job.clinic) == 18000
+  })
+}
+
+test "a move leaves someone behind only if it has time that he withdrew from" {
+  (when, team, bill) = each(
+    ("03 13:00-16:00", "ann 03 13:00-16:00", 36000),
+    ("03 14:00-17:00", "ann 03 14:00-17:00, bo 03 14:00-17:00", 63000),
+  )
+  with_server(() => {
+    job = cut_withdrawn_hour()
+    expect move_session(job.clinic.http, job.id, when).status() == 200
+    expect team_of(job.id) == team and job.totals() == (bill, 24000, 18000, 0)
+  })
+}
