@@ -87,6 +87,8 @@ data Model {
   seats: List<Seat> = [],
   // The seats that are no longer held, each with its status.
   gone: List<(Seat, Text)> = [],
+  // Each is a seat's id and a minute.
+  withdrawn: Set<(Int, Int)> = Set(),
   promises: List<Promise> = [],
   sheets: List<Sheet> = [],
   issued: Map<Int, List<Line>> = Map(),
@@ -104,6 +106,12 @@ fn Model.worked(self, seat: Seat) -> List<Int> {
 
 fn Model.is_busy(self, who: Int, time: Time, except_job: Int = -1) -> Bool {
   @seats.any(seat => seat.who == who and seat.job != except_job and seat.time.meets(time))
+}
+
+// Whether a change to the seat's job may give it this time.
+fn Model.is_free(self, seat: Seat, time: Time) -> Bool {
+  not @is_busy(seat.who, time, seat.job)
+    and not time.all().any(minute => @withdrawn.has((seat.id, minute)))
 }
 
 fn Model.open_at(self, job: Int, minute: Int) -> Int {
@@ -170,7 +178,7 @@ fn Model.offered(self, seat: Seat, to: Time, leaves_open: Bool) -> Time? {
   }
 
   grown = try runs(to.all().filter(minute => seat.time.has(before.nearest(minute)))).first()
-  if not leaves_open or not @is_busy(seat.who, grown, seat.job) { return grown }
+  if not leaves_open or @is_free(seat, grown) { return grown }
   runs(to.all().filter(minute => seat.time.has(minute))).first()
 }
 
@@ -184,13 +192,10 @@ fn Model.staying(self, job: Int, moved_to: Time?, leaves_open: Bool) -> Map<Int,
   var staying = Map<Int, Time>()
   to = moved_to else return staying
   team = @seats.filter(seat => seat.job == job)
-  able =
-    team.filter(seat => @offered(seat, to, leaves_open) == to and not @is_busy(seat.who, to, job))
+  able = team.filter(seat => @offered(seat, to, leaves_open) == to and @is_free(seat, to))
   for seat in if @drops_to_one(job, to) and not able.is_empty() { able[..1] } else { team[..] } {
     time = @offered(seat, to, leaves_open) else continue
-    if not @is_busy(seat.who, time, job) and @has_room(job, to, staying, time) {
-      staying[seat.id] = time
-    }
+    if @is_free(seat, time) and @has_room(job, to, staying, time) { staying[seat.id] = time }
   }
 
   staying
@@ -214,7 +219,7 @@ fn Model.objections(self, job: Int, to: Time?, leaves_open: Bool) -> List<Text> 
 
       wanted = @offered(seat, time, leaves_open) else continue
       is_covered = wanted.all().all(minute => staying.any((_, other) => other.has(minute)))
-      if @is_busy(seat.who, wanted, job) and not (@drops_to_one(job, time) and is_covered) {
+      if not @is_free(seat, wanted) and not (@drops_to_one(job, time) and is_covered) {
         codes.push("interpreter_busy")
       }
 
@@ -555,6 +560,7 @@ fn Model.assign(edit self, job: Int, interpreter: Person, agreed: Int?, part: Ti
   if own is some(at) {
     expect reply.int_at("id") == @seats[at].id
     @seats[at].time = joined[0]
+    for minute in time.all() { _ = @withdrawn.swap_remove((@seats[at].id, minute)) }
   } else {
     @seats.push(Seat { id: reply.int_at("id"), job, who, time, rate: agreed else @rates[who] })
     if edit @jobs[job].team_since_overrun is some(since) { since.push(who) }
@@ -625,6 +631,7 @@ fn Model.remove(edit self, seat: Seat, is_release: Bool, keep: Time? = none, by:
   }
 
   if is_release { return @take_from(seat, keep, false) }
+  for minute in lost { @withdrawn.add((seat.id, minute)) }
   at = @seats.find(seat) else panic("the seat is held")
   if keep is some(time) {
     @seats[at].time = time
@@ -1197,6 +1204,55 @@ test "a session that drops to one agrees with the model, however its hours were 
       model.check_lines()
       model.change(job, none)
     }
+  })
+}
+
+// Whatever the model's teams are, no place has a minute that was withdrawn from it.
+fn Model.check_withdrawals_stand(self) {
+  held = test_db.rows("""
+    select id, extract(epoch from starts_at - '2027-03-02 10:00Z')::int / 60,
+      extract(epoch from ends_at - '2027-03-02 10:00Z')::int / 60
+    from place where status = 'held'
+    """)
+  for row in held {
+    time = Time { from: number(row[1]), to: number(row[2]) }
+    expect time.all().filter(minute => @withdrawn.has((number(row[0]), minute))) == []
+  }
+}
+
+test "however a session is cut, restored and moved, nobody gets back time that they withdrew from" {
+  set_time_limit(3m)
+  var rng = random.new(each(0..8))
+  with_server(() => {
+    (clinic, team) = (add_client("clinic"), [add_interpreter("ann"), add_interpreter("bo")])
+    var model = Model { rates: Map() }
+    for person in [clinic][..] + team { model.set_rate(person.id, 6000) }
+    model.book(clinic, [Time { from: 0, to: 121 }])
+    for _ in 0..40 {
+      person = one_of(edit rng, team)
+      seat = model.seats.first_where(it => it.who == person.id) else {
+        model.assign(0, person, none)
+        continue
+      }
+
+      // Part of the place is given up, and the session is often cut to match.
+      kept = part_of(edit rng, seat.time)
+      if rng.below(2) == 0 { model.remove(seat, rng.below(4) == 0, kept) }
+      if rng.below(2) == 0 { model.change(0, kept) }
+      model.change(0, any_time(edit rng), rng.below(2) == 0)
+      model.check_withdrawals_stand()
+      model.check_teams()
+
+      // Some of it may be assigned again, or they may start afresh.
+      end = model.seats.first_where(it => it.id == seat.id)?.time.to else continue
+      match rng.below(6) {
+        0..=2 => model.assign(0, person, none, Time { from: end, to: end + 1 + rng.below(20) })
+        3 => model.remove(one_of(edit rng, model.seats), false)
+        else => {}
+      }
+    }
+
+    model.check_lines()
   })
 }
 
