@@ -22,6 +22,7 @@ None.
    finished early together.
 8. Recording an overrun on a session that needed one never takes a dropped interpreter's fee off the
    bill.
+9. No change of time books someone for a minute that was withdrawn from their place.
 
 ## Other rules
 - Schedulers set the terms. At first, under 24 hours' notice pays 100% and under 48 hours' pays 50%, a
@@ -67,6 +68,10 @@ None.
   released if none is left. A place that reaches the session's start or end grows with it there.
 - A move to a wholly different time carries only the places that cover the whole session, and releases
   the others with their fees.
+- When a session's time changes, someone isn't free if they're booked elsewhere, or for minutes that were
+  withdrawn from their place, whoever recorded that and wherever the session has been since. That ends for
+  any minute that a scheduler assigns them again on that session, and a new place starts afresh. Released
+  time doesn't count, and nor do withdrawals from before the service recorded them.
 - If someone isn't free for time that they'd gain, a move to a wholly different time releases them with
   their fee. So does a change that drops the session to needing one, if those who stay cover all of the
   time that they'd have had. Any other change gets `interpreter_busy`.

@@ -92,6 +92,10 @@ To go on from above, Bo falls ill an hour into four, and Cy takes over half an h
 If Cy really came at 11:20, assign him again for 11:20 to 11:30, with no rate, and his place is
 lengthened. If it's the agency that sends Bo home, release the rest of his place, so that he gets a fee.
 
+Time that's withdrawn from a place stays given up. When the session's time changes, its interpreter counts as
+booked elsewhere for those minutes, so restoring them can get `interpreter_busy`. A scheduler can restore them
+with `leave_open`, and then assign that interpreter again or someone else.
+
 If a change leaves a session needing one, the first assigned who can do all of it stays. If nobody can, a
 change that would release someone from time that then has nobody gets 409 `would_leave_gap`. A scheduler can
 send `"leave_open": true` beside the new time to go ahead.
@@ -180,13 +184,14 @@ see what SQL does, so none covers finding those records or saving the answers.
 - There's room for a new place just when the session is short of someone in every minute of it. The
   other checks on assigning, and on a time to keep, are only tested.
 - After a change of time, no minute has too many, and nobody has a minute that's outside the session or
-  booked elsewhere. Of the time that the session keeps, whoever stays has just what they had.
+  that they aren't free for. Of the time that the session keeps, whoever stays has just what they had.
+  Finding their other bookings, and recording and finding the time that they withdrew from, are only tested.
 - Someone who had some of the time that's kept stays on, unless the session drops to needing one. If it
   then has people who are free and would have all of the new time, just the first of them stays. Who stays
   if it has none, what new time each place gains, and who else follows a move to a wholly different time,
   are only tested.
-- A change is refused as busy only if it keeps some of the time, and someone on the team is booked
-  elsewhere in the new time. With `leave_open` it never is, provided that nobody is double-booked.
+- A change is refused as busy only if it keeps some of the time, and someone on the team isn't free
+  for some of the new time. With `leave_open` it never is, provided that everyone is free for what they hold.
 - Without `leave_open`, a change that keeps some of the time goes ahead only if the team is full in every
   minute that a busy interpreter would have had, and has someone in every minute that anyone would have had.
   That it then does go ahead, and which refusal comes first, are only tested.
@@ -283,7 +288,7 @@ tested.
 ## What's checked or only tested
 The database checks on every write that nobody is booked or reports twice for one minute, that no
 session has too many interpreters in any minute, that each place is inside its session and nobody holds
-two on one, that a statement's total and the lines that are on it don't change, that a recorded promise
+two on one, that no place has a minute that's recorded as withdrawn from it, that a statement's total and the lines that are on it don't change, that a recorded promise
 doesn't either except to become the agency's, and that each statement adds up.
 
 The rest is only tested: finding the records for those calculations and saving their answers, the
@@ -296,11 +301,13 @@ after a change, the limits on changes and places, the reports, and who may see o
   after it drops a partner, and check those against the model and for the two harms of an overrun
 - draw handovers, parts that are given up or lengthened, and changes around them, including drops to
   needing one, and compare teams, gaps, refusals and lines with the model
+- draw withdrawals among cuts, restorations and moves, and check that nobody gets that time back unasked
 - draw sessions that give up and get back the same minutes, and compare their offsets with the model
 - draw corrected rates among those steps, for places that are held and gone, compare the lines with the
   model, and check that nobody else's lines change and no promise is broken
 - start from sessions that were settled under the old order of offsets, and check that a change to any of them
   neither doubles an offset nor loses one
+- send every route that writes a body that it can't understand
 - compare the reports on time with that model, and the reason that's given for refusing a change
 - play three scenes with two different rates, and compare every reply to the other side. That isn't
   proved of replies, and gaps in ids are an exception that NOTES.md allows

@@ -18,7 +18,7 @@ import ./rules/money { HourlyCents, Percent }
 import ./rules/notice
 import ./rules/span { Span }
 import ./rules/supply
-import ./rules/team { Member }
+import ./rules/team
 import ./sessions { Session, SessionView }
 import ./timesheets
 
@@ -74,23 +74,26 @@ fn reschedule(caller: Caller, edit tx: Tx, id: Int, new: NewTime) -> SessionView
   if is_how_it_ran { check_all_came(edit tx, held, time) }
 
   team_size = notice.team_size_after(session.terms.value, now, session.team_size, time)
-  var elsewhere = List<Member>()
+  var unavailable = places.withdrawn_during(edit tx, id, time)
   for place in held {
     others = places.held_during(edit tx, place.interpreter_id, time).filter(it => it.id != place.id)
-    elsewhere.append(places.members(others))
+    unavailable.append(places.members(others))
   }
 
   change = team.Change {
     before: session.time,
     after: time,
     size: team_size,
-    elsewhere,
+    unavailable,
     leaves_open: new.leave_open,
   }
 
   staying = change.team_after(places.members(held)) catch refusal {
     fail match refusal {
-      :interpreter_busy => places.busy()
+      :interpreter_busy => error.conflict(
+        "An interpreter is booked elsewhere then, or withdrew from that time.",
+        code: "interpreter_busy",
+      )
       :would_leave_gap => error.conflict(
         "Someone would be released from time that nobody else covers, so ask a scheduler.",
         code: "would_leave_gap",
@@ -222,13 +225,18 @@ fn withdraw(caller: Caller, edit tx: Tx, id: Int, body: http.Body, leaving: http
   given_up = place.time.without(keep)
   for part in given_up { caller.check_may_schedule(part) }
   for part in given_up { check_not_worked(edit tx, place.interpreter_id, part) }
-  left = if keep is some(time) {
-    Place { ..place, time }
+  if keep is some(time) {
+    tx.must_change("""
+      update {access.all_places()}
+      set starts_at = {time.starts_at()}, ends_at = {time.ends_at()},
+        withdrawn = withdrawn + tstzmultirange(tstzrange(starts_at, ends_at))
+          - tstzmultirange(tstzrange({time.starts_at()}, {time.ends_at()}))
+      where id = {id}
+      """)
   } else {
-    Place { ..place, status: :withdrawn }
+    tx.save(access.all_places(), place, Place { ..place, status: :withdrawn })
   }
 
-  tx.save(access.all_places(), place, left)
   take_over_fees(edit tx, place, given_up)
   ledger.update(edit tx, [place.session_id])
 }

@@ -285,5 +285,15 @@ pub Migrations is db.Schema {
                 < least(sent.ends_at, place.ends_at, own.ends_at, earlier.ends_at))
         """,
     ).block_rollback(),
+    // `withdrawn` is the time that was given up from a place, and not assigned again. An older
+    // build wouldn't keep it up to date.
+    db.step(
+      "add_place_withdrawn",
+      """
+        alter table place add column withdrawn tstzmultirange not null default '\{}',
+          add constraint withdrawn_time_is_not_held
+            check (not (withdrawn && tstzrange(starts_at, ends_at)))
+        """,
+    ).block_rollback(),
   ]
 }

@@ -70,3 +70,14 @@ test "the database takes a handover, but not a minute's overlap or a second plac
     expect refusal("update place set interpreter_id = {ann.id}") == overlap
   })
 }
+
+test "the database refuses to give a place a minute that was withdrawn from it" {
+  // That's how the library words a broken check.
+  (how, answer) = each(("withdraw", "a value is invalid"), ("release", "accepted"))
+  with_server(() => {
+    place = assign(add_client("clinic").book("02 10:00-11:00"), add_interpreter("ann"))
+    _ = helpers.give_up(helpers.scheduler(), how, place, "02 10:10-10:50")
+    expect refusal("update place set ends_at = ends_at + '1m'") == answer
+    expect refusal("update place set starts_at = starts_at - interval '1m'") == answer
+  })
+}

@@ -467,3 +467,52 @@ test "a move leaves someone behind only if it has time that he withdrew from" {
     expect team_of(job.id) == team and job.totals() == (bill, 24000, 18000, 0)
   })
 }
+
+test "withdrawn time is remembered on another day, and ends only where it's assigned again" {
+  with_server(() => {
+    job = cut_withdrawn_hour()
+    _ = move_session(job.clinic.http, job.id, "10 10:00-13:00")
+    _ = move_session(job.clinic.http, job.id, "03 10:00-13:00")
+    _ = helpers.move_leaving_open(scheduler(), job.id, "03 10:00-13:30")
+    expect assign(job.id, job.bo, when: "03 13:00-13:30") == bos_place
+    expect move_session(job.clinic.http, job.id, "03 10:00-13:31").text_at("code")
+      == "interpreter_busy"
+  })
+}
+
+test "released time doesn't count as withdrawn, and a new place starts afresh" {
+  is_new_place = each(false, true)
+  with_server(() => {
+    job = book_pair()
+    _ = give_up(
+      scheduler(),
+      if is_new_place { "withdraw" } else { "release" },
+      bos_place,
+      "03 10:00-13:00",
+    )
+    _ = move_session(job.clinic.http, job.id, "03 10:00-13:00")
+    if is_new_place {
+      _ = (job.bo.http.post("/places/{bos_place}/withdraw", ""), assign(job.id, job.bo))
+    }
+
+    expect move_session(job.clinic.http, job.id, "03 10:00-14:00").status() == 200
+    expect team_of(job.id) == "ann 03 10:00-14:00, bo 03 10:00-14:00"
+  })
+}
+
+test "when a withdrawal races a cut, it's remembered either way" {
+  with_server(() => {
+    job = book_pair()
+    statuses = simulate(only: [], () => tasks.map_index(2, i => if i == 0 {
+      give_up(job.bo.http, "withdraw", bos_place, "03 10:00-12:00").status()
+    } else {
+      move_session(job.clinic.http, job.id, "03 10:00-13:00").status()
+    }))
+
+    expect statuses == [204, 200]
+    expect move_session(job.clinic.http, job.id, "03 10:00-12:00").status() == 200
+    expect move_session(job.clinic.http, job.id, "03 10:00-13:00").text_at("code")
+      == "interpreter_busy"
+    expect team_of(job.id) == "ann 03 10:00-12:00, bo 03 10:00-12:00"
+  })
+}

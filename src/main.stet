@@ -7,7 +7,8 @@
 //    rules/fees and rules/items pay it. ledger.stet lets a corrected rate raise it, but not lower
 //    it.
 // 2. A minute offsets only one. rules/fees picks which, and ledger.stet settles every session that
-//    a change could affect, and both ends of an old offset that moves. rules/bill_proofs has the harm of billing both work and a fee.
+//    a change could affect, and both ends of an old offset that moves. rules/bill_proofs has the
+//    harm of billing both work and a fee.
 // 3. A missing interpreter isn't billed. rules/items bills only timesheets and cancellations, and
 //    an empty place has neither. rules/supply leaves out a fee whose interpreter wasn't there, and
 //    changes.stet gives the agency the fees beside time that's given up. rules/bill_proofs has the
@@ -24,6 +25,8 @@
 //    session really ran, and rules/bill_proofs has the harm.
 // 8. An overrun keeps a dropped interpreter's fee on the bill. rules/supply picks who's counted as
 //    supplied, changes.stet saves that, and places.stet ends it for one who comes back.
+// 9. Withdrawn time isn't booked again. changes.stet records it on the place, rules/team treats it
+//    as a booking elsewhere, and the database refuses a place that has any of it.
 
 import cores
 import keys

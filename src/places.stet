@@ -64,7 +64,17 @@ pub fn held_during(edit tx: Tx, interpreter_id: Int, time: Span) -> List<Place> 
     """)
 }
 
-pub fn busy() -> error.Error {
+// Returns the parts of `time` that were withdrawn from each of a session's held places.
+pub fn withdrawn_during(edit tx: Tx, session_id: Int, time: Span) -> List<Member> {
+  tx.all<Member>("""
+    select interpreter_id, lower(part) as starts_at, upper(part) as ends_at
+    from {access.all_places()},
+      unnest(withdrawn * tstzmultirange(tstzrange({time.starts_at()}, {time.ends_at()}))) part
+    where session_id = {session_id} and status = 'held'
+    """)
+}
+
+fn busy() -> error.Error {
   error.conflict("The interpreter is already booked then.", code: "interpreter_busy")
 }
 
@@ -100,6 +110,11 @@ fn fill(_: Scheduler, edit tx: Tx, id: Int, new: NewPlace) -> Created<Place> {
   // Nobody holds two places on one session.
   place = if own is some(before) {
     after = Place { ..before, time: lengthened else fail busy() }
+    tx.must_change("""
+      update {access.all_places()}
+      set withdrawn = withdrawn - tstzmultirange(tstzrange({time.starts_at()}, {time.ends_at()}))
+      where id = {before.id}
+      """)
     tx.save(access.all_places(), before, after)
     after
   } else {

@@ -1,10 +1,11 @@
 // Who is on a session, and when. Each place has its own time, inside the session's.
 import json { Json }
+import sql { Row }
 import ./span { Span }
 import ./terms { TeamSize }
 
 // A held place, without its rate.
-pub data Member is Json { interpreter_id: Int, time: Span }
+pub data Member is Json, Row { interpreter_id: Int, time: Span }
 
 spec fn on_duty(team: [Member], minute: Int) -> Int {
   team.count(it => it.time.start <= minute < it.time.end)
@@ -86,14 +87,15 @@ pub fn gaps(team: [Member], size: TeamSize, time: Span) -> List<Gap> {
 
 // ## When the session's time changes
 
-// `size` is how many the session needs afterwards. `elsewhere` has its team's places on other
-// sessions, or at least those that overlap the new time. With `leaves_open`, a change that keeps
+// `size` is how many the session needs afterwards. `unavailable` has its team's places on other
+// sessions and the time that was withdrawn from their places on this one, or at least what overlaps
+// the new time. With `leaves_open`, a change that keeps
 // some of the session's time gives nothing more to someone who isn't free for all that they'd gain.
 pub data Change {
   before: Span,
   after: Span,
   size: TeamSize,
-  elsewhere: List<Member>,
+  unavailable: List<Member>,
   leaves_open: Bool,
 }
 
@@ -130,7 +132,7 @@ fn Change.offer(self, member: Member) -> Member? {
 }
 
 fn Change.is_free(self, member: Member) -> Bool {
-  not @elsewhere.any(
+  not @unavailable.any(
     it => it.interpreter_id == member.interpreter_id and it.time.overlaps(member.time)
   )
 }
@@ -149,10 +151,10 @@ spec fn Change.nearest_before(self, minute: Int) -> Int {
   min(max(minute, @before.start), @before.end - 1)
 }
 
-// They're booked elsewhere in the new time. If time may be left open, they're double-booked
-// already.
+// They're unavailable for some of the new time. If time may be left open, that's so of time that
+// they already have.
 spec fn Change.may_be_stopped_by(self, member: Member) -> Bool {
-  any other in @elsewhere {
+  any other in @unavailable {
     other.interpreter_id == member.interpreter_id
       and other.time.overlaps(@after)
       and (not @leaves_open or other.time.overlaps(member.time))
@@ -164,8 +166,8 @@ spec fn Change.would_give(self, member: Member, minute: Int) -> Bool {
   @after.covers(minute) and member.time.covers(@nearest_before(minute))
 }
 
-spec fn Change.would_double_book(self, member: Member) -> Bool {
-  any other in @elsewhere {
+spec fn Change.would_clash(self, member: Member) -> Bool {
+  any other in @unavailable {
     other.interpreter_id == member.interpreter_id
       and any minute in other.time.start..other.time.end { @would_give(member, minute) }
   }
@@ -173,7 +175,7 @@ spec fn Change.would_double_book(self, member: Member) -> Bool {
 
 // They're free for all of the new time, and would have it if they were needed.
 spec fn Change.could_cover(self, member: Member) -> Bool {
-  (every other in @elsewhere {
+  (every other in @unavailable {
     other.interpreter_id != member.interpreter_id or not other.time.overlaps(@after)
   })
     and if @before.overlaps(@after) {
@@ -193,10 +195,10 @@ pub fn Change.team_after(self, team: [Member]) -> List<Member> {
     every minute: Int { on_duty(result, minute) <= @size }
   }
 
-  // Nobody is double-booked, or given a minute that's outside the new time.
+  // Nobody is given a minute that they're unavailable for, or that's outside the new time.
   claim if succeeds {
     every it in result {
-      @after.start <= it.time.start and it.time.end <= @after.end and every other in @elsewhere {
+      @after.start <= it.time.start and it.time.end <= @after.end and every other in @unavailable {
         other.interpreter_id != it.interpreter_id
           or other.time.end <= it.time.start
           or it.time.end <= other.time.start
@@ -232,7 +234,7 @@ pub fn Change.team_after(self, team: [Member]) -> List<Member> {
   claim if succeeds and @before.overlaps(@after) and @holds(team) and not @leaves_open {
     every was in team {
       every minute: Int {
-        if @would_double_book(was) and @would_give(was, minute) { on_duty(result, minute) == @size }
+        if @would_clash(was) and @would_give(was, minute) { on_duty(result, minute) == @size }
       }
     }
   }
@@ -305,7 +307,7 @@ pub fn Change.team_after(self, team: [Member]) -> List<Member> {
     invariant if @before.overlaps(@after) and @holds(team) and not @leaves_open {
       every was in team[..done] {
         every minute: Int {
-          if @would_double_book(was) and @would_give(was, minute) {
+          if @would_clash(was) and @would_give(was, minute) {
             any it in busy { it.time.covers(minute) }
           }
         }

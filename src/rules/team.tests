@@ -28,9 +28,9 @@ fn change_to(
   start: Int,
   end: Int,
   size: TeamSize = 2,
-  take elsewhere: List<Member> = [],
+  take unavailable: List<Member> = [],
 ) -> Change {
-  Change { before: hours(10, 14), after: hours(start, end), size, elsewhere, leaves_open: false }
+  Change { before: hours(10, 14), after: hours(start, end), size, unavailable, leaves_open: false }
 }
 
 test "a place loses what's outside the new time, and grows only at an end that it reaches" {
