@@ -58,6 +58,10 @@ def most_changes_to_one_session():
     timed("POST", "/timesheets", {"interpreter_id": team[0], "time": times[0]})
     assert issue(client)["total_cents"] == 3 * 24 * 6000
 
+    [released] = call("GET", f"/places?interpreter_id={team[1]}")["items"]
+    correct(released["id"], 10_000_000)
+    assert issue(team[1])["total_cents"] == 2 * 24 * 10_000_000
+
 
 def most_fees_in_one_stretch():
     client, team = account("client"), [account("interpreter") for _ in range(2)]
@@ -81,8 +85,22 @@ def most_fees_in_one_stretch():
     assert issue(client)["total_cents"] == -101 * 2 * 6000
 
 
+def withdrawn_time_longer_than_any_session():
+    _, [session] = book(account("client"), [span(60, DAY)])
+    place, path = assign(session, account("interpreter")), f"/sessions/{session}/time"
+
+    # He gives up all but the last minute, and the session slides on to begin with that one.
+    for last in range(60 + DAY - 1, 100 * DAY, DAY - 1):
+        call("POST", f"/places/{place}/withdraw", {"keep": span(last, 1)})
+        call("PUT", path, span(last, DAY))
+
+    assert send("PUT", path, span(last - 1, DAY))[1]["code"] == "interpreter_busy"
+    assert timed("PUT", path, span(50 * DAY, DAY))["team"] == []
+
+
 with two_servers():
     two_copies_race()
     longest_series_at_the_highest_rate()
     most_changes_to_one_session()
     most_fees_in_one_stretch()
+    withdrawn_time_longer_than_any_session()
