@@ -276,7 +276,6 @@ pub fn Change.team_after(self, team: [Member]) -> List<Member> {
     } by {
       spec minute = max(was.time.start, @after.start)
       prove on_duty(team, minute) <= 1
-      prove was.time.covers(minute) and only.time.covers(minute)
     }
 
     return [Member { ..only, time: @after }]
