@@ -1,7 +1,9 @@
 # Notes
 
 ## Open questions
-None.
+1. A session is moved to a wholly different time that needs one, and nobody on its team is free for it.
+   They're all released with their fees and the new time is unfilled, as on any such move. Should that get
+   `would_leave_gap` instead?
 
 ## Rules that must always hold
 1. An interpreter never receives less than the cancellation terms promised. That holds even if their
@@ -132,8 +134,8 @@ None.
 - A session that was settled under an earlier rule keeps its lines until something changes it, such as
   a timesheet that's deleted and sent again. Then any fee that's now due goes on the client's next
   statement. Correcting a rate brings only that interpreter's lines up to date.
-- If an offset from before work went to its own session's fee has to move, the sessions that it moves
-  between are always brought up to date together. So a change to one can alter the other's next bill.
+- Work used to offset the first fee even if its own session had one. If such an offset has to move, both
+  sessions are brought up to date together. So settling one can alter the other's next bill.
 - A pay statement is negative if it mostly reverses a timesheet or a rate that was already paid.
 - A list or a report for a period has each item that overlaps it, whole. So a stretch of idle time, and
   its minutes, can reach beyond `from` and `to`. An unfilled session is listed by its own time, with

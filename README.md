@@ -15,6 +15,8 @@ one for production to out/. It reads DATABASE_URL, ADMIN_TOKEN, and optionally H
 ADMIN_TOKEN signs in the first scheduler, until that setting is changed. Any token that's made for the
 same account works beside it, and has to be ended separately.
 
+To upgrade, stop every copy of the older build first, or it would go on settling by its own rules.
+
 Once the server is listening, this cancels an hour too late, fills half of it with other work, and
 shows the bill. It uses past times, so that there's no waiting.
 
@@ -39,9 +41,9 @@ and acts for someone else by sending `client_id` or `interpreter_id`. Others see
 A list has `items`, and a `next` to pass as `?after=`. A write that's retried with the same
 `idempotency-key` header is done once. A conflict gets 409, with a `code` that says why.
 
-A write that's sent a field that it doesn't take gets 400, ahead of any 409, and changes nothing. The two
-cancel routes, waiving, deleting a timesheet and making a token take none, so their body has to be empty,
-`null` or `{}`. To cancel part of a session, change its time.
+A write that's sent a field that it doesn't take gets 400, and changes nothing. The two cancel routes,
+waiving, deleting a timesheet and making a token take none. So any body but an empty one, `null` or `{}`
+gets 400 there, ahead of any 409. To cancel part of a session, change its time.
 
 | Route | Also for | What it takes or does |
 |-|-|-|
@@ -223,7 +225,7 @@ see what SQL does, so none covers finding those records or saving the answers.
 - A minute of work offsets at most one fee, and is credited to at most one session.
 - If the session where a minute is worked owes that interpreter a fee for it, the work offsets that fee,
   whoever pays it. So no session bills both work and a fee for one interpreter's minute. Both hold provided
-  that nobody is double-booked.
+  that nobody is double-booked. A session that was settled before this rule keeps its lines until it changes.
 - Work always offsets a fee for its minute, unless another session canceled that minute before this fee
   was promised, or owes for it and is where it was worked. That a session keeps its turn when it cancels
   the minute a second time is only tested.
@@ -288,8 +290,9 @@ tested.
 ## What's checked or only tested
 The database checks on every write that nobody is booked or reports twice for one minute, that no
 session has too many interpreters in any minute, that each place is inside its session and nobody holds
-two on one, that no place has a minute that's recorded as withdrawn from it, that a statement's total and the lines that are on it don't change, that a recorded promise
-doesn't either except to become the agency's, and that each statement adds up.
+two on one, that no place has a minute that's recorded as withdrawn from it, that a statement's total
+and the lines that are on it don't change, that a recorded promise doesn't either except to become the
+agency's, and that each statement adds up.
 
 The rest is only tested: finding the records for those calculations and saving their answers, the
 minutes and percent that a fee's line shows, that no line is added to an old statement, team sizes
