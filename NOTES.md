@@ -1,10 +1,5 @@
 # Notes
 
-## Open questions
-1. A session is moved to a wholly different time that needs one, and nobody on its team is free for it.
-   They're all released with their fees and the new time is unfilled, as on any such move. Should that get
-   `would_leave_gap` instead?
-
 ## Rules that must always hold
 1. An interpreter never receives less than the cancellation terms promised. That holds even if their
    rate is corrected afterwards, with no exception for one that was mistyped.

@@ -3,7 +3,7 @@
 An HTTP service on Postgres for a sign language interpreting agency. Clients book series of sessions,
 schedulers assign interpreters, and interpreters send timesheets. The service settles the booked,
 worked and canceled hours into itemized bills, credits and pay, and reduces a late cancellation's fee
-when the interpreter works that time for another booking. NOTES.md has the rules and any open questions.
+when the interpreter works that time for another booking. NOTES.md has the rules.
 
 ## Running it
 It needs Postgres 14 or later. `stet build` writes the program to tmp/main, and `stet release` writes
