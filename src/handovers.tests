@@ -4,32 +4,17 @@ import keys
 import tasks
 import server/scenarios
 import ./helpers {
-  Person, add_client, add_interpreter, assign, give_up, let_pass, move_session, scheduler, team_of,
-  total_cents, try_assign, with_server,
+  add_client, assign, give_up, let_pass, move_session, scheduler, team_of, total_cents, try_assign,
+  wait_until, with_server,
 }
+import ./jobs { Job, Totals, anns_place, book_ann, book_pair, book_unfilled, bos_place }
 
 with scenarios
 with keys.Keys, keys.KeyChecks = helpers.test_keys()
 
-data Job { id: Int, clinic: Person, ann: Person, bo: Person, cy: Person }
-
-// Books Ann for all of a session on March 3, whose 10:00 is 49 hours off. Her place is number 1.
-fn book_ann(when: Str = "03 10:00-14:00") -> Job {
-  clinic = add_client("clinic")
-  (ann, bo, cy) = (add_interpreter("ann"), add_interpreter("bo"), add_interpreter("cy"))
-  id = clinic.book(when)
-  _ = assign(id, ann)
-  Job { id, clinic, ann, bo, cy }
-}
-
-// The clinic's bill, and then Ann's, Bo's and Cy's pay.
-fn Job.totals(self) -> (Int, Int, Int, Int) {
-  (total_cents(@clinic), total_cents(@ann), total_cents(@bo), total_cents(@cy))
-}
-
 // Ann has 10:00 to 14:00, and Bo hands over to Cy at 12:00.
 fn book_halves() -> Job {
-  job = book_ann()
+  job = book_ann("03 10:00-14:00")
   _ = (
     assign(job.id, job.bo, when: "03 10:00-12:00"),
     assign(job.id, job.cy, when: "03 12:00-14:00"),
@@ -40,25 +25,33 @@ fn book_halves() -> Job {
 test "canceling gives each place the notice to its own start" {
   with_server(() => {
     job = book_halves()
-    let_pass(26h)
+    wait_until(job.starts_at - 23h)
     expect helpers.cancel(job.clinic.http, job.id).status() == 200
-    expect job.totals() == (63000, 24000, 12000, 6000)
+    expect job.totals() == Totals { bill: 63000, ann: 24000, bo: 12000, cy: 6000 }
   })
 }
 
 test "a move, a shift and a cut each take just what they have to from each place" {
   (when, team, totals) = each(
-    ("10 10:00-14:00", "ann 10 10:00-14:00", (63000, 24000, 12000, 6000)),
+    (
+      "10 10:00-14:00",
+      "ann 10 10:00-14:00",
+      Totals { bill: 63000, ann: 24000, bo: 12000, cy: 6000 },
+    ),
     (
       "03 11:00-15:00",
       "ann 03 11:00-15:00, bo 03 11:00-12:00, cy 03 12:00-15:00",
-      (18000, 6000, 6000, 0),
+      Totals { bill: 18000, ann: 6000, bo: 6000 },
     ),
-    ("03 11:30-12:30", "ann 03 11:30-12:30", (54000, 18000, 12000, 6000)),
+    (
+      "03 11:30-12:30",
+      "ann 03 11:30-12:30",
+      Totals { bill: 54000, ann: 18000, bo: 12000, cy: 6000 },
+    ),
   )
   with_server(() => {
     job = book_halves()
-    let_pass(26h)
+    wait_until(job.starts_at - 23h)
     expect move_session(job.clinic.http, job.id, when).status() == 200
     expect team_of(job.id) == team and job.totals() == totals
   })
@@ -67,7 +60,7 @@ test "a move, a shift and a cut each take just what they have to from each place
 test "an early end needs no timesheet from a substitute whose place hadn't begun" {
   with_server(() => {
     job = book_halves()
-    let_pass(50h + 45m)
+    wait_until(job.starts_at + 1h + 45m)
     _ = job.ann.report("03 10:00-11:30")
     expect move_session(scheduler(), job.id, "03 10:00-11:30").text_at("code")
       == "timesheet_missing"
@@ -76,47 +69,39 @@ test "an early end needs no timesheet from a substitute whose place hadn't begun
     expect move_session(scheduler(), job.id, "03 10:00-11:30").status() == 200
     expect scheduler().get("/places?interpreter_id={job.cy.id}").text_at("items.0.status")
       == "released"
-    expect job.totals() == (72000, 24000, 12000, 12000)
+    expect job.totals() == Totals { bill: 72000, ann: 24000, bo: 12000, cy: 12000 }
   })
 }
 
 test "the fee of a substitute whose place hadn't begun waits until a scheduler cuts the session" {
   with_server(() => {
     job = book_halves()
-    let_pass(39h)
+    wait_until(job.starts_at - 10h)
     _ = move_session(job.clinic.http, job.id, "03 10:00-13:00")
     let_pass(24h)
     _ = (job.ann.report("03 10:00-11:30"), job.bo.report("03 10:00-11:30"))
-    expect job.totals() == (36000, 15000, 9000, 6000)
+    expect job.totals() == Totals { bill: 36000, ann: 15000, bo: 9000, cy: 6000 }
 
     expect move_session(scheduler(), job.id, "03 10:00-11:30").status() == 200
-    expect job.totals() == (72000, 24000, 12000, 12000)
+    expect job.totals() == Totals { bill: 72000, ann: 24000, bo: 12000, cy: 12000 }
   })
 }
 
 test "an early end needs no timesheet for a place that it leaves whole" {
   with_server(() => {
     job = book_halves()
-    let_pass(53h)
+    wait_until(job.starts_at + 4h)
     _ = (job.ann.report("03 10:00-13:00"), job.cy.report("03 12:00-13:00"))
     expect move_session(scheduler(), job.id, "03 10:00-13:00").status() == 200
-    expect job.totals() == (54000, 24000, 0, 12000)
+    expect job.totals() == Totals { bill: 54000, ann: 24000, cy: 12000 }
   })
 }
 
 // ## Giving up part of a place
 
-const bos_place = 2
-
-fn book_pair(when: Str = "03 10:00-14:00") -> Job {
-  job = book_ann(when)
-  expect assign(job.id, job.bo) == bos_place
-  job
-}
-
 // Bo falls ill, and Cy takes over half an hour after he leaves. Returns Cy's place.
 fn Job.hand_over(self) -> Int {
-  let_pass(49h + 45m)
+  wait_until(@starts_at + 45m)
   expect give_up(@bo.http, "withdraw", bos_place, "03 10:00-10:30").text_at("code") == "started"
   expect give_up(@bo.http, "withdraw", bos_place, "03 09:00-11:00").text_at("code") == "not_within"
   expect give_up(@bo.http, "withdraw", bos_place, "03 10:00-11:00").status() == 204
@@ -130,23 +115,23 @@ fn Job.hand_over(self) -> Int {
 
   let_pass(4h)
   _ = (@ann.report("03 10:00-14:00"), @bo.report("03 10:00-11:00"))
-  expect @totals() == (45000, 24000, 6000, 0)
+  expect @totals() == Totals { bill: 45000, ann: 24000, bo: 6000 }
   _ = @cy.report("03 11:30-14:00")
   place
 }
 
 test "a substitute is paid for his hours, and the premium is only for the gap before them" {
   with_server(() => {
-    job = book_pair()
+    job = book_pair("03 10:00-14:00")
     _ = job.hand_over()
-    expect job.totals() == (67500, 25500, 6000, 15000)
+    expect job.totals() == Totals { bill: 67500, ann: 25500, bo: 6000, cy: 15000 }
     expect scheduler().get("/reports/unworked").int_at("items.size") == 0
   })
 }
 
 test "a substitute who came early has his place lengthened" {
   with_server(() => {
-    job = book_pair()
+    job = book_pair("03 10:00-14:00")
     cys_place = job.hand_over()
     expect give_up(scheduler(), "withdraw", bos_place, "03 10:00-10:30").text_at("code") == "worked"
     expect try_assign(job.id, job.cy, when: "03 11:10-11:20").text_at("code") == "interpreter_busy"
@@ -156,15 +141,15 @@ test "a substitute who came early has his place lengthened" {
     expect longer.int_at("id") == cys_place
     expect helpers.short_time(json.parse(longer.body).at("time")) == "03 11:20-14:00"
     _ = job.cy.report("03 11:20-11:30")
-    expect job.totals() == (69000, 25000, 6000, 16000)
+    expect job.totals() == Totals { bill: 69000, ann: 25000, bo: 6000, cy: 16000 }
     expect helpers.unfilled() == ["1 open: 03 11:00-11:20 1 []"]
   })
 }
 
 test "the agency pays for the part that it releases, and other work in that part offsets it" {
   with_server(() => {
-    (job, school) = (book_pair(), add_client("school"))
-    let_pass(39h)
+    (job, school) = (book_pair("03 10:00-14:00"), add_client("school"))
+    wait_until(job.starts_at - 10h)
     expect give_up(scheduler(), "release", bos_place, "03 10:00-12:00").status() == 204
     expect total_cents(job.bo) == 12000 and job.clinic.lines() == ""
     idle = json.parse(scheduler().get("/reports/idle").body)
@@ -180,7 +165,8 @@ test "the agency pays for the part that it releases, and other work in that part
       job.bo.report("03 10:00-12:00"),
       job.bo.report("03 12:30-13:30"),
     )
-    expect job.totals() == (54000, 30000, 24000, 0) and total_cents(school) == 9000
+    expect job.totals() == Totals { bill: 54000, ann: 30000, bo: 24000 }
+      and total_cents(school) == 9000
     expect job.bo.lines().contains("offset 60 -6000")
   })
 }
@@ -188,7 +174,7 @@ test "the agency pays for the part that it releases, and other work in that part
 test "the agency takes over only the fees that adjoin the time given up" {
   with_server(() => {
     job = book_pair("03 09:00-15:00")
-    let_pass(39h)
+    wait_until(job.starts_at - 9h)
     _ = move_session(job.clinic.http, job.id, "03 10:00-14:00")
     _ = give_up(scheduler(), "withdraw", bos_place, "03 10:00-11:00")
     _ = assign(job.id, job.cy, when: "03 11:00-14:00")
@@ -201,48 +187,47 @@ test "the agency takes over only the fees that adjoin the time given up" {
 
     fees = job.bo.http.get("/cancellations")
     expect fees.text_at("items.0.payer") == "client" and fees.text_at("items.1.payer") == "agency"
-    expect job.totals() == (99000, 36000, 18000, 18000)
+    expect job.totals() == Totals { bill: 99000, ann: 36000, bo: 18000, cy: 18000 }
   })
 }
 
 test "two who take turns aren't the team that a dropped partner's fee needs" {
   with_server(() => {
-    job = book_pair()
-    let_pass(39h)
+    job = book_pair("03 10:00-14:00")
+    wait_until(job.starts_at - 10h)
     for when in ["03 10:00-11:00", "03 10:00-12:00"] {
       _ = move_session(job.clinic.http, job.id, when)
     }
 
-    _ = give_up(scheduler(), "withdraw", 1, "03 10:00-11:55")
+    _ = give_up(scheduler(), "withdraw", anns_place, "03 10:00-11:55")
     _ = assign(job.id, job.cy, when: "03 11:55-12:00")
     expect total_cents(job.clinic) == 0
 
     let_pass(24h)
     _ = (job.ann.report("03 10:00-11:55"), job.cy.report("03 11:55-12:00"))
-    expect job.totals() == (18000, 29750, 24000, 750)
+    expect job.totals() == Totals { bill: 18000, ann: 29750, bo: 24000, cy: 750 }
   })
 }
 
 test "keeping everything changes nothing, even once it's worked" {
   how = each("withdraw", "release")
   with_server(() => {
-    job = book_pair()
-    let_pass(39h)
+    job = book_pair("03 10:00-14:00")
+    wait_until(job.starts_at - 10h)
     _ = move_session(job.clinic.http, job.id, "03 10:00-12:00")
     let_pass(24h)
     _ = job.bo.report("03 10:00-12:00")
-    paths = ["/places", "/cancellations", "/lines"]
-    before = paths.map(path => scheduler().get(path).json_at("items"))
+    before = helpers.all_rows()
     by = if how == "withdraw" { job.bo.http } else { scheduler() }
     expect give_up(by, how, bos_place, "03 10:00-12:00").status() == 204
-    expect paths.map(path => scheduler().get(path).json_at("items")) == before
+    expect helpers.all_rows() == before
   })
 }
 
 test "a body that can't be read gives up nothing, and one with nothing to keep gives up all" {
   (how, whole) = (each("withdraw", "release"), each("\{}", "null", `{"keep":null}`))
   with_server(() => {
-    (job, half) = (book_pair(), helpers.span_json("03 10:00-12:00"))
+    (job, half) = (book_pair("03 10:00-14:00"), helpers.span_json("03 10:00-12:00"))
     for body in [half, "\{\"time\":{half}}", "\{\"keep\":{half}", `{"keep":{}}`] {
       expect scheduler().post("/places/{bos_place}/{how}", body).status() == 400
     }
@@ -254,17 +239,17 @@ test "a body that can't be read gives up nothing, and one with nothing to keep g
 
 test "releasing a place's first hours doesn't buy longer notice for the rest" {
   with_server(() => {
-    job = book_pair()
-    let_pass(26h)
+    job = book_pair("03 10:00-14:00")
+    wait_until(job.starts_at - 23h)
     _ = give_up(scheduler(), "release", bos_place, "03 12:00-14:00")
     _ = helpers.cancel(job.clinic.http, job.id)
-    expect job.totals() == (54000, 24000, 24000, 0)
+    expect job.totals() == Totals { bill: 54000, ann: 24000, bo: 24000 }
   })
 }
 
 test "when a handover races a client's extension, no minute has too many" {
   with_server(() => {
-    job = book_pair()
+    job = book_pair("03 10:00-14:00")
     statuses = simulate(only: [], () => tasks.map_index(3, i => match i {
       0 => give_up(job.bo.http, "withdraw", bos_place, "03 10:00-11:00").status()
       1 => try_assign(job.id, job.cy, when: "03 11:00-14:00").status()
@@ -284,9 +269,9 @@ test "when a handover races a client's extension, no minute has too many" {
 
 test "when a substitute races a cut that needs one, he's either refused or released with his fee" {
   with_server(() => {
-    job = book_pair()
+    job = book_pair("03 10:00-14:00")
     _ = give_up(job.bo.http, "withdraw", bos_place, "03 10:00-11:00")
-    let_pass(39h)
+    wait_until(job.starts_at - 10h)
     statuses = simulate(only: [], () => tasks.map_index(2, i => if i == 0 {
       try_assign(job.id, job.cy, when: "03 11:00-12:00").status()
     } else {
@@ -304,14 +289,14 @@ test "an overrun is recorded for one of a team while her partner goes on to his 
   with_server(() => {
     job = book_pair("03 10:00-12:00")
     _ = assign(add_client("school").book("03 12:00-13:00"), job.bo)
-    let_pass(52h)
+    wait_until(job.starts_at + 3h)
     _ = (job.ann.report("03 10:00-12:20"), job.bo.report("03 10:00-12:00"))
     expect move_session(scheduler(), job.id, "03 10:00-12:20").text_at("code") == "interpreter_busy"
 
     expect helpers.move_leaving_open(scheduler(), job.id, "03 10:00-12:20").status() == 200
     expect team_of(job.id) == "ann 03 10:00-12:20, bo 03 10:00-12:00"
     expect helpers.unfilled() == ["1 open: 03 12:00-12:20 1 []"]
-    expect job.totals() == (39000, 15000, 12000, 0)
+    expect job.totals() == Totals { bill: 39000, ann: 15000, bo: 12000 }
   })
 }
 
@@ -320,17 +305,16 @@ fn book_before_school(bos_time: Str) -> Job {
   job = book_ann("03 10:00-12:00")
   _ = assign(job.id, job.bo, when: bos_time)
   _ = assign(add_client("school").book("03 12:00-13:00"), job.ann)
-  let_pass(39h)
+  wait_until(job.starts_at - 10h)
   job
 }
 
 test "a drop to one is refused if nobody covers some of the time of someone who isn't free" {
   with_server(() => {
     job = book_before_school("03 10:00-11:20")
-    paths = ["/sessions", "/places", "/cancellations", "/lines"]
-    before = paths.map(path => scheduler().get(path).json_at("items"))
+    before = helpers.all_rows()
     expect move_session(scheduler(), job.id, "03 11:15-12:15").text_at("code") == "interpreter_busy"
-    expect paths.map(path => scheduler().get(path).json_at("items")) == before
+    expect helpers.all_rows() == before
 
     expect helpers.move_leaving_open(scheduler(), job.id, "03 11:15-12:15").status() == 200
     expect team_of(job.id) == "ann 03 11:15-12:00"
@@ -352,7 +336,7 @@ test "a drop to one releases someone who isn't free if her partner covers all of
 
 test "only a scheduler may leave time open" {
   with_server(() => {
-    job = book_pair()
+    job = book_pair("03 10:00-14:00")
     for by in [job.clinic.http, job.ann.http] {
       expect helpers.move_leaving_open(by, job.id, "03 10:00-15:00").status() == 403
     }
@@ -369,11 +353,12 @@ test "an overrun that made someone late for their next job is paid on the first"
     (job, school) = (book_pair("03 10:00-12:00"), add_client("school"))
     class = school.book("03 09:30-10:00")
     _ = assign(class, job.bo)
-    let_pass(52h)
+    wait_until(job.starts_at + 3h)
     expect give_up(scheduler(), "withdraw", bos_place, "03 10:20-12:00").status() == 204
     expect move_session(scheduler(), class, "03 09:30-10:20").status() == 200
     _ = (job.ann.report("03 10:00-12:00"), job.bo.report("03 09:30-12:00", some([class, job.id])))
-    expect job.totals() == (33000, 13000, 15000, 0) and total_cents(school) == 7500
+    expect job.totals() == Totals { bill: 33000, ann: 13000, bo: 15000 }
+      and total_cents(school) == 7500
   })
 }
 
@@ -381,12 +366,10 @@ test "an overrun that made someone late for their next job is paid on the first"
 
 // Assigns Ann, Bo and Cy in turn to their parts of 10:00 to 12:00, with ten hours to go.
 fn book_parts(parts: [Str]) -> Job {
-  clinic = add_client("clinic")
-  (ann, bo, cy) = (add_interpreter("ann"), add_interpreter("bo"), add_interpreter("cy"))
-  id = clinic.book("03 10:00-12:00")
-  let_pass(39h)
-  for i, when in parts { _ = assign(id, [ann, bo, cy][i], when: when) }
-  Job { id, clinic, ann, bo, cy }
+  job = book_unfilled("03 10:00-12:00")
+  wait_until(job.starts_at - 10h)
+  for i, when in parts { _ = assign(job.id, [job.ann, job.bo, job.cy][i], when: when) }
+  job
 }
 
 test "a cut keeps the one who can cover it, though he was assigned second" {
@@ -395,7 +378,7 @@ test "a cut keeps the one who can cover it, though he was assigned second" {
     expect move_session(job.clinic.http, job.id, "03 10:00-11:00").status() == 200
     expect team_of(job.id) == "bo 03 10:00-11:00" and helpers.unfilled() == []
     expect job.ann.http.get("/places").text_at("items.0.status") == "released"
-    expect job.totals() == (11250, 1500, 6000, 0)
+    expect job.totals() == Totals { bill: 11250, ann: 1500, bo: 6000 }
   })
 }
 
@@ -412,7 +395,7 @@ test "a cut that would send someone home and leave his time open needs a schedul
     expect helpers.move_leaving_open(scheduler(), job.id, "03 10:00-11:00").status() == 200
     expect team_of(job.id) == "ann 03 10:00-10:40"
     expect helpers.unfilled() == ["1 open: 03 10:40-11:00 1 [{job.bo.id}]"]
-    expect job.totals() == (15000, 0, 10000, 0)
+    expect job.totals() == Totals { bill: 15000, bo: 10000 }
   })
 }
 
@@ -421,7 +404,7 @@ test "a cut goes ahead if two who take turns cover the time of the one who's sen
     job = book_parts(["03 10:00-10:40", "03 10:20-12:00", "03 10:40-12:00"])
     expect move_session(job.clinic.http, job.id, "03 10:00-11:00").status() == 200
     expect team_of(job.id) == "ann 03 10:00-10:40, cy 03 10:40-11:00"
-    expect job.totals() == (24000, 0, 10000, 6000)
+    expect job.totals() == Totals { bill: 24000, bo: 10000, cy: 6000 }
   })
 }
 
@@ -429,8 +412,8 @@ test "a cut goes ahead if two who take turns cover the time of the one who's sen
 
 // With ten hours to go, Bo withdraws from the last hour of four, and the clinic cuts that hour.
 fn cut_withdrawn_hour() -> Job {
-  job = book_pair()
-  let_pass(39h)
+  job = book_pair("03 10:00-14:00")
+  wait_until(job.starts_at - 10h)
   expect give_up(job.bo.http, "withdraw", bos_place, "03 10:00-13:00").status() == 204
   expect move_session(job.clinic.http, job.id, "03 10:00-13:00").status() == 200
   job
@@ -464,7 +447,7 @@ test "a move leaves someone behind only if it has time that he withdrew from" {
   with_server(() => {
     job = cut_withdrawn_hour()
     expect move_session(job.clinic.http, job.id, when).status() == 200
-    expect team_of(job.id) == team and job.totals() == (bill, 24000, 18000, 0)
+    expect team_of(job.id) == team and job.totals() == Totals { bill: bill, ann: 24000, bo: 18000 }
   })
 }
 
@@ -483,7 +466,7 @@ test "withdrawn time is remembered on another day, and ends only where it's assi
 test "released time doesn't count as withdrawn, and a new place starts afresh" {
   is_new_place = each(false, true)
   with_server(() => {
-    job = book_pair()
+    job = book_pair("03 10:00-14:00")
     _ = give_up(
       scheduler(),
       if is_new_place { "withdraw" } else { "release" },
@@ -502,7 +485,7 @@ test "released time doesn't count as withdrawn, and a new place starts afresh" {
 
 test "when a withdrawal races a cut, it's remembered either way" {
   with_server(() => {
-    job = book_pair()
+    job = book_pair("03 10:00-14:00")
     statuses = simulate(only: [], () => tasks.map_index(2, i => if i == 0 {
       give_up(job.bo.http, "withdraw", bos_place, "03 10:00-12:00").status()
     } else {

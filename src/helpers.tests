@@ -86,7 +86,12 @@ pub fn correct_rate(by: TestClient, place_id: Int, hourly_cents: Int) -> Reply {
   by.put("/places/{place_id}/rate", "\{\"hourly_cents\":{hourly_cents}}")
 }
 
-// `how` is "withdraw" or "release".
+// A scheduler takes someone off all of their place. `how` is "withdraw" or "release".
+pub fn take_off(how: Str, place_id: Int) {
+  expect scheduler().post("/places/{place_id}/{how}", "").status() == 204
+}
+
+// Gives up the rest of a place. `how` is "withdraw" or "release".
 pub fn give_up(by: TestClient, how: Str, place_id: Int, keep: Str) -> Reply {
   by.post("/places/{place_id}/{how}", "\{\"keep\":{span_json(keep)}}")
 }
@@ -112,6 +117,9 @@ pub fn let_pass(time: Duration) {
   wait(time)
   start([])
 }
+
+// Like the clock's start, it's just after that whole minute.
+pub fn wait_until(moment: Moment) { let_pass(1m * (moment - Clock.now()).ms().ceil_div(60_000)) }
 
 pub fn move_session(by: TestClient, id: Int, when: Str) -> Reply {
   by.put("/sessions/{id}/time", span_json(when))
@@ -210,6 +218,7 @@ pub fn all_rows() -> List<List<List<Text?>>> {
     test_db.rows("select it::text from place it order by id"),
     test_db.rows("select it::text from timesheet it order by id"),
     test_db.rows("select it::text from cancellation it order by id"),
+    test_db.rows("select it::text from old_offset it order by session_id, other_id"),
     test_db.rows("select it::text from line it order by id"),
     test_db.rows("select it::text from statement it order by id"),
   ]

@@ -4,8 +4,9 @@ import time
 import server/scenarios
 import ./helpers {
   Person, add_client, add_interpreter, assign, cancel, issued_cents, let_pass, lines_written,
-  move_session, scheduler, total_cents, with_server,
+  move_session, scheduler, take_off, total_cents, wait_until, with_server,
 }
+import ./jobs { Job, Totals, book_ann, book_pair, book_unfilled, bos_place }
 
 with scenarios
 with keys.Keys, keys.KeyChecks = helpers.test_keys()
@@ -84,20 +85,20 @@ test "an hour that's moved away, moved back and canceled is owed once" {
 
 test "work offsets its own session's fee, though another canceled that time first" {
   with_server(() => {
-    (clinic, school, ann) = (add_client("clinic"), add_client("school"), add_interpreter("ann"))
-    (class, id) = (school.book("02 10:00-11:00"), clinic.book("02 10:00-11:00"))
-    let_pass(15h)
-    _ = (assign(class, ann), cancel(school.http, class), assign(id, ann))
-    for when in ["02 10:00-10:30", "02 10:00-11:00"] { _ = move_session(clinic.http, id, when) }
+    (job, school) = (book_unfilled("02 10:00-11:00"), add_client("school"))
+    class = school.book("02 10:00-11:00")
+    wait_until(job.starts_at - 10h)
+    _ = (assign(class, job.ann), cancel(school.http, class), assign(job.id, job.ann))
+    for when in ["02 10:00-10:30", "02 10:00-11:00"] { job.move_by_clinic(when) }
     let_pass(24h)
-    _ = ann.report("02 10:00-11:00")
-    expect clinic.lines() == "work 60 9000, cancellation_fee 30 4500, offset 30 -4500"
+    _ = job.ann.report("02 10:00-11:00")
+    expect job.clinic.lines() == "work 60 9000, cancellation_fee 30 4500, offset 30 -4500"
     expect school.lines() == "cancellation_fee 60 9000, offset 30 -4500"
-    expect total_cents(ann) == 9000
+    expect total_cents(job.ann) == 9000
 
     // It's the same if the agency pays that fee.
     _ = scheduler().post("/cancellations/2/waive", "")
-    expect [clinic, school, ann].map(person => total_cents(person)) == [9000, 4500, 9000]
+    expect job.totals() == Totals { bill: 9000, ann: 9000 } and total_cents(school) == 4500
   })
 }
 
@@ -143,86 +144,66 @@ test "a fee that's waived is credited to the client, and still paid to the inter
 
 // ## A second interpreter who wasn't there
 
-data Team { clinic: Person, ann: Person, bo: Person, session: Int, bos_place: Int }
-
-// Books Ann and Bo, by default for two hours that start an hour from now.
-fn book_team(when: Str = "01 10:00-12:00") -> Team {
-  (clinic, ann, bo) = (add_client("clinic"), add_interpreter("ann"), add_interpreter("bo"))
-  session = clinic.book(when)
-  (_, bos_place) = (assign(session, ann), assign(session, bo))
-  Team { clinic, ann, bo, session, bos_place }
-}
-
-fn Team.move(self, times: [Str]) {
-  for when in times {
-    expect move_session(scheduler(), @session, when).status() == 200
-  }
-}
-
-fn Team.take_bo_off(self, how: Str) {
-  expect scheduler().post("/places/{@bos_place}/{how}", "").status() == 204
-}
-
 test "a fee is credited when its interpreter turns out not to have come" {
   with_server(() => {
-    team = book_team()
+    job = book_pair("01 10:00-12:00")
     let_pass(24h)
-    _ = team.ann.report("01 10:00-11:00")
-    timesheet = team.bo.report("01 10:00-11:00").int_at("id")
-    team.move(["01 10:00-11:00"])
-    expect helpers.issue(team.clinic).int_at("total_cents") == 4 * 9000
+    _ = job.ann.report("01 10:00-11:00")
+    timesheet = job.bo.report("01 10:00-11:00").int_at("id")
+    job.move_by_scheduler("01 10:00-11:00")
+    expect helpers.issue(job.clinic).int_at("total_cents") == 4 * 9000
 
     _ = scheduler().delete("/timesheets/{timesheet}")
-    team.take_bo_off("withdraw")
-    expect helpers.issue(team.clinic).int_at("total_cents") == -2 * 9000
-    expect team.bo.lines() == "cancellation_fee 60 6000"
+    take_off("withdraw", bos_place)
+    expect helpers.issue(job.clinic).int_at("total_cents") == -2 * 9000
+    expect job.bo.lines() == "cancellation_fee 60 6000"
   })
 }
 
 test "moving a session away and back doesn't bill the time that a no-show missed" {
   with_server(() => {
-    team = book_team()
+    job = book_pair("01 10:00-12:00")
     let_pass(24h)
-    team.move(["08 10:00-12:00", "01 10:00-12:00"])
-    _ = team.ann.report("01 10:00-12:00")
-    team.take_bo_off("withdraw")
-    expect team.clinic.lines() == "work 120 18000, cancellation_fee 120 18000, offset 120 -18000"
-    expect team.bo.lines() == "cancellation_fee 120 12000"
+    for when in ["08 10:00-12:00", "01 10:00-12:00"] { job.move_by_scheduler(when) }
+    _ = job.ann.report("01 10:00-12:00")
+    take_off("withdraw", bos_place)
+    expect job.clinic.lines() == "work 120 18000, cancellation_fee 120 18000, offset 120 -18000"
+    expect job.bo.lines() == "cancellation_fee 120 12000"
   })
 }
 
 test "the agency takes over each cut from a place that it gives up, whatever happens next" {
   how = each("withdraw", "release")
   with_server(() => {
-    team = book_team()
-    team.move(["01 10:00-11:40", "01 10:00-11:20"])
-    team.take_bo_off(how)
-    _ = cancel(team.clinic.http, team.session)
-    expect helpers.issue(team.clinic).int_at("total_cents") == 18000
+    job = book_pair("01 10:00-12:00")
+    for when in ["01 10:00-11:40", "01 10:00-11:20"] { job.move_by_scheduler(when) }
+    take_off(how, bos_place)
+    _ = cancel(job.clinic.http, job.id)
+    expect helpers.issue(job.clinic).int_at("total_cents") == 18000
   })
 }
 
 test "when a withdrawal races a client's cut, only the one who stays is billed" {
   with_server(() => {
-    team = book_team()
+    job = book_pair("01 10:00-12:00")
     statuses = simulate(only: [], () => tasks.map_index(2, i => if i == 0 {
-      move_session(team.clinic.http, team.session, "01 10:00-11:20").status()
+      move_session(job.clinic.http, job.id, "01 10:00-11:20").status()
     } else {
-      team.bo.http.post("/places/{team.bos_place}/withdraw", "").status()
+      job.bo.http.post("/places/{bos_place}/withdraw", "").status()
     }))
 
     expect statuses == [200, 204]
-    _ = assign(team.session, add_interpreter("cy"))
-    expect team.clinic.lines() == "cancellation_fee 40 6000"
+    _ = assign(job.id, job.cy)
+    expect job.clinic.lines() == "cancellation_fee 40 6000"
   })
 }
 
 test "giving up the day that a session moved to leaves the first day's fee with the client" {
   with_server(() => {
-    team = book_team()
-    team.move(["08 10:00-12:00"])
-    team.take_bo_off("withdraw")
-    expect team.clinic.lines() == "cancellation_fee 120 18000, cancellation_fee 120 18000"
+    job = book_pair("01 10:00-12:00")
+    job.move_by_scheduler("08 10:00-12:00")
+    take_off("withdraw", bos_place)
+    expect job.clinic.lines() == "cancellation_fee 120 18000, cancellation_fee 120 18000"
   })
 }
 
@@ -234,69 +215,61 @@ test "an early end is billed only for whoever was there within 10 minutes of it"
     ("01 10:59-11:00", "work 1 150, cancellation_fee 60 9000, cancellation_fee 60 9000"),
   )
   with_server(() => {
-    team = book_team()
+    job = book_pair("01 10:00-12:00")
     let_pass(24h)
-    _ = (team.ann.report("01 10:00-11:00"), team.bo.report(bos_time))
-    team.move(["01 10:00-11:00"])
-    expect team.clinic.lines() == "work 60 9000, {bos_lines}"
-    expect team.bo.lines().ends_with("cancellation_fee 60 6000")
+    _ = (job.ann.report("01 10:00-11:00"), job.bo.report(bos_time))
+    job.move_by_scheduler("01 10:00-11:00")
+    expect job.clinic.lines() == "work 60 9000, {bos_lines}"
+    expect job.bo.lines().ends_with("cancellation_fee 60 6000")
   })
 }
 
 test "the fee for an early end lasts only as long as the timesheet" {
   with_server(() => {
-    team = book_team()
+    job = book_pair("01 10:00-12:00")
     let_pass(24h)
-    _ = (team.ann.report("01 10:00-11:00"), team.bo.report("01 10:00-11:00"))
-    team.move(["01 10:00-11:00"])
+    _ = (job.ann.report("01 10:00-11:00"), job.bo.report("01 10:00-11:00"))
+    job.move_by_scheduler("01 10:00-11:00")
     _ = scheduler().delete("/timesheets/2")
-    expect team.clinic.lines() == "work 60 9000, cancellation_fee 60 9000"
+    expect job.clinic.lines() == "work 60 9000, cancellation_fee 60 9000"
     _ = scheduler().delete("/timesheets/1")
-    expect team.clinic.lines() == ""
-    _ = team.bo.report("01 10:00-11:00")
-    expect team.clinic.lines() == "work 60 9000, cancellation_fee 60 9000"
+    expect job.clinic.lines() == ""
+    _ = job.bo.report("01 10:00-11:00")
+    expect job.clinic.lines() == "work 60 9000, cancellation_fee 60 9000"
   })
 }
 
 test "restored time that a partner misses isn't billed, though he can't be withdrawn" {
   with_server(() => {
-    team = book_team()
-    team.move(["08 10:00-12:00", "01 10:00-12:00"])
-    expect helpers.issue(team.clinic).int_at("total_cents") == 2 * 18000
+    job = book_pair("01 10:00-12:00")
+    for when in ["08 10:00-12:00", "01 10:00-12:00"] { job.move_by_scheduler(when) }
+    expect helpers.issue(job.clinic).int_at("total_cents") == 2 * 18000
     let_pass(24h)
-    _ = (team.ann.report("01 10:00-12:00"), team.bo.report("01 10:00-10:10"))
-    expect helpers.issue(team.clinic).int_at("total_cents") == 18000 + 1500 - 2 * 18000
+    _ = (job.ann.report("01 10:00-12:00"), job.bo.report("01 10:00-10:10"))
+    expect helpers.issue(job.clinic).int_at("total_cents") == 18000 + 1500 - 2 * 18000
   })
 }
 
 test "a second place that's wanted again isn't billed while the agency leaves it empty" {
   with_server(() => {
-    team = book_team()
-    team.move(["01 10:00-11:00"])
-    expect team.clinic.lines() == "cancellation_fee 60 9000, cancellation_fee 120 18000"
-    team.move(["01 10:00-12:00"])
-    expect team.clinic.lines() == "cancellation_fee 60 9000"
-    _ = assign(team.session, add_interpreter("cy"))
-    expect team.clinic.lines() == "cancellation_fee 60 9000, cancellation_fee 120 18000"
-    expect team.bo.lines() == "cancellation_fee 120 12000"
+    job = book_pair("01 10:00-12:00")
+    job.move_by_scheduler("01 10:00-11:00")
+    expect job.clinic.lines() == "cancellation_fee 60 9000, cancellation_fee 120 18000"
+    job.move_by_scheduler("01 10:00-12:00")
+    expect job.clinic.lines() == "cancellation_fee 60 9000"
+    _ = assign(job.id, job.cy)
+    expect job.clinic.lines() == "cancellation_fee 60 9000, cancellation_fee 120 18000"
+    expect job.bo.lines() == "cancellation_fee 120 12000"
   })
 }
 
 // ## A session that doesn't run to the minute
 
 // Books Ann and Bo from 10:00 to 14:00 tomorrow, and waits until that's ten hours off.
-fn book_long_team() -> Team {
-  team = book_team("02 10:00-14:00")
-  let_pass(15h)
-  team
-}
-
-fn Team.cut(self, when: Str) {
-  expect move_session(@clinic.http, @session, when).status() == 200
-}
-
-fn Team.report(self, anns_time: Str, bos_time: Str) {
-  expect @ann.report(anns_time).status() == 201 and @bo.report(bos_time).status() == 201
+fn book_long_pair() -> Job {
+  job = book_pair("02 10:00-14:00")
+  wait_until(job.starts_at - 10h)
+  job
 }
 
 test "a team that finishes early together is still billed both fees" {
@@ -305,39 +278,39 @@ test "a team that finishes early together is still billed both fees" {
     ("02 10:00-11:30", "work 90 13500", 63000, 21000),
   )
   with_server(() => {
-    team = book_long_team()
-    team.cut("02 10:00-12:00")
+    job = book_long_pair()
+    job.move_by_clinic("02 10:00-12:00")
     let_pass(24h)
-    team.report(worked, worked)
-    expect team.clinic.lines()
+    job.report(worked, worked)
+    expect job.clinic.lines()
       == "{work}, {work}, cancellation_fee 120 18000, cancellation_fee 120 18000"
-    expect issued_cents(team.clinic) == bill
-    expect issued_cents(team.ann) == pay and issued_cents(team.bo) == pay
+    expect issued_cents(job.clinic) == bill
+    expect issued_cents(job.ann) == pay and issued_cents(job.bo) == pay
   })
 }
 
 test "fees that were already billed aren't credited when the team finishes early" {
   with_server(() => {
-    team = book_long_team()
-    team.cut("02 10:00-12:00")
-    expect issued_cents(team.clinic) == 36000
+    job = book_long_pair()
+    job.move_by_clinic("02 10:00-12:00")
+    expect issued_cents(job.clinic) == 36000
     let_pass(24h)
-    team.report("02 10:00-11:55", "02 10:00-11:55")
+    job.report("02 10:00-11:55", "02 10:00-11:55")
 
-    next = helpers.issue(team.clinic)
+    next = helpers.issue(job.clinic)
     expect next.text_at("kind") == "bill" and next.int_at("total_cents") == 34500
-    lines = team.clinic.http.get("/statements/{next.int_at("id")}").json_at("lines.items")
+    lines = job.clinic.http.get("/statements/{next.int_at("id")}").json_at("lines.items")
     expect helpers.summary(lines) == "work 115 17250, work 115 17250"
   })
 }
 
 test "a cut that's made after the team finished early is billed too" {
   with_server(() => {
-    team = book_long_team()
+    job = book_long_pair()
     let_pass(24h)
-    team.report("02 10:00-11:55", "02 10:00-11:55")
-    team.move(["02 10:00-12:00"])
-    expect issued_cents(team.clinic) == 70500
+    job.report("02 10:00-11:55", "02 10:00-11:55")
+    job.move_by_scheduler("02 10:00-12:00")
+    expect issued_cents(job.clinic) == 70500
   })
 }
 
@@ -352,36 +325,34 @@ test "a partner may leave 10 minutes before the real end, or come 10 after the r
     ("02 12:00-14:00", "02 11:30-14:00", "02 12:10-14:00", 70500, 23000),
   )
   with_server(() => {
-    team = book_long_team()
-    team.cut(kept)
+    job = book_long_pair()
+    job.move_by_clinic(kept)
     let_pass(24h)
-    team.report(anns_time, bos_time)
-    expect issued_cents(team.clinic) == bill and issued_cents(team.bo) == bos_pay
+    job.report(anns_time, bos_time)
+    expect issued_cents(job.clinic) == bill and issued_cents(job.bo) == bos_pay
   })
 }
 
 test "when one finishes early and the other never came, only the first one's fee is billed" {
   is_withdrawn = each(false, true)
   with_server(() => {
-    team = book_long_team()
-    team.cut("02 10:00-12:00")
+    job = book_long_pair()
+    job.move_by_clinic("02 10:00-12:00")
     let_pass(24h)
-    _ = team.ann.report("02 10:00-11:55")
-    if is_withdrawn { team.take_bo_off("withdraw") }
-    expect issued_cents(team.clinic) == 35250 and issued_cents(team.bo) == 12000
+    _ = job.ann.report("02 10:00-11:55")
+    if is_withdrawn { take_off("withdraw", bos_place) }
+    expect issued_cents(job.clinic) == 35250 and issued_cents(job.bo) == 12000
   })
 }
 
 test "a single interpreter who finishes a minute early is still billed the fee" {
   with_server(() => {
-    (clinic, ann) = (add_client("clinic"), add_interpreter("ann"))
-    id = clinic.book("02 10:00-11:00")
-    _ = assign(id, ann)
-    let_pass(15h)
-    _ = move_session(clinic.http, id, "02 10:00-10:30")
+    job = book_ann("02 10:00-11:00")
+    wait_until(job.starts_at - 10h)
+    job.move_by_clinic("02 10:00-10:30")
     let_pass(24h)
-    _ = ann.report("02 10:00-10:29")
-    expect issued_cents(clinic) == 8850 and issued_cents(ann) == 5900
+    _ = job.ann.report("02 10:00-10:29")
+    expect issued_cents(job.clinic) == 8850 and issued_cents(job.ann) == 5900
   })
 }
 
@@ -389,40 +360,45 @@ test "a single interpreter who finishes a minute early is still billed the fee" 
 
 // Books Ann and Bo from 10:00 to 12:00, and cuts that to an hour with ten hours' notice, which
 // drops Bo. Then it waits until this long after 10:00.
-fn drop_bo(until: Duration) -> Team {
-  team = book_team("02 10:00-12:00")
-  let_pass(15h)
-  team.cut("02 10:00-11:00")
-  expect team.clinic.lines() == "cancellation_fee 60 9000, cancellation_fee 120 18000"
-  let_pass(10h + until)
-  team
+fn drop_bo(until: Duration) -> Job {
+  job = book_pair("02 10:00-12:00")
+  wait_until(job.starts_at - 10h)
+  job.move_by_clinic("02 10:00-11:00")
+  expect job.clinic.lines() == "cancellation_fee 60 9000, cancellation_fee 120 18000"
+  wait_until(job.starts_at + until)
+  job
 }
 
 test "recording an overrun leaves a dropped partner's fee on the bill" {
   with_server(() => {
-    team = drop_bo(until: 2h)
-    _ = team.ann.report("02 10:00-11:05")
-    expect issued_cents(team.clinic) == 36000
-    issued = team.clinic.lines()
+    job = drop_bo(until: 2h)
+    _ = job.ann.report("02 10:00-11:05")
+    expect issued_cents(job.clinic) == 36000
+    issued = job.clinic.lines()
 
-    team.move(["02 10:00-11:05"])
-    expect team.clinic.lines() == "{issued}, work 65 9750, offset 5 -750, work -60 -9000"
-    expect total_cents(team.clinic) == 36000
-    expect total_cents(team.ann) == 15250 and total_cents(team.bo) == 12000
+    job.move_by_scheduler("02 10:00-11:05")
+    expect job.clinic.lines() == "{issued}, work 65 9750, offset 5 -750, work -60 -9000"
+    expect total_cents(job.clinic) == 36000
+    expect total_cents(job.ann) == 15250 and total_cents(job.bo) == 12000
 
     // Ann's fee loses the five minutes that she didn't work.
-    team.move(["02 10:00-11:10"])
-    expect total_cents(team.clinic) == 9750 + 7500 + 18000 and total_cents(team.bo) == 12000
+    job.move_by_scheduler("02 10:00-11:10")
+    expect total_cents(job.clinic) == 9750 + 7500 + 18000 and total_cents(job.bo) == 12000
   })
 }
 
 test "an extension asks for two again only if it's made before the start" {
   is_ahead = each(false, true)
   with_server(() => {
-    team = drop_bo(until: if is_ahead { -1m } else { 0m })
-    if is_ahead { team.cut("02 10:00-11:05") } else { team.move(["02 10:00-11:05"]) }
-    expect total_cents(team.clinic) == if is_ahead { 9000 } else { 27000 }
-    expect total_cents(team.bo) == 12000
+    job = drop_bo(until: if is_ahead { -1m } else { 0m })
+    if is_ahead {
+      job.move_by_clinic("02 10:00-11:05")
+    } else {
+      job.move_by_scheduler("02 10:00-11:05")
+    }
+
+    expect total_cents(job.clinic) == if is_ahead { 9000 } else { 27000 }
+    expect total_cents(job.bo) == 12000
   })
 }
 
@@ -431,63 +407,63 @@ type Return = late | absent | withdrawn
 test "a dropped partner who's put back on the team has to be there" {
   how = each(Return.all)
   with_server(() => {
-    team = drop_bo(until: 5m)
-    team.move(["02 10:00-12:00"])
-    again = Team { ..copy team, bos_place: assign(team.session, team.bo) }
+    job = drop_bo(until: 5m)
+    job.move_by_scheduler("02 10:00-12:00")
+    new_place = assign(job.id, job.bo)
     let_pass(2h)
-    _ = team.ann.report("02 10:00-12:00")
+    _ = job.ann.report("02 10:00-12:00")
     match how {
-      :late => _ = team.bo.report("02 10:30-12:00")
+      :late => _ = job.bo.report("02 10:30-12:00")
       :absent => {}
-      :withdrawn => again.take_bo_off("withdraw")
+      :withdrawn => take_off("withdraw", new_place)
     }
 
-    expect total_cents(team.clinic) == if how == :late { 31500 } else { 18000 }
-    expect total_cents(team.bo) == 12000
+    expect total_cents(job.clinic) == if how == :late { 31500 } else { 18000 }
+    expect total_cents(job.bo) == 12000
   })
 }
 
 test "someone who leaves the team at or after its overrun isn't counted as supplied" {
   was_dropped = each(false, true)
   with_server(() => {
-    team = drop_bo(until: 5h)
+    job = drop_bo(until: 5h)
     if was_dropped {
-      team.move(["02 10:00-12:00"])
-      _ = assign(team.session, team.bo)
+      job.move_by_scheduler("02 10:00-12:00")
+      _ = assign(job.id, job.bo)
     }
 
     // Both are busy at the new time, so it leaves them behind.
     other = add_client("school").book("03 12:00-14:00")
     _ = (
       move_session(scheduler(), other, "02 12:00-14:00"),
-      assign(other, team.ann),
-      assign(other, team.bo),
+      assign(other, job.ann),
+      assign(other, job.bo),
     )
-    team.move(["02 12:00-14:00"])
-    expect team.clinic.lines() == if was_dropped { "" } else { "cancellation_fee 120 18000" }
+    job.move_by_scheduler("02 12:00-14:00")
+    expect job.clinic.lines() == if was_dropped { "" } else { "cancellation_fee 120 18000" }
   })
 }
 
 test "a session that gained its second place before the start isn't changed by an overrun" {
   with_server(() => {
-    team = drop_bo(until: -1m)
-    team.cut("02 10:00-11:01")
+    job = drop_bo(until: -1m)
+    job.move_by_clinic("02 10:00-11:01")
     let_pass(2h)
-    _ = team.ann.report("02 10:00-11:05")
-    team.move(["02 10:00-11:05"])
-    expect total_cents(team.clinic) == 18000
+    _ = job.ann.report("02 10:00-11:05")
+    job.move_by_scheduler("02 10:00-11:05")
+    expect total_cents(job.clinic) == 18000
   })
 }
 
 test "a session that's extended and then moved ahead asks for two again" {
   with_server(() => {
-    team = drop_bo(until: 0m)
-    team.move(["02 10:00-11:05"])
+    job = drop_bo(until: 0m)
+    job.move_by_scheduler("02 10:00-11:05")
     let_pass(10m)
-    team.move(["02 12:00-14:00"])
-    expect total_cents(team.clinic) == 18000
-    _ = assign(team.session, add_interpreter("cy"))
-    expect total_cents(team.clinic) == 36000 and total_cents(team.bo) == 12000
+    job.move_by_scheduler("02 12:00-14:00")
+    expect total_cents(job.clinic) == 18000
+    _ = assign(job.id, job.cy)
+    expect total_cents(job.clinic) == 36000 and total_cents(job.bo) == 12000
   })
 }
 
