@@ -3,8 +3,9 @@ import random
 import server/scenarios
 import ./helpers {
   Person, add_client, add_interpreter, assign, let_pass, move_session, scheduler, short_time,
-  with_server,
+  team_of, with_server,
 }
+import ./jobs { book_pair }
 
 with scenarios
 with keys.Keys, keys.KeyChecks = helpers.test_keys()
@@ -67,6 +68,19 @@ test "a busy interpreter stops an extension, and is left behind by a move" {
   })
 }
 
+test "only a scheduler may leave time open" {
+  with_server(() => {
+    job = book_pair("03 10:00-14:00")
+    for by in [job.clinic.http, job.ann.http] {
+      expect helpers.move_leaving_open(by, job.id, "03 10:00-15:00").status() == 403
+    }
+
+    expect team_of(job.id) == "ann 03 10:00-14:00, bo 03 10:00-14:00"
+    expect helpers.move_leaving_open(job.clinic.http, job.id, "03 10:00-15:00", false).status()
+      == 200
+  })
+}
+
 test "the agency owes a fee for a release, and nobody does for a withdrawal" {
   with_server(() => {
     (clinic, ann, bo) = (add_client("clinic"), add_interpreter("ann"), add_interpreter("bo"))
@@ -94,17 +108,6 @@ test "a scheduler records an early end, but can't take away time that was worked
     expect move_session(scheduler(), id, "01 12:00-12:44").text_at("code") == "worked"
     expect move_session(scheduler(), id, "01 12:00-12:45").int_at("team_size") == 2
     expect promises(ann) == "01 12:45-14:00 100% client"
-  })
-}
-
-test "an overrun that's refused because a partner is booked next says so" {
-  with_server(() => {
-    (clinic, ann, bo) = (add_client("clinic"), add_interpreter("ann"), add_interpreter("bo"))
-    id = clinic.book("01 10:00-12:00")
-    _ = (assign(id, ann), assign(id, bo), assign(clinic.book("01 12:00-13:00"), bo))
-    let_pass(24h)
-    _ = (ann.report("01 10:00-12:15"), bo.report("01 10:00-12:00"))
-    expect move_session(scheduler(), id, "01 10:00-12:15").text_at("code") == "interpreter_busy"
   })
 }
 

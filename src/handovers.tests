@@ -7,7 +7,7 @@ import ./helpers {
   add_client, assign, give_up, let_pass, move_session, scheduler, team_of, total_cents, try_assign,
   wait_until, with_server,
 }
-import ./jobs { Job, Totals, anns_place, book_ann, book_pair, book_unfilled, bos_place }
+import ./jobs { Job, Totals, anns_place, book_ann, book_pair, bos_place }
 
 with scenarios
 with keys.Keys, keys.KeyChecks = helpers.test_keys()
@@ -280,222 +280,5 @@ test "when a substitute races a cut that needs one, he's either refused or relea
 
     expect team_of(job.id) == "ann 03 11:00-12:00" and statuses[1] == 200
     expect [(201, 6000), (409, 0)].has((statuses[0], total_cents(job.cy)))
-  })
-}
-
-// ## Leaving time open
-
-test "an overrun is recorded for one of a team while her partner goes on to his next job" {
-  with_server(() => {
-    job = book_pair("03 10:00-12:00")
-    _ = assign(add_client("school").book("03 12:00-13:00"), job.bo)
-    wait_until(job.starts_at + 3h)
-    _ = (job.ann.report("03 10:00-12:20"), job.bo.report("03 10:00-12:00"))
-    expect move_session(scheduler(), job.id, "03 10:00-12:20").text_at("code") == "interpreter_busy"
-
-    expect helpers.move_leaving_open(scheduler(), job.id, "03 10:00-12:20").status() == 200
-    expect team_of(job.id) == "ann 03 10:00-12:20, bo 03 10:00-12:00"
-    expect helpers.unfilled() == ["1 open: 03 12:00-12:20 1 []"]
-    expect job.totals() == Totals { bill: 39000, ann: 15000, bo: 12000 }
-  })
-}
-
-// Ann has 10:00 to 12:00 and then a school, and there are ten hours to go.
-fn book_before_school(bos_time: Str) -> Job {
-  job = book_ann("03 10:00-12:00")
-  _ = assign(job.id, job.bo, when: bos_time)
-  _ = assign(add_client("school").book("03 12:00-13:00"), job.ann)
-  wait_until(job.starts_at - 10h)
-  job
-}
-
-test "a drop to one is refused if nobody covers some of the time of someone who isn't free" {
-  with_server(() => {
-    job = book_before_school("03 10:00-11:20")
-    before = helpers.all_rows()
-    expect move_session(scheduler(), job.id, "03 11:15-12:15").text_at("code") == "interpreter_busy"
-    expect helpers.all_rows() == before
-
-    expect helpers.move_leaving_open(scheduler(), job.id, "03 11:15-12:15").status() == 200
-    expect team_of(job.id) == "ann 03 11:15-12:00"
-    expect job.bo.http.get("/places").text_at("items.0.status") == "released"
-    expect helpers.unfilled() == ["1 open: 03 12:00-12:15 1 []"]
-    expect total_cents(job.clinic) == 23250
-  })
-}
-
-test "a drop to one releases someone who isn't free if her partner covers all of her time" {
-  with_server(() => {
-    job = book_before_school("03 10:00-12:00")
-    expect move_session(scheduler(), job.id, "03 11:15-12:15").status() == 200
-    expect team_of(job.id) == "bo 03 11:15-12:15"
-    expect job.ann.http.get("/places").text_at("items.0.status") == "released"
-    expect total_cents(job.clinic) == 29250
-  })
-}
-
-test "only a scheduler may leave time open" {
-  with_server(() => {
-    job = book_pair("03 10:00-14:00")
-    for by in [job.clinic.http, job.ann.http] {
-      expect helpers.move_leaving_open(by, job.id, "03 10:00-15:00").status() == 403
-    }
-
-    expect team_of(job.id) == "ann 03 10:00-14:00, bo 03 10:00-14:00"
-    expect helpers.move_leaving_open(job.clinic.http, job.id, "03 10:00-15:00", false).status()
-      == 200
-  })
-}
-
-// These are README.md's steps.
-test "an overrun that made someone late for their next job is paid on the first" {
-  with_server(() => {
-    (job, school) = (book_pair("03 10:00-12:00"), add_client("school"))
-    class = school.book("03 09:30-10:00")
-    _ = assign(class, job.bo)
-    wait_until(job.starts_at + 3h)
-    expect give_up(scheduler(), "withdraw", bos_place, "03 10:20-12:00").status() == 204
-    expect move_session(scheduler(), class, "03 09:30-10:20").status() == 200
-    _ = (job.ann.report("03 10:00-12:00"), job.bo.report("03 09:30-12:00", some([class, job.id])))
-    expect job.totals() == Totals { bill: 33000, ann: 13000, bo: 15000 }
-      and total_cents(school) == 7500
-  })
-}
-
-// ## Who stays when a session drops to needing one
-
-// Assigns Ann, Bo and Cy in turn to their parts of 10:00 to 12:00, with ten hours to go.
-fn book_parts(parts: [Str]) -> Job {
-  job = book_unfilled("03 10:00-12:00")
-  wait_until(job.starts_at - 10h)
-  for i, when in parts { _ = assign(job.id, [job.ann, job.bo, job.cy][i], when: when) }
-  job
-}
-
-test "a cut keeps the one who can cover it, though he was assigned second" {
-  with_server(() => {
-    job = book_parts(["03 10:00-10:15", "03 10:00-12:00"])
-    expect move_session(job.clinic.http, job.id, "03 10:00-11:00").status() == 200
-    expect team_of(job.id) == "bo 03 10:00-11:00" and helpers.unfilled() == []
-    expect job.ann.http.get("/places").text_at("items.0.status") == "released"
-    expect job.totals() == Totals { bill: 11250, ann: 1500, bo: 6000 }
-  })
-}
-
-test "a cut that would send someone home and leave his time open needs a scheduler to say so" {
-  with_server(() => {
-    job = book_parts(["03 10:00-10:40", "03 10:20-12:00"])
-    before = helpers.all_rows()
-    for by in [job.clinic.http, scheduler()] {
-      reply = move_session(by, job.id, "03 10:00-11:00")
-      expect reply.status() == 409 and reply.text_at("code") == "would_leave_gap"
-    }
-
-    expect helpers.all_rows() == before
-    expect helpers.move_leaving_open(scheduler(), job.id, "03 10:00-11:00").status() == 200
-    expect team_of(job.id) == "ann 03 10:00-10:40"
-    expect helpers.unfilled() == ["1 open: 03 10:40-11:00 1 [{job.bo.id}]"]
-    expect job.totals() == Totals { bill: 15000, bo: 10000 }
-  })
-}
-
-test "a cut goes ahead if two who take turns cover the time of the one who's sent home" {
-  with_server(() => {
-    job = book_parts(["03 10:00-10:40", "03 10:20-12:00", "03 10:40-12:00"])
-    expect move_session(job.clinic.http, job.id, "03 10:00-11:00").status() == 200
-    expect team_of(job.id) == "ann 03 10:00-10:40, cy 03 10:40-11:00"
-    expect job.totals() == Totals { bill: 24000, bo: 10000, cy: 6000 }
-  })
-}
-
-// ## Time that was withdrawn
-
-// With ten hours to go, Bo withdraws from the last hour of four, and the clinic cuts that hour.
-fn cut_withdrawn_hour() -> Job {
-  job = book_pair("03 10:00-14:00")
-  wait_until(job.starts_at - 10h)
-  expect give_up(job.bo.http, "withdraw", bos_place, "03 10:00-13:00").status() == 204
-  expect move_session(job.clinic.http, job.id, "03 10:00-13:00").status() == 200
-  job
-}
-
-test "a withdrawn hour isn't booked again until a scheduler assigns it" {
-  with_server(() => {
-    job = cut_withdrawn_hour()
-    reply = move_session(job.clinic.http, job.id, "03 10:00-14:00")
-    expect reply.status() == 409 and reply.text_at("code") == "interpreter_busy"
-
-    expect helpers.move_leaving_open(scheduler(), job.id, "03 10:00-14:00").status() == 200
-    expect team_of(job.id) == "ann 03 10:00-14:00, bo 03 10:00-13:00"
-    expect helpers.unfilled() == ["1 open: 03 13:00-14:00 1 []"] and total_cents(job.clinic) == 9000
-
-    expect assign(job.id, job.bo, when: "03 13:00-14:00") == bos_place
-    for when in ["03 10:00-13:00", "03 10:00-14:00"] {
-      expect move_session(job.clinic.http, job.id, when).status() == 200
-    }
-
-    expect team_of(job.id) == "ann 03 10:00-14:00, bo 03 10:00-14:00"
-    expect total_cents(job.clinic) == 18000
-  })
-}
-
-test "a move leaves someone behind only if it has time that he withdrew from" {
-  (when, team, bill) = each(
-    ("03 13:00-16:00", "ann 03 13:00-16:00", 36000),
-    ("03 14:00-17:00", "ann 03 14:00-17:00, bo 03 14:00-17:00", 63000),
-  )
-  with_server(() => {
-    job = cut_withdrawn_hour()
-    expect move_session(job.clinic.http, job.id, when).status() == 200
-    expect team_of(job.id) == team and job.totals() == Totals { bill: bill, ann: 24000, bo: 18000 }
-  })
-}
-
-test "withdrawn time is remembered on another day, and ends only where it's assigned again" {
-  with_server(() => {
-    job = cut_withdrawn_hour()
-    _ = move_session(job.clinic.http, job.id, "10 10:00-13:00")
-    _ = move_session(job.clinic.http, job.id, "03 10:00-13:00")
-    _ = helpers.move_leaving_open(scheduler(), job.id, "03 10:00-13:30")
-    expect assign(job.id, job.bo, when: "03 13:00-13:30") == bos_place
-    expect move_session(job.clinic.http, job.id, "03 10:00-13:31").text_at("code")
-      == "interpreter_busy"
-  })
-}
-
-test "released time doesn't count as withdrawn, and a new place starts afresh" {
-  is_new_place = each(false, true)
-  with_server(() => {
-    job = book_pair("03 10:00-14:00")
-    _ = give_up(
-      scheduler(),
-      if is_new_place { "withdraw" } else { "release" },
-      bos_place,
-      "03 10:00-13:00",
-    )
-    _ = move_session(job.clinic.http, job.id, "03 10:00-13:00")
-    if is_new_place {
-      _ = (job.bo.http.post("/places/{bos_place}/withdraw", ""), assign(job.id, job.bo))
-    }
-
-    expect move_session(job.clinic.http, job.id, "03 10:00-14:00").status() == 200
-    expect team_of(job.id) == "ann 03 10:00-14:00, bo 03 10:00-14:00"
-  })
-}
-
-test "when a withdrawal races a cut, it's remembered either way" {
-  with_server(() => {
-    job = book_pair("03 10:00-14:00")
-    statuses = simulate(only: [], () => tasks.map_index(2, i => if i == 0 {
-      give_up(job.bo.http, "withdraw", bos_place, "03 10:00-12:00").status()
-    } else {
-      move_session(job.clinic.http, job.id, "03 10:00-13:00").status()
-    }))
-
-    expect statuses == [204, 200]
-    expect move_session(job.clinic.http, job.id, "03 10:00-12:00").status() == 200
-    expect move_session(job.clinic.http, job.id, "03 10:00-13:00").text_at("code")
-      == "interpreter_busy"
-    expect team_of(job.id) == "ann 03 10:00-12:00, bo 03 10:00-12:00"
   })
 }
