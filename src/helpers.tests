@@ -2,6 +2,7 @@
 // and a clock that starts just after 09:00 UTC on Monday 2027-03-01.
 import json
 import keys { FakeKeys }
+import sql
 import server/db { Schema }
 import server/scenarios { Reply, TestClient, as_user, kill, start, wait }
 import server/test_db
@@ -16,6 +17,15 @@ pub fn test_keys() -> FakeKeys {
 }
 
 pub fn with_server(scene: fn()) { test_db.run(main.main, database.Migrations.steps, scene) }
+
+// The database has `rows`, and the migrations before the first one that has `next_migration` in its
+// SQL. The server runs the rest as it starts.
+pub fn with_old_database(next_migration: Str, rows: [Sql], scene: fn()) {
+  steps = database.Migrations.steps
+  next = steps.find_where(it => it.statement().with_placeholders().contains(next_migration))
+    else panic("a migration has that")
+  test_db.run(main.main, steps[..next], inserts: rows, scene)
+}
 
 fn with_token(name: Str, token: Str) -> TestClient {
   as_user(name).with_header("authorization", "Bearer {token}")
@@ -185,6 +195,12 @@ pub fn Person.lines(self) -> Text { summary(@http.get("/lines").json_at("items")
 pub fn total_cents(of: Person) -> Int {
   lines = json.parse(of.http.get("/lines").body)
   lines.at("items").items().map(line => line.at("cents").int()).sum()
+}
+
+// The rate that each cancellation is paid at.
+pub fn fee_rates() -> List<Int> {
+  listed = json.parse(scheduler().get("/cancellations").body)
+  listed.at("items").items().map(it => it.at("hourly_cents").int())
 }
 
 pub fn issue(to: Person) -> Reply {

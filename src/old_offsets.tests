@@ -3,9 +3,7 @@ import keys
 import sql
 import server/scenarios
 import server/test_db
-import ./database
 import ./helpers { correct_rate, number, scheduler }
-import ./main
 
 with scenarios
 with keys.Keys, keys.KeyChecks = helpers.test_keys()
@@ -71,8 +69,7 @@ fn offsets(account_id: Int) -> List<Int> {
 }
 
 fn with_old_rows(scene: fn()) {
-  // The server runs the later migrations as it starts.
-  test_db.run(main.main, database.Migrations.steps[..28], inserts: old_rows, () => {
+  helpers.with_old_database("create table old_offset", old_rows, () => {
     expect offsets(clinic) == [45, 30, 30] and offsets(ann) == [45, 30, 30]
     scene()
   })
