@@ -2,9 +2,10 @@
 import keys
 import server/scenarios { Reply }
 import ./helpers {
-  add_client, add_interpreter, all_rows, scheduler, span_json, total_cents, wait_until, with_server,
+  add_client, add_interpreter, all_rows, cancel, scheduler, span_json, total_cents, wait_until,
+  with_server,
 }
-import ./jobs { book_pair }
+import ./jobs { book_ann, book_pair }
 
 with scenarios
 with keys.Keys, keys.KeyChecks = helpers.test_keys()
@@ -29,6 +30,22 @@ test "canceling or waiving refuses a body that asks for only a part" {
     expect total_cents(job.clinic) == 72000
     expect scheduler().post("/cancellations/1/waive", "").status() == 200
     expect total_cents(job.clinic) == 36000
+  })
+}
+
+test "a body that isn't taken gets 400 even from someone who may not cancel the session" {
+  with_server(() => {
+    (job, school) = (book_ann("03 10:00-11:00"), add_client("school"))
+    wait_until(job.starts_at - 10h)
+
+    before = all_rows()
+    (path, keep) = ("/sessions/{job.id}/cancel", "\{\"keep\":{span_json("03 10:00-10:30")}}")
+    for (by, refusal) in [(school, 404), (job.ann, 403)] {
+      expect by.http.post(path, keep).status() == 400
+      expect by.http.post(path, "\{}").status() == refusal
+    }
+
+    expect all_rows() == before and scheduler().get("/lines").int_at("items.size") == 0
   })
 }
 

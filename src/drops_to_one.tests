@@ -4,7 +4,7 @@ import server/scenarios
 import ./helpers {
   add_client, assign, move_session, scheduler, team_of, total_cents, wait_until, with_server,
 }
-import ./jobs { Job, Totals, book_ann, book_unfilled }
+import ./jobs { Job, Totals, book_ann, book_pair, book_unfilled }
 
 with scenarios
 with keys.Keys, keys.KeyChecks = helpers.test_keys()
@@ -86,5 +86,30 @@ test "a drop to one releases someone who isn't free if her partner covers all of
     expect team_of(job.id) == "bo 03 11:15-12:15"
     expect job.ann.http.get("/places").text_at("items.0.status") == "released"
     expect total_cents(job.clinic) == 29250
+  })
+}
+
+test "a move to a wholly different time goes ahead, even if nobody is free for it" {
+  is_bo_busy = each(true, false)
+  with_server(() => {
+    job = book_pair("03 10:00-12:00")
+    class = add_client("school").book("03 14:00-16:00")
+    _ = assign(class, job.ann)
+    if is_bo_busy { _ = assign(class, job.bo) }
+    wait_until(job.starts_at - 10h)
+
+    job.move_by_clinic("03 14:00-15:00")
+    places = scheduler().get("/places?session_id={job.id}")
+    expect places.text_at("items.0.status") == "released"
+    if is_bo_busy {
+      expect places.text_at("items.1.status") == "released"
+      expect helpers.unfilled() == ["1 open: 03 14:00-15:00 1 []"]
+    } else {
+      // The only gap is the school's second place.
+      expect team_of(job.id) == "bo 03 14:00-15:00"
+      expect helpers.unfilled() == ["1 open: 03 14:00-16:00 1 []"]
+    }
+
+    expect job.totals() == Totals { bill: 36000, ann: 12000, bo: 12000 }
   })
 }

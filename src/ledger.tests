@@ -6,7 +6,7 @@ import ./helpers {
   Person, add_client, add_interpreter, assign, cancel, let_pass, lines_written, move_session,
   scheduler, total_cents, wait_until, with_server,
 }
-import ./jobs { Totals, book_unfilled }
+import ./jobs { Totals, book_ann, book_unfilled }
 
 with scenarios
 with keys.Keys, keys.KeyChecks = helpers.test_keys()
@@ -95,6 +95,21 @@ test "a fee that's waived is credited to the client, and still paid to the inter
     expect scheduler().post("/cancellations/1/waive", "").text_at("payer") == "agency"
     expect clinic.lines() == "cancellation_fee 60 9000, cancellation_fee -60 -9000"
     expect ann.lines() == "cancellation_fee 60 6000"
+  })
+}
+
+test "time that was cut twice stays on the bill until the later fee is waived" {
+  with_server(() => {
+    job = book_ann("03 10:00-11:00")
+    wait_until(job.starts_at - 10h)
+    for when in ["03 10:00-10:30", "03 10:00-11:00", "03 10:00-10:30"] { job.move_by_clinic(when) }
+    expect scheduler().get("/cancellations").int_at("items.size") == 2
+    expect job.totals() == Totals { bill: 4500, ann: 3000 }
+
+    for (id, bill) in [(1, 4500), (2, 0)] {
+      expect scheduler().post("/cancellations/{id}/waive", "").status() == 200
+      expect job.totals() == Totals { bill, ann: 3000 }
+    }
   })
 }
 

@@ -6,7 +6,7 @@ import ./helpers {
   add_client, add_interpreter, assign, give_up, issued_cents, let_pass, move_session, scheduler,
   take_off, team_of, total_cents, wait_until, with_server,
 }
-import ./jobs { Job, Totals, book_pair, bos_place }
+import ./jobs { Job, Totals, anns_place, book_ann, book_pair, bos_place }
 
 with scenarios
 with keys.Keys, keys.KeyChecks = helpers.test_keys()
@@ -21,6 +21,28 @@ test "an overrun is paid once a scheduler extends the session" {
     expect ann.lines() == "work 30 3000"
     _ = move_session(scheduler(), id, "01 12:00-12:45")
     expect ann.lines() == "work 45 4500" and clinic.lines() == "work 45 6750"
+  })
+}
+
+// These are README.md's steps.
+test "a mistyped extension costs only the premium if she's withdrawn from it before the cut" {
+  (is_withdrawn, totals) =
+    each((true, Totals { bill: 9000, ann: 9000 }), (false, Totals { bill: 117000, ann: 81000 }))
+  with_server(() => {
+    job = book_ann("03 10:00-10:45")
+    wait_until(job.starts_at + 24h)
+    expect job.ann.report("03 10:00-11:00").status() == 201
+    job.move_by_scheduler("03 10:00-23:00")
+    if is_withdrawn {
+      expect give_up(scheduler(), "withdraw", anns_place, "03 10:00-11:00").status() == 204
+    }
+
+    expect move_session(scheduler(), job.id, "03 10:00-11:00").int_at("team_size") == 2
+    expect job.totals() == totals
+    if is_withdrawn {
+      expect job.ann.lines() == "work 60 6000, solo_premium 60 3000"
+      expect scheduler().get("/cancellations").int_at("items.size") == 0
+    }
   })
 }
 

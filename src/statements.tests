@@ -3,8 +3,10 @@ import tasks
 import server/scenarios
 import server/test_db
 import ./helpers {
-  Person, add_client, add_interpreter, assign, cancel, let_pass, scheduler, summary, with_server,
+  Person, add_client, add_interpreter, assign, cancel, let_pass, scheduler, summary, total_cents,
+  wait_until, with_server,
 }
+import ./jobs { Job, book_ann }
 
 with scenarios
 with keys.Keys, keys.KeyChecks = helpers.test_keys()
@@ -51,6 +53,30 @@ test "a corrected timesheet reverses the line that was billed" {
     _ = (scheduler().delete("/timesheets/1"), ann.report("01 12:10-13:00"))
     expect next_statement(clinic) == "credit -1500: work 50 7500, work -60 -9000"
     expect next_statement(ann) == "pay 5000: work 50 5000"
+  })
+}
+
+// Issues statements to the clinic, Ann and Bo, and returns the kind and total of each.
+fn next_statements(job: Job) -> List<Text> {
+  [job.clinic, job.ann, job.bo].map(owner => {
+    issued = helpers.issue(owner)
+    "{issued.text_at("kind")} {issued.int_at("total_cents")}"
+  })
+}
+
+test "a partner's premium is taken back while a timesheet is deleted, and paid again after" {
+  with_server(() => {
+    job = book_ann("03 10:00-14:00")
+    _ = assign(job.id, job.bo, when: "03 10:00-11:00")
+    wait_until(job.starts_at + 24h)
+    _ = job.ann.report("03 10:00-14:00")
+    timesheet = job.bo.report("03 10:00-11:00").int_at("id")
+    expect next_statements(job) == ["bill 45000", "pay 33000", "pay 6000"]
+
+    expect job.bo.http.delete("/timesheets/{timesheet}").status() == 204
+    expect next_statements(job) == ["credit -9000", "pay -9000", "pay -6000"]
+    _ = job.bo.report("03 10:00-11:00")
+    expect next_statements(job) == ["bill 9000", "pay 9000", "pay 6000"]
   })
 }
 

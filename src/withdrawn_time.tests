@@ -5,7 +5,7 @@ import server/scenarios
 import ./helpers {
   assign, give_up, move_session, scheduler, team_of, total_cents, wait_until, with_server,
 }
-import ./jobs { Job, Totals, book_pair, bos_place }
+import ./jobs { Job, Totals, anns_place, book_pair, bos_place }
 
 with scenarios
 with keys.Keys, keys.KeyChecks = helpers.test_keys()
@@ -48,6 +48,18 @@ test "a move leaves someone behind only if it has time that he withdrew from" {
     job = cut_withdrawn_hour()
     expect move_session(job.clinic.http, job.id, when).status() == 200
     expect team_of(job.id) == team and job.totals() == Totals { bill: bill, ann: 24000, bo: 18000 }
+  })
+}
+
+test "a drop to one passes over the first assigned if it has time that she withdrew from" {
+  with_server(() => {
+    job = book_pair("03 10:00-14:00")
+    wait_until(job.starts_at - 10h)
+    expect give_up(job.ann.http, "withdraw", anns_place, "03 11:00-14:00").status() == 204
+    for when in ["03 11:00-14:00", "03 10:30-11:30"] { job.move_by_clinic(when) }
+    expect job.ann.http.get("/places").text_at("items.0.status") == "released"
+    expect team_of(job.id) == "bo 03 10:30-11:30"
+    expect job.totals() == Totals { bill: 58500, ann: 18000, bo: 21000 }
   })
 }
 
