@@ -1,20 +1,16 @@
-// Shortening, moving and canceling sessions, and taking interpreters off them. All time that's
-// taken from an interpreter goes through `take_time`, which records what they were promised.
+// Shortening, moving and canceling sessions, and taking interpreters off them.
 import error
 import format { Flat }
 import json { Json }
-import sql { Row }
-import server/db { Page, Tx }
+import server/db { Tx }
 import server/http
-import server/owned
 import server/row
 import server/verbs { Verbs }
 import ./access { Caller, Scheduler }
 import ./bodies { NoFields }
+import ./cancellations
 import ./ledger
 import ./places { Place }
-import ./rules/fees { Cancellation, Payer }
-import ./rules/money { HourlyCents, Percent }
 import ./rules/notice
 import ./rules/span { Span }
 import ./rules/supply
@@ -28,8 +24,6 @@ pub fn add_routes(edit router: http.Router<Text>) {
   router.change("POST /bookings/:id/cancel", cancel_series)
   router.change("POST /places/:id/release", release)
   router.change("POST /places/:id/withdraw", withdraw)
-  router.query("GET /cancellations", list_cancellations)
-  router.change("POST /cancellations/:id/waive", waive)
 }
 
 // ## The client's changes, which a scheduler may also make for them
@@ -105,14 +99,14 @@ fn reschedule(caller: Caller, edit tx: Tx, id: Int, new: NewTime) -> SessionView
     session.counted_as_supplied,
     session.team_size,
     held.map(place => place.interpreter_id),
-    cancellations_of(edit tx, id),
+    cancellations.of_session(edit tx, id),
     now,
     time,
   )
 
   for place in held {
     new_time = staying.first_where(it => it.interpreter_id == place.interpreter_id)?.time
-    take_time(edit tx, session, place, :client, new_time)
+    cancellations.take_time(edit tx, session, place, :client, new_time)
   }
 
   tx.must_change("""
@@ -165,7 +159,10 @@ fn check_all_came(edit tx: Tx, held: [Place], new_time: Span) {
 fn cancel(edit tx: Tx, session_ids: [Int]) {
   for id in session_ids {
     session = sessions.find(edit tx, id)
-    for place in places.held_on(edit tx, id) { take_time(edit tx, session, place, :client, none) }
+    for place in places.held_on(edit tx, id) {
+      cancellations.take_time(edit tx, session, place, :client, none)
+    }
+
     tx.must_change("update {access.all_sessions()} set is_canceled = true where id = {id}")
   }
 
@@ -207,13 +204,13 @@ fn time_to_keep(place: Place, body: http.Body, leaving: http.Later<Leaving>) -> 
 
 // The agency chose this, so it pays the fee.
 fn release(_: Scheduler, edit tx: Tx, id: Int, body: http.Body, leaving: http.Later<Leaving>) {
-  claim before take_time(_, _, _, payer, _) { payer == :agency }
+  claim before cancellations.take_time(_, _, _, payer, _) { payer == :agency }
 
   place = error.found(tx.find<Place>(access.all_places(), id))
   keep = time_to_keep(place, body, leaving)
   if keep == place.time { return }
-  take_time(edit tx, sessions.find(edit tx, place.session_id), place, :agency, keep)
-  take_over_fees(edit tx, place, place.time.without(keep))
+  cancellations.take_time(edit tx, sessions.find(edit tx, place.session_id), place, :agency, keep)
+  cancellations.take_over_fees(edit tx, place, place.time.without(keep))
   ledger.update(edit tx, [place.session_id])
 }
 
@@ -224,7 +221,10 @@ fn withdraw(caller: Caller, edit tx: Tx, id: Int, body: http.Body, leaving: http
   if keep == place.time { return }
   given_up = place.time.without(keep)
   for part in given_up { caller.check_may_schedule(part) }
-  for part in given_up { check_not_worked(edit tx, place.interpreter_id, part) }
+  for part in given_up {
+    timesheets.check_not_worked(edit tx, place.interpreter_id, part)
+  }
+
   if keep is some(time) {
     tx.must_change("""
       update {access.all_places()}
@@ -237,85 +237,6 @@ fn withdraw(caller: Caller, edit tx: Tx, id: Int, body: http.Body, leaving: http
     tx.save(access.all_places(), place, Place { ..place, status: :withdrawn })
   }
 
-  take_over_fees(edit tx, place, given_up)
+  cancellations.take_over_fees(edit tx, place, given_up)
   ledger.update(edit tx, [place.session_id])
-}
-
-// The agency didn't supply this interpreter after all, so it pays for what the client had cut from
-// next to the time that's given up.
-fn take_over_fees(edit tx: Tx, place: Place, given_up: [Span]) {
-  all = cancellations_of(edit tx, place.session_id)
-  ids = given_up.flat_map(
-    part => supply.fees_to_take_over(all, place.interpreter_id, part).map(it => it.id)
-  )
-  if ids.is_empty() { return }
-  tx.execute("update {access.all_cancellations()} set payer = 'agency' where id = any({ids})")
-}
-
-// ## Canceled time
-
-fn cancellations_of(edit tx: Tx, session_id: Int) -> List<Cancellation> {
-  tx.all<Cancellation>("select * from {access.all_cancellations()} where session_id = {session_id}")
-}
-
-fn check_not_worked(edit tx: Tx, interpreter_id: Int, time: Span) {
-  if not timesheets.during(edit tx, interpreter_id, time).is_empty() {
-    fail error.conflict("A timesheet says that time was worked.", code: "worked")
-  }
-}
-
-// Leaves the place with `new_time`, or releases it if that's none.
-fn take_time(edit tx: Tx, session: Session, place: Place, payer: Payer, new_time: Span?) {
-  (now, hold) = (Clock.now(), notice.Hold { time: place.time, least_percent: place.least_percent })
-  loss = hold.loss(session.terms.value, now, new_time)
-  for part in loss.parts {
-    check_not_worked(edit tx, place.interpreter_id, part)
-    tx.execute("""
-      insert into {access.all_cancellations()}
-        (session_id, place_id, interpreter_id, starts_at, ends_at, hourly_cents, percent, payer,
-          canceled_at)
-      values ({session.id}, {place.id}, {place.interpreter_id}, {part.starts_at()}, {part.ends_at()},
-        {place.hourly_cents}, {loss.percent}, {payer}, {now})
-      """)
-  }
-
-  if new_time is some(time) {
-    least_percent = hold.moved(session.terms.value, now, time).least_percent
-    tx.save(access.all_places(), place, Place { ..place, time, least_percent })
-  } else {
-    tx.save(access.all_places(), place, Place { ..place, status: :released })
-  }
-}
-
-data CancellationView is Json, Row {
-  id: Int,
-  session_id: Int,
-  interpreter_id: Int,
-  time: Span,
-  hourly_cents: HourlyCents,
-  percent: Percent,
-  payer: Payer,
-  canceled_at: Moment,
-}
-
-fn list_cancellations(
-  caller: Caller,
-  edit tx: Tx,
-  filter: places.Filter,
-  paging: owned.Wanted<500>,
-) -> Page<CancellationView> {
-  var rows = access.visible_cancellations(caller)
-  if filter.session_id is some(id) { rows = rows.where("session_id = {id}") }
-  if filter.interpreter_id is some(id) { rows = rows.where("interpreter_id = {id}") }
-  tx.page<CancellationView>(ledger.at_paid_rates(rows), "id", paging.page())
-}
-
-// The agency takes over the client's fee, as when it turns out to have been at fault. The
-// interpreter is paid the same.
-fn waive(_: Scheduler, edit tx: Tx, id: Int, _body: NoFields) -> CancellationView {
-  all = access.all_cancellations()
-  tx.must_change("update {all} set payer = 'agency' where id = {id}")
-  waived = error.found(tx.find<CancellationView>(ledger.at_paid_rates(all.read_only()), id))
-  ledger.update(edit tx, [waived.session_id])
-  waived
 }

@@ -3,6 +3,7 @@
 import sql { Row }
 import server/db { Tx }
 import ./access
+import ./cancellations
 import ./rules/corrections { Entry }
 import ./rules/fees { Cancellation, Diary }
 import ./rules/items
@@ -93,18 +94,6 @@ fn due(edit tx: Tx, session_id: Int) -> List<Entry> {
     + session.pay(diary).map(item => Entry { account_id: item.interpreter_id, item })
 }
 
-// Gives each cancellation the rate that its fee is paid at. That follows a correction to its place,
-// but never below the rate that was promised, which stays in its row.
-pub fn at_paid_rates(cancellations: sql.Rows<access.Cancellations>) -> sql.Rows<Cancellation> {
-  """
-    select id, session_id, interpreter_id, starts_at, ends_at, percent, payer, canceled_at,
-      greatest(cancellation.hourly_cents, (
-        select place.hourly_cents from {access.all_places()} where place.id = cancellation.place_id
-      )) as hourly_cents
-    from {cancellations}
-    """
-}
-
 // Everything of the same interpreter's that overlaps one of this session's paid cancellations. It
 // has to meet `Diary.is_enough` for each of them.
 fn diary_around(edit tx: Tx, session_id: Int) -> Diary {
@@ -116,9 +105,9 @@ fn diary_around(edit tx: Tx, session_id: Int) -> Diary {
         and other.starts_at < own.ends_at and other.ends_at > own.starts_at
       where own.session_id = {session_id} and own.percent > 0 and other.percent > 0)
     """)
-  cancellations =
-    tx.all<Cancellation>("select * from {at_paid_rates(promises.read_only())} as paid order by id")
-  if cancellations.is_empty() { return Diary { cancellations, places: [] } }
+  paid = cancellations.at_paid_rates(promises.read_only())
+  found = tx.all<Cancellation>("select * from {paid} as paid order by id")
+  if found.is_empty() { return Diary { cancellations: found, places: [] } }
 
   overlapping = access.all_places().where("""
     id in (
@@ -128,7 +117,7 @@ fn diary_around(edit tx: Tx, session_id: Int) -> Diary {
         and other.starts_at < own.ends_at and other.ends_at > own.starts_at
       where own.session_id = {session_id} and own.percent > 0)
     """)
-  Diary { cancellations, places: with_timesheets(edit tx, overlapping.read_only()) }
+  Diary { cancellations: found, places: with_timesheets(edit tx, overlapping.read_only()) }
 }
 
 data Held is Row { session_id: Int, interpreter_id: Int, time: Span, hourly_cents: HourlyCents }

@@ -4,16 +4,16 @@
 //
 // What keeps each rule in NOTES.md:
 // 1. Promises are kept. rules/notice sets each one, the database refuses to change it, and
-//    rules/fees and rules/items pay it. ledger.stet lets a corrected rate raise it, but not lower
-//    it.
+//    rules/fees and rules/items pay it. cancellations.stet lets a corrected rate raise it, but not
+//    lower it.
 // 2. A minute offsets only one. rules/fees picks which, and ledger.stet settles every session that
 //    a change could affect, and both ends of an old offset that moves. rules/bill_proofs has the
 //    harm of billing both work and a fee.
 // 3. A missing interpreter isn't billed. rules/items bills only timesheets and cancellations, and
 //    an empty place has neither. rules/supply leaves out a fee whose interpreter wasn't there, and
-//    changes.stet gives the agency the fees beside time that's given up. rules/bill_proofs has the
-//    harms. rules/work says when a timesheet has to name its sessions, and timesheets.stet refuses
-//    it if not.
+//    cancellations.stet gives the agency the fees beside time that's given up. rules/bill_proofs
+//    has the harms. rules/work says when a timesheet has to name its sessions, and timesheets.stet
+//    refuses it if not.
 // 4. Nothing is issued twice. rules/corrections issues only the difference, and the database
 //    refuses to change an issued line.
 // 5. Nobody is double-booked, and no minute has too many. rules/team decides who there's room for,
@@ -39,6 +39,7 @@ import ./access { Role }
 import ./accounts
 import ./agency
 import ./bookings
+import ./cancellations
 import ./changes
 import ./database
 import ./places
@@ -48,7 +49,7 @@ import ./statements
 import ./timesheets
 
 // A change is a client's to pay for only if its caller was let in to act for a client.
-claim before changes.take_time(_, _, _, payer, _) inside db.change {
+claim before cancellations.take_time(_, _, _, payer, _) inside db.change {
   payer == :agency or any access.Caller.acts_for(_, role, _) returned _ { role == :client }
 }
 
@@ -65,6 +66,7 @@ fn add_routes(edit router: http.Router<Text>) {
     places.add_routes(edit settling)
     timesheets.add_routes(edit settling)
     changes.add_routes(edit settling)
+    cancellations.add_routes(edit settling)
   })
 
   statements.add_routes(edit router)

@@ -33,6 +33,12 @@ pub fn during(edit tx: Tx, interpreter_id: Int, time: Span) -> List<Span> {
     .map(timesheet => timesheet.time)
 }
 
+pub fn check_not_worked(edit tx: Tx, interpreter_id: Int, time: Span) {
+  if not during(edit tx, interpreter_id, time).is_empty() {
+    fail error.conflict("A timesheet says that time was worked.", code: "worked")
+  }
+}
+
 pub data Matched is Json, Row {
   id: Int,
   interpreter_id: Int,
