@@ -61,9 +61,9 @@ pub fn take_time(edit tx: Tx, session: Session, place: Place, payer: Payer, new_
 
   if new_time is some(time) {
     least_percent = hold.moved(session.terms.value, now, time).least_percent
-    tx.save(access.all_places(), place, Place { ..place, time, least_percent })
+    places.save(edit tx, place, Place { ..place, time, least_percent })
   } else {
-    tx.save(access.all_places(), place, Place { ..place, status: :released })
+    places.save(edit tx, place, Place { ..place, status: :released })
   }
 }
 

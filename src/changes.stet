@@ -1,4 +1,5 @@
-// Shortening, moving and canceling sessions, and taking interpreters off them.
+// A client's changes to its sessions: shortening, extending, moving and canceling them. A scheduler
+// may also make them for it.
 import error
 import format { Flat }
 import json { Json }
@@ -6,7 +7,7 @@ import server/db { Tx }
 import server/http
 import server/row
 import server/verbs { Verbs }
-import ./access { Caller, Scheduler }
+import ./access { Caller }
 import ./bodies { NoFields }
 import ./cancellations
 import ./ledger
@@ -22,11 +23,7 @@ pub fn add_routes(edit router: http.Router<Text>) {
   router.change("PUT /sessions/:id/time", reschedule)
   router.change("POST /sessions/:id/cancel", cancel_session)
   router.change("POST /bookings/:id/cancel", cancel_series)
-  router.change("POST /places/:id/release", release)
-  router.change("POST /places/:id/withdraw", withdraw)
 }
-
-// ## The client's changes, which a scheduler may also make for them
 
 fn changeable_session(edit tx: Tx, caller: Caller, id: Int) -> Session {
   _ = sessions.view(edit tx, caller, id)
@@ -188,55 +185,4 @@ fn cancel_series(caller: Caller, edit tx: Tx, id: Int, _body: NoFields) -> Cance
 
   cancel(edit tx, session_ids)
   Canceled { session_ids }
-}
-
-// ## Taking an interpreter off some or all of a session that goes ahead
-
-data Leaving is Json { keep: Span? }
-
-// Returns the time that the place stays held for, if any. The body may be left out.
-fn time_to_keep(place: Place, body: http.Body, leaving: http.Later<Leaving>) -> Span? {
-  keep = if bodies.is_left_out(body) { none } else { leaving.read().keep }
-  place.check_held()
-  if keep is some(time) { places.check_within(time, place.time, "place") }
-  keep
-}
-
-// The agency chose this, so it pays the fee.
-fn release(_: Scheduler, edit tx: Tx, id: Int, body: http.Body, leaving: http.Later<Leaving>) {
-  claim before cancellations.take_time(_, _, _, payer, _) { payer == :agency }
-
-  place = error.found(tx.find<Place>(access.all_places(), id))
-  keep = time_to_keep(place, body, leaving)
-  if keep == place.time { return }
-  cancellations.take_time(edit tx, sessions.find(edit tx, place.session_id), place, :agency, keep)
-  cancellations.take_over_fees(edit tx, place, place.time.without(keep))
-  ledger.update(edit tx, [place.session_id])
-}
-
-// The interpreter chose this, or didn't come, so there's no fee.
-fn withdraw(caller: Caller, edit tx: Tx, id: Int, body: http.Body, leaving: http.Later<Leaving>) {
-  place = error.found(tx.find<Place>(access.visible_places(caller), id))
-  keep = time_to_keep(place, body, leaving)
-  if keep == place.time { return }
-  given_up = place.time.without(keep)
-  for part in given_up { caller.check_may_schedule(part) }
-  for part in given_up {
-    timesheets.check_not_worked(edit tx, place.interpreter_id, part)
-  }
-
-  if keep is some(time) {
-    tx.must_change("""
-      update {access.all_places()}
-      set starts_at = {time.starts_at()}, ends_at = {time.ends_at()},
-        withdrawn = withdrawn + tstzmultirange(tstzrange(starts_at, ends_at))
-          - tstzmultirange(tstzrange({time.starts_at()}, {time.ends_at()}))
-      where id = {id}
-      """)
-  } else {
-    tx.save(access.all_places(), place, Place { ..place, status: :withdrawn })
-  }
-
-  cancellations.take_over_fees(edit tx, place, given_up)
-  ledger.update(edit tx, [place.session_id])
 }

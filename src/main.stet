@@ -24,8 +24,8 @@
 // 7. A team that starts or stops together keeps its fees on the bill. rules/supply goes by when the
 //    session really ran, and rules/bill_proofs has the harm.
 // 8. An overrun keeps a dropped interpreter's fee on the bill. rules/supply picks who's counted as
-//    supplied, changes.stet saves that, and places.stet ends it for one who comes back.
-// 9. Withdrawn time isn't booked again. changes.stet records it on the place, rules/team treats it
+//    supplied, changes.stet saves that, and sessions.stet ends it for one who comes back.
+// 9. Withdrawn time isn't booked again. places.stet records it on the place, rules/team treats it
 //    as a booking elsewhere, and the database refuses a place that has any of it.
 
 import cores
@@ -45,6 +45,7 @@ import ./database
 import ./places
 import ./reports
 import ./sessions
+import ./staffing
 import ./statements
 import ./timesheets
 
@@ -63,6 +64,7 @@ fn add_routes(edit router: http.Router<Text>) {
 
   // These settle sessions a minute at a time, and one request can reach hundreds of them.
   router.with(http.Options { cpu: 5s }, settling => {
+    staffing.add_routes(edit settling)
     places.add_routes(edit settling)
     timesheets.add_routes(edit settling)
     changes.add_routes(edit settling)

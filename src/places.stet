@@ -1,10 +1,10 @@
-// A place is one interpreter's part in a session, for some or all of its time. Schedulers fill
-// them.
+// A place is one interpreter's part in a session, for some or all of its time. Only this module
+// writes them, and staffing.stet and changes.stet decide when.
 import error
 import json { Json }
 import sql { Row }
 import server/db { Page, Tx }
-import server/http { Created }
+import server/http
 import server/owned
 import server/row
 import server/verbs { Verbs }
@@ -14,10 +14,8 @@ import ./ledger
 import ./rules/money { HourlyCents, Percent }
 import ./rules/span { Span }
 import ./rules/team { Member }
-import ./sessions
 
 pub fn add_routes(edit router: http.Router<Text>) {
-  router.change("POST /sessions/:id/places", fill)
   router.change("PUT /places/:id/rate", correct_rate)
   router.query("GET /places", list_places)
 }
@@ -47,6 +45,8 @@ pub fn members(held: [Place]) -> List<Member> {
   held.map(place => Member { interpreter_id: place.interpreter_id, time: place.time })
 }
 
+// ## Finding and saving them
+
 pub fn held_on(edit tx: Tx, session_id: Int) -> List<Place> {
   tx.all<Place>("""
     select * from {access.all_places()} where session_id = {session_id} and status = 'held'
@@ -64,6 +64,57 @@ pub fn held_during(edit tx: Tx, interpreter_id: Int, time: Span) -> List<Place> 
     """)
 }
 
+pub fn add(
+  edit tx: Tx,
+  session_id: Int,
+  interpreter_id: Int,
+  time: Span,
+  hourly_cents: HourlyCents,
+) -> Place {
+  row.required(tx.execute_one<Place>("""
+    insert into {access.all_places()} (session_id, interpreter_id, starts_at, ends_at, hourly_cents)
+    values ({session_id}, {interpreter_id}, {time.starts_at()}, {time.ends_at()}, {hourly_cents})
+    returning *
+    """))
+}
+
+// This leaves its withdrawn time as it is. `withdraw` and `lengthen` change that.
+pub fn save(edit tx: Tx, before: Place, after: Place) {
+  tx.save(access.all_places(), before, after)
+}
+
+// ## Withdrawn time
+
+// A place's row also has `withdrawn`, the time that was given up from it and not assigned again.
+// That isn't in `Place`, since it's in no reply, and can have any number of parts that are each
+// longer than a Span. So these three functions are all that touch it. The database refuses a row
+// whose time overlaps it, so each write sets both in one statement.
+
+// Gives up all of the place but `keep`. One that's wholly withdrawn never gains time again, so
+// there's nothing to remember.
+pub fn withdraw(edit tx: Tx, place: Place, keep: Span?) {
+  time = keep else return save(edit tx, place, Place { ..place, status: :withdrawn })
+  tx.must_change("""
+    update {access.all_places()}
+    set starts_at = {time.starts_at()}, ends_at = {time.ends_at()},
+      withdrawn = withdrawn + tstzmultirange(tstzrange(starts_at, ends_at))
+        - tstzmultirange(tstzrange({time.starts_at()}, {time.ends_at()}))
+    where id = {place.id}
+    """)
+}
+
+// Assigns them `more`, which touches the place, even if they'd withdrawn from it.
+pub fn lengthen(edit tx: Tx, place: Place, more: Span) -> Place {
+  time = place.time.joined(more)
+  tx.must_change("""
+    update {access.all_places()}
+    set starts_at = {time.starts_at()}, ends_at = {time.ends_at()},
+      withdrawn = withdrawn - tstzmultirange(tstzrange({more.starts_at()}, {more.ends_at()}))
+    where id = {place.id}
+    """)
+  Place { ..place, time }
+}
+
 // Returns the parts of `time` that were withdrawn from each of a session's held places.
 pub fn withdrawn_during(edit tx: Tx, session_id: Int, time: Span) -> List<Member> {
   tx.all<Member>("""
@@ -74,76 +125,14 @@ pub fn withdrawn_during(edit tx: Tx, session_id: Int, time: Span) -> List<Member
     """)
 }
 
-fn busy() -> error.Error {
-  error.conflict("The interpreter is already booked then.", code: "interpreter_busy")
-}
-
-pub fn check_within(time: Span, whole: Span, name: Literal) {
-  if not time.is_within(whole) {
-    fail error.conflict("That time isn't inside the {name}'s.", code: "not_within")
-  }
-}
-
-const max_places = 10
-
-// The time is the whole session's by default. The rate is the interpreter's usual one, unless
-// another is agreed for this place.
-data NewPlace is Json { interpreter_id: Int, time: Span?, hourly_cents: HourlyCents? }
-
-fn fill(_: Scheduler, edit tx: Tx, id: Int, new: NewPlace) -> Created<Place> {
-  session = sessions.find(edit tx, id)
-  usual_rate = accounts.rate_of(edit tx, :interpreter, new.interpreter_id)
-  session.check_not_canceled()
-  time = new.time else session.time
-  check_within(time, session.time, "session")
-
-  held = held_on(edit tx, id)
-  own = held.first_where(it => it.interpreter_id == new.interpreter_id)
-  lengthened = if new.hourly_cents is none { own?.time.joined(time) } else { none }
-  if not team.has_room(members(held), session.team_size, time)
-      or (lengthened is none and held.size >= max_places) {
-    fail error.conflict("The session has its whole team.", code: "team_full")
-  }
-
-  if not held_during(edit tx, new.interpreter_id, time).is_empty() { fail busy() }
-
-  // Nobody holds two places on one session.
-  place = if own is some(before) {
-    after = Place { ..before, time: lengthened else fail busy() }
-    tx.must_change("""
-      update {access.all_places()}
-      set withdrawn = withdrawn - tstzmultirange(tstzrange({time.starts_at()}, {time.ends_at()}))
-      where id = {before.id}
-      """)
-    tx.save(access.all_places(), before, after)
-    after
-  } else {
-    row.required(tx.execute_one<Place>("""
-      insert into {access.all_places()} (session_id, interpreter_id, starts_at, ends_at, hourly_cents)
-      values ({id}, {new.interpreter_id}, {time.starts_at()}, {time.ends_at()},
-        {new.hourly_cents else usual_rate})
-      returning *
-      """))
-  }
-
-  // Someone who's back on the team has to be there, and gains nothing by leaving it again.
-  if session.counted_as_supplied.has(new.interpreter_id) {
-    others = session.counted_as_supplied.filter(who => who != new.interpreter_id)
-    tx.must_change(
-      "update {access.all_sessions()} set counted_as_supplied = {others}::bigint[] where id = {id}"
-    )
-  }
-
-  ledger.update(edit tx, [id])
-  Created(place)
-}
+// ## Routes
 
 fn correct_rate(_: Scheduler, edit tx: Tx, id: Int, new: accounts.NewRate) -> Place {
   place = error.found(tx.find<Place>(access.all_places(), id))
   if new.hourly_cents == place.hourly_cents { return place }
 
   corrected = Place { ..place, hourly_cents: new.hourly_cents }
-  tx.save(access.all_places(), place, corrected)
+  save(edit tx, place, corrected)
 
   // Settling the client's lines too could change a bill that was made under an earlier rule.
   ledger.update(edit tx, [place.session_id], only_account: place.interpreter_id)

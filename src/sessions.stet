@@ -41,6 +41,23 @@ pub fn Session.check_not_canceled(self) {
   }
 }
 
+// Someone who's back on the team has to be there, and gains nothing by leaving it again.
+pub fn Session.joined_by(self, interpreter_id: Int) -> Session {
+  Session { ..self, counted_as_supplied: @counted_as_supplied.filter(who => who != interpreter_id) }
+}
+
+// What the booking agreed never changes, so this writes only the session's own fields.
+pub fn save(edit tx: Tx, before: Session, after: Session) {
+  if after == before { return }
+  tx.must_change("""
+    update {access.all_sessions()}
+    set starts_at = {after.time.starts_at()}, ends_at = {after.time.ends_at()},
+      team_size = {after.team_size}, counted_as_supplied = {after.counted_as_supplied}::bigint[],
+      is_canceled = {after.is_canceled}
+    where id = {before.id}
+    """)
+}
+
 pub data SessionView is Json, Row {
   id: Int,
   booking_id: Int,

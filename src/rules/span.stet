@@ -62,11 +62,12 @@ pub fn Span.shared_with(self, other: Span) -> Span? {
   Span { start: max(@start, other.start), end: min(@end, other.end) }
 }
 
-// Returns the two spans as one, if one ends just as the other starts.
-pub fn Span.joined(self, other: Span) -> Span? {
-  require max(@end, other.end) - min(@start, other.start) <= max_minutes
+// Whether one ends just as the other starts.
+pub fn Span.touches(self, other: Span) -> Bool { @end == other.start or other.end == @start }
 
-  if @end != other.start and other.end != @start { return none }
+pub fn Span.joined(self, other: Span) -> Span {
+  require @touches(other), max(@end, other.end) - min(@start, other.start) <= max_minutes
+
   Span { start: min(@start, other.start), end: max(@end, other.end) }
 }
 
