@@ -28,8 +28,15 @@ data Account is Json, Row { id: Id<Accounts>, name: Text, role: Role, hourly_cen
 pub fn rate_of(edit tx: Tx, role: Role, id: Int) -> HourlyCents {
   account =
     tx.one<Account>("select * from {access.all_accounts()} where id = {id} and role = {role}")
-  account?.hourly_cents else fail error.not_found("There's no such {role}.")
+  account?.hourly_cents else fail no_such(role)
 }
+
+pub fn check_exists(edit tx: Tx, role: Role, id: Int) {
+  found = tx.one<Int>("select id from {access.all_accounts()} where id = {id} and role = {role}")
+  if found is none { fail no_such(role) }
+}
+
+fn no_such(role: Role) -> error.Error { error.not_found("There's no such {role}.") }
 
 fn list_accounts(caller: Caller, paging: owned.Wanted<500>) -> Page<Account> {
   db.page<Account>(access.visible_accounts(caller), "id", paging.page())

@@ -14,8 +14,7 @@ import ./ledger
 import ./places { Place }
 import ./rules/notice
 import ./rules/span { Span }
-import ./rules/supply
-import ./rules/team
+import ./rules/team { Member }
 import ./sessions { Session, SessionView }
 import ./timesheets
 
@@ -25,14 +24,16 @@ pub fn add_routes(edit router: http.Router<Text>) {
   router.change("POST /bookings/:id/cancel", cancel_series)
 }
 
+// A session that the caller can't see gets 404. An interpreter who can see it gets 403.
 fn changeable_session(edit tx: Tx, caller: Caller, id: Int) -> Session {
-  _ = sessions.view(edit tx, caller, id)
-  session = sessions.find(edit tx, id)
+  session = sessions.find_visible(edit tx, caller, id)
   _ = caller.acts_for(:client, session.client_id)
   session.check_not_canceled()
   caller.check_may_schedule(session.time)
   session
 }
+
+// ## Changing the time
 
 data NewTime { time: Span, leave_open: Bool }
 
@@ -56,67 +57,79 @@ NewTime is Json
 
 fn reschedule(caller: Caller, edit tx: Tx, id: Int, new: NewTime) -> SessionView {
   if new.leave_open and caller.role != :scheduler { fail error.forbidden() }
-  (session, time) = (changeable_session(edit tx, caller, id), new.time)
-  caller.check_may_schedule(time)
-  if time == session.time { return sessions.view(edit tx, caller, id) }
+  session = changeable_session(edit tx, caller, id)
+  caller.check_may_schedule(new.time)
+  if new.time != session.time { change_time(edit tx, session, new) }
+  sessions.view(edit tx, caller, id)
+}
 
-  (now, held) = (Clock.now(), places.held_on(edit tx, id))
-  is_how_it_ran = session.time.starts_at() <= now and time.overlaps(session.time)
-  if is_how_it_ran { check_all_came(edit tx, held, time) }
+fn change_time(edit tx: Tx, session: Session, new: NewTime) {
+  (now, held) = (Clock.now(), places.held_on(edit tx, session.id))
+  is_how_it_ran = session.time.starts_at() <= now and new.time.overlaps(session.time)
+  if is_how_it_ran { check_all_came(edit tx, held, new.time) }
 
-  team_size = notice.team_size_after(session.terms.value, now, session.team_size, time)
-  var unavailable = places.withdrawn_during(edit tx, id, time)
+  change = team.Change {
+    before: session.time,
+    after: new.time,
+    size: notice.team_size_after(session.terms.value, now, session.team_size, new.time),
+    unavailable: unavailable_during(edit tx, session.id, held, new.time),
+    leaves_open: new.leave_open,
+  }
+
+  staying = change.team_after(places.members(held)) catch refusal { fail conflict_for(refusal) }
+  changed = session.changed_by(change, now, held, cancellations.of_session(edit tx, session.id))
+  move_places(edit tx, session, held, staying)
+  sessions.save(edit tx, session, changed)
+
+  // Only a scheduler can record how a session really ran. Pay depends on that, so it has no limit.
+  if not is_how_it_ran { check_change_limit(edit tx, session) }
+  ledger.update(edit tx, [session.id])
+}
+
+// Otherwise an interpreter who never came would be promised a fee. A place that's wholly inside the
+// new time loses nothing, and one that's wholly outside it had nothing to come to.
+fn check_all_came(edit tx: Tx, held: [Place], new_time: Span) {
+  for place in held {
+    if place.time.is_within(new_time) or not place.time.overlaps(new_time) { continue }
+    if timesheets.during(edit tx, place.interpreter_id, place.time).is_empty() {
+      fail error.conflict(
+        "Each interpreter first needs a timesheet, or to be withdrawn.",
+        code: "timesheet_missing",
+      )
+    }
+  }
+}
+
+// Finds where a session's team withdrew from `time`, or are booked elsewhere in it.
+fn unavailable_during(edit tx: Tx, session_id: Int, held: [Place], time: Span) -> List<Member> {
+  var unavailable = places.withdrawn_during(edit tx, session_id, time)
   for place in held {
     others = places.held_during(edit tx, place.interpreter_id, time).filter(it => it.id != place.id)
     unavailable.append(places.members(others))
   }
 
-  change = team.Change {
-    before: session.time,
-    after: time,
-    size: team_size,
-    unavailable,
-    leaves_open: new.leave_open,
+  unavailable
+}
+
+fn conflict_for(refusal: team.Refusal) -> error.Error {
+  match refusal {
+    :interpreter_busy => error.conflict(
+      "An interpreter is booked elsewhere then, or withdrew from that time.",
+      code: "interpreter_busy",
+    )
+    :would_leave_gap => error.conflict(
+      "Someone would be released from time that nobody else covers, so ask a scheduler.",
+      code: "would_leave_gap",
+    )
   }
+}
 
-  staying = change.team_after(places.members(held)) catch refusal {
-    fail match refusal {
-      :interpreter_busy => error.conflict(
-        "An interpreter is booked elsewhere then, or withdrew from that time.",
-        code: "interpreter_busy",
-      )
-      :would_leave_gap => error.conflict(
-        "Someone would be released from time that nobody else covers, so ask a scheduler.",
-        code: "would_leave_gap",
-      )
-    }
-  }
-
-  counted_as_supplied = supply.counted_after_change(
-    session.counted_as_supplied,
-    session.team_size,
-    held.map(place => place.interpreter_id),
-    cancellations.of_session(edit tx, id),
-    now,
-    time,
-  )
-
+// Gives those who stay their new times, and releases the rest. The fees are the client's.
+fn move_places(edit tx: Tx, session: Session, held: [Place], staying: [Member]) {
   for place in held {
     new_time = staying.first_where(it => it.interpreter_id == place.interpreter_id)?.time
     cancellations.take_time(edit tx, session, place, :client, new_time)
   }
-
-  tx.must_change("""
-    update {access.all_sessions()}
-    set starts_at = {time.starts_at()}, ends_at = {time.ends_at()}, team_size = {team_size},
-      counted_as_supplied = {counted_as_supplied}::bigint[]
-    where id = {id}
-    """)
-
-  // Only a scheduler can record how a session really ran. Pay depends on that, so it has no limit.
-  if not is_how_it_ran { check_change_limit(edit tx, session) }
-  ledger.update(edit tx, [id])
-  sessions.view(edit tx, caller, id)
 }
 
 const max_cancellations = 200
@@ -139,19 +152,7 @@ fn check_change_limit(edit tx: Tx, session: Session) {
   }
 }
 
-// Otherwise an interpreter who never came would be promised a fee. A place that's wholly inside the
-// new time loses nothing, and one that's wholly outside it had nothing to come to.
-fn check_all_came(edit tx: Tx, held: [Place], new_time: Span) {
-  for place in held {
-    if place.time.is_within(new_time) or not place.time.overlaps(new_time) { continue }
-    if timesheets.during(edit tx, place.interpreter_id, place.time).is_empty() {
-      fail error.conflict(
-        "Each interpreter first needs a timesheet, or to be withdrawn.",
-        code: "timesheet_missing",
-      )
-    }
-  }
-}
+// ## Canceling
 
 fn cancel(edit tx: Tx, session_ids: [Int]) {
   for id in session_ids {
@@ -160,7 +161,7 @@ fn cancel(edit tx: Tx, session_ids: [Int]) {
       cancellations.take_time(edit tx, session, place, :client, none)
     }
 
-    tx.must_change("update {access.all_sessions()} set is_canceled = true where id = {id}")
+    sessions.save(edit tx, session, Session { ..copy session, is_canceled: true })
   }
 
   ledger.update(edit tx, session_ids)

@@ -24,7 +24,7 @@
 // 7. A team that starts or stops together keeps its fees on the bill. rules/supply goes by when the
 //    session really ran, and rules/bill_proofs has the harm.
 // 8. An overrun keeps a dropped interpreter's fee on the bill. rules/supply picks who's counted as
-//    supplied, changes.stet saves that, and sessions.stet ends it for one who comes back.
+//    supplied, and sessions.stet saves that and ends it for one who comes back.
 // 9. Withdrawn time isn't booked again. places.stet records it on the place, rules/team treats it
 //    as a booking elsewhere, and the database refuses a place that has any of it.
 

@@ -1,4 +1,4 @@
-// Finds and lists sessions.
+// Finds, saves and lists sessions.
 import error
 import json { Json }
 import sql { Row }
@@ -7,8 +7,11 @@ import server/http
 import server/owned
 import server/verbs { Verbs }
 import ./access { Caller }
+import ./places { Place }
+import ./rules/fees { Cancellation }
 import ./rules/money { HourlyCents }
 import ./rules/span { Span }
+import ./rules/supply
 import ./rules/team { Member }
 import ./rules/terms { TeamSize, Terms }
 
@@ -28,9 +31,17 @@ pub data Session is Row {
 
 // This finds anyone's, so check first that the caller may reach it.
 pub fn find(edit tx: Tx, id: Int) -> Session {
+  find_among(edit tx, access.all_sessions().read_only(), id)
+}
+
+pub fn find_visible(edit tx: Tx, caller: Caller, id: Int) -> Session {
+  find_among(edit tx, access.visible_sessions(caller), id)
+}
+
+fn find_among(edit tx: Tx, sessions: sql.Rows<access.Sessions>, id: Int) -> Session {
   error.found(tx.one<Session>("""
     select session.*, booking.client_id, booking.hourly_cents, booking.terms
-    from {access.all_sessions()} join {access.all_bookings()} on booking.id = session.booking_id
+    from {sessions} join {access.all_bookings()} on booking.id = session.booking_id
     where session.id = {id}
     """))
 }
@@ -39,6 +50,28 @@ pub fn Session.check_not_canceled(self) {
   if @is_canceled {
     fail error.conflict("The session is canceled.", code: "canceled")
   }
+}
+
+// ## Changing one
+
+// A change of time is what picks who's counted as supplied, and `joined_by` ends that for one of
+// them. `held` and `canceled` are the session's from before the change.
+pub fn Session.changed_by(
+  self,
+  change: team.Change,
+  now: Moment,
+  held: [Place],
+  canceled: [Cancellation],
+) -> Session {
+  counted_as_supplied = supply.counted_after_change(
+    @counted_as_supplied,
+    @team_size,
+    held.map(place => place.interpreter_id),
+    canceled,
+    now,
+    change.after,
+  )
+  Session { ..self, time: change.after, team_size: change.size, counted_as_supplied }
 }
 
 // Someone who's back on the team has to be there, and gains nothing by leaving it again.
@@ -57,6 +90,8 @@ pub fn save(edit tx: Tx, before: Session, after: Session) {
     where id = {before.id}
     """)
 }
+
+// ## Showing them
 
 pub data SessionView is Json, Row {
   id: Int,

@@ -70,7 +70,7 @@ data NewTimesheet is Json { interpreter_id: Int?, time: Span, session_ids: List<
 
 fn submit(caller: Caller, edit tx: Tx, new: NewTimesheet) -> Created<Matched> {
   interpreter_id = caller.acts_for(:interpreter, new.interpreter_id)
-  _ = accounts.rate_of(edit tx, :interpreter, interpreter_id)
+  accounts.check_exists(edit tx, :interpreter, interpreter_id)
   if new.time.ends_at() > Clock.now() {
     fail error.conflict("That time isn't over yet.", code: "not_over")
   }

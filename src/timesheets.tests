@@ -18,6 +18,7 @@ test "a timesheet is matched to each session that it overlaps" {
     expect bo.report("01 10:00-11:00").text_at("code") == "not_booked"
     expect ann.report("01 11:00-11:15").text_at("code") == "not_booked"
     expect clinic.report("01 10:00-11:00").status() == 403
+    expect helpers.report_for(clinic, "01 10:00-11:00").status() == 404
     sent = ann.report("01 10:30-12:05", some([1, 2]))
     expect sent.json_at("session_ids") == "[1,2]" and sent.int_at("unbooked_minutes") == 20
   })
