@@ -4,6 +4,7 @@ import sql { Row }
 import server/db { Tx }
 import ./access
 import ./cancellations
+import ./overlaps
 import ./rules/corrections { Entry }
 import ./rules/fees { Cancellation, Diary }
 import ./rules/items
@@ -12,6 +13,8 @@ import ./rules/span { Span }
 import ./rules/work
 import ./sessions
 import ./timesheets
+
+const other_overlaps_own: Sql = overlaps.between("other", "own")
 
 // Call this once in a transaction that changes sessions, their places or their timesheets. With
 // `only_account`, everyone else's lines stay as they are.
@@ -51,8 +54,7 @@ pub fn affected_by(edit tx: Tx, session_ids: [Int]) -> List<Int> {
       where session_id = any({session_ids}) and percent > 0
     ) own
     join {access.all_cancellations()} other on other.interpreter_id = own.interpreter_id
-      and other.starts_at > own.starts_at - interval '24 hours'
-      and other.starts_at < own.ends_at and other.ends_at > own.starts_at
+      and {other_overlaps_own}
     where other.percent > 0 and other.session_id <> all({session_ids})
     order by other.session_id
     """)
@@ -101,8 +103,7 @@ fn diary_around(edit tx: Tx, session_id: Int) -> Diary {
     id in (
       select other.id from {access.all_cancellations()} own
       join {access.all_cancellations()} other on other.interpreter_id = own.interpreter_id
-        and other.starts_at > own.starts_at - interval '24 hours'
-        and other.starts_at < own.ends_at and other.ends_at > own.starts_at
+        and {other_overlaps_own}
       where own.session_id = {session_id} and own.percent > 0 and other.percent > 0)
     """)
   paid = cancellations.at_paid_rates(promises.read_only())
@@ -113,8 +114,7 @@ fn diary_around(edit tx: Tx, session_id: Int) -> Diary {
     id in (
       select other.id from {access.all_cancellations()} own
       join {access.all_places()} other on other.interpreter_id = own.interpreter_id
-        and other.starts_at > own.starts_at - interval '24 hours'
-        and other.starts_at < own.ends_at and other.ends_at > own.starts_at
+        and {other_overlaps_own}
       where own.session_id = {session_id} and own.percent > 0)
     """)
   Diary { cancellations: found, places: with_timesheets(edit tx, overlapping.read_only()) }

@@ -11,6 +11,7 @@ import server/verbs { Verbs }
 import ./access { Caller, Scheduler }
 import ./accounts
 import ./ledger
+import ./overlaps
 import ./rules/money { HourlyCents, Percent }
 import ./rules/span { Span }
 import ./rules/team { Member }
@@ -54,13 +55,10 @@ pub fn held_on(edit tx: Tx, session_id: Int) -> List<Place> {
     """)
 }
 
-// No span is longer than a day, and saying so keeps a search of the index short.
 pub fn held_during(edit tx: Tx, interpreter_id: Int, time: Span) -> List<Place> {
   tx.all<Place>("""
-    select * from {access.all_places()}
-    where interpreter_id = {interpreter_id} and status = 'held' and ends_at > {time.starts_at()}
-      and starts_at between {time.starts_at() - 24h} and {time.ends_at() - 1m}
-    order by starts_at
+    select * from {access.all_places().where(overlaps.with_time(time))}
+    where interpreter_id = {interpreter_id} and status = 'held' order by starts_at
     """)
 }
 

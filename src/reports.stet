@@ -6,10 +6,11 @@ import server/http
 import server/owned
 import server/verbs { Verbs }
 import ./access { Role, Scheduler }
+import ./overlaps { Period }
 import ./rules/span { Span }
 import ./rules/team { Gap, Member }
 import ./rules/terms { TeamSize }
-import ./sessions { Period }
+import ./sessions
 import ./timesheets { Matched }
 
 pub fn add_routes(edit router: http.Router<Text>) {
@@ -21,6 +22,10 @@ pub fn add_routes(edit router: http.Router<Text>) {
 }
 
 type Paging = owned.Wanted<500>
+
+const paid_overlaps_wanted: Sql = overlaps.between("paid", "wanted")
+const place_overlaps_wanted: Sql = overlaps.between("place", "wanted")
+const sent_overlaps_place: Sql = overlaps.between("sent", "place")
 
 // `open_places` is the most in any minute. `idle_interpreter_ids` are free for all of `time` and
 // already paid for some of it, so booking one of them reduces a fee.
@@ -59,8 +64,7 @@ fn unfilled(_: Scheduler, edit tx: Tx, period: Period, paging: Paging) -> Page<U
       where place.session_id = session.id and place.status = 'held')
     """
   from = period.from else Clock.now()
-  rows = rows.where("ends_at > {from} and starts_at > {from - 24h}")
-  if period.to is some(to) { rows = rows.where("starts_at < {to}") }
+  rows = Period { ..period, from }.filter(rows).where(overlaps.near_or_after(from))
   page = tx.page<ShortStaffed>(rows, "starts_at, session_id", paging.page())
 
   found = page.items.map(it => it.gaps())
@@ -95,13 +99,11 @@ fn idle_during(edit tx: Tx, times: [Span]) -> Map<Span, List<Int>> {
     select wanted.starts_at, wanted.ends_at,
       array(
         select distinct paid.interpreter_id from {access.all_cancellations()} paid
-        where paid.percent > 0 and paid.starts_at > wanted.starts_at - interval '24 hours'
-          and paid.starts_at < wanted.ends_at and paid.ends_at > wanted.starts_at
+        where paid.percent > 0 and {paid_overlaps_wanted}
           and not exists (
             select 1 from {access.all_places()}
             where place.interpreter_id = paid.interpreter_id and place.status = 'held'
-              and place.starts_at > wanted.starts_at - interval '24 hours'
-              and place.starts_at < wanted.ends_at and place.ends_at > wanted.starts_at)
+              and {place_overlaps_wanted})
         order by paid.interpreter_id
       ) as interpreter_ids
     from unnest({starts}::timestamptz[], {ends}::timestamptz[]) as wanted (starts_at, ends_at)
@@ -117,23 +119,22 @@ fn idle(_: Scheduler, edit tx: Tx, period: Period, paging: Paging) -> Page<Idle>
   from = period.from else Clock.now()
 
   // A stretch can run any distance beyond the period, so the cancellations are joined up first.
-  var rows: sql.Rows<Idle> = """
+  rows: sql.Rows<Idle> = """
     select paid.interpreter_id, lower(stretch) as starts_at, upper(stretch) as ends_at,
       (extract(epoch from upper(stretch) - lower(stretch)) / 60)::bigint as minutes
     from (
       select interpreter_id, unnest(range_agg(tstzrange(starts_at, ends_at))) as run
       from {access.all_cancellations()} where percent > 0 group by interpreter_id
     ) paid
+    cross join lateral (select lower(paid.run) as starts_at, upper(paid.run) as ends_at) wanted
     cross join lateral unnest(tstzmultirange(paid.run) - coalesce((
       select range_agg(tstzrange(place.starts_at, place.ends_at)) from {access.all_places()}
       where place.interpreter_id = paid.interpreter_id and place.status = 'held'
-        and place.starts_at between lower(paid.run) - interval '24 hours' and upper(paid.run)
+        and {place_overlaps_wanted}
     ), tstzmultirange())) stretch
     where upper(paid.run) > {from}
     """
-  rows = rows.where("ends_at > {from}")
-  if period.to is some(to) { rows = rows.where("starts_at < {to}") }
-  tx.page<Idle>(rows, "starts_at, interpreter_id", paging.page())
+  tx.page<Idle>(Period { ..period, from }.filter(rows), "starts_at, interpreter_id", paging.page())
 }
 
 // A place that's over, and that timesheets don't fully cover.
@@ -153,21 +154,17 @@ fn unworked(_: Scheduler, edit tx: Tx, period: Period, paging: Paging) -> Page<U
         select sum(least(place.ends_at, sent.ends_at) - greatest(place.starts_at, sent.starts_at))
         from {access.all_timesheets()} sent
         where sent.interpreter_id = place.interpreter_id
-          and sent.starts_at > place.starts_at - interval '24 hours'
-          and sent.starts_at < place.ends_at and sent.ends_at > place.starts_at
+          and {sent_overlaps_place}
       ), '0')) / 60)::bigint as unworked_minutes
     from {access.all_places()} where place.status = 'held' and place.ends_at <= {Clock.now()}
     """
-  if period.from is some(from) { rows = rows.where("ends_at > {from}") }
-  if period.to is some(to) { rows = rows.where("starts_at < {to}") }
-  tx.page<Unworked>(rows.where("unworked_minutes > 0"), "starts_at, place_id", paging.page())
+  rows = period.filter(rows).where("unworked_minutes > 0")
+  tx.page<Unworked>(rows, "starts_at, place_id", paging.page())
 }
 
 // Timesheets that run beyond what was booked.
 fn unbooked(_: Scheduler, edit tx: Tx, period: Period, paging: Paging) -> Page<Matched> {
-  var rows = timesheets.matched(access.all_timesheets().read_only())
-  if period.from is some(from) { rows = rows.where("ends_at > {from}") }
-  if period.to is some(to) { rows = rows.where("starts_at < {to}") }
+  rows = period.filter(timesheets.matched(access.all_timesheets().read_only()))
   tx.page<Matched>(rows.where("unbooked_minutes > 0"), "starts_at, id", paging.page())
 }
 

@@ -7,6 +7,7 @@ import server/http
 import server/owned
 import server/verbs { Verbs }
 import ./access { Caller }
+import ./overlaps { Period }
 import ./places { Place }
 import ./rules/fees { Cancellation }
 import ./rules/money { HourlyCents }
@@ -132,17 +133,12 @@ pub fn of_booking(edit tx: Tx, caller: Caller, booking_id: Int) -> List<SessionV
     """)
 }
 
-// Keeps what overlaps this period. Either end may be left out.
-pub data Period is http.Query { from: Moment?, to: Moment? }
-
 fn list_sessions(
   caller: Caller,
   edit tx: Tx,
   period: Period,
   paging: owned.Wanted<500>,
 ) -> Page<SessionView> {
-  var rows = views(access.visible_sessions(caller))
-  if period.from is some(from) { rows = rows.where("ends_at > {from}") }
-  if period.to is some(to) { rows = rows.where("starts_at < {to}") }
+  rows = period.filter(views(access.visible_sessions(caller)))
   tx.page<SessionView>(rows, "starts_at, id", paging.page())
 }

@@ -12,6 +12,7 @@ import ./access { Caller }
 import ./accounts
 import ./bodies { NoFields }
 import ./ledger
+import ./overlaps
 import ./places
 import ./rules/span { Span }
 import ./rules/work
@@ -26,9 +27,8 @@ data Timesheet is Row { id: Int, interpreter_id: Int, time: Span }
 
 pub fn during(edit tx: Tx, interpreter_id: Int, time: Span) -> List<Span> {
   tx.all<Timesheet>("""
-    select * from {access.all_timesheets()}
-    where interpreter_id = {interpreter_id} and ends_at > {time.starts_at()}
-      and starts_at between {time.starts_at() - 24h} and {time.ends_at() - 1m}
+    select * from {access.all_timesheets().where(overlaps.with_time(time))}
+    where interpreter_id = {interpreter_id}
     """)
     .map(timesheet => timesheet.time)
 }
@@ -47,6 +47,8 @@ pub data Matched is Json, Row {
   unbooked_minutes: Int,
 }
 
+const place_overlaps_timesheet: Sql = overlaps.between("place", "timesheet")
+
 pub fn matched(timesheets: sql.Rows<access.Timesheets>) -> sql.Rows<Matched> {
   """
     select timesheet.id, timesheet.interpreter_id, timesheet.starts_at, timesheet.ends_at,
@@ -59,8 +61,7 @@ pub fn matched(timesheets: sql.Rows<access.Timesheets>) -> sql.Rows<Matched> {
           as length
       from {access.all_places()}
       where place.interpreter_id = timesheet.interpreter_id and place.status = 'held'
-        and place.starts_at > timesheet.starts_at - interval '24 hours'
-        and place.starts_at < timesheet.ends_at and place.ends_at > timesheet.starts_at
+        and {place_overlaps_timesheet}
     ) booked
     """
 }
