@@ -27,19 +27,24 @@ pub fn add_routes(edit router: http.Router<Text>) {
 // ## Finding them
 
 // Gives each cancellation the rate that its fee is paid at. That follows a correction to its place,
-// but never below the rate that was promised, which stays in its row.
-pub fn at_paid_rates(rows: sql.Rows<access.Cancellations>) -> sql.Rows<Cancellation> {
+// but never below the rate that was promised, which stays in its row's `hourly_cents`. It's the
+// only way to read a Cancellation.
+fn at_paid_rates(rows: sql.Rows<access.Cancellations>) -> sql.Rows<Cancellation> {
   """
     select id, session_id, interpreter_id, starts_at, ends_at, percent, payer, canceled_at,
       greatest(cancellation.hourly_cents, (
         select place.hourly_cents from {access.all_places()} where place.id = cancellation.place_id
-      )) as hourly_cents
+      )) as paid_hourly_cents
     from {rows}
     """
 }
 
+pub fn find_all(edit tx: Tx, rows: sql.Rows<access.Cancellations>) -> List<Cancellation> {
+  tx.all<Cancellation>("select * from {at_paid_rates(rows)} as paid order by id")
+}
+
 pub fn of_session(edit tx: Tx, session_id: Int) -> List<Cancellation> {
-  tx.all<Cancellation>("select * from {access.all_cancellations()} where session_id = {session_id}")
+  find_all(edit tx, access.all_cancellations().where("session_id = {session_id}").read_only())
 }
 
 // ## Recording them
@@ -80,7 +85,7 @@ pub fn take_over_fees(edit tx: Tx, place: Place, given_up: [Span]) {
 
 // ## Listing and waiving them
 
-data CancellationView is Json, Row {
+data CancellationView is Json {
   id: Int,
   session_id: Int,
   interpreter_id: Int,
@@ -90,6 +95,8 @@ data CancellationView is Json, Row {
   payer: Payer,
   canceled_at: Moment,
 }
+
+CancellationView is Row { hourly_cents as "paid_hourly_cents" }
 
 fn list_cancellations(
   caller: Caller,

@@ -14,7 +14,7 @@ import ./ledger
 import ./places { Place }
 import ./rules/notice
 import ./rules/span { Span }
-import ./rules/team { Member }
+import ./rules/team { Member, Unavailable }
 import ./sessions { Session, SessionView }
 import ./timesheets
 
@@ -101,11 +101,18 @@ fn check_all_came(edit tx: Tx, held: [Place], new_time: Span) {
 }
 
 // Finds where a session's team withdrew from `time`, or are booked elsewhere in it.
-fn unavailable_during(edit tx: Tx, session_id: Int, held: [Place], time: Span) -> List<Member> {
+fn unavailable_during(
+  edit tx: Tx,
+  session_id: Int,
+  held: [Place],
+  time: Span,
+) -> List<Unavailable> {
   var unavailable = places.withdrawn_during(edit tx, session_id, time)
   for place in held {
-    others = places.held_during(edit tx, place.interpreter_id, time).filter(it => it.id != place.id)
-    unavailable.append(places.members(others))
+    for other in places.held_during(edit tx, place.interpreter_id, time) {
+      if other.id == place.id { continue }
+      unavailable.push(Unavailable { interpreter_id: other.interpreter_id, time: other.time })
+    }
   }
 
   unavailable

@@ -5,12 +5,11 @@ import server/db { Tx }
 import ./access
 import ./cancellations
 import ./overlaps
+import ./places { Place }
 import ./rules/corrections { Entry }
-import ./rules/fees { Cancellation, Diary }
+import ./rules/fees { Diary }
 import ./rules/items
-import ./rules/money { HourlyCents }
-import ./rules/span { Span }
-import ./rules/work
+import ./rules/work { PlaceWork }
 import ./sessions
 import ./timesheets
 
@@ -77,14 +76,14 @@ fn settle(edit tx: Tx, session_id: Int, only_account: Int?) {
 }
 
 fn due(edit tx: Tx, session_id: Int) -> List<Entry> {
-  booked = sessions.find(edit tx, session_id)
+  session = sessions.find(edit tx, session_id)
   diary = diary_around(edit tx, session_id)
-  session = items.Session {
-    time: if booked.is_canceled { none } else { booked.time },
-    hourly_cents: booked.hourly_cents,
-    team_size: booked.team_size,
-    counted_as_supplied: booked.counted_as_supplied,
-    solo_premium_percent: booked.terms.value.solo_premium_percent,
+  hours = items.SessionHours {
+    time: if session.is_canceled { none } else { session.time },
+    hourly_cents: session.hourly_cents,
+    team_size: session.team_size,
+    counted_as_supplied: session.counted_as_supplied,
+    solo_premium_percent: session.terms.value.solo_premium_percent,
     team: with_timesheets(
       edit tx,
       access.all_places().where("session_id = {session_id}").read_only(),
@@ -92,8 +91,8 @@ fn due(edit tx: Tx, session_id: Int) -> List<Entry> {
     cancellations: diary.cancellations.filter(it => it.session_id == session_id),
   }
 
-  session.bill(diary).map(item => Entry { account_id: booked.client_id, item })
-    + session.pay(diary).map(item => Entry { account_id: item.interpreter_id, item })
+  hours.bill(diary).map(item => Entry { account_id: session.client_id, item })
+    + hours.pay(diary).map(item => Entry { account_id: item.interpreter_id, item })
 }
 
 // Everything of the same interpreter's that overlaps one of this session's paid cancellations. It
@@ -106,8 +105,7 @@ fn diary_around(edit tx: Tx, session_id: Int) -> Diary {
         and {other_overlaps_own}
       where own.session_id = {session_id} and own.percent > 0 and other.percent > 0)
     """)
-  paid = cancellations.at_paid_rates(promises.read_only())
-  found = tx.all<Cancellation>("select * from {paid} as paid order by id")
+  found = cancellations.find_all(edit tx, promises.read_only())
   if found.is_empty() { return Diary { cancellations: found, places: [] } }
 
   overlapping = access.all_places().where("""
@@ -120,11 +118,9 @@ fn diary_around(edit tx: Tx, session_id: Int) -> Diary {
   Diary { cancellations: found, places: with_timesheets(edit tx, overlapping.read_only()) }
 }
 
-data Held is Row { session_id: Int, interpreter_id: Int, time: Span, hourly_cents: HourlyCents }
-
-fn with_timesheets(edit tx: Tx, places: sql.Rows<access.Places>) -> List<work.Place> {
-  held = tx.all<Held>("select * from {places} where status = 'held' order by id")
-  held.map(place => work.Place {
+fn with_timesheets(edit tx: Tx, rows: sql.Rows<access.Places>) -> List<PlaceWork> {
+  held = tx.all<Place>("select * from {rows} where status = 'held' order by id")
+  held.map(place => PlaceWork {
     session_id: place.session_id,
     interpreter_id: place.interpreter_id,
     time: place.time,

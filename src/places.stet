@@ -14,7 +14,7 @@ import ./ledger
 import ./overlaps
 import ./rules/money { HourlyCents, Percent }
 import ./rules/span { Span }
-import ./rules/team { Member }
+import ./rules/team { Member, Unavailable }
 
 pub fn add_routes(edit router: http.Router<Text>) {
   router.change("PUT /places/:id/rate", correct_rate)
@@ -114,8 +114,8 @@ pub fn lengthen(edit tx: Tx, place: Place, more: Span) -> Place {
 }
 
 // Returns the parts of `time` that were withdrawn from each of a session's held places.
-pub fn withdrawn_during(edit tx: Tx, session_id: Int, time: Span) -> List<Member> {
-  tx.all<Member>("""
+pub fn withdrawn_during(edit tx: Tx, session_id: Int, time: Span) -> List<Unavailable> {
+  tx.all<Unavailable>("""
     select interpreter_id, lower(part) as starts_at, upper(part) as ends_at
     from {access.all_places()},
       unnest(withdrawn * tstzmultirange(tstzrange({time.starts_at()}, {time.ends_at()}))) part

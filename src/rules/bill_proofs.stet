@@ -1,25 +1,25 @@
-// What a client must never be billed for, and what it must be. `Session.bill` claims that it
+// What a client must never be billed for, and what it must be. `SessionHours.bill` claims that it
 // charges a fee for just the minutes that pass `is_billed`. `time` is the session's.
 part of items
 
-spec fn Session.has_worked(self, who: Int, minute: Int) -> Bool {
+spec fn SessionHours.has_worked(self, who: Int, minute: Int) -> Bool {
   any place in @team { place.interpreter_id == who and place.is_worked(minute) }
 }
 
-spec fn works_in(place: Place, start: Int, end: Int) -> Bool {
+spec fn works_in(place: PlaceWork, start: Int, end: Int) -> Bool {
   any minute in start..end { place.is_worked(minute) }
 }
 
-spec fn Session.has_work(self, start: Int, end: Int) -> Bool {
+spec fn SessionHours.has_work(self, start: Int, end: Int) -> Bool {
   any place in @team { works_in(place, start, end) }
 }
 
-spec fn Session.is_on_team(self, canceled: Cancellation) -> Bool {
+spec fn SessionHours.is_on_team(self, canceled: Cancellation) -> Bool {
   any place in @team { place.interpreter_id == canceled.interpreter_id }
 }
 
 // Two whose places overlap each worked some of these minutes.
-spec fn Session.had_two(self, start: Int, end: Int) -> Bool {
+spec fn SessionHours.had_two(self, start: Int, end: Int) -> Bool {
   any i in 0..@team.size {
     any j in 0..i {
       @team[i].time.start < @team[j].time.end
@@ -32,7 +32,7 @@ spec fn Session.had_two(self, start: Int, end: Int) -> Bool {
 
 // The fee's interpreter worked some of these minutes. If they're off the team and it needs two,
 // then two others did, unless they're counted as supplied.
-spec fn Session.had(self, canceled: Cancellation, start: Int, end: Int) -> Bool {
+spec fn SessionHours.had(self, canceled: Cancellation, start: Int, end: Int) -> Bool {
   if @is_on_team(canceled) {
     any place in @team {
       place.interpreter_id == canceled.interpreter_id and works_in(place, start, end)
@@ -46,9 +46,9 @@ spec fn Session.had(self, canceled: Cancellation, start: Int, end: Int) -> Bool 
 
 // A client that pays for a minute's work doesn't also pay a fee for it, whoever else canceled it.
 pub proof fn a_worked_minute_is_not_billed_a_fee_too(
-  session: Session,
+  session: SessionHours,
   diary: Diary,
-  place: Place,
+  place: PlaceWork,
   canceled: Cancellation,
   minute: Int,
 ) {
@@ -60,7 +60,7 @@ pub proof fn a_worked_minute_is_not_billed_a_fee_too(
 
 // The session went ahead, but without the fee's interpreter in this minute of it.
 pub proof fn a_missed_minute_is_not_billed(
-  session: Session,
+  session: SessionHours,
   time: Span,
   diary: Diary,
   canceled: Cancellation,
@@ -75,7 +75,7 @@ pub proof fn a_missed_minute_is_not_billed(
 // The session was still going in the minute `worked`, and they'd left over 10 minutes before it, or
 // never came.
 pub proof fn an_early_end_is_not_billed_for_one_who_had_left(
-  session: Session,
+  session: SessionHours,
   time: Span,
   diary: Diary,
   canceled: Cancellation,
@@ -91,7 +91,7 @@ pub proof fn an_early_end_is_not_billed_for_one_who_had_left(
 
 // The session had begun by the minute `worked`, and they came over 10 minutes after it, or never.
 pub proof fn a_late_start_is_not_billed_for_one_who_had_not_come(
-  session: Session,
+  session: SessionHours,
   time: Span,
   diary: Diary,
   canceled: Cancellation,
@@ -108,7 +108,7 @@ pub proof fn a_late_start_is_not_billed_for_one_who_had_not_come(
 // However the session was cut or moved before, a no-show costs the client nothing, apart from a fee
 // for a separate time. For one who's off the team, that holds if nobody who worked had a partner,
 // however many took turns, unless they're counted as supplied.
-pub proof fn a_no_show_costs_nothing(session: Session, time: Span, diary: Diary, who: Int) {
+pub proof fn a_no_show_costs_nothing(session: SessionHours, time: Span, diary: Diary, who: Int) {
   require session.time == time, any place in session.team { place.worked_minutes() > 0 }
   require every place in session.team { place.interpreter_id != who or place.worked_minutes() == 0 }
   require (any place in session.team { place.interpreter_id == who })
@@ -133,7 +133,7 @@ pub proof fn a_no_show_costs_nothing(session: Session, time: Span, diary: Diary,
 // no second interpreter for one that a single place covers. `edge` is the session's minute nearest
 // to the fee's.
 pub proof fn a_gap_is_not_billed(
-  session: Session,
+  session: SessionHours,
   time: Span,
   diary: Diary,
   canceled: Cancellation,
@@ -157,13 +157,13 @@ pub proof fn a_gap_is_not_billed(
   claim not session.is_billed(canceled, diary, minute)
 }
 
-spec fn booked_at(team: [Place], minute: Int) -> Int {
+spec fn booked_at(team: [PlaceWork], minute: Int) -> Int {
   team.count(place => place.time.start <= minute < place.time.end)
 }
 
 // However many take turns, no more minutes count as work than the session has room for. The
 // database checks that no minute has too many.
-pub proof fn a_handover_bills_no_work_twice(session: Session, time: Span) {
+pub proof fn a_handover_bills_no_work_twice(session: SessionHours, time: Span) {
   require every place in session.team {
     time.start <= place.time.start and place.time.end <= time.end
   }
@@ -179,11 +179,11 @@ pub proof fn a_handover_bills_no_work_twice(session: Session, time: Span) {
   }
 }
 
-spec fn minutes_worked(place: Place, start: Int, end: Int) -> Int {
+spec fn minutes_worked(place: PlaceWork, start: Int, end: Int) -> Int {
   range_list(start, end).count(minute => place.is_worked(minute))
 }
 
-proof fn work_fits(team: [Place], size: TeamSize, start: Int, end: Int) {
+proof fn work_fits(team: [PlaceWork], size: TeamSize, start: Int, end: Int) {
   require start <= end
   require every minute: Int { booked_at(team, minute) <= size }
   claim team.sum(place => minutes_worked(place, start, end)) <= size * (end - start)
@@ -217,7 +217,7 @@ spec fn is_fair(canceled: Cancellation, diary: Diary, minute: Int) -> Bool {
 // The session is off, or it's a separate time, or the interpreter is still expected in its minute
 // nearest to the fee's, or they were there for all that was kept.
 pub proof fn a_fair_fee_is_billed(
-  session: Session,
+  session: SessionHours,
   diary: Diary,
   canceled: Cancellation,
   minute: Int,
@@ -241,7 +241,7 @@ pub proof fn a_fair_fee_is_billed(
 // for time outside the session off the bill. `edge` is the minute that they all began or ended
 // with.
 pub proof fn a_team_that_starts_or_stops_together_is_billed(
-  session: Session,
+  session: SessionHours,
   time: Span,
   diary: Diary,
   canceled: Cancellation,
@@ -265,8 +265,8 @@ pub proof fn a_team_that_starts_or_stops_together_is_billed(
 // fee's interpreter off its team. Its new size, team and timesheets can be anything, and the same
 // then holds for the next such change.
 pub proof fn an_overrun_keeps_a_dropped_interpreters_fee(
-  before: Session,
-  after: Session,
+  before: SessionHours,
+  after: SessionHours,
   now: Moment,
   time: Span,
   diary: Diary,
@@ -292,7 +292,7 @@ pub proof fn an_overrun_keeps_a_dropped_interpreters_fee(
 
 // Nobody worked after `last`.
 pub proof fn an_early_end_is_billed_for_one_who_stayed(
-  session: Session,
+  session: SessionHours,
   time: Span,
   diary: Diary,
   canceled: Cancellation,
@@ -307,7 +307,7 @@ pub proof fn an_early_end_is_billed_for_one_who_stayed(
 
 // Nobody worked before `first`.
 pub proof fn a_late_start_is_billed_for_one_who_came_in_time(
-  session: Session,
+  session: SessionHours,
   time: Span,
   diary: Diary,
   canceled: Cancellation,

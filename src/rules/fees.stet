@@ -6,30 +6,31 @@ import json { Json }
 import sql { Row }
 import ./money { HourlyCents, Percent }
 import ./span { Minutes, Span }
-import ./work { Place }
+import ./work { PlaceWork }
 
 pub type Payer = client | agency
 pub Payer is Json
 pub Payer is Row
 
-// Time that was taken from an interpreter, and what they were promised for it. A correction to its
-// place may have raised the rate since. Later ones have higher ids.
+// Time that was taken from an interpreter, and its fee. `paid_hourly_cents` is the rate that they
+// were promised, or a higher one that its place has since been corrected to. Later ones have higher
+// ids.
 pub data Cancellation is Row {
   id: Int,
   session_id: Int,
   interpreter_id: Int,
   time: Span,
-  hourly_cents: HourlyCents,
+  paid_hourly_cents: HourlyCents,
   percent: Percent,
   payer: Payer,
   canceled_at: Moment,
 }
 
-pub fn Cancellation.fee_per_minute(self) -> Int { @hourly_cents * @percent }
+pub fn Cancellation.fee_per_minute(self) -> Int { @paid_hourly_cents * @percent }
 
 // To settle a cancellation, this needs every cancellation and place of that interpreter's that
 // overlaps it, itself included. diary_proofs.stet proves that any others make no difference.
-pub data Diary { cancellations: List<Cancellation>, places: List<Place> }
+pub data Diary { cancellations: List<Cancellation>, places: List<PlaceWork> }
 
 // A session that's moved away and back can take the same minute from an interpreter again. That
 // minute is owed once, on the better promise, or on the later one if they're equal.
@@ -102,7 +103,7 @@ fn Diary.has_turn(self, canceled: Cancellation, worked_session_id: Int, minute: 
   @is_first(canceled, minute)
 }
 
-fn Diary.place_worked(self, interpreter_id: Int, minute: Int) -> read Place? {
+fn Diary.place_worked(self, interpreter_id: Int, minute: Int) -> read PlaceWork? {
   @places.first_where(place => place.interpreter_id == interpreter_id and place.is_worked(minute))
 }
 
@@ -157,7 +158,7 @@ pub fn Diary.replacement_rate(self, canceled: Cancellation, minute: Int) -> Hour
 // A replacement that pays less than the fee only offsets as much as it pays.
 pub fn Diary.offset(self, canceled: Cancellation, minute: Int) -> Int {
   claim if @replacement_rate(canceled, minute) is some(rate) {
-    result == min(canceled.hourly_cents * canceled.percent, rate * 100)
+    result == min(canceled.paid_hourly_cents * canceled.percent, rate * 100)
   } else {
     result == 0
   }
@@ -221,7 +222,8 @@ spec fn best_promise(all: [Cancellation], canceled: Cancellation, minute: Int) -
 
 pub proof fn never_less_than_promised(diary: Diary, canceled: Cancellation, minute: Int) {
   require diary.cancellations.has(canceled), canceled.time.start <= minute < canceled.time.end
-  claim diary.received(canceled.interpreter_id, minute) >= canceled.hourly_cents * canceled.percent
+  claim diary.received(canceled.interpreter_id, minute)
+    >= canceled.paid_hourly_cents * canceled.percent
 
   best = best_promise(diary.cancellations, canceled, minute)
   prove diary.received(canceled.interpreter_id, minute)
@@ -247,7 +249,7 @@ pub proof fn a_minute_replaces_only_one(
 // So by the claim above, no other session's fee is offset by it.
 pub proof fn work_replaces_its_own_sessions_fee(
   diary: Diary,
-  place: Place,
+  place: PlaceWork,
   canceled: Cancellation,
   minute: Int,
 ) {

@@ -5,20 +5,23 @@ fn canceled(id: Int, start: Int, end: Int, percent: Percent = 100) -> Cancellati
     session_id: id,
     interpreter_id: 1,
     time: Span { start, end },
-    hourly_cents: 6000,
+    paid_hourly_cents: 6000,
     percent,
     payer: :client,
     canceled_at: Moment.epoch(),
   }
 }
 
-fn worked(start: Int, end: Int, hourly_cents: HourlyCents = 6000) -> Place {
+fn worked(start: Int, end: Int, hourly_cents: HourlyCents = 6000) -> PlaceWork {
   time = Span { start, end }
-  Place { session_id: 99, interpreter_id: 1, time, hourly_cents, timesheets: [time] }
+  PlaceWork { session_id: 99, interpreter_id: 1, time, hourly_cents, timesheets: [time] }
 }
 
 // Each cancellation's minutes owed, minutes replaced and cents left.
-fn fees(take cancellations: List<Cancellation>, take places: List<Place>) -> List<(Int, Int, Int)> {
+fn fees(
+  take cancellations: List<Cancellation>,
+  take places: List<PlaceWork>,
+) -> List<(Int, Int, Int)> {
   diary = Diary { cancellations, places }
   diary.cancellations.map(it => {
     fee = diary.fee(it)
@@ -33,9 +36,10 @@ test "work offsets only the minutes that it shares with the cancellation" {
 }
 
 test "another interpreter's work, or a booking that wasn't worked, offsets nothing" {
-  expect fees([canceled(1, 0, 60)], [Place { ..worked(0, 60), interpreter_id: 2 }])
+  expect fees([canceled(1, 0, 60)], [PlaceWork { ..worked(0, 60), interpreter_id: 2 }])
     == [(60, 0, 6000)]
-  expect fees([canceled(1, 0, 60)], [Place { ..worked(0, 60), timesheets: [] }]) == [(60, 0, 6000)]
+  expect fees([canceled(1, 0, 60)], [PlaceWork { ..worked(0, 60), timesheets: [] }])
+    == [(60, 0, 6000)]
 }
 
 test "cheaper work leaves the difference, and dearer work takes no more than the fee" {
@@ -49,7 +53,7 @@ test "of two fees for the same minute, work offsets the first" {
 }
 
 test "work offsets its own session's fee ahead of an earlier one, unless that was free" {
-  own = Place { ..worked(0, 60), session_id: 2 }
+  own = PlaceWork { ..worked(0, 60), session_id: 2 }
   expect fees([canceled(1, 0, 60), Cancellation { ..canceled(2, 40, 60), payer: :agency }], [own])
     == [(60, 40, 2000), (20, 20, 0)]
   expect fees([canceled(1, 0, 60), canceled(2, 40, 60, 0)], [own]) == [(60, 60, 0), (0, 0, 0)]

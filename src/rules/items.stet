@@ -8,7 +8,7 @@ import ./money { HourlyCents, Percent, cents_to_bill, cents_to_pay }
 import ./span { Span }
 import ./supply
 import ./terms { TeamSize }
-import ./work { Place }
+import ./work { PlaceWork }
 
 pub type Kind = work | solo_premium | cancellation_fee | offset
 pub Kind is Json
@@ -26,15 +26,15 @@ pub data Item is Json, Row {
   cents: Int,
 }
 
-// A session with its own places and cancellations. `hourly_cents` is the client's rate, and
+// A session's booked, worked and canceled hours. `hourly_cents` is the client's rate, and
 // `time` is none if it's canceled. `supply.counted_after_change` says who's counted as supplied.
-pub data Session {
+pub data SessionHours {
   time: Span?,
   hourly_cents: HourlyCents,
   team_size: TeamSize,
   counted_as_supplied: List<Int>,
   solo_premium_percent: Percent,
-  team: List<Place>,
+  team: List<PlaceWork>,
   cancellations: List<Cancellation>,
 }
 
@@ -46,7 +46,7 @@ spec fn total_for(items: [Item], who: Int) -> Int {
 
 // ## The client's bill
 
-pub fn Session.bill(self, diary: Diary) -> List<Item> {
+pub fn SessionHours.bill(self, diary: Diary) -> List<Item> {
   claim total(result)
     == @team.sum(place => @billed_for_work(place))
       + @cancellations.sum(canceled => @billed_for_canceling(canceled, diary))
@@ -73,7 +73,7 @@ pub fn Session.bill(self, diary: Diary) -> List<Item> {
   items
 }
 
-spec fn Session.billed_for(self, who: Int, diary: Diary) -> Int {
+spec fn SessionHours.billed_for(self, who: Int, diary: Diary) -> Int {
   @team.sum(it => if it.interpreter_id == who { @billed_for_work(it) } else { 0 })
     + @cancellations.sum(it => if it.interpreter_id == who {
       @billed_for_canceling(it, diary)
@@ -82,25 +82,25 @@ spec fn Session.billed_for(self, who: Int, diary: Diary) -> Int {
     })
 }
 
-spec fn Session.billed_for_work(self, place: Place) -> Int {
+spec fn SessionHours.billed_for_work(self, place: PlaceWork) -> Int {
   place.worked_minutes() * @hourly_cents / 60
 }
 
 // Whether the client ends up paying for this minute of a cancellation.
-spec fn Session.is_billed(self, canceled: Cancellation, diary: Diary, minute: Int) -> Bool {
+spec fn SessionHours.is_billed(self, canceled: Cancellation, diary: Diary, minute: Int) -> Bool {
   canceled.payer == :client
     and diary.charges(canceled, minute)
     and not diary.is_replaced(canceled, minute)
     and supply.was_supplied(self, canceled, minute)
 }
 
-spec fn Session.billed_for_canceling(self, canceled: Cancellation, diary: Diary) -> Int {
+spec fn SessionHours.billed_for_canceling(self, canceled: Cancellation, diary: Diary) -> Int {
   minutes = range_list(canceled.time.start, canceled.time.end)
   minutes.count(minute => @is_billed(canceled, diary, minute)) * @hourly_cents * canceled.percent
     / 6000
 }
 
-fn Session.work_bill(self, place: Place) -> List<Item> {
+fn SessionHours.work_bill(self, place: PlaceWork) -> List<Item> {
   claim total(result) == @billed_for_work(place)
   claim 60 * total(result) <= @hourly_cents * place.worked_minutes()
   claim every item in result {
@@ -115,7 +115,7 @@ fn Session.work_bill(self, place: Place) -> List<Item> {
 }
 
 // A replaced minute is credited in full, whatever the replacement paid.
-fn Session.fee_bill(self, canceled: Cancellation, diary: Diary) -> List<Item> {
+fn SessionHours.fee_bill(self, canceled: Cancellation, diary: Diary) -> List<Item> {
   claim total(result) == @billed_for_canceling(canceled, diary)
   claim 60 * total(result)
     <= if canceled.payer == :client { @hourly_cents * canceled.time.minutes() } else { 0 }
@@ -140,16 +140,16 @@ fn Session.fee_bill(self, canceled: Cancellation, diary: Diary) -> List<Item> {
 
 spec fn rounded_up(units: Int) -> Int { (units + 5999) / 6000 }
 
-spec fn Session.premium(self, place: Place) -> Int {
+spec fn SessionHours.premium(self, place: PlaceWork) -> Int {
   if @team_size == 1 { return 0 }
   rounded_up(place.solo_minutes(@team) * place.hourly_cents * @solo_premium_percent)
 }
 
-spec fn Session.earned_for_work(self, place: Place) -> Int {
+spec fn SessionHours.earned_for_work(self, place: PlaceWork) -> Int {
   rounded_up(place.worked_minutes() * place.hourly_cents * 100) + @premium(place)
 }
 
-spec fn Session.earned(self, who: Int, diary: Diary) -> Int {
+spec fn SessionHours.earned(self, who: Int, diary: Diary) -> Int {
   @team.sum(it => if it.interpreter_id == who { @earned_for_work(it) } else { 0 })
     + @cancellations.sum(it => if it.interpreter_id == who {
       rounded_up(diary.fee(it).remaining)
@@ -158,12 +158,12 @@ spec fn Session.earned(self, who: Int, diary: Diary) -> Int {
     })
 }
 
-spec fn Session.has_rate(self, who: Int, rate: Int) -> Bool {
+spec fn SessionHours.has_rate(self, who: Int, rate: Int) -> Bool {
   (any it in @team { it.interpreter_id == who and it.hourly_cents == rate })
-    or any it in @cancellations { it.interpreter_id == who and it.hourly_cents == rate }
+    or any it in @cancellations { it.interpreter_id == who and it.paid_hourly_cents == rate }
 }
 
-pub fn Session.pay(self, diary: Diary) -> List<Item> {
+pub fn SessionHours.pay(self, diary: Diary) -> List<Item> {
   claim every who: Int { total_for(result, who) == @earned(who, diary) }
 
   // The agency never pays more than for every worked minute with the premium and every canceled one
@@ -171,7 +171,7 @@ pub fn Session.pay(self, diary: Diary) -> List<Item> {
   claim 6000 * total(result)
     <= @team.sum(it => {
       it.worked_minutes() * it.hourly_cents * (100 + @solo_premium_percent) + 2 * 5999
-    }) + @cancellations.sum(it => it.time.minutes() * it.hourly_cents * it.percent + 5999)
+    }) + @cancellations.sum(it => it.time.minutes() * it.paid_hourly_cents * it.percent + 5999)
 
   // A line shows one of its own interpreter's rates, and not the client's or a partner's.
   claim every item in result { @has_rate(item.interpreter_id, item.hourly_cents) }
@@ -197,7 +197,7 @@ pub fn Session.pay(self, diary: Diary) -> List<Item> {
   items
 }
 
-fn Session.work_pay(self, place: Place) -> List<Item> {
+fn SessionHours.work_pay(self, place: PlaceWork) -> List<Item> {
   claim every item in result {
     item.interpreter_id == place.interpreter_id and item.hourly_cents == place.hourly_cents
   }
@@ -235,23 +235,24 @@ fn Session.work_pay(self, place: Place) -> List<Item> {
 
 fn fee_pay(canceled: Cancellation, diary: Diary) -> List<Item> {
   claim every item in result {
-    item.interpreter_id == canceled.interpreter_id and item.hourly_cents == canceled.hourly_cents
+    item.interpreter_id == canceled.interpreter_id
+      and item.hourly_cents == canceled.paid_hourly_cents
   }
 
   claim total(result) == rounded_up(diary.fee(canceled).remaining)
   claim 0 <= 6000 * total(result) - diary.fee(canceled).remaining < 6000
   claim 6000 * total(result)
-    <= canceled.time.minutes() * canceled.hourly_cents * canceled.percent + 5999
+    <= canceled.time.minutes() * canceled.paid_hourly_cents * canceled.percent + 5999
 
   fee = diary.fee(canceled)
   full = cents_to_pay(fee.minutes * canceled.fee_per_minute())
   left = cents_to_pay(fee.remaining)
-  fee_items(canceled, fee.minutes, fee.replaced_minutes, canceled.hourly_cents, full, left)
+  fee_items(canceled, fee.minutes, fee.replaced_minutes, canceled.paid_hourly_cents, full, left)
 }
 
 // ## Both
 
-fn work_item(place: Place, minutes: Int, hourly_cents: HourlyCents, cents: Int) -> Item {
+fn work_item(place: PlaceWork, minutes: Int, hourly_cents: HourlyCents, cents: Int) -> Item {
   Item {
     interpreter_id: place.interpreter_id,
     kind: :work,
@@ -288,7 +289,12 @@ fn fee_items(
 }
 
 // Settling a session on its own part of the diary bills and pays just what the whole would.
-pub proof fn the_rest_changes_no_amount(session: Session, some_of: Diary, whole: Diary, who: Int) {
+pub proof fn the_rest_changes_no_amount(
+  session: SessionHours,
+  some_of: Diary,
+  whole: Diary,
+  who: Int,
+) {
   require whole.has_no_double_booking()
   require every it in session.cancellations { some_of.is_enough(whole, it) }
   claim session.earned(who, some_of) == session.earned(who, whole)

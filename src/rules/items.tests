@@ -4,12 +4,15 @@ fn place(
   interpreter_id: Int,
   take timesheets: List<Span>,
   hourly_cents: HourlyCents = 6000,
-) -> Place {
-  Place { session_id: 1, interpreter_id, time: morning, hourly_cents, timesheets }
+) -> PlaceWork {
+  PlaceWork { session_id: 1, interpreter_id, time: morning, hourly_cents, timesheets }
 }
 
-fn session(take team: List<Place>, take cancellations: List<Cancellation> = []) -> Session {
-  Session {
+fn session(
+  take team: List<PlaceWork>,
+  take cancellations: List<Cancellation> = [],
+) -> SessionHours {
+  SessionHours {
     time: if team.is_empty() { none } else { morning },
     hourly_cents: 9000,
     team_size: 2,
@@ -26,7 +29,7 @@ fn canceled(payer: fees.Payer) -> Cancellation {
     session_id: 1,
     interpreter_id: 1,
     time: morning,
-    hourly_cents: 6000,
+    paid_hourly_cents: 6000,
     percent: 50,
     payer,
     canceled_at: Moment.epoch(),
@@ -43,7 +46,7 @@ test "with half a team, the client pays for one and the agency pays the premium"
   short = session([place(1, [morning])])
   expect summary(short.bill(empty_diary)) == "work 120 18000"
   expect summary(short.pay(empty_diary)) == "work 120 12000, solo_premium 120 6000"
-  expect summary(Session { ..short, team_size: 1 }.pay(empty_diary)) == "work 120 12000"
+  expect summary(SessionHours { ..short, team_size: 1 }.pay(empty_diary)) == "work 120 12000"
 }
 
 test "a partner is billed only for the minutes that they worked" {
@@ -68,13 +71,13 @@ test "the agency's own cancellation is paid and not billed" {
 
 test "pay rounds up, and a bill rounds down" {
   minute = session([place(1, [Span { start: 600, end: 601 }], 61)])
-  odd = Session { ..minute, hourly_cents: 119, team_size: 1 }
+  odd = SessionHours { ..minute, hourly_cents: 119, team_size: 1 }
   expect summary(odd.bill(empty_diary)) == "work 1 1"
   expect summary(odd.pay(empty_diary)) == "work 1 2"
 }
 
 test "of two promises for a minute, the better is paid and the higher percent is billed" {
-  again = Cancellation { ..canceled(:client), id: 2, hourly_cents: 2000, percent: 100 }
+  again = Cancellation { ..canceled(:client), id: 2, paid_hourly_cents: 2000, percent: 100 }
   diary = Diary { cancellations: [canceled(:client), again], places: [] }
   expect summary(session([], diary.cancellations).bill(diary)) == "cancellation_fee 120 18000"
   expect summary(session([], diary.cancellations).pay(diary)) == "cancellation_fee 120 6000"

@@ -2,28 +2,30 @@
 part of items
 
 pub proof fn pay_ignores_the_clients_rate(
-  session: Session,
+  session: SessionHours,
   diary: Diary,
   rate: HourlyCents,
   who: Int,
 ) {
-  claim Session { ..session, hourly_cents: rate }.earned(who, diary) == session.earned(who, diary)
+  claim SessionHours { ..session, hourly_cents: rate }.earned(who, diary)
+    == session.earned(who, diary)
 }
 
-spec fn places_match(a: [Place], b: [Place]) -> Bool {
-  a.size == b.size
-    and every i in 0..a.size { b[i] == Place { ..a[i], hourly_cents: b[i].hourly_cents } }
+spec fn places_match(a: [PlaceWork], b: [PlaceWork]) -> Bool {
+  a.size == b.size and every i in 0..a.size {
+    b[i] == PlaceWork { ..a[i], hourly_cents: b[i].hourly_cents }
+  }
 }
 
 spec fn cancellations_match(a: [Cancellation], b: [Cancellation]) -> Bool {
   a.size == b.size and every i in 0..a.size {
-    b[i] == Cancellation { ..a[i], hourly_cents: b[i].hourly_cents }
+    b[i] == Cancellation { ..a[i], paid_hourly_cents: b[i].paid_hourly_cents }
   }
 }
 
 // Only interpreters' rates differ.
-spec fn Session.matches(self, other: Session) -> Bool {
-  other == Session { ..self, team: other.team, cancellations: other.cancellations }
+spec fn SessionHours.matches(self, other: SessionHours) -> Bool {
+  other == SessionHours { ..self, team: other.team, cancellations: other.cancellations }
     and places_match(@team, other.team)
     and cancellations_match(@cancellations, other.cancellations)
 }
@@ -33,9 +35,9 @@ spec fn diaries_match(a: Diary, b: Diary) -> Bool {
 }
 
 pub proof fn a_bill_ignores_the_interpreters_rates(
-  a: Session,
+  a: SessionHours,
   a_diary: Diary,
-  b: Session,
+  b: SessionHours,
   b_diary: Diary,
   who: Int,
 ) {

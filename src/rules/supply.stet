@@ -1,10 +1,10 @@
 // Whether the agency supplied the interpreter that a fee is for. If it didn't, the interpreter is
 // still paid what was promised, but the client isn't billed.
 import ./fees { Cancellation }
-import ./items { Session }
+import ./items { SessionHours }
 import ./span { Span }
 import ./terms { TeamSize }
-import ./work { Place }
+import ./work { PlaceWork }
 
 // Every minute between the canceled time and `time` was canceled too, so they were one stretch.
 pub spec fn is_one_stretch(all: [Cancellation], canceled: Cancellation, time: Span) -> Bool {
@@ -87,7 +87,7 @@ pub fn counted_after_change(
 // ## Who was there
 
 // Until a session is known to have begun, everyone who's assigned to it is taken to be coming.
-pub spec fn has_begun(session: Session, time: Span, canceled: Cancellation) -> Bool {
+pub spec fn has_begun(session: SessionHours, time: Span, canceled: Cancellation) -> Bool {
   canceled.canceled_at >= time.starts_at()
     or any place in session.team { place.worked_minutes() > 0 }
 }
@@ -99,7 +99,7 @@ const grace_minutes = 10
 
 // A canceled minute of the session's own time has to be worked. For one before or after that, the
 // interpreter has to have worked within the grace of the session's real start or end.
-pub spec fn is_present(team: [Place], time: Span, place: Place, minute: Int) -> Bool {
+pub spec fn is_present(team: [PlaceWork], time: Span, place: PlaceWork, minute: Int) -> Bool {
   if time.covers(minute) { return place.is_worked(minute) }
   any own in time.start..time.end {
     place.is_worked(own) and every member in team {
@@ -118,9 +118,9 @@ pub spec fn is_present(team: [Place], time: Span, place: Place, minute: Int) -> 
 
 // Where being assigned is enough, the place has to cover the session's minute nearest to the fee's.
 pub spec fn is_place_there(
-  team: [Place],
+  team: [PlaceWork],
   time: Span,
-  place: Place,
+  place: PlaceWork,
   minute: Int,
   needs_timesheet: Bool,
 ) -> Bool {
@@ -131,7 +131,7 @@ pub spec fn is_place_there(
 // An interpreter who's on the team has to be there. For one who's off it, two whose places overlap
 // have to be, unless they're counted as supplied.
 spec fn is_there(
-  session: Session,
+  session: SessionHours,
   time: Span,
   who: Int,
   minute: Int,
@@ -153,14 +153,18 @@ spec fn is_there(
   }
 }
 
-pub spec fn was_supplied(session: Session, canceled: Cancellation, minute: Int) -> Bool {
+pub spec fn was_supplied(session: SessionHours, canceled: Cancellation, minute: Int) -> Bool {
   time = session.time else return true
   not is_one_stretch(session.cancellations, canceled, time)
     or is_there(session, time, canceled.interpreter_id, minute, has_begun(session, time, canceled))
 }
 
 // Returns those of a cancellation's `minutes` for which the agency supplied the interpreter.
-pub fn supplied(session: Session, canceled: Cancellation, take minutes: List<Int>) -> List<Int> {
+pub fn supplied(
+  session: SessionHours,
+  canceled: Cancellation,
+  take minutes: List<Int>,
+) -> List<Int> {
   claim result == (old minutes).filter(minute => was_supplied(session, canceled, minute))
 
   time = session.time else return minutes
@@ -195,7 +199,7 @@ pub fn supplied(session: Session, canceled: Cancellation, take minutes: List<Int
   })
 }
 
-fn is_staffed(session: Session, time: Span, who: Int, minute: Int, is_ahead: Bool) -> Bool {
+fn is_staffed(session: SessionHours, time: Span, who: Int, minute: Int, is_ahead: Bool) -> Bool {
   claim result == is_there(session, time, who, minute, not is_ahead)
 
   team = session.team
@@ -217,7 +221,7 @@ fn is_staffed(session: Session, time: Span, who: Int, minute: Int, is_ahead: Boo
   false
 }
 
-fn attends(team: [Place], time: Span, place: Place, minute: Int, is_ahead: Bool) -> Bool {
+fn attends(team: [PlaceWork], time: Span, place: PlaceWork, minute: Int, is_ahead: Bool) -> Bool {
   claim result == is_place_there(team, time, place, minute, not is_ahead)
 
   if is_ahead {

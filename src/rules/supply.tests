@@ -4,7 +4,7 @@ fn canceled(id: Int, start: Int, end: Int, interpreter_id: Int = 1) -> Cancellat
     session_id: 1,
     interpreter_id,
     time: Span { start, end },
-    hourly_cents: 6000,
+    paid_hourly_cents: 6000,
     percent: 100,
     payer: :client,
     canceled_at: Moment.epoch(),
@@ -27,17 +27,17 @@ test "the agency takes over the fees that run on from a place, on either side" {
 
 const kept = Span { start: 600, end: 720 }
 
-fn place(interpreter_id: Int, start: Int, end: Int, is_reported: Bool = false) -> Place {
+fn place(interpreter_id: Int, start: Int, end: Int, is_reported: Bool = false) -> PlaceWork {
   time = Span { start, end }
   timesheets: List<Span> = if is_reported { [time] } else { [] }
-  Place { session_id: 1, interpreter_id, time, hourly_cents: 6000, timesheets }
+  PlaceWork { session_id: 1, interpreter_id, time, hourly_cents: 6000, timesheets }
 }
 
 // Interpreter 1 has a fee for all of the session and an hour on either side. Returns those of some
 // minutes before, in and after the session for which they count as there.
-fn there_for(take team: List<Place>) -> List<Int> {
+fn there_for(take team: List<PlaceWork>) -> List<Int> {
   fee = canceled(1, 540, 780)
-  session = Session {
+  session = SessionHours {
     time: kept,
     hourly_cents: 9000,
     team_size: 2,
@@ -64,6 +64,6 @@ test "two who report count as a team only if their places overlap" {
   expect there_for([place(2, 600, 716, true), place(3, 715, 720, true)]) == [779]
 
   // The first overlaps both of the others, but had left by the end.
-  early = Place { ..place(4, 600, 720), timesheets: [Span { start: 600, end: 660 }] }
+  early = PlaceWork { ..place(4, 600, 720), timesheets: [Span { start: 600, end: 660 }] }
   expect there_for([early, place(2, 600, 715, true), place(3, 715, 720, true)]) == [540, 659]
 }

@@ -5,7 +5,7 @@ import ./span { Span }
 import ./terms { TeamSize }
 
 // A held place, without its rate.
-pub data Member is Json, Row { interpreter_id: Int, time: Span }
+pub data Member is Json { interpreter_id: Int, time: Span }
 
 spec fn on_duty(team: [Member], minute: Int) -> Int {
   team.count(it => it.time.start <= minute < it.time.end)
@@ -87,15 +87,18 @@ pub fn gaps(team: [Member], size: TeamSize, time: Span) -> List<Gap> {
 
 // ## When the session's time changes
 
-// `size` is how many the session needs afterwards. `unavailable` has its team's places on other
-// sessions and the time that was withdrawn from their places on this one, or at least what overlaps
-// the new time. With `leaves_open`, a change that keeps
-// some of the session's time gives nothing more to someone who isn't free for all that they'd gain.
+// Time that a change can't give an interpreter, since they withdrew from it or are booked
+// elsewhere.
+pub data Unavailable is Row { interpreter_id: Int, time: Span }
+
+// `size` is how many the session needs afterwards. `unavailable` has at least all that overlaps the
+// new time. With `leaves_open`, a change that keeps some of the session's time gives nothing more
+// to someone who isn't free for all that they'd gain.
 pub data Change {
   before: Span,
   after: Span,
   size: TeamSize,
-  unavailable: List<Member>,
+  unavailable: List<Unavailable>,
   leaves_open: Bool,
 }
 

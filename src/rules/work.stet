@@ -22,8 +22,8 @@ pub fn says_which_sessions(overlapped: [Int], listed: List<Int>?) -> Bool {
   if listed is some(ids) { Set.of(ids) == Set.of(overlapped) } else { overlapped.size < 2 }
 }
 
-// An interpreter's place on a session, with those of their timesheets that overlap it.
-pub data Place {
+// A held place, with those of its interpreter's timesheets that overlap it.
+pub data PlaceWork {
   session_id: Int,
   interpreter_id: Int,
   time: Span,
@@ -31,7 +31,7 @@ pub data Place {
   timesheets: List<Span>,
 }
 
-pub fn Place.is_worked(self, minute: Int) -> Bool {
+pub fn PlaceWork.is_worked(self, minute: Int) -> Bool {
   claim result
     == (@time.start <= minute < @time.end
       and any timesheet in @timesheets { timesheet.start <= minute < timesheet.end })
@@ -39,7 +39,7 @@ pub fn Place.is_worked(self, minute: Int) -> Bool {
   @time.covers(minute) and @timesheets.any(timesheet => timesheet.covers(minute))
 }
 
-pub fn Place.worked_minutes(self) -> Minutes {
+pub fn PlaceWork.worked_minutes(self) -> Minutes {
   claim result == range_list(@time.start, @time.end).count(minute => @is_worked(minute))
   claim every minute: Int {
     if @is_worked(minute) { result > 0 }
@@ -49,7 +49,7 @@ pub fn Place.worked_minutes(self) -> Minutes {
 }
 
 // Returns the part of `time` from the first to the last minute of it that the interpreter worked.
-pub fn Place.attendance(self, time: Span) -> Span? {
+pub fn PlaceWork.attendance(self, time: Span) -> Span? {
   claim if result is some(it) {
     time.start <= it.start
       and it.end <= time.end
@@ -67,7 +67,7 @@ pub fn Place.attendance(self, time: Span) -> Span? {
   Span { start: max(first.start, start), end: min(last.end, end) }
 }
 
-spec fn Place.is_alone(self, team: [Place], minute: Int) -> Bool {
+spec fn PlaceWork.is_alone(self, team: [PlaceWork], minute: Int) -> Bool {
   @is_worked(minute) and every member in team {
     if member.is_worked(minute) { member.interpreter_id == @interpreter_id }
   }
@@ -75,7 +75,7 @@ spec fn Place.is_alone(self, team: [Place], minute: Int) -> Bool {
 
 // Returns how long the interpreter worked with nobody else from `team`. That's not known until
 // everyone on the team has sent a timesheet, so until then it's 0.
-pub fn Place.solo_minutes(self, team: [Place]) -> Minutes {
+pub fn PlaceWork.solo_minutes(self, team: [PlaceWork]) -> Minutes {
   claim result
     == if every member in team { member.worked_minutes() > 0 } {
       range_list(@time.start, @time.end).count(minute => @is_alone(team, minute))

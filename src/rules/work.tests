@@ -1,6 +1,6 @@
 // A place from minute 600 to minute 720.
-fn reported(interpreter_id: Int, timesheets: [(Int, Int)]) -> Place {
-  Place {
+fn reported(interpreter_id: Int, timesheets: [(Int, Int)]) -> PlaceWork {
+  PlaceWork {
     session_id: 1,
     interpreter_id,
     time: Span { start: 600, end: 720 },
