@@ -56,8 +56,8 @@ pub proof fn a_bill_ignores_the_interpreters_rates(
       prove a_diary.is_replaced(x, minute) == b_diary.is_replaced(y, minute)
       prove if a.time is some(time) {
         every j in 0..a.team.size {
-          supply.is_present(a.team, time, a.team[j], minute)
-            == supply.is_present(b.team, time, b.team[j], minute)
+          supply.timesheets_show_attendance(a.team, time, a.team[j], minute)
+            == supply.timesheets_show_attendance(b.team, time, b.team[j], minute)
         }
       }
 

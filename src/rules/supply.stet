@@ -85,8 +85,11 @@ pub fn counted_after_change(
 }
 
 // ## Who was there
+// One place counts as *attending* a fee's minute, and the session counts as *staffed* for the fee
+// if the right places do. `attends` and `is_staffed` work out what these spec functions define.
 
-// Until a session is known to have begun, everyone who's assigned to it is taken to be coming.
+// Until a session is known to have begun, everyone who's assigned to it is taken to be coming. From
+// then on, attending needs a timesheet.
 pub spec fn has_begun(session: SessionHours, time: Span, canceled: Cancellation) -> Bool {
   canceled.canceled_at >= time.starts_at()
     or any place in session.team { place.worked_minutes() > 0 }
@@ -99,7 +102,12 @@ const grace_minutes = 10
 
 // A canceled minute of the session's own time has to be worked. For one before or after that, the
 // interpreter has to have worked within the grace of the session's real start or end.
-pub spec fn is_present(team: [PlaceWork], time: Span, place: PlaceWork, minute: Int) -> Bool {
+pub spec fn timesheets_show_attendance(
+  team: [PlaceWork],
+  time: Span,
+  place: PlaceWork,
+  minute: Int,
+) -> Bool {
   if time.covers(minute) { return place.is_worked(minute) }
   any own in time.start..time.end {
     place.is_worked(own) and every member in team {
@@ -117,20 +125,20 @@ pub spec fn is_present(team: [PlaceWork], time: Span, place: PlaceWork, minute: 
 }
 
 // Where being assigned is enough, the place has to cover the session's minute nearest to the fee's.
-pub spec fn is_place_there(
+pub spec fn counts_as_attending(
   team: [PlaceWork],
   time: Span,
   place: PlaceWork,
   minute: Int,
   needs_timesheet: Bool,
 ) -> Bool {
-  if needs_timesheet { return is_present(team, time, place, minute) }
+  if needs_timesheet { return timesheets_show_attendance(team, time, place, minute) }
   place.time.start <= min(max(minute, time.start), time.end - 1) < place.time.end
 }
 
 // An interpreter who's on the team has to be there. For one who's off it, two whose places overlap
 // have to be, unless they're counted as supplied.
-spec fn is_there(
+spec fn counts_as_staffed(
   session: SessionHours,
   time: Span,
   who: Int,
@@ -142,13 +150,14 @@ spec fn is_there(
     session.team_size == 1 or session.counted_as_supplied.has(who) or any i in 0..team.size {
       any j in 0..i {
         team[i].time.overlaps(team[j].time)
-          and is_place_there(team, time, team[i], minute, needs_timesheet)
-          and is_place_there(team, time, team[j], minute, needs_timesheet)
+          and counts_as_attending(team, time, team[i], minute, needs_timesheet)
+          and counts_as_attending(team, time, team[j], minute, needs_timesheet)
       }
     }
   } else {
     any place in team {
-      place.interpreter_id == who and is_place_there(team, time, place, minute, needs_timesheet)
+      place.interpreter_id == who
+        and counts_as_attending(team, time, place, minute, needs_timesheet)
     }
   }
 }
@@ -156,7 +165,13 @@ spec fn is_there(
 pub spec fn was_supplied(session: SessionHours, canceled: Cancellation, minute: Int) -> Bool {
   time = session.time else return true
   not is_one_stretch(session.cancellations, canceled, time)
-    or is_there(session, time, canceled.interpreter_id, minute, has_begun(session, time, canceled))
+    or counts_as_staffed(
+      session,
+      time,
+      canceled.interpreter_id,
+      minute,
+      has_begun(session, time, canceled),
+    )
 }
 
 // Returns those of a cancellation's `minutes` for which the agency supplied the interpreter.
@@ -169,24 +184,24 @@ pub fn supplied(
 
   time = session.time else return minutes
   if not adjoins(session.cancellations, canceled, time) { return minutes }
-  is_ahead = canceled.canceled_at < time.starts_at()
-    and session.team.all(place => place.worked_minutes() == 0)
-  prove is_ahead == not has_begun(session, time, canceled)
+  needs_timesheet = canceled.canceled_at >= time.starts_at()
+    or session.team.any(place => place.worked_minutes() > 0)
+  prove needs_timesheet == has_begun(session, time, canceled)
 
   // All minutes before the session get the same answer, and so do all after it.
   who = canceled.interpreter_id
-  is_staffed_before = is_staffed(session, time, who, time.start - 1, is_ahead)
-  is_staffed_after = is_staffed(session, time, who, time.end, is_ahead)
+  is_staffed_before = is_staffed(session, time, who, time.start - 1, needs_timesheet)
+  is_staffed_after = is_staffed(session, time, who, time.end, needs_timesheet)
   prove every minute in minutes {
     if not time.covers(minute) {
-      is_there(session, time, who, minute, not is_ahead)
+      counts_as_staffed(session, time, who, minute, needs_timesheet)
         == if minute < time.start { is_staffed_before } else { is_staffed_after }
     }
   } by {
     spec edge = if minute < time.start { time.start - 1 } else { time.end }
     prove every place in session.team {
-      is_place_there(session.team, time, place, minute, not is_ahead)
-        == is_place_there(session.team, time, place, edge, not is_ahead)
+      counts_as_attending(session.team, time, place, minute, needs_timesheet)
+        == counts_as_attending(session.team, time, place, edge, needs_timesheet)
     }
   }
 
@@ -195,24 +210,30 @@ pub fn supplied(
   } else if minute >= time.end {
     is_staffed_after
   } else {
-    is_staffed(session, time, who, minute, is_ahead)
+    is_staffed(session, time, who, minute, needs_timesheet)
   })
 }
 
-fn is_staffed(session: SessionHours, time: Span, who: Int, minute: Int, is_ahead: Bool) -> Bool {
-  claim result == is_there(session, time, who, minute, not is_ahead)
+fn is_staffed(
+  session: SessionHours,
+  time: Span,
+  who: Int,
+  minute: Int,
+  needs_timesheet: Bool,
+) -> Bool {
+  claim result == counts_as_staffed(session, time, who, minute, needs_timesheet)
 
   team = session.team
   if team.any(place => place.interpreter_id == who) {
     return team.any(place => {
-      place.interpreter_id == who and attends(team, time, place, minute, is_ahead)
+      place.interpreter_id == who and attends(team, time, place, minute, needs_timesheet)
     })
   }
 
   if session.team_size == 1 or session.counted_as_supplied.has(who) { return true }
   for i, place in team {
-    if attends(team, time, place, minute, is_ahead) and team[..i].any(partner => {
-      place.time.overlaps(partner.time) and attends(team, time, partner, minute, is_ahead)
+    if attends(team, time, place, minute, needs_timesheet) and team[..i].any(partner => {
+      place.time.overlaps(partner.time) and attends(team, time, partner, minute, needs_timesheet)
     }) {
       return true
     }
@@ -221,10 +242,16 @@ fn is_staffed(session: SessionHours, time: Span, who: Int, minute: Int, is_ahead
   false
 }
 
-fn attends(team: [PlaceWork], time: Span, place: PlaceWork, minute: Int, is_ahead: Bool) -> Bool {
-  claim result == is_place_there(team, time, place, minute, not is_ahead)
+fn attends(
+  team: [PlaceWork],
+  time: Span,
+  place: PlaceWork,
+  minute: Int,
+  needs_timesheet: Bool,
+) -> Bool {
+  claim result == counts_as_attending(team, time, place, minute, needs_timesheet)
 
-  if is_ahead {
+  if not needs_timesheet {
     return place.time.covers(minute.clamp(time.start, time.end - 1))
   }
 
