@@ -1,4 +1,6 @@
 // Who is on a session, and when. Each place has its own time, inside the session's.
+part team_proofs
+
 import json { Json }
 import sql { Row }
 import ./span { Span }
@@ -102,6 +104,75 @@ pub data Change {
   leaves_open: Bool,
 }
 
+pub type Refusal = interpreter_busy | would_leave_gap
+
+// Returns those of `team` who stay, with their new times. team_proofs.stet defines what's claimed.
+pub fn Change.team_after(self, team: [Member]) -> List<Member> {
+  claim if succeeds { @has_nobody_extra(result) }
+  claim if succeeds { @gives_only_free_time(result) }
+  claim if succeeds { @undoes_no_handover(team, result) }
+  claim if succeeds { @leaves_no_busy_minute_short(team, result) }
+  claim if succeeds { @leaves_no_minute_empty(team, result) }
+  claim if succeeds { @drops_nobody_needlessly(team, result) }
+  claim if succeeds { @keeps_the_first_who_could_cover(team, result) }
+  claim if fails { not @needs_one_and_has_cover(team) }
+  claim if fails Refusal.interpreter_busy { @may_be_refused_as_busy(team) }
+  claim if fails Refusal.would_leave_gap { @may_be_refused_for_a_gap(team) }
+
+  proof anyone_else_was_a_second(self, team)
+  offers = @offer_in_turn(@candidates(team))
+  if @refusal(offers) is some(reason) { fail reason }
+  offers.staying
+}
+
+// If one is enough, the first who can do all of the new time has it alone.
+fn Change.candidates(self, team: [Member]) -> List<Member> {
+  claim (result == team and not @needs_one_and_has_cover(team)) or @is_just_the_one(team, result)
+
+  if @size == 1 and team.first_where(it => @can_do_all(it)) is some(only) { [only] } else { team }
+}
+
+// Everyone who was offered some time, with that time, by what came of it.
+data Offers { staying: List<Member>, busy: List<Member>, crowded_out: List<Member> }
+
+// Those who were assigned first stay, if they're free and there's still room.
+fn Change.offer_in_turn(self, team: [Member]) -> Offers {
+  claim @accounts_for(team, team.size, result)
+  claim @leaves_room_for_the_busy(team, result)
+
+  var offers = Offers { staying: [], busy: [], crowded_out: [] }
+  for done, member in team {
+    invariant @accounts_for(team, done, offers)
+
+    offer = @offer(member) else continue
+    if not @is_free(offer) {
+      offers.busy.push(offer)
+    } else if has_room(offers.staying, @size, offer.time) {
+      offers.staying.push(offer)
+    } else {
+      offers.crowded_out.push(offer)
+    }
+  }
+
+  offers
+}
+
+// Those who stay have to cover the time of those who don't, or the client would pay both a fee and
+// a stand-in for time that it never gave up. A move to a wholly different time gives up all of it.
+fn Change.refusal(self, offers: Offers) -> Refusal? {
+  if not @before.overlaps(@after) { return none }
+  if not @covers(offers.staying, offers.busy) { return :interpreter_busy }
+  if not @leaves_open and not @covers(offers.staying, offers.crowded_out) {
+    return :would_leave_gap
+  }
+
+  none
+}
+
+fn Change.covers(self, staying: [Member], others: [Member]) -> Bool {
+  others.all(it => is_full(staying, @size, it.time))
+}
+
 // Returns the time that a place comes to, if its interpreter is free and still needed.
 fn Change.follow(self, place: Span) -> Span? {
   claim every minute: Int {
@@ -142,213 +213,4 @@ fn Change.is_free(self, member: Member) -> Bool {
 
 fn Change.can_do_all(self, member: Member) -> Bool {
   @follow(member.time) == @after and @is_free(Member { ..member, time: @after })
-}
-
-spec fn Change.holds(self, team: [Member]) -> Bool {
-  every it in team {
-    @before.start <= it.time.start and it.time.end <= @before.end
-  }
-}
-
-spec fn Change.nearest_before(self, minute: Int) -> Int {
-  min(max(minute, @before.start), @before.end - 1)
-}
-
-// They're unavailable for some of the new time. If time may be left open, that's so of time that
-// they already have.
-spec fn Change.may_be_stopped_by(self, member: Member) -> Bool {
-  any other in @unavailable {
-    other.interpreter_id == member.interpreter_id
-      and other.time.overlaps(@after)
-      and (not @leaves_open or other.time.overlaps(member.time))
-  }
-}
-
-// After a change that keeps some of the time, they'd have this minute if they were free and needed.
-spec fn Change.would_give(self, member: Member, minute: Int) -> Bool {
-  @after.covers(minute) and member.time.covers(@nearest_before(minute))
-}
-
-spec fn Change.would_clash(self, member: Member) -> Bool {
-  any other in @unavailable {
-    other.interpreter_id == member.interpreter_id
-      and any minute in other.time.start..other.time.end { @would_give(member, minute) }
-  }
-}
-
-// They're free for all of the new time, and would have it if they were needed.
-spec fn Change.could_cover(self, member: Member) -> Bool {
-  (every other in @unavailable {
-    other.interpreter_id != member.interpreter_id or not other.time.overlaps(@after)
-  })
-    and if @before.overlaps(@after) {
-      @would_give(member, @after.start) and @would_give(member, @after.end - 1)
-    } else {
-      member.time == @before
-    }
-}
-
-pub type Refusal = interpreter_busy | would_leave_gap
-
-// Returns those of `team` who stay, with their new times. Those who were assigned first stay, if
-// they're free, unless one person can do it all.
-pub fn Change.team_after(self, team: [Member]) -> List<Member> {
-  // No minute has too many, whatever the team was before.
-  claim if succeeds {
-    every minute: Int { on_duty(result, minute) <= @size }
-  }
-
-  // Nobody is given a minute that they're unavailable for, or that's outside the new time.
-  claim if succeeds {
-    every it in result {
-      @after.start <= it.time.start and it.time.end <= @after.end and every other in @unavailable {
-        other.interpreter_id != it.interpreter_id
-          or other.time.end <= it.time.start
-          or it.time.end <= other.time.start
-      }
-    }
-  }
-
-  // If some of the time is kept, whoever stays has just what they had of it. So a change never
-  // undoes a handover.
-  claim if succeeds and @before.overlaps(@after) and @holds(team) {
-    every it in result {
-      any was in team {
-        was.interpreter_id == it.interpreter_id and every minute in @before.start..@before.end {
-          it.time.covers(minute) == (was.time.covers(minute) and @after.covers(minute))
-        }
-      }
-    }
-  }
-
-  // It's busy only if someone isn't free, and not even then if time may be left open.
-  claim if fails Refusal.interpreter_busy {
-    @before.overlaps(@after) and any it in team { @may_be_stopped_by(it) }
-  }
-
-  // Only a session that comes to need fewer than it has is refused for a gap.
-  claim if fails Refusal.would_leave_gap and @holds(team) {
-    @before.overlaps(@after)
-      and not @leaves_open
-      and any minute: Int { on_duty(team, minute) > @size }
-  }
-
-  // Unless time may be left open, no minute is left short because someone wasn't free.
-  claim if succeeds and @before.overlaps(@after) and @holds(team) and not @leaves_open {
-    every was in team {
-      every minute: Int {
-        if @would_clash(was) and @would_give(was, minute) { on_duty(result, minute) == @size }
-      }
-    }
-  }
-
-  // Nor is anyone sent home from a minute that then has nobody, whatever the reason.
-  claim if succeeds and @before.overlaps(@after) and @holds(team) and not @leaves_open {
-    every was in team {
-      every minute: Int {
-        if @would_give(was, minute) { on_duty(result, minute) > 0 }
-      }
-    }
-  }
-
-  // If one is enough, it's the first who could cover it all.
-  claim if @size == 1 and @holds(team) {
-    every i in 0..team.size {
-      if @could_cover(team[i]) and every j in 0..i { not @could_cover(team[j]) } {
-        succeeds and result == [Member { ..team[i], time: @after }]
-      }
-    }
-  }
-
-  // Unless the session comes to need fewer than it has, nobody loses a minute that it keeps.
-  claim if succeeds and @holds(team) and every minute: Int { on_duty(team, minute) <= @size } {
-    every was in team {
-      if was.time.overlaps(@after) {
-        any it in result { it.interpreter_id == was.interpreter_id }
-      }
-    }
-  }
-
-  spec has_room_for_all = @before.overlaps(@after)
-    and @holds(team)
-    and every minute: Int { on_duty(team, minute) <= @size }
-  if @size == 1 and team.first_where(it => @can_do_all(it)) is some(only) {
-    // Anyone else who had a minute that's kept was a second in it.
-    prove every was in team {
-      if has_room_for_all and was.time.overlaps(@after) { was == only }
-    } by {
-      spec minute = max(was.time.start, @after.start)
-      prove on_duty(team, minute) <= 1
-    }
-
-    return [Member { ..only, time: @after }]
-  }
-
-  var staying = List<Member>(), busy = List<Member>(), crowded_out = List<Member>()
-  for done, member in team {
-    // Each minute goes only to those who had the old time's nearest one.
-    invariant if has_room_for_all {
-      every minute in @after.start..@after.end {
-        on_duty(staying, minute) + on_duty(busy, minute)
-          <= on_duty(team[..done], @nearest_before(minute))
-      }
-    }
-
-    invariant if has_room_for_all and busy.is_empty() {
-      every was in team[..done] {
-        if was.time.overlaps(@after) {
-          any it in staying { it.interpreter_id == was.interpreter_id }
-        }
-      }
-    }
-
-    invariant if @before.overlaps(@after) and not busy.is_empty() {
-      any it in team { @may_be_stopped_by(it) }
-    }
-
-    invariant if @before.overlaps(@after) and @holds(team) and not @leaves_open {
-      every was in team[..done] {
-        every minute: Int {
-          if @would_clash(was) and @would_give(was, minute) {
-            any it in busy { it.time.covers(minute) }
-          }
-        }
-      }
-    }
-
-    invariant if @before.overlaps(@after) and @holds(team) and not @leaves_open {
-      every was in team[..done] {
-        every minute: Int {
-          if @would_give(was, minute) {
-            on_duty(staying, minute) > 0
-              or (any it in busy { it.time.covers(minute) })
-              or any it in crowded_out { it.time.covers(minute) }
-          }
-        }
-      }
-    }
-
-    invariant if has_room_for_all { crowded_out.is_empty() }
-
-    offer = @offer(member) else continue
-    if not @is_free(offer) {
-      busy.push(offer)
-    } else if has_room(staying, @size, offer.time) {
-      staying.push(offer)
-    } else {
-      crowded_out.push(offer)
-    }
-  }
-
-  prove if has_room_for_all and not busy.is_empty() { has_room(staying, @size, busy[0].time) }
-
-  if not @before.overlaps(@after) { return staying }
-
-  // Otherwise the client would pay both a fee and a stand-in for time that it never gave up.
-  if busy.any(it => not is_full(staying, @size, it.time)) { fail Refusal.interpreter_busy }
-  if not @leaves_open and crowded_out.any(it => not is_full(staying, @size, it.time)) {
-    fail Refusal.would_leave_gap
-  }
-
-  staying
 }
