@@ -2,6 +2,9 @@
 // copies can share the database. rules/ decides time and money, with no SQL, and ledger.stet
 // applies that to a session after each change.
 //
+// changes.stet moves and cancels sessions, and staffing.stet puts interpreters on them and takes
+// them off. Both save through sessions.stet, places.stet and cancellations.stet.
+//
 // What keeps each rule in NOTES.md:
 // 1. Promises are kept. rules/notice sets each one, the database refuses to change it, and
 //    rules/fees and rules/items pay it. cancellations.stet lets a corrected rate raise it, but not
@@ -25,8 +28,8 @@
 //    session really ran, and rules/bill_proofs has the harm.
 // 8. An overrun keeps a dropped interpreter's fee on the bill. rules/supply picks who's counted as
 //    supplied, and sessions.stet saves that and ends it for one who comes back.
-// 9. Withdrawn time isn't booked again. places.stet records it on the place, rules/team treats it
-//    as a booking elsewhere, and the database refuses a place that has any of it.
+// 9. Withdrawn time isn't booked again. places.stet records it on the place, rules/team gives
+//    nobody time that they're unavailable for, and the database refuses a place that has any of it.
 
 import cores
 import keys

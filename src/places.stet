@@ -1,5 +1,5 @@
 // A place is one interpreter's part in a session, for some or all of its time. Only this module
-// writes them, and staffing.stet and changes.stet decide when.
+// writes them.
 import error
 import json { Json }
 import sql { Row }
