@@ -215,15 +215,7 @@ spec fn Change.is_just_the_one(self, team: [Member], candidates: [Member]) -> Bo
 
 // So keeping just the one who can do it all drops nobody from a team that already fitted.
 proof fn anyone_else_was_a_second(change: Change, team: [Member]) {
-  claim if change.size == 1 and change.holds(team) and change.has_nobody_extra(team) {
-    every only in team {
-      every was in team {
-        if change.can_do_all(only) and was.time.overlaps(change.after) { was == only }
-      }
-    }
-  }
-
-  prove every was in team {
+  claim every was in team {
     if change.size == 1
         and change.holds(team)
         and change.has_nobody_extra(team)
