@@ -373,5 +373,5 @@ change, the limits on changes and places, and the reports. Besides scenes with k
 - start from old databases, and check that an offset that moves is neither doubled nor lost
 - send every route that writes a body that it can't understand
 - play three scenes with two different rates, and compare every reply to the other side
-- retry requests through crashes, race two real servers, and send them the largest inputs. Three of those are in
+- retry requests through crashes, race two real servers, and send them the largest inputs. Four of those are in
   slow/, and are run by hand

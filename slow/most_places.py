@@ -1,5 +1,13 @@
 #!/usr/bin/env python3
-"""Sends the built server the most places that a session can have, with the most gaps between them."""
+"""Sends the built server the most places that a session can have, with the most gaps between them.
+It takes over a minute, so run it by hand:
+
+    stet build && PROGRAM=tmp/main PORT=8080 DATA=$(mktemp -d) kit/bin/with-database slow/most_places.py
+"""
+import sys
+from pathlib import Path
+
+sys.path.insert(0, str(Path(__file__).resolve().parent.parent / "test"))
 from harness import DAY, account, assign, book, call, issue, span, timed, two_servers
 
 
